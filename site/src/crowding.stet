@@ -1,0 +1,97 @@
+// How older leaves crowd the growing tip, and where that leaves the most room.
+//
+// The stem is a cylinder that grows upward. Everything here is a whole number, so a plant grows in
+// just the same way on every device, and "least crowded" has no rounding in it.
+import json { Json }
+
+// A leaf can start at any whole degree round the tip. Degrees run clockwise, as seen from above.
+pub const places = 360
+
+// Heights and bud sizes are lengths, of which it takes 7,200 to go round the stem.
+pub const length_of_degree = 20
+
+pub type Angle = Int where 0 <= it < places
+pub type Height = Int where 0 <= it <= 10_000_000
+pub type Bud = Int where 200 <= it <= 5000
+
+// The growing tip: how far up the stem it has got, and how large a bud it makes.
+pub data Tip { height: Height, bud: Bud }
+pub Tip is Json
+
+// A leaf remembers the tip as it was at the leaf's birth.
+pub data Leaf { angle: Angle, height: Height, bud: Bud }
+pub Leaf is Json
+
+pub fn Leaf.tip(self) -> Tip { Tip { height: @height, bud: @bud } }
+
+// Closeness falls with the square of the distance, and has this value where two buds just touch.
+const touching = 1024
+
+// A leaf that's less close than this, at about 2.6 buds away, isn't felt at all.
+const faintest = 150
+const closest = 16 * touching
+
+// The crowding from one leaf that just touches the new bud.
+pub const touch = (touching - faintest) * (touching - faintest)
+
+// The shorter way round from one angle to another.
+pub fn degrees_apart(a: Angle, b: Angle) -> Int {
+  claim 0 <= result <= 180
+  claim (a + result) % places == b or (b + result) % places == a
+
+  min((a - b).abs(), places - (a - b).abs())
+}
+
+fn is_within_reach(leaf: Leaf, tip: Tip) -> Bool {
+  2 * (tip.height - leaf.height) <= 3 * (leaf.bud + tip.bud)
+}
+
+// How much one older leaf crowds a bud at this angle.
+fn pressure(leaf: Leaf, tip: Tip, angle: Angle) -> Int {
+  if not is_within_reach(leaf, tip) { return 0 }
+  across = degrees_apart(leaf.angle, angle) * length_of_degree
+  down = tip.height - leaf.height
+  size = (leaf.bud + tip.bud) / 2
+  closeness = size * size * touching / (across * across + down * down + 1)
+  felt = closeness.clamp(faintest, closest) - faintest
+  felt * felt
+}
+
+// This is what "crowded" means. It counts every leaf that the plant has ever had.
+pub spec fn crowding(leaves: [Leaf], tip: Tip, angle: Angle) -> Int {
+  leaves.sum(leaf => pressure(leaf, tip, angle))
+}
+
+pub spec fn is_roomiest(leaves: [Leaf], tip: Tip, angle: Angle) -> Bool {
+  every other in 0..places { crowding(leaves, tip, angle) <= crowding(leaves, tip, other) }
+}
+
+// The crowding at each angle round the tip.
+pub fn ring(leaves: [Leaf], tip: Tip) -> List<Int> {
+  claim result.size == places
+  claim every angle in 0..places { result[angle] == crowding(leaves, tip, angle) }
+
+  var totals = List.filled(places, 0)
+  for leaf in leaves {
+    if not is_within_reach(leaf, tip) { continue }
+    for angle in 0..places { totals[angle] += pressure(leaf, tip, angle) }
+  }
+
+  totals
+}
+
+pub data Gap { angle: Angle, crowding: Int }
+
+// The least crowded place round the tip. A tie goes to the smallest angle.
+pub fn roomiest_gap(leaves: [Leaf], tip: Tip) -> Gap {
+  claim is_roomiest(leaves, tip, result.angle)
+  claim result.crowding == crowding(leaves, tip, result.angle)
+
+  totals = ring(leaves, tip)
+  var best: Angle = 0
+  for angle in 1..places {
+    if totals[angle] < totals[best] { best = angle }
+  }
+
+  Gap { angle: best, crowding: totals[best] }
+}

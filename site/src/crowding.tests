@@ -1,0 +1,31 @@
+const tip = Tip { height: 10_000, bud: 2000 }
+
+fn leaf_at(angle: Angle, below: Int = 0) -> Leaf {
+  Leaf { angle, height: tip.height - below, bud: tip.bud }
+}
+
+expect degrees_apart(350, 10) == 20 and degrees_apart(10, 190) == 180
+
+test "a second leaf goes opposite the first" {
+  expect roomiest_gap([leaf_at(77)], tip).angle == 257
+  expect roomiest_gap([leaf_at(300)], tip).angle == 120
+}
+
+test "a leaf goes in the middle of the wider gap, even where that spans 0°" {
+  expect roomiest_gap([leaf_at(110), leaf_at(250)], tip).angle == 0
+  expect roomiest_gap([leaf_at(20), leaf_at(300)], tip).angle == 160
+}
+
+test "a leaf keeps further from a young leaf than from an old one" {
+  angle = roomiest_gap([leaf_at(180, below: 1500), leaf_at(0, below: 200)], tip).angle
+  expect 90 < degrees_apart(angle, 0) < 180
+}
+
+test "crowding falls with distance, down to nothing" {
+  // At 100° the buds just touch, and at 141° they're half as close.
+  totals = ring([leaf_at(0)], tip)
+  expect totals[100] == (1023 - 150) * (1023 - 150)
+  expect totals[141] == (515 - 150) * (515 - 150)
+  expect every angle in 1..=180 { totals[angle] <= totals[angle - 1] }
+  expect ring([leaf_at(0, below: 5300)], tip).all(total => total == 0)
+}

@@ -1,0 +1,45 @@
+import ./crowding { degrees_apart }
+
+fn grown(bud: Bud, speed: Speed, weeks: Int) -> Stem {
+  var stem = Stem.sprout(4000, 2)
+  for _ in 0..weeks { stem.grow_week(Pace { bud, speed }) }
+
+  stem
+}
+
+// The angle between each of the newest leaves and the one before it.
+fn latest_turns(stem: Stem) -> List<Int> {
+  newest = stem.leaves[stem.leaves.size - 13..]
+  List.filled_by(12, i => degrees_apart(newest[i].angle, newest[i + 1].angle))
+}
+
+expect Stem.sprout(4000, 2).leaves.map(leaf => leaf.angle) == [0, 180]
+
+test "large buds fall into two ranks" {
+  expect latest_turns(grown(3300, 60, weeks: 8)).all(turn => turn >= 175)
+}
+
+test "middling buds on a slow tip come in opposite pairs, each across the last" {
+  turns = latest_turns(grown(2300, 35, weeks: 12))
+
+  // The second leaf of a pair comes a beat after the first, so it's a little off true.
+  expect turns.count(turn => 168 <= turn <= 180) == 6
+  expect turns.count(turn => 90 <= turn <= 102) == 6
+}
+
+test "small buds on a fast tip find the golden angle of 137.5°, though no rule names it" {
+  expect latest_turns(grown(600, 100, weeks: 16)).all(turn => 134 <= turn <= 141)
+}
+
+test "a faster tip makes more leaves" {
+  expect grown(1200, 90, weeks: 6).leaves.size > 2 * grown(1200, 30, weeks: 6).leaves.size
+}
+
+test "whatever the pace, earlier leaves stay put and later ones are higher" (a: Pace, b: Pace) {
+  var stem = Stem.sprout(a.bud, 1)
+  stem.grow_week(a)
+  before = copy stem.leaves
+  stem.grow_week(b)
+  expect stem.leaves[..before.size] == before
+  expect every i in 1..stem.leaves.size { stem.leaves[i - 1].height < stem.leaves[i].height }
+}
