@@ -1,0 +1,72 @@
+import ./history { Cause }
+
+const sunny = Care { light: :full_sun }
+
+fn raised(genes: Genes, routine: [(Int, Care)]) -> Plant {
+  var plant = Plant.from_seed(genes)
+  for (weeks, care) in routine {
+    for _ in 0..weeks { plant.grow_week(care) }
+  }
+
+  plant
+}
+
+test "genes alone give ranks, pairs or spirals" {
+  expect raised(Genes { bud: 9, speed: 5 }, [(12, Care {})]).pattern() == :spirals(1, 1)
+  expect raised(Genes { bud: 7, speed: 2 }, [(12, Care {})]).pattern() == :spirals(2, 2)
+  expect raised(Genes { bud: 5, speed: 7 }, [(12, Care {})]).pattern() == :spirals(3, 5)
+}
+
+test "a plant whose care never changed has nothing to blame" {
+  plant = raised(Genes { bud: 2, speed: 9 }, [(20, sunny)])
+  expect plant.weeks.all(week => week.cause is none)
+}
+
+test "a new pattern is traced to the week that the care changed" {
+  plant = raised(Genes { bud: 2, speed: 9 }, [(10, Care {}), (8, sunny)])
+  expect plant.weeks[10].pattern == :spirals(5, 8) and plant.pattern() == :spirals(8, 13)
+  turn = plant.weeks.first_where(week => week.pattern == :spirals(8, 13)) else panic("no turn")
+  expect turn.cause == Cause { week: 11, otherwise: :spirals(5, 8) }
+}
+
+test "a later change that made no difference isn't blamed" {
+  wet = Care { water: :generous, light: :full_sun }
+  plant = raised(Genes { bud: 9, speed: 3 }, [(8, Care {}), (1, sunny), (6, wet)])
+  expect plant.weeks[9].pattern == :irregular and plant.weeks[10].pattern == :spirals(2, 2)
+  expect plant.weeks[10].cause == Cause { week: 9, otherwise: :spirals(1, 1) }
+}
+
+// The twin here is grown from seed, and so doesn't rely on winding a stem back.
+test "a cause's other pattern is what a twin on the old care really grows" (
+  genes: Genes,
+  first: Care,
+  second: Care,
+) {
+  plant = raised(genes, [(5, first), (5, second)])
+  twin = raised(genes, [(10, first)])
+  for week in 1..=10 {
+    (now, other) = (plant.weeks[week].pattern, twin.weeks[week].pattern)
+    if now != plant.weeks[week - 1].pattern and now != other {
+      expect plant.weeks[week].cause == Cause { week: 6, otherwise: other }
+    } else {
+      expect plant.weeks[week].cause is none
+    }
+  }
+}
+
+test "a plant flowers after a year, even at the fastest pace, and then stays as it is" {
+  care = Care { water: :generous, light: :shade }
+  var plant = raised(Genes { bud: 9, speed: 9 }, [(51, care)])
+  expect not plant.is_in_flower()
+  plant.grow_week(care)
+  expect plant.is_in_flower()
+  flowering = copy plant
+  plant.grow_week(sunny)
+  expect plant == flowering
+}
+
+test "a cutting starts from a single leaf" {
+  cutting = Plant.from_leaf(Genes { bud: 3, speed: 5 }, 700)
+  expect cutting.stem.leaves.size == 1 and cutting.stem.tip.bud == 1400
+  expect Plant.from_leaf(cutting.genes, 3000).stem.tip.bud == 4000
+}
