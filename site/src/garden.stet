@@ -1,0 +1,64 @@
+// The whole windowsill, which is the one value that the page saves.
+import json { Json }
+import ./care { Care }
+import ./plant { Plant }
+import ./stem { has_grown_from }
+
+pub const pot_count = 8
+
+// `care` is what the plant will get in the weeks to come.
+pub data Pot { id: Int, name: Text, origin: Text, care: Care = Care {}, plant: Plant }
+pub Pot is Json
+
+pub type Garden { pub readonly week: Int, pub readonly sill: List<Pot?>, next_id: Int }
+  claim @sill.size == pot_count
+
+pub Garden is Json
+
+pub fn Garden.new() -> Garden {
+  Garden { week: 0, sill: List.filled_by(pot_count, _ => none), next_id: 1 }
+}
+
+pub fn Garden.pot(self, id: Int) -> read Pot? {
+  for place in @sill {
+    if place is some(pot) and pot.id == id { return pot }
+  }
+
+  none
+}
+
+fn Garden.place_of(self, id: Int) -> Size? { @sill.find_where(place => place?.id == id) }
+
+pub fn Garden.has_room(self) -> Bool { @sill.any(place => place is none) }
+
+// Puts a plant in the first empty pot, and returns its id.
+pub fn Garden.pot_up(edit self, take plant: Plant, name: Str, origin: Str) -> Int? {
+  claim (result is none) == not old @has_room()
+  claim every i in 0..pot_count { old @sill[i] is none or identical(@sill[i], old @sill[i]) }
+
+  place = try @sill.find_where(place => place is none)
+  id = @next_id
+  @next_id += 1
+  @sill[place] = Pot { id, name, origin, plant }
+  id
+}
+
+pub fn Garden.set_care(edit self, id: Int, care: Care) {
+  place = @place_of(id) else return
+  if edit @sill[place] is some(pot) { pot.care = care }
+}
+
+spec fn has_only_grown(now: Pot?, earlier: Pot?) -> Bool {
+  before = earlier else return now is none
+  after = now else return false
+  after.id == before.id and has_grown_from(after.plant.stem.leaves, before.plant.stem.leaves)
+}
+
+pub fn Garden.pass_week(edit self) {
+  claim every i in 0..pot_count { has_only_grown(@sill[i], old @sill[i]) }
+
+  @week += 1
+  for i in 0..pot_count {
+    if edit @sill[i] is some(pot) { pot.plant.grow_week(pot.care) }
+  }
+}

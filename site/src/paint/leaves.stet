@@ -1,0 +1,145 @@
+// Paints a rosette in a circle of radius 1 round the pen's origin.
+import browser
+import ../care { Light }
+import ../genes { Genes }
+import ../rosette { Blade, Rosette }
+
+pub type Pen = CanvasRenderingContext2D
+
+// Wipes a square canvas, and puts the origin at its middle, with `half` units to each edge.
+pub fn fresh_pen(canvas: HTMLCanvasElement, half: F64) -> Pen? {
+  pen = try canvas.get_context("2d")
+  size = F64(canvas.width)
+  pen.reset_transform()
+  pen.clear_rect(0, 0, size, size)
+  pen.translate(size / 2.0, size / 2.0)
+  pen.scale(size / 2.0 / half, size / 2.0 / half)
+  pen.line_join = :round
+  pen.line_cap = :round
+  pen
+}
+
+// `blush` and `point` run from 0 to 1.
+pub data Look { hue: F64, saturation: F64, blush: F64, point: F64 }
+
+const hues = [78.0, 96.0, 122.0, 148.0, 168.0, 192.0, 226.0, 278.0, 326.0]
+const saturations = [52.0, 44.0, 34.0, 32.0, 30.0, 30.0, 24.0, 20.0, 28.0]
+
+table tan(light: Light) -> F64 {
+  :shade    => 0.25
+  :bright   => 0.65
+  :full_sun => 1.0
+}
+
+pub fn Look.new(genes: Genes, light: Light) -> Look {
+  Look {
+    hue: hues[genes.color - 1],
+    saturation: saturations[genes.color - 1],
+    blush: F64(genes.blush) / 9.0 * tan(light),
+    point: F64(genes.point - 1) / 8.0,
+  }
+}
+
+pub fn Look.color(self, lightness: F64) -> Text { "hsl({@hue} {@saturation}% {lightness}%)" }
+
+// `dome` raises the heart of the rosette, for a plant that's seen from the side.
+pub fn paint_rosette(pen: Pen, rosette: Rosette, look: Look, dome: F64 = 0.0) {
+  for blade in rosette.blades {
+    pen.save()
+    pen.translate(0, -dome * (1.0 - blade.length))
+    paint_blade(pen, blade, look)
+    pen.restore()
+  }
+}
+
+pub fn paint_blade(pen: Pen, blade: Blade, look: Look) {
+  pen.save()
+
+  // A leaf fades away just before it falls.
+  pen.global_alpha = ((1.0 - blade.depth) * 40.0).clamp(0.0, 1.0)
+  pen.rotate((blade.degrees - 90.0).to_radians())
+  paint_shadow(pen, blade, look)
+  outline(pen, blade.length, blade.half_width, look.point)
+  pen.fill_style = flesh(pen, blade, look)
+  pen.fill()
+  pen.line_width = 0.003 + 0.006 * blade.length
+  pen.stroke_style = "hsl({look.hue} 40% 90% / 0.55)"
+  pen.stroke()
+  paint_blush(pen, blade, look)
+  paint_fold(pen, blade, look)
+  pen.restore()
+}
+
+// Two faint, larger outlines make a soft shadow, far more cheaply than the canvas's own blur.
+fn paint_shadow(pen: Pen, blade: Blade, look: Look) {
+  pen.fill_style = "hsl({look.hue} 50% 8% / 0.14)"
+  for spread in [0.018, 0.045] {
+    margin = spread * blade.length + 0.003
+    outline(pen, blade.length + margin, blade.half_width + margin, look.point)
+    pen.fill()
+  }
+}
+
+fn flesh(pen: Pen, blade: Blade, look: Look) -> CanvasGradient {
+  youth = 12.0 * (1.0 - blade.length)
+  gradient = pen.create_linear_gradient(0, 0, blade.length, 0)
+  gradient.add_color_stop(0.3, look.color(20.0 + 2.0 * youth))
+  gradient.add_color_stop(0.72, look.color(47.0 + youth))
+  gradient.add_color_stop(1, look.color(68.0 + youth))
+  gradient
+}
+
+// This colors the outline that the pen already has.
+fn paint_blush(pen: Pen, blade: Blade, look: Look) {
+  strength = look.blush * (0.45 + 0.55 * blade.length)
+  gradient = pen.create_linear_gradient(0, 0, blade.length, 0)
+  gradient.add_color_stop(0.76, "rgb(240 130 130 / 0)")
+  gradient.add_color_stop(0.92, "rgb(238 120 130 / {0.6 * strength})")
+  gradient.add_color_stop(1, "rgb(214 50 90 / {min(1.0, 1.4 * strength)})")
+  pen.fill_style = gradient
+  pen.fill()
+  pen.stroke_style = gradient
+  pen.stroke()
+}
+
+// One half of each leaf is a little darker, as though it were folded along its middle.
+fn paint_fold(pen: Pen, blade: Blade, look: Look) {
+  pen.begin_path()
+  trace_edge(pen, blade.length, blade.half_width, look.point)
+  pen.quadratic_curve_to(0.7 * blade.length, 0.12 * blade.half_width, 0, 0)
+  pen.fill_style = "hsl({look.hue} 40% 15% / 0.13)"
+  pen.fill()
+}
+
+fn outline(pen: Pen, length: F64, half_width: F64, point: F64) {
+  pen.begin_path()
+  trace_edge(pen, length, half_width, point)
+  widest = widest_at(length, point)
+  pen.bezier_curve_to(
+    length * (0.99 - 0.11 * point),
+    -half_width * (0.7 - 0.45 * point),
+    length * (0.88 - 0.08 * point),
+    -half_width,
+    widest,
+    -half_width,
+  )
+  pen.bezier_curve_to(0.6 * widest, -half_width, 0.2 * widest, -0.5 * half_width, 0, 0)
+  pen.close_path()
+}
+
+// One side of a leaf that points along x, from its base to its tip.
+fn trace_edge(pen: Pen, length: F64, half_width: F64, point: F64) {
+  widest = widest_at(length, point)
+  pen.move_to(0, 0)
+  pen.bezier_curve_to(0.2 * widest, 0.5 * half_width, 0.6 * widest, half_width, widest, half_width)
+  pen.bezier_curve_to(
+    length * (0.88 - 0.08 * point),
+    half_width,
+    length * (0.99 - 0.11 * point),
+    half_width * (0.7 - 0.45 * point),
+    length,
+    0,
+  )
+}
+
+fn widest_at(length: F64, point: F64) -> F64 { length * (0.72 - 0.1 * point) }

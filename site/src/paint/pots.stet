@@ -1,0 +1,70 @@
+// Paints a pot as it stands on the sill, in a canvas that's 2 units wide.
+import browser
+import math { tau }
+import ../garden { Pot }
+import ../rosette { Rosette }
+import ./leaves { Look, Pen, fresh_pen, paint_rosette }
+
+data Glaze { hue: Int, saturation: Int, lightness: Int }
+
+fn Glaze.shade(self, lighter: Int) -> Text { "hsl({@hue} {@saturation}% {@lightness + lighter}%)" }
+
+const terracotta = Glaze { hue: 17, saturation: 54, lightness: 54 }
+
+const glazes = [
+  Glaze { hue: 42, saturation: 58, lightness: 58 },
+  terracotta,
+  Glaze { hue: 38, saturation: 30, lightness: 82 },
+  Glaze { hue: 208, saturation: 34, lightness: 44 },
+  terracotta,
+]
+
+const rim_y = 0.16
+const rim_radius = 0.58
+
+pub fn paint_empty_pot(canvas: HTMLCanvasElement) {
+  pen = fresh_pen(canvas, 1.0) else return
+  pen.translate(0, 0.3)
+  pen.scale(0.7, 0.7)
+  paint_pot(pen, terracotta)
+}
+
+// `week` is the plant's own age, and has a fraction while it's growing.
+pub fn paint_potted(canvas: HTMLCanvasElement, pot: Pot, week: F64) {
+  pen = fresh_pen(canvas, 1.0) else return
+  paint_pot(pen, glazes[pot.id.floor_mod(glazes.size)])
+  size = 0.92 - 0.62 * (-week / 6.0).exp()
+  pen.translate(0, rim_y - 0.26 * size)
+  pen.scale(size, 0.76 * size)
+  paint_rosette(pen, Rosette.of(pot.plant, week), Look(pot.plant.genes, pot.care.light), dome: 0.24)
+}
+
+fn paint_pot(pen: Pen, glaze: Glaze) {
+  oval(pen, 0.9, 0.56, 0.09, "rgb(50 25 10 / 0.25)")
+  sheen = pen.create_linear_gradient(-rim_radius, 0, rim_radius, 0)
+  sheen.add_color_stop(0, glaze.shade(-4))
+  sheen.add_color_stop(0.3, glaze.shade(6))
+  sheen.add_color_stop(1, glaze.shade(-16))
+  pen.fill_style = sheen
+  pen.begin_path()
+  pen.move_to(-rim_radius + 0.02, rim_y)
+  pen.line_to(-0.42, 0.84)
+  pen.bezier_curve_to(-0.36, 1.0, 0.36, 1.0, 0.42, 0.84)
+  pen.line_to(rim_radius - 0.02, rim_y)
+  pen.fill()
+  oval(pen, rim_y + 0.13, rim_radius - 0.04, 0.28, glaze.shade(-18))
+  oval(pen, rim_y + 0.08, rim_radius, 0.3, glaze.shade(-2))
+  oval(pen, rim_y, rim_radius + 0.01, 0.3, glaze.shade(9))
+  oval(pen, rim_y + 0.01, rim_radius - 0.07, 0.24, "#3d2b22")
+}
+
+fn oval(pen: Pen, y: F64, half_width: F64, half_height: F64, color: Str) {
+  pen.save()
+  pen.translate(0, y)
+  pen.scale(half_width, half_height)
+  pen.begin_path()
+  pen.arc(0, 0, 1, 0, tau)
+  pen.fill_style = color
+  pen.fill()
+  pen.restore()
+}

@@ -1,0 +1,64 @@
+.window {
+  position: relative;
+  overflow: hidden;
+  border: 8px solid var(--frame);
+  border-bottom: 0;
+  border-radius: 18px 18px 6px 6px;
+  background: #bfe0ea;
+  box-shadow: 0 8px 14px -8px rgb(60 40 10 / 0.5);
+}
+
+.sill {
+  position: relative;
+  display: grid;
+  grid-template-columns: repeat(8, minmax(0, 1fr));
+  margin: 0;
+  padding: 0;
+  list-style: none;
+}
+
+/* Each pot brings its own length of board, so a row that wraps becomes a second shelf. */
+.sill li {
+  margin: 0;
+  background: linear-gradient(var(--wood) 1.6rem, var(--wood-edge) 1.6rem) bottom / 100% 4.4rem no-repeat;
+}
+
+.pot {
+  display: grid;
+  grid-template-columns: minmax(0, 1fr);
+  justify-items: center;
+  gap: 0;
+  width: 100%;
+  padding: 0;
+  background: none;
+  outline-offset: -3px;
+  cursor: pointer;
+}
+
+.pot canvas { width: 100%; transition: transform 0.2s; transform-origin: bottom }
+.pot:hover canvas { transform: scale(1.04) }
+
+.tag {
+  display: grid;
+  grid-template-columns: minmax(0, 1fr);
+  place-content: center;
+  width: 88%;
+  height: 2.3rem;
+  margin: 0.35rem 0 0.25rem;
+  border-radius: 6px;
+  background: #fffaf0;
+  color: #3b3226;
+  line-height: 1.15;
+  text-align: center;
+}
+
+.tag > * { overflow: hidden; color: inherit; text-overflow: ellipsis; white-space: nowrap }
+.tag strong { font-family: var(--font-heading) }
+.pot[aria-pressed="true"] .tag { background: #24523f; color: #fffaf0 }
+.vacant .tag { background: rgb(255 250 240 / 0.6) }
+
+@media (width < 50rem) {
+  .sill { grid-template-columns: repeat(4, minmax(0, 1fr)) }
+  .tag { width: 94%; font-size: 0.8rem }
+  .tag small { font-size: 0.68rem }
+}
