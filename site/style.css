@@ -11,7 +11,7 @@
   --wood-edge: light-dark(#c9a677, #54412a);
 }
 
-body { background: var(--paper) }
+html, body { background: var(--paper) }
 
 h1, h2, h3 { font-family: var(--font-heading) }
 
@@ -34,3 +34,10 @@ h1, h2, h3 { font-family: var(--font-heading) }
 
 .top h1 { margin: 0; font-size: 1.6rem }
 .top hgroup p { margin: 0; color: var(--muted-foreground) }
+
+.bench {
+  display: grid;
+  grid-template-columns: minmax(0, 17rem) minmax(0, 1fr) minmax(0, 23rem);
+  align-items: start;
+  gap: 1.25rem;
+}

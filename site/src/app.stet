@@ -1,4 +1,5 @@
 import ./state
+import ./views/closeup { Closeup }
 import ./views/sill { Sill }
 
 view Page() {
@@ -13,5 +14,8 @@ view Page() {
       </div>
     </header>
     <Sill/>
+    if state.chosen is some(pot) {
+      <div class="bench" key={pot.id}><div></div><Closeup pot={pot}/></div>
+    }
   </main>
 }

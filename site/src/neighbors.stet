@@ -89,6 +89,13 @@ pub fn family(leaves: [Leaf], first: Size, hand: Hand, gauge: Gauge) -> Family {
   Family { first, links }
 }
 
+// The same family in a narrower band.
+pub fn Family.starting_at(self, first: Size) -> Family {
+  require @first <= first <= @first + @links.size
+
+  Family { first, links: @links[first - @first..] }
+}
+
 // If no links fork, each spiral leaves the band by exactly one of them.
 pub fn Family.spiral_count(self) -> Size { @links.count(link => link.to < @first) }
 

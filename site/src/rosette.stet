@@ -6,7 +6,14 @@ import ./plant { Plant }
 const rows_held = 7.0
 
 // Positions are in a circle of radius 1. `depth` runs from 0 at birth to 1 when the leaf falls.
-pub data Blade { index: Size, degrees: F64, length: F64, half_width: F64, depth: F64 }
+pub data Blade {
+  index: Size,
+  degrees: F64,
+  length: F64,
+  half_width: F64,
+  depth: F64,
+  opacity: F64 = 1.0,
+}
 
 // The leaves that are still on the plant, oldest first.
 pub data Rosette { blades: List<Blade> }
@@ -14,12 +21,19 @@ pub data Rosette { blades: List<Blade> }
 // The rosette when the tip was at `height`. Any leaves above that aren't born yet.
 pub fn Rosette.new(leaves: [Leaf], height: F64) -> Rosette {
   depths = depths_below(leaves, height)
+  (oldest, its_depth) = depths.last() else return Rosette { blades: [] }
 
-  // A seedling is scaled up, so that it fills the circle too.
-  deepest = max(depths.last()?.1 else 0.0, 0.05)
+  // A seedling that hasn't lost a leaf yet is scaled up, so that it fills the circle too.
+  deepest = if oldest == 0 { its_depth } else { 1.0 }
+
+  // Fine rosettes are packed tight at the heart, and coarse ones open out sooner.
+  mean_bud = (height - F64(leaves[oldest].height)) / max(its_depth * rows_held, 0.01)
+  tightness = 1.45 - 0.6 * min(mean_bud / 3000.0, 1.0)
   Rosette {
     blades: depths.reversed().map(((index, depth)) => {
-      blade(leaves[index], index, depth, (depth + 0.02) / (deepest + 0.02))
+      length = 0.03 + 0.97 * ((depth + 0.02) / (deepest + 0.02)).pow(tightness)
+      half_width = length * min(F64(leaves[index].bud) / 2700.0, 0.34)
+      Blade { index, degrees: F64(leaves[index].angle), length, half_width, depth }
     }),
   }
 }
@@ -29,7 +43,17 @@ pub fn Rosette.of(plant: Plant, week: F64) -> Rosette {
   whole = week.floor().to_int_clamped(0, plant.age())
   from = F64(plant.weeks[whole].tip.height)
   to = F64(plant.weeks[min(whole + 1, plant.age())].tip.height)
-  Rosette(plant.stem.leaves, from + (to - from) * (week - F64(whole)).clamp(0.0, 1.0))
+  part = (week - F64(whole)).clamp(0.0, 1.0)
+  var rosette = Rosette(plant.stem.leaves, from + (to - from) * part)
+
+  // The leaves that fall this week fade away as they go.
+  falling = Rosette(plant.stem.leaves, to).fallen_count()
+  for edit blade in rosette.blades {
+    if blade.index >= falling { break }
+    blade.opacity = max((1.0 - blade.depth) * 15.0, 1.0 - 4.0 * part).clamp(0.0, 1.0)
+  }
+
+  rosette
 }
 
 // The depth of each leaf that has been born and hasn't fallen, newest first.
@@ -46,13 +70,18 @@ fn depths_below(leaves: [Leaf], height: F64) -> List<(Size, F64)> {
   depths
 }
 
-fn blade(leaf: Leaf, index: Size, depth: F64, outwardness: F64) -> Blade {
-  // Fine rosettes are packed tight at the heart, and coarse ones open out sooner.
-  coarseness = (F64(leaf.bud) / 3000.0).clamp(0.0, 1.0)
-  length = 0.03 + 0.97 * outwardness.pow(1.45 - 0.6 * coarseness)
-  breadth = min(F64(leaf.bud) / 2700.0, 0.34)
-  Blade { index, degrees: F64(leaf.angle), length, half_width: length * breadth, depth }
-}
-
 // Leaves fall oldest first, so these are the leaves before this one in the birth order.
 pub fn Rosette.fallen_count(self) -> Size { @blades.first()?.index else 0 }
+
+pub fn Rosette.blade(self, index: Int) -> Blade? { @blades.get(index - @fallen_count()) }
+
+pub data Point { x: F64, y: F64 }
+
+// 0° is straight up, and y runs down the screen, so degrees run clockwise.
+pub fn polar(degrees: F64, radius: F64) -> Point {
+  Point { x: radius * degrees.to_radians().sin(), y: -radius * degrees.to_radians().cos() }
+}
+
+// How far out a leaf is marked, which is in the part of it that younger leaves don't cover.
+pub fn Blade.reach(self) -> F64 { 0.87 * @length }
+pub fn Blade.middle(self) -> Point { polar(@degrees, @reach()) }

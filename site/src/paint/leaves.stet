@@ -54,9 +54,7 @@ pub fn paint_rosette(pen: Pen, rosette: Rosette, look: Look, dome: F64 = 0.0) {
 
 pub fn paint_blade(pen: Pen, blade: Blade, look: Look) {
   pen.save()
-
-  // A leaf fades away just before it falls.
-  pen.global_alpha = ((1.0 - blade.depth) * 40.0).clamp(0.0, 1.0)
+  pen.global_alpha = blade.opacity
   pen.rotate((blade.degrees - 90.0).to_radians())
   paint_shadow(pen, blade, look)
   outline(pen, blade.length, blade.half_width, look.point)
@@ -93,8 +91,9 @@ fn flesh(pen: Pen, blade: Blade, look: Look) -> CanvasGradient {
 fn paint_blush(pen: Pen, blade: Blade, look: Look) {
   strength = look.blush * (0.45 + 0.55 * blade.length)
   gradient = pen.create_linear_gradient(0, 0, blade.length, 0)
-  gradient.add_color_stop(0.76, "rgb(240 130 130 / 0)")
-  gradient.add_color_stop(0.92, "rgb(238 120 130 / {0.6 * strength})")
+  gradient.add_color_stop(0.76, "rgb(250 236 190 / 0)")
+  gradient.add_color_stop(0.87, "rgb(255 218 184 / {0.6 * strength})")
+  gradient.add_color_stop(0.94, "rgb(250 136 136 / {strength})")
   gradient.add_color_stop(1, "rgb(214 50 90 / {min(1.0, 1.4 * strength)})")
   pen.fill_style = gradient
   pen.fill()

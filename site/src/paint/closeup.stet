@@ -1,0 +1,131 @@
+// Paints one plant from above, in three layers: the soil, the leaves, and the lines over them.
+import browser
+import random
+import ../neighbors { Hand, Link }
+import ../pattern { Net }
+import ../rosette { Point, Rosette, polar }
+import ../tracing { Spiral, Tracing }
+import ./leaves { Look, Pen, paint_blade }
+import ./marks { badge, chalk, disc, stroke_edged }
+
+// The canvas runs this far from the middle to each edge, where the longest leaf is 1.
+pub const half_width = 1.1
+
+pub type Showing = everything | one(Hand) | leaves_only
+
+pub data Picture { rosette: Rosette, look: Look, tracing: Tracing, showing: Showing }
+
+// The family with fewer spirals has rank 0. Pink is lost on purple leaves, so those get blue.
+pub fn family_color(rank: Int, look: Look) -> Literal {
+  if rank == 0 { "#ffcf3f" } else if look.hue < 200.0 { "#ff5fa8" } else { "#5fdcff" }
+}
+
+// When one family is shown, each of its spirals has leaves of its own color.
+pub fn paint_leaves(pen: Pen, picture: Picture) {
+  spirals = if picture.showing is :one(hand) { picture.tracing.family(hand) } else { [] }
+  for blade in picture.rosette.blades {
+    owner = spirals.find_where(spiral => spiral.links.any(link => link.from == blade.index))
+    var look = picture.look
+    if owner is some(number) {
+      hue = 20.0 + 360.0 * F64(number) / F64(spirals.size)
+      look = Look { ..look, hue, saturation: 56.0, blush: 0.0 }
+    }
+
+    paint_blade(pen, blade, look)
+  }
+}
+
+// `extent` is how far out from the heart the lines have got, from 0 to 1.
+pub fn paint_lines(pen: Pen, picture: Picture, extent: F64) {
+  shown = Rosette { blades: picture.rosette.blades.filter(blade => blade.length <= extent) }
+  if picture.showing == :leaves_only { return }
+  if picture.tracing is :tangle(net) {
+    paint_tangle(pen, shown, net)
+  } else if picture.showing is :one(hand) {
+    paint_numbered(pen, shown, picture.tracing.family(hand), hand)
+  } else if picture.tracing.ranks().is_empty() {
+    for rank, hand in reverse picture.tracing.hands() {
+      for spiral in picture.tracing.family(hand) {
+        paint_spiral(pen, shown, spiral, hand, family_color(rank, picture.look))
+      }
+    }
+  } else {
+    for number, rank in picture.tracing.ranks() {
+      paint_spiral(
+        pen,
+        shown,
+        rank,
+        :clockwise,
+        family_color(number % 2, picture.look),
+        width: 0.018,
+      )
+    }
+  }
+}
+
+pub fn paint_soil(pen: Pen) {
+  middle = Point { x: 0.0, y: 0.0 }
+  disc(pen, Point { x: 0.02, y: 0.035 }, 0.9, "rgb(0 0 0 / 0.25)")
+  disc(pen, middle, 0.89, "#c8714c")
+  disc(pen, middle, 0.83, "#8f4a30")
+  disc(pen, middle, 0.81, "#33261f")
+  var rng = random.new(7)
+  for _ in 0..420 {
+    at = polar(360.0 * rng.float(), 0.78 * rng.float().sqrt())
+    disc(pen, at, 0.008 + 0.018 * rng.float(), "hsl(28 16% {rng.between(18, 38)}%)")
+  }
+}
+
+// The spirals are numbered, so that anyone can check the count.
+fn paint_numbered(pen: Pen, rosette: Rosette, spirals: [Spiral], hand: Hand) {
+  for spiral in spirals {
+    paint_spiral(pen, rosette, spiral, hand, chalk, width: 0.007)
+  }
+
+  for number, spiral in spirals {
+    outermost = spiral.links.filter_map(link => rosette.blade(link.from)).first() else continue
+    badge(pen, outermost.middle(), number + 1, chalk)
+  }
+}
+
+// An irregular plant's links are drawn as they are, so that its forks and dead ends show.
+fn paint_tangle(pen: Pen, rosette: Rosette, net: Net) {
+  pen.begin_path()
+  for hand in Hand.all {
+    for link in net.family(hand).links { trace_link(pen, rosette, link, hand) }
+  }
+
+  stroke_edged(pen, 0.004, chalk)
+  for blade in rosette.blades { disc(pen, blade.middle(), 0.011, chalk) }
+}
+
+fn paint_spiral(
+  pen: Pen,
+  rosette: Rosette,
+  spiral: Spiral,
+  hand: Hand,
+  color: Str,
+  width: F64 = 0.011,
+) {
+  pen.begin_path()
+
+  // The first link leads out of the pattern, so it isn't drawn.
+  for link in spiral.links[1..] { trace_link(pen, rosette, link, hand) }
+
+  stroke_edged(pen, width, color)
+}
+
+// A link curves round the heart of the rosette, as it does round the stem.
+fn trace_link(pen: Pen, rosette: Rosette, link: Link, hand: Hand) {
+  inner = rosette.blade(link.from) else return
+  outer = rosette.blade(link.to) else return
+  sweep = F64(if hand == :clockwise { link.degrees } else { -link.degrees })
+  steps = 2 + link.degrees.abs() / 5
+  pen.move_to(inner.middle().x, inner.middle().y)
+  for step in 1..=steps {
+    part = F64(step) / F64(steps)
+    point =
+      polar(inner.degrees + sweep * part, inner.reach() + (outer.reach() - inner.reach()) * part)
+    pen.line_to(point.x, point.y)
+  }
+}

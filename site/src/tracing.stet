@@ -1,0 +1,88 @@
+// Turns the links that were counted into spirals to draw.
+import ./crowding { Leaf }
+import ./neighbors { Family, Gauge, Hand, Link }
+import ./pattern { Net, Pattern, band_start, net, pattern_by }
+
+// A spiral's links, from its outer end inward.
+pub data Spiral { links: List<Link> }
+
+pub type Tracing =
+  | nothing
+  // Each leaf's links to its neighbors, which don't line up.
+  | tangle(Net)
+  | spirals(clockwise: List<Spiral>, counterclockwise: List<Spiral>, ranks: List<Spiral>)
+
+// Traces the pattern that these leaves were found to have. Leaves before `fallen` are left out.
+pub fn tracing_of(leaves: [Leaf], pattern: Pattern, fallen: Size) -> Tracing {
+  if pattern == :too_young or leaves.size < 2 { return :nothing }
+  oldest = Int(fallen).clamp(1, leaves.size - 1)
+  if pattern == :irregular { return :tangle(net(leaves, oldest, :plain)) }
+  gauge = Gauge.all.first_where(gauge => pattern_by(leaves, gauge) == pattern) else return :nothing
+  widest = widest_net(leaves, gauge, pattern, oldest)
+  has_ranks = pattern is :spirals(1, 1) | :spirals(2, 2)
+  :spirals(
+    spirals_in(leaves, widest.clockwise),
+    spirals_in(leaves, widest.counterclockwise),
+    if has_ranks { spirals_in(leaves, straight_down(widest)) } else { [] },
+  )
+}
+
+// In ranks and pairs, a step clockwise and then one counterclockwise lead to the leaf straight
+// below. Those lines are what the eye sees, since the spirals are too flat to notice.
+fn straight_down(net: Net) -> Family {
+  first = net.clockwise.first
+  links = net.clockwise.links.map(step => {
+    back = net.counterclockwise.links.get(step.to - first) else return step
+    Link { ..step, to: back.to, degrees: step.degrees - back.degrees, drop: step.drop + back.drop }
+  })
+
+  Family { first, links }
+}
+
+// Widens the band that was counted, for as long as the older leaves keep to the same spirals.
+fn widest_net(leaves: [Leaf], gauge: Gauge, pattern: Pattern, oldest: Size) -> Net {
+  var first = band_start(leaves, gauge)
+  whole = net(leaves, min(oldest, first), gauge)
+  while first > oldest and narrowed(whole, first - 1).pattern() == pattern { first -= 1 }
+
+  narrowed(whole, first)
+}
+
+fn narrowed(whole: Net, first: Size) -> Net {
+  Net {
+    clockwise: whole.clockwise.starting_at(first),
+    counterclockwise: whole.counterclockwise.starting_at(first),
+  }
+}
+
+// The spirals are in the order of their outer ends, going clockwise.
+fn spirals_in(leaves: [Leaf], family: Family) -> List<Spiral> {
+  exits = family.links.filter(link => link.to < family.first)
+  exits.sorted_by(exit => leaves[exit.from].angle).map(exit => follow_inward(family, exit))
+}
+
+fn follow_inward(family: Family, exit: Link) -> Spiral {
+  var links: List<Link> = [exit], latest = exit.from
+  for link in family.links {
+    if link.to != latest { continue }
+    links.push(link)
+    latest = link.from
+  }
+
+  Spiral { links }
+}
+
+pub fn Tracing.family(self, hand: Hand) -> List<Spiral> {
+  :spirals(clockwise, counterclockwise, _) = self else return []
+  if hand == :clockwise { clockwise } else { counterclockwise }
+}
+
+pub fn Tracing.ranks(self) -> List<Spiral> {
+  if self is :spirals(_, _, ranks) { ranks } else { [] }
+}
+
+// The family with fewer spirals comes first, so that it always has the same color.
+pub fn Tracing.hands(self) -> List<Hand> {
+  if self is not :spirals(_, _, _) { return [] }
+  Hand.all.sorted_by(hand => @family(hand).size)
+}

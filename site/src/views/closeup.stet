@@ -1,0 +1,112 @@
+// The chosen plant from above, with buttons that choose which spirals are traced.
+import browser
+import ../garden { Pot }
+import ../paint/closeup { Picture, Showing, family_color, half_width }
+import ../paint/leaves { Look, fresh_pen }
+import ../rosette { Rosette }
+import ../tracing { Tracing, tracing_of }
+import ../words
+
+const tracing_ms = 800.0
+
+pub view Closeup(pot: Pot) {
+  var showing = Showing.everything
+
+  live number = pot.plant.age()
+  live week = pot.plant.weeks[@number]
+  live rosette = Rosette.of(pot.plant, F64(@number))
+  live tracing =
+    tracing_of(pot.plant.stem.leaves[..@week.leaf_count], @week.pattern, @rosette.fallen_count())
+  live picture = Picture {
+    rosette: @rosette,
+    look: Look(pot.plant.genes, pot.care.light),
+    tracing: @tracing,
+    showing: @showing,
+  }
+
+  <figure class="closeup">
+    <figcaption>
+      <strong id="pattern">{words.label(@week.pattern)}</strong>
+      <span id="leaf-count">
+        "Week {@number}, {@week.leaf_count.with_noun("leaf", "leaves")} so far"
+      </span>
+    </figcaption>
+    <div class="layers" role="img" aria-label="{pot.name} from above: {words.label(@week.pattern)}">
+      <Soil/>
+      <Leaves picture={@picture}/>
+      <Lines picture={@picture}/>
+    </div>
+    <Legend tracing={@tracing} look={@picture.look} showing={edit @showing}/>
+  </figure>
+}
+
+view Soil() {
+  <canvas
+    width="900"
+    height="900"
+    on.mount={closeup.paint_soil(fresh_pen(element, half_width) else return)}
+  ></canvas>
+}
+
+view Leaves(picture: Picture) {
+  var canvas: HTMLCanvasElement? = none
+
+  task paint {
+    restart on @canvas, picture
+
+    closeup.paint_leaves(fresh_pen(@canvas else return, half_width) else return, picture)
+  }
+
+  <canvas id="leaves" width="900" height="900" on.mount={@canvas = element}></canvas>
+}
+
+// The lines have a canvas of their own, so they can run outward without the leaves being repainted.
+view Lines(picture: Picture) {
+  var canvas: HTMLCanvasElement? = none
+  var extent = 0.0
+
+  task trace_outward {
+    restart on picture.showing
+
+    @extent = 0.0
+    start = await Window.next_frame()
+    while @extent < 1.0 {
+      now = await Window.next_frame()
+      @extent = min((now - start) / tracing_ms, 1.0)
+    }
+  }
+
+  task paint {
+    restart on @canvas, picture, @extent
+
+    closeup.paint_lines(fresh_pen(@canvas else return, half_width) else return, picture, @extent)
+  }
+
+  <canvas id="lines" width="900" height="900" on.mount={@canvas = element}></canvas>
+}
+
+view Legend(tracing: Tracing, look: Look, edit showing: Showing) {
+  live has_families = tracing is :spirals(_, _, _)
+  live is_all_shown = @showing == :everything or (@showing is :one(_) and not @has_families)
+
+  <div class="legend" role="group" aria-label="What to trace">
+    <button aria-pressed={@is_all_shown} on.click={@showing = :everything}>
+      if not @has_families {
+        "Neighbors"
+      } else if tracing.ranks().is_empty() {
+        "Both"
+      } else {
+        "{tracing.ranks().size} ranks"
+      }
+    </button>
+    for rank, hand in tracing.hands() key rank {
+      <button aria-pressed={@showing == :one(hand)} on.click={@showing = :one(hand)}>
+        <i style.background-color={family_color(rank, look)}></i>
+        "{tracing.family(hand).size} {hand.label}"
+      </button>
+    }
+    <button aria-pressed={@showing == :leaves_only} on.click={@showing = :leaves_only}>
+      "None"
+    </button>
+  </div>
+}

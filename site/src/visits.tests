@@ -1,0 +1,21 @@
+// Steps that the page tests share.
+import test_tabs { BrowserTab, css, open_blank_tab, wait }
+
+// Few frames keep the tests quick, since each one paints the canvases.
+pub fn visit() -> BrowserTab {
+  tab = open_blank_tab()
+  tab.resize(1366, 900)
+  tab.set_frame_rate(4)
+  tab.visit("/")
+  tab
+}
+
+pub fn choose(tab: BrowserTab, name: Str) { tab.click(css(".pot strong", text: name)) }
+
+pub fn text_of(tab: BrowserTab, selector: Str) -> Text { tab.texts(css(selector)).join(" | ") }
+
+pub fn pass_weeks(tab: BrowserTab, count: Int) {
+  for _ in 0..count { tab.click("Next week") }
+
+  wait(3s)
+}
