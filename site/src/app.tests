@@ -1,10 +1,56 @@
-import test_tabs { css, open_tab }
+import test_tabs { css, wait }
+import ./visits { pass_weeks, text_of, visit }
 
 with test_tabs
 
+fn shown_week(tab: test_tabs.BrowserTab) -> Text { text_of(tab, "#leaf-count").cut(',').0 }
+
 test "a first visit has spirals, pairs and ranks on the sill" {
-  tab = open_tab("/")
-  expect tab.texts(css(".pot strong")) == ["Juniper", "Clover", "Button", "Ladder"]
-  expect tab.texts(css(".pot strong + small"))
-    == ["8 + 13 spirals", "3 + 5 spirals", "Pairs", "Two ranks"]
+  tab = visit()
+  expect text_of(tab, ".pot strong") == "Juniper | Clover | Button | Ladder"
+  expect text_of(tab, ".pot strong + small") == "8 + 13 spirals | 3 + 5 spirals | Pairs | Two ranks"
+}
+
+test "every press of Next week counts, however quick, and the seasons turn" {
+  tab = visit()
+  expect shown_week(tab) == "Week 22" and text_of(tab, "#date") == "Summer, year 1"
+  pass_weeks(tab, 4)
+  expect shown_week(tab) == "Week 26" and text_of(tab, "#date") == "Autumn, year 1"
+  tab.reload()
+  expect shown_week(tab) == "Week 26"
+}
+
+test "the weeks pass by themselves until they're paused, but not in a hidden tab" {
+  tab = visit()
+  tab.click("Let it grow")
+  wait(2500ms)
+  expect shown_week(tab) == "Week 25"
+  tab.hide()
+  wait(20s)
+  tab.show()
+  tab.click("Pause")
+  wait(5s)
+  expect shown_week(tab) is "Week 25" | "Week 26"
+}
+
+test "growing stops when every plant has flowered" {
+  set_time_limit(120s)
+  tab = visit()
+  tab.set_reduced_motion(true)
+  tab.click("Let it grow")
+  wait(60s)
+  expect shown_week(tab) == "Week 52" and text_of(tab, "#date") == "Spring, year 2"
+  expect tab.is_disabled("Let it grow") and tab.count(css(".segmented")) == 0
+}
+
+test "two tabs tend the same garden" {
+  (first, second) = (visit(), visit())
+  first.click("Shade")
+  second.click("Sparse")
+  first.click("Next week")
+  second.click("Next week")
+  for tab in [first, second] {
+    expect shown_week(tab) == "Week 24"
+    expect text_of(tab, ".segmented [aria-pressed=true]") == "Sparse | Shade"
+  }
 }

@@ -1,13 +1,23 @@
 // The whole windowsill, which is the one value that the page saves.
 import json { Json }
+import unicode
 import ./care { Care }
 import ./plant { Plant }
 import ./stem { has_grown_from }
 
 pub const pot_count = 8
 
-// `care` is what the plant will get in the weeks to come.
-pub data Pot { id: Int, name: Text, origin: Text, care: Care = Care {}, plant: Plant }
+pub data Pot {
+  id: Int,
+  name: Text,
+  origin: Text,
+  // The garden's week when this was potted.
+  since: Int,
+  // What the plant will get in the weeks to come.
+  care: Care = Care {},
+  plant: Plant,
+}
+
 pub Pot is Json
 
 pub type Garden { pub readonly week: Int, pub readonly sill: List<Pot?>, next_id: Int }
@@ -31,6 +41,12 @@ fn Garden.place_of(self, id: Int) -> Size? { @sill.find_where(place => place?.id
 
 pub fn Garden.has_room(self) -> Bool { @sill.any(place => place is none) }
 
+pub fn Garden.pots(self) -> List<Pot> { @sill.filter_map(place => place) }
+
+pub fn Garden.is_growing(self) -> Bool {
+  @sill.any(place => place is some(pot) and not pot.plant.is_in_flower())
+}
+
 // Puts a plant in the first empty pot, and returns its id.
 pub fn Garden.pot_up(edit self, take plant: Plant, name: Str, origin: Str) -> Int? {
   claim (result is none) == not old @has_room()
@@ -39,13 +55,20 @@ pub fn Garden.pot_up(edit self, take plant: Plant, name: Str, origin: Str) -> In
   place = try @sill.find_where(place => place is none)
   id = @next_id
   @next_id += 1
-  @sill[place] = Pot { id, name, origin, plant }
+  @sill[place] = Pot { id, name, origin, since: @week, plant }
   id
 }
 
 pub fn Garden.set_care(edit self, id: Int, care: Care) {
   place = @place_of(id) else return
   if edit @sill[place] is some(pot) { pot.care = care }
+}
+
+// A blank name is ignored.
+pub fn Garden.rename(edit self, id: Int, name: Str) {
+  place = @place_of(id) else return
+  trimmed = unicode.trim(name)
+  if edit @sill[place] is some(pot) and not trimmed.is_empty() { pot.name = trimmed }
 }
 
 spec fn has_only_grown(now: Pot?, earlier: Pot?) -> Bool {

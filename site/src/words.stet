@@ -1,4 +1,5 @@
 // How the page puts things into words.
+import ./care { Care }
 import ./pattern { Pattern }
 
 pub fn label(pattern: Pattern) -> Text {
@@ -10,4 +11,17 @@ pub fn label(pattern: Pattern) -> Text {
     :spirals(few, many) if few == many => "Whorls of {few}"
     :spirals(few, many) => "{few} + {many} spirals"
   }
+}
+
+// What this care does to what the plant has inherited.
+pub fn effect(care: Care) -> Text {
+  if care == Care {} { return "Buds and speed are just as inherited." }
+  buds = difference(care.water.bud * care.light.bud, "smaller", "larger")
+  speed = difference(care.water.speed * care.light.speed, "slower", "faster")
+  "Buds {buds}, growth {speed}."
+}
+
+fn difference(parts_in_10_000: Int, less: Str, more: Str) -> Text {
+  percent = (parts_in_10_000 + 50) / 100 - 100
+  "{percent.abs()}% {if percent < 0 { less } else { more }}"
 }

@@ -2,6 +2,7 @@
 import browser
 import math { tau }
 import ../garden { Pot }
+import ../plant { lifespan }
 import ../rosette { Rosette }
 import ./leaves { Look, Pen, fresh_pen, paint_rosette }
 
@@ -37,6 +38,24 @@ pub fn paint_potted(canvas: HTMLCanvasElement, pot: Pot, week: F64) {
   pen.translate(0, rim_y - 0.26 * size)
   pen.scale(size, 0.76 * size)
   paint_rosette(pen, Rosette.of(pot.plant, week), Look(pot.plant.genes, pot.care.light), dome: 0.24)
+  if week >= F64(lifespan) { paint_flowers(pen) }
+}
+
+// An arching stalk, hung with coral bells.
+fn paint_flowers(pen: Pen) {
+  pen.begin_path()
+  pen.move_to(0, -0.24)
+  pen.quadratic_curve_to(0, -1.45, 0.62, -1.2)
+  pen.line_width = 0.04
+  pen.stroke_style = "#d9818a"
+  pen.stroke()
+  for (x, y) in [(0.08, -0.93), (0.19, -1.1), (0.33, -1.16), (0.48, -1.15), (0.63, -1.09)] {
+    pen.save()
+    pen.translate(x, 0)
+    oval(pen, y + 0.1, 0.045, 0.06, "#ffd45e")
+    oval(pen, y, 0.07, 0.12, "#f2644f")
+    pen.restore()
+  }
 }
 
 fn paint_pot(pen: Pen, glaze: Glaze) {

@@ -1,5 +1,6 @@
 // The chosen plant from above, with buttons that choose which spirals are traced.
 import browser
+import ../clock
 import ../garden { Pot }
 import ../paint/closeup { Picture, Showing, family_color, half_width }
 import ../paint/leaves { Look, fresh_pen }
@@ -14,11 +15,10 @@ pub view Closeup(pot: Pot) {
 
   live number = pot.plant.age()
   live week = pot.plant.weeks[@number]
-  live rosette = Rosette.of(pot.plant, F64(@number))
-  live tracing =
-    tracing_of(pot.plant.stem.leaves[..@week.leaf_count], @week.pattern, @rosette.fallen_count())
+  live fallen = Rosette.of(pot.plant, F64(@number)).fallen_count()
+  live tracing = tracing_of(pot.plant.stem.leaves[..@week.leaf_count], @week.pattern, @fallen)
   live picture = Picture {
-    rosette: @rosette,
+    rosette: Rosette.of(pot.plant, clock.shown_age(pot)),
     look: Look(pot.plant.genes, pot.care.light),
     tracing: @tracing,
     showing: @showing,
@@ -68,7 +68,7 @@ view Lines(picture: Picture) {
   task trace_outward {
     restart on picture.showing
 
-    @extent = 0.0
+    @extent = if clock.is_motion_reduced() { 1.0 } else { 0.0 }
     start = await Window.next_frame()
     while @extent < 1.0 {
       now = await Window.next_frame()

@@ -8,6 +8,18 @@
   box-shadow: 0 8px 14px -8px rgb(60 40 10 / 0.5);
 }
 
+.outdoors {
+  position: absolute;
+  width: 100%;
+  height: calc(100% - 4.3rem);
+  object-fit: cover;
+  object-position: 70% bottom;
+}
+
+@media (prefers-color-scheme: dark) {
+  .outdoors { filter: brightness(0.5) saturate(1.2) }
+}
+
 .sill {
   position: relative;
   display: grid;

@@ -1,12 +1,15 @@
 // The window, and the row of pots in front of it.
 import browser
 import ../garden { Pot }
+import ../paint/outdoors
 import ../paint/pots
+import ../clock
 import ../state
 import ../words
 
 pub view Sill() {
   <section class="window" aria-label="The windowsill">
+    <Outdoors/>
     <ul class="sill">
       for i, place in state.garden.sill key i {
         <li>
@@ -17,13 +20,33 @@ pub view Sill() {
   </section>
 }
 
-view Potted(pot: Pot) {
+view Outdoors() {
   var canvas: HTMLCanvasElement? = none
 
   task paint {
-    restart on @canvas, pot
+    restart on @canvas, state.garden.week
 
-    pots.paint_potted(@canvas else return, pot, F64(pot.plant.age()))
+    outdoors.paint(@canvas else return, state.garden.week)
+  }
+
+  <canvas
+    class="outdoors"
+    width="1600"
+    height="190"
+    aria-hidden="true"
+    on.mount={@canvas = element}
+  ></canvas>
+}
+
+view Potted(pot: Pot) {
+  var canvas: HTMLCanvasElement? = none
+
+  live age = clock.shown_age(pot)
+
+  task paint {
+    restart on @canvas, pot, @age
+
+    pots.paint_potted(@canvas else return, pot, @age)
   }
 
   <button

@@ -1,0 +1,21 @@
+.tending { display: grid; grid-template-columns: minmax(0, 1fr); gap: 0.8rem }
+.tending > div { display: grid; grid-template-columns: minmax(0, 1fr); gap: 0.3rem }
+
+h3 { margin: 0; font-size: 1rem }
+p { margin: 0 }
+
+.name {
+  width: 100%;
+  height: auto;
+  padding: 0;
+  border: 0;
+  border-bottom: 1px dashed var(--border);
+  border-radius: 0;
+  background: none;
+  box-shadow: none;
+  font: 600 1.6rem var(--font-heading);
+}
+
+.segmented { display: flex; width: 100% }
+.segmented button { flex: 1; padding-inline: 0.3rem }
+.segmented button[aria-pressed="true"] { background: var(--primary); color: var(--primary-foreground) }

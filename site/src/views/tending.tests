@@ -1,0 +1,42 @@
+import test_tabs { css }
+import ../visits { choose, pass_weeks, text_of, visit }
+
+with test_tabs
+
+test "care belongs to one plant, says what it does, and outlasts a reload" {
+  tab = visit()
+  choose(tab, "Clover")
+  expect text_of(tab, ".genes dd") == "5 of 9 | 7 of 9" and tab.count(css(".dots .filled")) == 12
+  expect text_of(tab, "#effect") == "Buds and speed are just as inherited."
+  tab.click("Generous")
+  tab.click("Full sun")
+
+  // 106% of 78% is 83%, and 130% of 94% is 122%.
+  expect text_of(tab, "#effect") == "Buds 17% smaller, growth 22% faster."
+  choose(tab, "Button")
+  expect text_of(tab, ".segmented [aria-pressed=true]") == "Steady | Bright"
+  tab.reload()
+  choose(tab, "Clover")
+  expect text_of(tab, ".segmented [aria-pressed=true]") == "Generous | Full sun"
+}
+
+test "full sun turns two ranks into pairs, but only as the weeks pass" {
+  tab = visit()
+  choose(tab, "Ladder")
+  tab.click("Full sun")
+  expect text_of(tab, "#pattern") == "Two ranks"
+  pass_weeks(tab, 5)
+  expect text_of(tab, "#pattern") == "Pairs"
+  expect text_of(tab, ".pot[aria-pressed=true] small") == "Pairs"
+}
+
+test "a plant can be renamed, but not to nothing" {
+  tab = visit()
+  tab.type("Name", "  Old Faithful ")
+  expect tab.texts(css(".pot strong"))[0] == "Old Faithful"
+  tab.type("Name", " ")
+  tab.click("Steady")
+  expect tab.value("Name") == "Old Faithful"
+  choose(tab, "Clover")
+  expect tab.value("Name") == "Clover"
+}
