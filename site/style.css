@@ -41,3 +41,5 @@ h1, h2, h3 { font-family: var(--font-heading) }
   align-items: start;
   gap: 1.25rem;
 }
+
+.notes { display: grid; grid-template-columns: minmax(0, 1fr); gap: 0.8rem }

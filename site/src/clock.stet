@@ -25,6 +25,8 @@ pub fn next_week() {
 
 pub fn toggle() { @is_running = not @is_running }
 
+pub fn pause() { @is_running = false }
+
 task catch_up {
   run while @lag > 0.0
 

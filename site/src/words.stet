@@ -13,6 +13,11 @@ pub fn label(pattern: Pattern) -> Text {
   }
 }
 
+// A label that fits in a narrow space.
+pub fn short_label(pattern: Pattern) -> Text {
+  if pattern is :spirals(few, many) { "{few}+{many}" } else { "" }
+}
+
 // What this care does to what the plant has inherited.
 pub fn effect(care: Care) -> Text {
   if care == Care {} { return "Buds and speed are just as inherited." }

@@ -10,16 +10,18 @@ import ../words
 
 const tracing_ms = 800.0
 
-pub view Closeup(pot: Pot) {
+// `past_week` is an earlier week to show in place of today.
+pub view Closeup(pot: Pot, past_week: Size?) {
   var showing = Showing.everything
 
-  live number = pot.plant.age()
+  live number = min(past_week else pot.plant.age(), pot.plant.age())
+  live is_today = @number == pot.plant.age()
   live week = pot.plant.weeks[@number]
   live fallen = Rosette.of(pot.plant, F64(@number)).fallen_count()
   live tracing = tracing_of(pot.plant.stem.leaves[..@week.leaf_count], @week.pattern, @fallen)
   live picture = Picture {
-    rosette: Rosette.of(pot.plant, clock.shown_age(pot)),
-    look: Look(pot.plant.genes, pot.care.light),
+    rosette: Rosette.of(pot.plant, if @is_today { clock.shown_age(pot) } else { F64(@number) }),
+    look: Look(pot.plant.genes, if @is_today { pot.care.light } else { @week.care.light }),
     tracing: @tracing,
     showing: @showing,
   }
