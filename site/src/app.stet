@@ -1,12 +1,9 @@
 import icons { Icon }
 import ./clock
-import ./garden { Pot }
 import ./season { season_of }
 import ./state
-import ./views/closeup { Closeup }
+import ./views/bench { Bench }
 import ./views/sill { Sill }
-import ./views/story { Story }
-import ./views/tending { Tending }
 
 view Page() {
   <main class="room">
@@ -20,30 +17,6 @@ view Page() {
     <Sill/>
     if state.chosen is some(pot) { <Bench key={pot.id} pot={pot}/> }
   </main>
-}
-
-// The chosen plant, lifted down from the sill for a closer look.
-view Bench(pot: Pot) {
-  var past_week: Size? = none
-
-  task return_to_today {
-    restart on state.garden.week
-
-    @past_week = none
-  }
-
-  fn look_at(week: Size) {
-    clock.pause()
-    @past_week = week
-  }
-
-  <div class="bench">
-    <Tending pot={pot}/>
-    <Closeup pot={pot} past_week={@past_week}/>
-    <div class="notes">
-      <Story weeks={pot.plant.weeks} shown={@past_week else pot.plant.age()} on.look={look_at(value)}/>
-    </div>
-  </div>
 }
 
 view TimeControls() {

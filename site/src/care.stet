@@ -12,11 +12,12 @@ pub table Water | label: Str | bud: Int | speed: Int {
 
 pub Water is Json
 
-pub table Light | label: Str | phrase: Str | bud: Int | speed: Int {
-  shade | "Shade" | "shade" | 130 | 108
-  bright | "Bright" | "bright light" | 100 | 100
-  full_sun | "Full sun" | "full sun" | 78 | 94
+pub table Light | label: Str | phrase: Str    | bud: Int | speed: Int {
+  shade         | "Shade"    | "shade"        | 130      | 108
+  bright        | "Bright"   | "bright light" | 100      | 100
+  full_sun      | "Full sun" | "full sun"     | 78       | 94
 }
+
 pub Light is Json
 
 pub data Care { water: Water = :steady, light: Light = :bright }

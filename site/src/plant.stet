@@ -18,7 +18,7 @@ pub type Plant {
   pub readonly weeks: List<Week>,
 }
   claim 1 <= @weeks.size <= lifespan + 1
-  claim every week in @weeks { week.leaf_count <= @stem.leaves.size }
+  claim every week in @weeks { 1 <= week.leaf_count <= @stem.leaves.size }
   claim every method { has_grown_from(@stem.leaves, old @stem.leaves) }
 
 pub Plant is Json
@@ -40,6 +40,10 @@ fn potted(genes: Genes, take stem: Stem) -> Plant {
 pub fn Plant.age(self) -> Size { @weeks.size - 1 }
 pub fn Plant.pattern(self) -> Pattern { @weeks[@age()].pattern }
 pub fn Plant.is_in_flower(self) -> Bool { @age() == lifespan }
+
+pub fn Plant.birth_week(self, leaf: Size) -> Size {
+  @weeks.partition_point(week => week.leaf_count <= leaf)
+}
 
 pub fn Plant.grow_week(edit self, care: Care) {
   claim has_grown_from(@stem.leaves, old @stem.leaves) and @genes == old @genes

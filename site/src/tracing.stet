@@ -86,3 +86,16 @@ pub fn Tracing.hands(self) -> List<Hand> {
   if self is not :spirals(_, _, _) { return [] }
   Hand.all.sorted_by(hand => @family(hand).size)
 }
+
+// The older leaves that this one is linked to in the tracing.
+pub fn Tracing.neighbors_of(self, leaf: Size) -> List<Size> {
+  Hand.all.filter_map(hand => {
+    links = if self is :tangle(net) {
+      net.family(hand).links
+    } else {
+      @family(hand).flat_map(spiral => spiral.links)
+    }
+
+    links.first_where(link => link.from == leaf)?.to
+  })
+}

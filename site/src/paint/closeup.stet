@@ -5,7 +5,7 @@ import ../neighbors { Hand, Link }
 import ../pattern { Net }
 import ../rosette { Point, Rosette, polar }
 import ../tracing { Spiral, Tracing }
-import ./leaves { Look, Pen, paint_blade }
+import ./leaves { Look, Pen, paint_blade, trace_blade }
 import ./marks { badge, chalk, disc, stroke_edged }
 
 // The canvas runs this far from the middle to each edge, where the longest leaf is 1.
@@ -61,6 +61,22 @@ pub fn paint_lines(pen: Pen, picture: Picture, extent: F64) {
       )
     }
   }
+}
+
+// Outlines a leaf, and marks it and its older neighbors with their numbers in the birth order.
+pub fn paint_picked(pen: Pen, picture: Picture, leaf: Size) {
+  blade = picture.rosette.blade(leaf) else return
+  trace_blade(pen, blade, picture.look)
+  pen.fill_style = "rgb(255 250 240 / 0.3)"
+  pen.fill()
+  stroke_edged(pen, 0.008, chalk)
+  for neighbor in picture.tracing.neighbors_of(leaf) {
+    if picture.rosette.blade(neighbor) is some(older) {
+      badge(pen, older.middle(), neighbor + 1, "#c5d3c8")
+    }
+  }
+
+  badge(pen, blade.middle(), leaf + 1, chalk, radius: 0.056)
 }
 
 pub fn paint_soil(pen: Pen) {

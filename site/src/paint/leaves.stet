@@ -68,6 +68,14 @@ pub fn paint_blade(pen: Pen, blade: Blade, look: Look) {
   pen.restore()
 }
 
+// Makes a leaf's outline the pen's path.
+pub fn trace_blade(pen: Pen, blade: Blade, look: Look) {
+  pen.save()
+  pen.rotate((blade.degrees - 90.0).to_radians())
+  outline(pen, blade.length, blade.half_width, look.point)
+  pen.restore()
+}
+
 // Two faint, larger outlines make a soft shadow, far more cheaply than the canvas's own blur.
 fn paint_shadow(pen: Pen, blade: Blade, look: Look) {
   pen.fill_style = "hsl({look.hue} 50% 8% / 0.14)"

@@ -4,39 +4,49 @@ import ../clock
 import ../garden { Pot }
 import ../paint/closeup { Picture, Showing, family_color, half_width }
 import ../paint/leaves { Look, fresh_pen }
-import ../rosette { Rosette }
+import ../rosette { Point, Rosette }
 import ../tracing { Tracing, tracing_of }
 import ../words
 
 const tracing_ms = 800.0
 
-// `past_week` is an earlier week to show in place of today.
-pub view Closeup(pot: Pot, past_week: Size?) {
+// `number` is the week to show, and `picked` is a leaf to point out.
+pub view Closeup(pot: Pot, number: Size, picked: Size?, on.pick: Size?) {
   var showing = Showing.everything
 
-  live number = min(past_week else pot.plant.age(), pot.plant.age())
-  live is_today = @number == pot.plant.age()
-  live week = pot.plant.weeks[@number]
-  live fallen = Rosette.of(pot.plant, F64(@number)).fallen_count()
+  live is_today = number == pot.plant.age()
+  live week = pot.plant.weeks[number]
+  live fallen = Rosette.of(pot.plant, F64(number)).fallen_count()
   live tracing = tracing_of(pot.plant.stem.leaves[..@week.leaf_count], @week.pattern, @fallen)
   live picture = Picture {
-    rosette: Rosette.of(pot.plant, if @is_today { clock.shown_age(pot) } else { F64(@number) }),
+    rosette: Rosette.of(pot.plant, if @is_today { clock.shown_age(pot) } else { F64(number) }),
     look: Look(pot.plant.genes, if @is_today { pot.care.light } else { @week.care.light }),
     tracing: @tracing,
     showing: @showing,
+  }
+
+  fn tap(event: PointerEvent) {
+    point = Point {
+      x: (2.0 * event.x / event.width - 1.0) * half_width,
+      y: (2.0 * event.y / event.height - 1.0) * half_width,
+    }
+
+    leaf = @picture.rosette.leaf_at(point)
+    on.pick(if leaf == picked { none } else { leaf })
   }
 
   <figure class="closeup">
     <figcaption>
       <strong id="pattern">{words.label(@week.pattern)}</strong>
       <span id="leaf-count">
-        "Week {@number}, {@week.leaf_count.with_noun("leaf", "leaves")} so far"
+        "Week {number}, {@week.leaf_count.with_noun("leaf", "leaves")} so far"
       </span>
     </figcaption>
-    <div class="layers" role="img" aria-label="{pot.name} from above: {words.label(@week.pattern)}">
+    // The leaf card's buttons pick leaves from the keyboard.
+    <div class="layers" role="presentation" on.click={tap(event)}>
       <Soil/>
-      <Leaves picture={@picture}/>
-      <Lines picture={@picture}/>
+      <Leaves picture={@picture} label="{pot.name} from above: {words.label(@week.pattern)}"/>
+      <Lines picture={@picture} picked={picked}/>
     </div>
     <Legend tracing={@tracing} look={@picture.look} showing={edit @showing}/>
   </figure>
@@ -50,7 +60,7 @@ view Soil() {
   ></canvas>
 }
 
-view Leaves(picture: Picture) {
+view Leaves(picture: Picture, label: Str) {
   var canvas: HTMLCanvasElement? = none
 
   task paint {
@@ -59,11 +69,18 @@ view Leaves(picture: Picture) {
     closeup.paint_leaves(fresh_pen(@canvas else return, half_width) else return, picture)
   }
 
-  <canvas id="leaves" width="900" height="900" on.mount={@canvas = element}></canvas>
+  <canvas
+    id="leaves"
+    role="img"
+    aria-label={label}
+    width="900"
+    height="900"
+    on.mount={@canvas = element}
+  ></canvas>
 }
 
 // The lines have a canvas of their own, so they can run outward without the leaves being repainted.
-view Lines(picture: Picture) {
+view Lines(picture: Picture, picked: Size?) {
   var canvas: HTMLCanvasElement? = none
   var extent = 0.0
 
@@ -79,9 +96,11 @@ view Lines(picture: Picture) {
   }
 
   task paint {
-    restart on @canvas, picture, @extent
+    restart on @canvas, picture, picked, @extent
 
-    closeup.paint_lines(fresh_pen(@canvas else return, half_width) else return, picture, @extent)
+    pen = fresh_pen(@canvas else return, half_width) else return
+    closeup.paint_lines(pen, picture, @extent)
+    if picked is some(leaf) { closeup.paint_picked(pen, picture, leaf) }
   }
 
   <canvas id="lines" width="900" height="900" on.mount={@canvas = element}></canvas>

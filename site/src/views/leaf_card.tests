@@ -1,0 +1,42 @@
+import test_tabs { BrowserTab, css }
+import ../visits { choose, text_of, visit }
+
+with test_tabs
+
+// `x` and `y` are fractions of the picture's size.
+fn tap_picture(tab: BrowserTab, x: F64, y: F64) {
+  size = tab.bounding_box(css(".layers")).width
+  tab.point_at(css(".layers"), x * size, y * size)
+  tab.pointer_down()
+  tab.pointer_up()
+}
+
+// Juniper's three newest leaves are at 14°, 101° and 325°.
+test "the card starts at the newest leaf, and shows it in the gap that it took" {
+  tab = visit()
+  expect text_of(tab, ".leaf-card h3") == "Leaf 277, from week 22"
+    and tab.is_disabled("Younger leaf")
+  expect text_of(tab, "#birth")
+    == "It took the least crowded of 360 places, 136° round from leaf 276."
+  tab.click("Older leaf")
+  expect text_of(tab, "#birth")
+    == "It took the least crowded of 360 places, 87° round from leaf 275."
+
+  // The white bud is just below three o'clock.
+  size = tab.bounding_box(css("#tip")).width
+  expect tab.color_at(css("#tip"), 0.711 * size, 0.541 * size).b == 240
+}
+
+test "a leaf keeps its number as the weeks go by, and can't be picked before its birth" {
+  tab = visit()
+  tap_picture(tab, 0.68, 0.31)
+  expect text_of(tab, ".leaf-card h3") == "Leaf 198, from week 16"
+  tab.type("Week to look at", "15")
+  expect text_of(tab, ".leaf-card h3") == "Leaf 191, from week 15"
+  tab.click("Next week")
+  expect text_of(tab, ".leaf-card h3") == "Leaf 198, from week 16"
+  tap_picture(tab, 0.02, 0.02)
+  expect text_of(tab, ".leaf-card h3").ends_with("from week 23")
+  choose(tab, "Ladder")
+  expect text_of(tab, "#birth").contains("180° round")
+}
