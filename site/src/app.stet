@@ -1,8 +1,11 @@
 import icons { Icon }
+import widgets/dialog
+import widgets/toasts
 import ./clock
 import ./season { season_of }
 import ./state
 import ./views/bench { Bench }
+import ./views/seeds { SeedDialog }
 import ./views/sill { Sill }
 
 view Page() {
@@ -15,7 +18,14 @@ view Page() {
       <TimeControls/>
     </header>
     <Sill/>
-    if state.chosen is some(pot) { <Bench key={pot.id} pot={pot}/> }
+    if state.chosen is some(pot) {
+      <Bench key={pot.id} pot={pot}/>
+    } else {
+      <p class="empty">"The sill is bare. Tap a pot to sow a seed."</p>
+    }
+    <SeedDialog/>
+    <dialog.ConfirmDialog/>
+    <toasts.ToastList/>
   </main>
 }
 

@@ -1,11 +1,15 @@
 // The whole windowsill, which is the one value that the page saves.
 import json { Json }
+import random
 import unicode
 import ./care { Care }
+import ./genes { Genes, cross, from_packet }
+import ./names { fresh_name }
 import ./plant { Plant }
 import ./stem { has_grown_from }
 
 pub const pot_count = 8
+const seeds_offered = 3
 
 pub data Pot {
   id: Int,
@@ -47,16 +51,47 @@ pub fn Garden.is_growing(self) -> Bool {
   @sill.any(place => place is some(pot) and not pot.plant.is_in_flower())
 }
 
-// Puts a plant in the first empty pot, and returns its id.
-pub fn Garden.pot_up(edit self, take plant: Plant, name: Str, origin: Str) -> Int? {
+// Puts a plant in the pot at `wanted` if that's empty, or else in the first that is. Returns its
+// id.
+pub fn Garden.pot_up(edit self, take plant: Plant, origin: Str, wanted: Size = 0) -> Int? {
   claim (result is none) == not old @has_room()
   claim every i in 0..pot_count { old @sill[i] is none or identical(@sill[i], old @sill[i]) }
 
-  place = try @sill.find_where(place => place is none)
+  first_empty = try @sill.find_where(place => place is none)
+  place = if wanted < pot_count and @sill[wanted] is none { wanted } else { first_empty }
   id = @next_id
   @next_id += 1
+  name = fresh_name(id, @pots().map(pot => pot.name))
   @sill[place] = Pot { id, name, origin, since: @week, plant }
   id
+}
+
+pub fn Garden.give_away(edit self, id: Int) {
+  claim every i in 0..pot_count {
+    (old @sill[i])?.id == id or identical(@sill[i], old @sill[i])
+  }
+
+  place = @place_of(id) else return
+  @sill[place] = none
+}
+
+// The seeds on offer change with each week and each sowing, but not by asking again.
+fn Garden.luck(self, source: Int) -> random.Rng { random.stream(@week * 1000 + @next_id, source) }
+
+pub fn Garden.packet(self) -> List<Genes> {
+  var rng = @luck(0)
+  List.filled_by(seeds_offered, _ => from_packet(edit rng))
+}
+
+// The grown plants that this one can be crossed with.
+pub fn Garden.partners(self, pot: Pot) -> List<Pot> {
+  if not pot.plant.is_grown() { return [] }
+  @pots().filter(other => other.id != pot.id and other.plant.is_grown())
+}
+
+pub fn Garden.seed_pod(self, a: Pot, b: Pot) -> List<Genes> {
+  var rng = @luck(min(a.id, b.id) * 1000 + max(a.id, b.id))
+  List.filled_by(seeds_offered, _ => cross(a.plant.genes, b.plant.genes, edit rng))
 }
 
 pub fn Garden.set_care(edit self, id: Int, care: Care) {

@@ -10,6 +10,9 @@ import ./stem { Stem, has_grown_from }
 // After a year a plant flowers, and then it stays as it is.
 pub const lifespan = 52
 
+// From this age a plant can be crossed, and its fallen leaves will root.
+pub const weeks_to_grow_up = 6
+
 const seedling_bud = 4000
 
 pub type Plant {
@@ -39,6 +42,7 @@ fn potted(genes: Genes, take stem: Stem) -> Plant {
 
 pub fn Plant.age(self) -> Size { @weeks.size - 1 }
 pub fn Plant.pattern(self) -> Pattern { @weeks[@age()].pattern }
+pub fn Plant.is_grown(self) -> Bool { @age() >= weeks_to_grow_up }
 pub fn Plant.is_in_flower(self) -> Bool { @age() == lifespan }
 
 pub fn Plant.birth_week(self, leaf: Size) -> Size {

@@ -20,6 +20,8 @@ pub fn first_garden() -> Garden {
 }
 
 fn sow(edit garden: Garden, name: Str, genes: Genes) -> Int {
-  garden.pot_up(Plant.from_seed(genes), name, "A gift from a neighbor")
+  id = garden.pot_up(Plant.from_seed(genes), "A gift from a neighbor")
     else panic("the starters don't fit on the sill")
+  garden.rename(id, name)
+  id
 }

@@ -2,6 +2,8 @@
 import storage
 import ./care { Care }
 import ./garden { Garden, Pot }
+import ./genes { Genes }
+import ./plant { Plant }
 import ./starters
 
 live saved = storage.slot("windowsill", starters.first_garden())
@@ -19,3 +21,11 @@ pub fn pass_week() { @saved.change(it => it.pass_week()) }
 pub fn set_care(id: Int, care: Care) { @saved.change(it => it.set_care(id, care)) }
 
 pub fn rename(id: Int, name: Str) { @saved.change(it => it.rename(id, name)) }
+
+// Returns false if the sill is full. Otherwise the new plant becomes the chosen one.
+pub fn sow(genes: Genes, origin: Str, wanted: Size) -> Bool {
+  @chosen_id = @saved.change(it => it.pot_up(Plant.from_seed(genes), origin, wanted: wanted)) else return false
+  true
+}
+
+pub fn give_away(id: Int) { @saved.change(it => it.give_away(id)) }

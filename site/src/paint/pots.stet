@@ -2,9 +2,10 @@
 import browser
 import math { tau }
 import ../garden { Pot }
+import ../genes { Genes }
 import ../plant { lifespan }
-import ../rosette { Rosette }
-import ./leaves { Look, Pen, fresh_pen, paint_rosette }
+import ../rosette { Blade, Rosette }
+import ./leaves { Look, Pen, fresh_pen, paint_blade, paint_rosette }
 
 data Glaze { hue: Int, saturation: Int, lightness: Int }
 
@@ -39,6 +40,16 @@ pub fn paint_potted(canvas: HTMLCanvasElement, pot: Pot, week: F64) {
   pen.scale(size, 0.76 * size)
   paint_rosette(pen, Rosette.of(pot.plant, week), Look(pot.plant.genes, pot.care.light), dome: 0.24)
   if week >= F64(lifespan) { paint_flowers(pen) }
+}
+
+// A sprig of three leaves, which shows a seed's looks and gives nothing away about its pattern.
+pub fn paint_sprig(canvas: HTMLCanvasElement, genes: Genes) {
+  pen = fresh_pen(canvas, 0.56) else return
+  pen.translate(0, 0.48)
+  for (degrees, length) in [(-33.0, 0.8), (33.0, 0.8), (0.0, 1.0)] {
+    blade = Blade { index: 0, degrees, length, half_width: 0.24 * length, depth: 0.0 }
+    paint_blade(pen, blade, Look(genes, :full_sun))
+  }
 }
 
 // An arching stalk, hung with coral bells.

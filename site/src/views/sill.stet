@@ -6,6 +6,7 @@ import ../paint/pots
 import ../clock
 import ../state
 import ../words
+import ./seeds
 
 pub view Sill() {
   <section class="window" aria-label="The windowsill">
@@ -13,7 +14,7 @@ pub view Sill() {
     <ul class="sill">
       for i, place in state.garden.sill key i {
         <li>
-          if place is some(pot) { <Potted pot={pot}/> } else { <EmptyPot/> }
+          if place is some(pot) { <Potted pot={pot}/> } else { <EmptyPot place={i}/> }
         </li>
       }
     </ul>
@@ -62,14 +63,14 @@ view Potted(pot: Pot) {
   </button>
 }
 
-view EmptyPot() {
-  <button class="plain pot vacant">
+view EmptyPot(place: Size) {
+  <button class="plain pot vacant" aria-label="Sow a seed in pot {place + 1}" on.click={seeds.open_packet(place)}>
     <canvas
       width="320"
       height="320"
       aria-hidden="true"
       on.mount={pots.paint_empty_pot(element)}
     ></canvas>
-    <span class="tag"><small>"Empty"</small></span>
+    <span class="tag"><small>"+ Sow a seed"</small></span>
   </button>
 }

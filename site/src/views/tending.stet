@@ -3,6 +3,7 @@ import ../care { Care, Light, Water }
 import ../garden { Pot }
 import ../state
 import ../words
+import ./breeding { Breeding }
 import ./gene_bars { GeneBars }
 
 pub view Tending(pot: Pot) {
@@ -19,6 +20,7 @@ pub view Tending(pot: Pot) {
     } else {
       <CareControls id={pot.id} care={pot.care}/>
     }
+    <Breeding pot={pot}/>
   </section>
 }
 

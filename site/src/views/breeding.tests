@@ -1,0 +1,88 @@
+import test_tabs { BrowserTab, css }
+import ../visits { choose, pass_weeks, text_of, visit }
+
+with test_tabs
+
+fn names(tab: BrowserTab) -> Text { text_of(tab, ".pot strong") }
+
+fn sow_from_packet(tab: BrowserTab, pot: Int) {
+  tab.click("Sow a seed in pot {pot}")
+  tab.click("Sow seed 1")
+}
+
+fn give_away(tab: BrowserTab) {
+  tab.click("Give away")
+  tab.click("Give it away")
+}
+
+test "the seed that's chosen from a cross is the one that's sown" {
+  tab = visit()
+  tab.click("Cross with another")
+  expect text_of(tab, ".partners strong") == "Clover | Button | Ladder"
+  with_clover = tab.texts(css(".seeds dd"))
+
+  // Juniper's speed is 9 and Clover's is 7.
+  expect [1, 3, 5].all(i => with_clover[i] is "6 of 9" | "7 of 9" | "8 of 9" | "9 of 9")
+  tab.click(css(".partners strong", text: "Button"))
+  with_button = tab.texts(css(".seeds dd"))
+  expect with_button != with_clover
+  tab.click("Sow seed 2")
+  expect tab.texts(css(".genes dd")) == with_button[2..4]
+  expect text_of(tab, "#origin") == "A seedling of Juniper and Button"
+  expect text_of(tab, "#leaf-count") == "Week 0, 2 leaves so far"
+  expect text_of(tab, "#pattern") == "Too young to count"
+}
+
+test "canceling sows nothing, and the same seeds are there until the next week" {
+  tab = visit()
+  tab.click("Let it grow")
+  tab.click("Sow a seed in pot 7")
+  offered = text_of(tab, ".seeds dd")
+  tab.press("escape")
+  tab.click("Sow a seed in pot 7")
+  expect text_of(tab, ".seeds dd") == offered
+  tab.click("Cancel")
+  expect names(tab) == "Juniper | Clover | Button | Ladder" and tab.is_visible("Let it grow")
+  tab.click("Next week")
+  tab.click("Sow a seed in pot 7")
+  expect text_of(tab, ".seeds dd") != offered
+}
+
+test "a seedling grows in the pot that was tapped, and can be crossed at six weeks" {
+  tab = visit()
+  tab.set_reduced_motion(true)
+  sow_from_packet(tab, 7)
+  expect text_of(tab, ".sill li:nth-child(7) strong") == "Olive"
+  pass_weeks(tab, 5)
+  expect tab.is_disabled("Cross with another")
+  expect text_of(tab, "#breeding-hint") == "It can be bred when it's 6 weeks old."
+  pass_weeks(tab, 1)
+  expect not tab.is_disabled("Cross with another")
+}
+
+test "a full sill says so, even if another tab filled it while a seed was being chosen" {
+  (tab, other) = (visit(), visit())
+  tab.click("Cross with another")
+  for pot in 5..=8 { sow_from_packet(other, pot) }
+  full = names(other)
+  tab.click("Sow seed 1")
+  expect names(tab) == full and tab.is_disabled("Cross with another")
+  expect tab.has_text(css(".toast"), "The sill is full.")
+}
+
+test "giving away asks first, and a bare sill can be sown again" {
+  tab = visit()
+  choose(tab, "Button")
+  tab.click("Give away")
+  tab.click("Keep it")
+  expect names(tab) == "Juniper | Clover | Button | Ladder"
+  give_away(tab)
+  expect names(tab) == "Juniper | Clover | Ladder"
+  for _ in 0..2 { give_away(tab) }
+  expect text_of(tab, "#breeding-hint") == "A cross needs a second plant that's 6 weeks old."
+  give_away(tab)
+  tab.reload()
+  expect tab.is_visible("The sill is bare. Tap a pot to sow a seed.")
+  sow_from_packet(tab, 1)
+  expect names(tab) == "Olive"
+}
