@@ -6,6 +6,9 @@
   --font-heading: "Iowan Old Style", "Palatino Linotype", Palatino, Georgia, serif;
   --radius: 10px;
   --paper: light-dark(#f6efe2, #1c1f1c);
+  --secondary: light-dark(#eadfc8, #30352f);
+  --muted: light-dark(#eee4d0, #282c28);
+  --border: light-dark(#dccfb4, #3c423b);
   --frame: light-dark(#fffaf0, #4a4840);
   --wood: light-dark(#dfc39a, #6d5639);
   --wood-edge: light-dark(#c9a677, #54412a);

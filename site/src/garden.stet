@@ -6,6 +6,7 @@ import ./care { Care }
 import ./genes { Genes, cross, from_packet }
 import ./names { fresh_name }
 import ./plant { Plant }
+import ./rosette { Rosette }
 import ./stem { has_grown_from }
 
 pub const pot_count = 8
@@ -20,9 +21,25 @@ pub data Pot {
   // What the plant will get in the weeks to come.
   care: Care = Care {},
   plant: Plant,
+  // The fallen leaves that have been rooted.
+  rooted: List<Size> = [],
 }
 
 pub Pot is Json
+
+pub fn Pot.fallen_count(self) -> Size { Rosette.of(@plant, F64(@plant.age())).fallen_count() }
+
+// The leaf that fell last, of those that haven't been rooted.
+pub fn Pot.leaf_to_root(self) -> Size? {
+  claim if result is some(leaf) { not @rooted.has(leaf) }
+
+  if not @plant.is_grown() { return none }
+  for leaf in reverse 0..@fallen_count() {
+    if not @rooted.has(leaf) { return leaf }
+  }
+
+  none
+}
 
 pub type Garden { pub readonly week: Int, pub readonly sill: List<Pot?>, next_id: Int }
   claim @sill.size == pot_count
@@ -64,6 +81,17 @@ pub fn Garden.pot_up(edit self, take plant: Plant, origin: Str, wanted: Size = 0
   name = fresh_name(id, @pots().map(pot => pot.name))
   @sill[place] = Pot { id, name, origin, since: @week, plant }
   id
+}
+
+// Pots a fallen leaf of this plant, and returns the cutting's id.
+pub fn Garden.root_leaf(edit self, id: Int) -> Int? {
+  place = try @place_of(id)
+  parent = try @sill[place]
+  leaf = try parent.leaf_to_root()
+  cutting = Plant.from_leaf(parent.plant.genes, parent.plant.stem.leaves[leaf].bud)
+  cutting_id = try @pot_up(cutting, "Rooted from leaf {leaf + 1} of {parent.name}")
+  if edit @sill[place] is some(pot) { pot.rooted.push(leaf) }
+  cutting_id
 }
 
 pub fn Garden.give_away(edit self, id: Int) {

@@ -37,3 +37,16 @@ test "only two different plants of six weeks or more can be crossed" {
   for _ in 0..5 { garden.pass_week() }
   expect garden.pots().map(pot => garden.partners(pot).map(other => other.id)) == [[2], [1], []]
 }
+
+test "each fallen leaf roots once, newest first, and isn't used up when there's no room" {
+  var garden = Garden()
+  _ = garden.pot_up(seedling(), "")
+  for _ in 0..5 { garden.pass_week() }
+  expect garden.root_leaf(1) is none
+  for _ in 0..7 { garden.pass_week() }
+  fallen = garden.pots()[0].fallen_count()
+  for id in 2..=8 { expect garden.root_leaf(1) == id }
+  expect garden.root_leaf(1) is none
+  expect garden.pots()[0].rooted == List.filled_by(7, i => fallen - 1 - i)
+  expect garden.pots().all(pot => pot.plant.genes == seedling().genes)
+}

@@ -23,7 +23,7 @@ pub fn Rosette.new(leaves: [Leaf], height: F64) -> Rosette {
   depths = depths_below(leaves, height)
   (oldest, its_depth) = depths.last() else return Rosette { blades: [] }
 
-  // A seedling that hasn't lost a leaf yet is scaled up, so that it fills the circle too.
+  // The oldest leaf is the longest, even on a seedling whose leaves are all near the tip.
   deepest = if oldest == 0 { its_depth } else { 1.0 }
 
   // Fine rosettes are packed tight at the heart, and coarse ones open out sooner.
@@ -46,10 +46,13 @@ pub fn Rosette.of(plant: Plant, week: F64) -> Rosette {
   part = (week - F64(whole)).clamp(0.0, 1.0)
   var rosette = Rosette(plant.stem.leaves, from + (to - from) * part)
 
-  // The leaves that fall this week fade away as they go.
+  // A young plant is small, and the leaves that fall this week fade away as they go.
+  size = 1.0 - 0.68 * (-week / 3.5).exp()
   falling = Rosette(plant.stem.leaves, to).fallen_count()
   for edit blade in rosette.blades {
-    if blade.index >= falling { break }
+    blade.length *= size
+    blade.half_width *= size
+    if blade.index >= falling { continue }
     blade.opacity = max((1.0 - blade.depth) * 15.0, 1.0 - 4.0 * part).clamp(0.0, 1.0)
   }
 

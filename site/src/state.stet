@@ -24,8 +24,13 @@ pub fn rename(id: Int, name: Str) { @saved.change(it => it.rename(id, name)) }
 
 // Returns false if the sill is full. Otherwise the new plant becomes the chosen one.
 pub fn sow(genes: Genes, origin: Str, wanted: Size) -> Bool {
-  @chosen_id = @saved.change(it => it.pot_up(Plant.from_seed(genes), origin, wanted: wanted)) else return false
+  @chosen_id =
+    @saved.change(it => it.pot_up(Plant.from_seed(genes), origin, wanted: wanted)) else return false
   true
+}
+
+pub fn root_leaf(id: Int) {
+  @chosen_id = @saved.change(it => it.root_leaf(id)) else return
 }
 
 pub fn give_away(id: Int) { @saved.change(it => it.give_away(id)) }

@@ -35,11 +35,27 @@ pub fn paint_empty_pot(canvas: HTMLCanvasElement) {
 pub fn paint_potted(canvas: HTMLCanvasElement, pot: Pot, week: F64) {
   pen = fresh_pen(canvas, 1.0) else return
   paint_pot(pen, glazes[pot.id.floor_mod(glazes.size)])
-  size = 0.92 - 0.62 * (-week / 6.0).exp()
-  pen.translate(0, rim_y - 0.26 * size)
-  pen.scale(size, 0.76 * size)
-  paint_rosette(pen, Rosette.of(pot.plant, week), Look(pot.plant.genes, pot.care.light), dome: 0.24)
+  look = Look(pot.plant.genes, pot.care.light)
+  if pot.leaf_to_root() is not none { paint_fallen_leaf(pen, look) }
+
+  // The rosette rises out of the pot as it grows, and is tilted toward the room.
+  lift = 1.0 - (-week / 4.0).exp()
+  pen.translate(0, rim_y - 0.23 * lift)
+  pen.scale(0.92, 0.7)
+  paint_rosette(pen, Rosette.of(pot.plant, week), look, dome: 0.24 * lift)
   if week >= F64(lifespan) { paint_flowers(pen) }
+}
+
+fn paint_fallen_leaf(pen: Pen, look: Look) {
+  pen.save()
+  pen.translate(0.36, 0.96)
+  pen.scale(1.0, 0.7)
+  paint_blade(
+    pen,
+    Blade { index: 0, degrees: 72.0, length: 0.5, half_width: 0.13, depth: 1.0 },
+    look,
+  )
+  pen.restore()
 }
 
 // A sprig of three leaves, which shows a seed's looks and gives nothing away about its pattern.

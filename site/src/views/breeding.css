@@ -2,4 +2,3 @@
 .breeding button { justify-content: start; width: 100% }
 
 h3 { margin: 0; font-size: 1rem }
-small:empty { display: none }

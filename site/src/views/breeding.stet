@@ -9,12 +9,16 @@ import ./seeds
 
 pub view Breeding(pot: Pot) {
   live has_room = state.garden.has_room()
+  live has_leaf = pot.leaf_to_root() is not none
   live has_partner = not state.garden.partners(pot).is_empty()
 
   <div class="breeding">
     <h3>"Breed"</h3>
     <button disabled={not @has_room or not @has_partner} on.click={seeds.open_cross(pot.id)}>
       <Icon name={icons.flower_2}/>"Cross with another"
+    </button>
+    <button disabled={not @has_room or not @has_leaf} on.click={state.root_leaf(pot.id)}>
+      <Icon name={icons.leaf}/>"Root a fallen leaf"
     </button>
     <small id="breeding-hint" class="muted">
       if not pot.plant.is_grown() {
@@ -23,6 +27,10 @@ pub view Breeding(pot: Pot) {
         "The sill is full. Give a plant away to make room."
       } else if not @has_partner {
         "A cross needs a second plant that's {weeks_to_grow_up} weeks old."
+      } else if not @has_leaf {
+        "It has no fallen leaf to root just now."
+      } else {
+        "A cutting has the same genes but a different start, so it may find a different pattern."
       }
     </small>
     <button class="ghost" on.click={ask_to_give_away(pot.id, pot.name)}>

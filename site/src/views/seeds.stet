@@ -47,7 +47,9 @@ pub view SeedDialog() {
 
 view Packet() {
   <h2>"A packet from the shop"</h2>
-  <p class="muted">"Shop seeds are a mixed lot. For the smallest buds or the slowest and fastest growth, cross your own plants."</p>
+  <p class="muted">
+    "Shop seeds are a mixed lot. For the smallest buds or the slowest and fastest growth, cross your own plants."
+  </p>
   <Seeds seeds={state.garden.packet()} origin="From a shop's packet"/>
 }
 
@@ -71,7 +73,10 @@ view Cross(parent: Pot) {
     "A seed falls between its parents, or one step beyond. There's a new pod each week."
   </p>
   if @partner is some(partner) {
-    <Seeds seeds={state.garden.seed_pod(parent, partner)} origin="A seedling of {parent.name} and {partner.name}"/>
+    <Seeds
+      seeds={state.garden.seed_pod(parent, partner)}
+      origin="A seedling of {parent.name} and {partner.name}"
+    />
   }
 }
 
@@ -79,7 +84,12 @@ view Seeds(seeds: [Genes], origin: Str) {
   <ul class="seeds">
     for i, genes in seeds key (i, genes) {
       <li>
-        <canvas width="200" height="200" aria-hidden="true" on.mount={paint_sprig(element, genes)}></canvas>
+        <canvas
+          width="200"
+          height="200"
+          aria-hidden="true"
+          on.mount={paint_sprig(element, genes)}
+        ></canvas>
         <GeneBars genes={genes}/>
         <button class="primary" on.click={sow(genes, origin)}>"Sow seed {i + 1}"</button>
       </li>

@@ -64,7 +64,11 @@ view Potted(pot: Pot) {
 }
 
 view EmptyPot(place: Size) {
-  <button class="plain pot vacant" aria-label="Sow a seed in pot {place + 1}" on.click={seeds.open_packet(place)}>
+  <button
+    class="plain pot vacant"
+    aria-label="Sow a seed in pot {place + 1}"
+    on.click={seeds.open_packet(place)}
+  >
     <canvas
       width="320"
       height="320"
