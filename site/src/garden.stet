@@ -2,6 +2,7 @@
 import json { Json }
 import random
 import unicode
+import ./almanac { Almanac }
 import ./care { Care }
 import ./genes { Genes, cross, from_packet }
 import ./names { fresh_name }
@@ -41,13 +42,18 @@ pub fn Pot.leaf_to_root(self) -> Size? {
   none
 }
 
-pub type Garden { pub readonly week: Int, pub readonly sill: List<Pot?>, next_id: Int }
+pub type Garden {
+  pub readonly week: Int,
+  pub readonly sill: List<Pot?>,
+  pub readonly almanac: Almanac,
+  next_id: Int,
+}
   claim @sill.size == pot_count
 
 pub Garden is Json
 
 pub fn Garden.new() -> Garden {
-  Garden { week: 0, sill: List.filled_by(pot_count, _ => none), next_id: 1 }
+  Garden { week: 0, sill: List.filled_by(pot_count, _ => none), almanac: Almanac(), next_id: 1 }
 }
 
 pub fn Garden.pot(self, id: Int) -> read Pot? {
@@ -145,6 +151,9 @@ pub fn Garden.pass_week(edit self) {
 
   @week += 1
   for i in 0..pot_count {
-    if edit @sill[i] is some(pot) { pot.plant.grow_week(pot.care) }
+    if edit @sill[i] is some(pot) {
+      pot.plant.grow_week(pot.care)
+      @almanac.record(pot.plant, pot.name)
+    }
   }
 }

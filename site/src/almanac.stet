@@ -1,0 +1,71 @@
+// The patterns that have been grown on this sill. Each keeps a portrait, even once its plant has
+// gone.
+import json { Json }
+import ./care { Light }
+import ./catalog { entry_for }
+import ./crowding { Leaf }
+import ./genes { Genes }
+import ./pattern { Pattern }
+import ./plant { Plant }
+import ./rosette { Rosette }
+
+// A count that a plant only passes through doesn't go in.
+pub const weeks_to_hold = 3
+
+pub data Specimen {
+  pattern: Pattern,
+  name: Text,
+  genes: Genes,
+  light: Light,
+  weeks_held: Int,
+  // The leaves that were on the plant, oldest first.
+  leaves: List<Leaf>,
+}
+
+pub Specimen is Json
+
+pub type Almanac { pub readonly specimens: List<Specimen> = [] }
+pub Almanac is Json
+
+pub fn Almanac.new() -> Almanac { Almanac {} }
+
+pub fn Almanac.specimen(self, pattern: Pattern) -> read Specimen? {
+  @specimens.first_where(specimen => specimen.pattern == pattern)
+}
+
+// The counts that the catalog doesn't list.
+pub fn Almanac.oddities(self) -> List<Specimen> {
+  @specimens.filter(specimen => entry_for(specimen.pattern) is none)
+}
+
+pub fn Almanac.found_count(self) -> Int { @specimens.size - @oddities().size }
+
+// The portrait is of the plant that has held a pattern longest, since more of its leaves show it.
+pub fn Almanac.record(edit self, plant: Plant, name: Str) {
+  claim @specimens.size >= old @specimens.size
+  claim every i in 0..old @specimens.size { @specimens[i].pattern == (old @specimens)[i].pattern }
+  claim if plant.pattern() is not :spirals(_, _) { identical(self, old self) }
+
+  held = weeks_held(plant)
+  if plant.pattern() is not :spirals(_, _) or held < weeks_to_hold { return }
+  if @specimens.find_where(specimen => specimen.pattern == plant.pattern()) is some(at) {
+    if held > @specimens[at].weeks_held { @specimens[at] = portrait(plant, name, held) }
+  } else {
+    @specimens.push(portrait(plant, name, held))
+  }
+}
+
+fn weeks_held(plant: Plant) -> Int {
+  plant.age() - (plant.weeks.find_last_where(week => week.pattern != plant.pattern()) else 0)
+}
+
+fn portrait(plant: Plant, name: Str, weeks_held: Int) -> Specimen {
+  Specimen {
+    pattern: plant.pattern(),
+    name,
+    genes: plant.genes,
+    light: plant.weeks[plant.age()].care.light,
+    weeks_held,
+    leaves: plant.stem.leaves[Rosette.of(plant, F64(plant.age())).fallen_count()..],
+  }
+}
