@@ -1,9 +1,11 @@
 import icons { Icon }
 import widgets/dialog
 import widgets/toasts
+import ./catalog { catalog }
 import ./clock
 import ./season { season_of }
 import ./state
+import ./views/almanac { AlmanacDialog }
 import ./views/bench { Bench }
 import ./views/seeds { SeedDialog }
 import ./views/sill { Sill }
@@ -13,9 +15,11 @@ view Page() {
     <header class="top">
       <hgroup>
         <h1>"Spirals on the Windowsill"</h1>
-        <p>"Every new leaf takes the roomiest gap. The spirals follow from that."</p>
+        <p>
+          "Every new leaf takes the roomiest gap. Tend and cross your succulents to find the rare spirals."
+        </p>
       </hgroup>
-      <TimeControls/>
+      <div class="row"><AlmanacButton/><TimeControls/></div>
     </header>
     <Sill/>
     if state.chosen is some(pot) {
@@ -27,6 +31,21 @@ view Page() {
     <dialog.ConfirmDialog/>
     <toasts.ToastList/>
   </main>
+}
+
+view AlmanacButton() {
+  var is_open = false
+
+  <button
+    id="almanac"
+    on.click={
+      clock.pause()
+      @is_open = true
+    }
+  >
+    <Icon name={icons.book_open}/>"Almanac: {state.garden.almanac.found_count()} of {catalog.size}"
+  </button>
+  if @is_open { <AlmanacDialog on.close={@is_open = false}/> }
 }
 
 view TimeControls() {

@@ -2,8 +2,8 @@
 import ./pattern { Pattern }
 
 pub table Series | title: Str          | about: Str {
-  whorled        | "Ranks and whorls"  | "The leaves stand in straight rows, and both families have the same count."
-  fibonacci      | "Fibonacci"         | "Each count is the sum of the two before. The leaves settle near 137.5° apart."
+  whorled        | "Ranks and whorls"  | "The leaves stand in rows, and both families have the same count."
+  fibonacci      | "Fibonacci"         | "Each count is the sum of the two before. As they climb, new leaves tend toward 137.5° apart."
   doubled        | "Doubled Fibonacci" | "A slow tip keeps its leaves in pairs, and so every count is doubled."
   lucas          | "Lucas"             | "The same sums from a different start: 1, 3, 4, 7, 11. They're scarce in the wild, too."
 }

@@ -2,7 +2,7 @@
 import json { Json }
 import random
 import unicode
-import ./almanac { Almanac }
+import ./almanac { Almanac, Specimen }
 import ./care { Care }
 import ./genes { Genes, cross, from_packet }
 import ./names { fresh_name }
@@ -146,9 +146,11 @@ spec fn has_only_grown(now: Pot?, earlier: Pot?) -> Bool {
   after.id == before.id and has_grown_from(after.plant.stem.leaves, before.plant.stem.leaves)
 }
 
-pub fn Garden.pass_week(edit self) {
+// Returns the specimens that are new to the almanac.
+pub fn Garden.pass_week(edit self) -> ignorable List<Specimen> {
   claim every i in 0..pot_count { has_only_grown(@sill[i], old @sill[i]) }
 
+  known = @almanac.specimens.size
   @week += 1
   for i in 0..pot_count {
     if edit @sill[i] is some(pot) {
@@ -156,4 +158,6 @@ pub fn Garden.pass_week(edit self) {
       @almanac.record(pot.plant, pot.name)
     }
   }
+
+  @almanac.specimens[known..]
 }

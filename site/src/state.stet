@@ -1,10 +1,12 @@
 // What the page knows: the saved garden, and which plant is being looked at.
 import storage
+import widgets/toasts
 import ./care { Care }
 import ./garden { Garden, Pot }
 import ./genes { Genes }
 import ./plant { Plant }
 import ./starters
+import ./words
 
 live saved = storage.slot("windowsill", starters.first_garden())
 pub live garden: Garden = @saved.value
@@ -16,7 +18,14 @@ pub live chosen: Pot? = @garden.pot(@chosen_id) else @garden.pots().first()
 
 pub fn choose(id: Int) { @chosen_id = id }
 
-pub fn pass_week() { @saved.change(it => it.pass_week()) }
+pub fn pass_week() {
+  for specimen in @saved.change(it => it.pass_week()) {
+    toasts.show(
+      "New in the almanac: {words.label(specimen.pattern)}, grown by {specimen.name}.",
+      kind: :success,
+    )
+  }
+}
 
 pub fn set_care(id: Int, care: Care) { @saved.change(it => it.set_care(id, care)) }
 
