@@ -40,6 +40,7 @@ test "growing stops when every plant has flowered" {
   tab.click("Let it grow")
   wait(60s)
   expect shown_week(tab) == "Week 52" and text_of(tab, "#date") == "Spring, year 2"
+  expect text_of(tab, "#pattern") == "8 + 13 spirals"
   expect tab.is_disabled("Let it grow") and tab.count(css(".segmented")) == 0
 }
 

@@ -13,7 +13,7 @@ pub fn first_garden() -> Garden {
   for _ in 0..10 { garden.pass_week() }
 
   // This gives the first plant that people see a story to tell.
-  garden.set_care(juniper, Care { light: :full_sun })
+  garden.set_care(juniper, Care { water: :generous, light: :full_sun })
   for _ in 0..12 { garden.pass_week() }
 
   garden

@@ -33,19 +33,19 @@ test "the seed that's chosen from a cross is the one that's sown" {
   expect text_of(tab, "#pattern") == "Too young to count"
 }
 
-// Juniper's tip is at 46,812, and leaf 165, at 43,536, is the newest that's seven buds of 468 below
+// Juniper's tip is at 48,820, and leaf 205, at 45,324, is the newest that's seven buds of 496 below
 // it.
 test "a fallen leaf becomes a cutting with the same genes, and the next is another leaf" {
   tab = visit()
   tab.click("Root a fallen leaf")
-  expect text_of(tab, "#origin") == "Rooted from leaf 165 of Juniper"
+  expect text_of(tab, "#origin") == "Rooted from leaf 205 of Juniper"
   expect text_of(tab, ".genes dd") == "2 of 9 | 9 of 9"
   expect text_of(tab, "#leaf-count") == "Week 0, 1 leaf so far"
   expect tab.is_disabled("Root a fallen leaf")
   choose(tab, "Juniper")
-  expect text_of(tab, "#leaf-count") == "Week 22, 277 leaves so far"
+  expect text_of(tab, "#leaf-count") == "Week 22, 297 leaves so far"
   tab.click("Root a fallen leaf")
-  expect text_of(tab, "#origin") == "Rooted from leaf 164 of Juniper"
+  expect text_of(tab, "#origin") == "Rooted from leaf 204 of Juniper"
 }
 
 test "canceling sows nothing, and the same seeds are there until the next week" {

@@ -11,30 +11,32 @@ fn tap_picture(tab: BrowserTab, x: F64, y: F64) {
   tab.pointer_up()
 }
 
-// Juniper's three newest leaves are at 14°, 101° and 325°.
+// Juniper's three newest leaves are at 326°, 188° and 51°.
 test "the card starts at the newest leaf, and shows it in the gap that it took" {
   tab = visit()
-  expect text_of(tab, ".leaf-card h3") == "Leaf 277, from week 22"
+  expect text_of(tab, ".leaf-card h3") == "Leaf 297, from week 22"
     and tab.is_disabled("Younger leaf")
   expect text_of(tab, "#birth")
-    == "It took the least crowded of 360 places, 136° round from leaf 276."
+    == "It took the least crowded of 360 places, 137° round from leaf 296."
   tab.click("Older leaf")
   expect text_of(tab, "#birth")
-    == "It took the least crowded of 360 places, 87° round from leaf 275."
+    == "It took the least crowded of 360 places, 138° round from leaf 295."
 
-  // The white bud is just below three o'clock.
+  // The white bud is just past six o'clock.
   size = tab.bounding_box(css("#tip")).width
-  expect tab.color_at(css("#tip"), 0.711 * size, 0.541 * size).b == 240
+  expect tab.color_at(css("#tip"), 0.47 * size, 0.713 * size).b == 240
 }
 
 test "a leaf keeps its number as the weeks go by, and can't be picked before its birth" {
   tab = visit()
-  tap_picture(tab, 0.68, 0.31)
-  expect text_of(tab, ".leaf-card h3") == "Leaf 198, from week 16"
+
+  // Leaf 243 is at 296°, and its middle is 0.45 of the way out.
+  tap_picture(tab, 0.32, 0.41)
+  expect text_of(tab, ".leaf-card h3") == "Leaf 243, from week 19"
   tab.type("Week to look at", "15")
-  expect text_of(tab, ".leaf-card h3") == "Leaf 191, from week 15"
+  expect text_of(tab, ".leaf-card h3") == "Leaf 199, from week 15"
   tab.click("Next week")
-  expect text_of(tab, ".leaf-card h3") == "Leaf 198, from week 16"
+  expect text_of(tab, ".leaf-card h3") == "Leaf 243, from week 19"
   tap_picture(tab, 0.02, 0.02)
   expect text_of(tab, ".leaf-card h3").ends_with("from week 23")
   choose(tab, "Ladder")

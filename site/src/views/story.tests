@@ -7,7 +7,7 @@ test "tapping a plant shows the week when care changed its pattern, and the week
   tab = visit()
   expect text_of(tab, ".turn h3") == "Care changed its pattern in week 12"
   expect text_of(tab, ".turn p")
-    == "The change to full sun in week 11 gave it 8 + 13 spirals."
+    == "The change to generous water and full sun in week 11 gave it 8 + 13 spirals."
       + " A twin that was kept on the old care had 5 + 8 spirals that week."
   tab.click("See week 11")
   expect text_of(tab, "#pattern") == "5 + 8 spirals" and tab.value("Week to look at") == "11"
