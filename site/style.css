@@ -6,6 +6,7 @@
   --font-heading: "Iowan Old Style", "Palatino Linotype", Palatino, Georgia, serif;
   --radius: 10px;
   --paper: light-dark(#f6efe2, #1c1f1c);
+  --primary-text: light-dark(#24523f, #8fcbb0);
   --secondary: light-dark(#eadfc8, #30352f);
   --muted: light-dark(#eee4d0, #282c28);
   --border: light-dark(#dccfb4, #3c423b);
@@ -38,11 +39,27 @@ h1, h2, h3 { font-family: var(--font-heading) }
 .top h1 { margin: 0; font-size: 1.6rem }
 .top hgroup p { margin: 0; color: var(--muted-foreground) }
 
-.bench {
-  display: grid;
-  grid-template-columns: minmax(0, 17rem) minmax(0, 1fr) minmax(0, 23rem);
-  align-items: start;
-  gap: 1.25rem;
-}
+.controls { display: flex; align-items: center; gap: 0.5rem; white-space: nowrap }
+.controls .run { min-width: 7.6rem }
 
-.notes { display: grid; grid-template-columns: minmax(0, 1fr); gap: 0.8rem }
+/* On a phone the page is long, so the buttons that pass time stay within reach. */
+@media (width < 46rem) {
+  .room { padding-bottom: 5rem }
+  .top h1 { font-size: 1.35rem }
+  .top hgroup p { font-size: 0.85rem }
+
+  .controls {
+    position: fixed;
+    inset: auto 0 0;
+    z-index: 1;
+    gap: 0.35rem;
+    padding: 0.55rem 0.75rem;
+    border-top: 1px solid var(--border);
+    background: var(--paper);
+  }
+
+  .controls .run { min-width: 5.5rem }
+  .controls > button { flex: auto; padding-inline: 0.4rem; font-size: 0.85rem }
+  .controls > button svg, #date { display: none }
+  .toasts { --toasts-inset: auto 0.75rem 4.25rem auto }
+}

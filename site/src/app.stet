@@ -3,12 +3,19 @@ import widgets/dialog
 import widgets/toasts
 import ./catalog { catalog }
 import ./clock
-import ./season { season_of }
+import ./season { season_of, year_of }
 import ./state
 import ./views/almanac { AlmanacDialog }
 import ./views/bench { Bench }
 import ./views/seeds { SeedDialog }
 import ./views/sill { Sill }
+
+var is_almanac_open = false
+
+fn open_almanac() {
+  clock.pause()
+  @is_almanac_open = true
+}
 
 view Page() {
   <main class="room">
@@ -19,7 +26,7 @@ view Page() {
           "Every new leaf takes the roomiest gap. Tend and cross your succulents to find the rare spirals."
         </p>
       </hgroup>
-      <div class="row"><AlmanacButton/><TimeControls/></div>
+      <Controls/>
     </header>
     <Sill/>
     if state.chosen is some(pot) {
@@ -27,33 +34,23 @@ view Page() {
     } else {
       <p class="empty">"The sill is bare. Tap a pot to sow a seed."</p>
     }
+    if @is_almanac_open { <AlmanacDialog on.close={@is_almanac_open = false}/> }
     <SeedDialog/>
     <dialog.ConfirmDialog/>
     <toasts.ToastList/>
   </main>
 }
 
-view AlmanacButton() {
-  var is_open = false
+view Controls() {
+  live week = state.garden.week
 
-  <button
-    id="almanac"
-    on.click={
-      clock.pause()
-      @is_open = true
-    }
-  >
-    <Icon name={icons.book_open}/>"Almanac: {state.garden.almanac.found_count()} of {catalog.size}"
-  </button>
-  if @is_open { <AlmanacDialog on.close={@is_open = false}/> }
-}
-
-view TimeControls() {
-  <div class="row">
-    <span id="date" class="muted">
-      "{season_of(state.garden.week).label}, year {state.garden.week / 52 + 1}"
-    </span>
-    <button disabled={not state.garden.is_growing()} on.click={clock.toggle()}>
+  <div class="controls">
+    <span id="date" class="muted">"{season_of(@week).label}, year {year_of(@week)}"</span>
+    <button on.click={open_almanac()}>
+      <Icon name={icons.book_open}/>
+      "Almanac: {state.garden.almanac.found_count()} of {catalog.size}"
+    </button>
+    <button class="run" disabled={not state.garden.is_growing()} on.click={clock.toggle()}>
       if clock.is_running {
         <Icon name={icons.pause}/>"Pause"
       } else {

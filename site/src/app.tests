@@ -55,3 +55,11 @@ test "two tabs tend the same garden" {
     expect text_of(tab, ".segmented [aria-pressed=true]") == "Sparse | Shade"
   }
 }
+
+test "the page fits a small phone, with Next week in reach" {
+  tab = visit()
+  tab.resize(each(340, 800), 700)
+  expect not tab.overflows_horizontally(css("html"))
+  button = tab.bounding_box("Next week")
+  expect button.y + button.height <= 700.0 and not tab.overflows_horizontally(css(".controls"))
+}

@@ -9,3 +9,5 @@ pub table Season | label: Str | sky: Str | haze: Str | far_hills: Str | near_hil
 }
 
 pub fn season_of(week: Int) -> Season { Season.all[week.floor_mod(52) / 13] }
+
+pub fn year_of(week: Int) -> Int { week / 52 + 1 }

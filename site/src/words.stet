@@ -1,5 +1,6 @@
 // How the page puts things into words.
 import ./care { Care }
+import ./catalog { entry_for }
 import ./pattern { Pattern }
 
 pub fn label(pattern: Pattern) -> Text {
@@ -10,6 +11,19 @@ pub fn label(pattern: Pattern) -> Text {
     :spirals(2, 2) => "Pairs"
     :spirals(few, many) if few == many => "Whorls of {few}"
     :spirals(few, many) => "{few} + {many} spirals"
+  }
+}
+
+// What kind of pattern this is, and how hard it is to come by.
+pub fn kind(pattern: Pattern) -> Text {
+  if entry_for(pattern) is some(entry) {
+    return "{entry.series.title}, {entry.rarity.label.lower_ascii()}"
+  }
+
+  match pattern {
+    :too_young => "It needs a dozen leaves"
+    :irregular => "Its youngest leaves don't line up in spirals"
+    :spirals(_, _) => "An oddity"
   }
 }
 

@@ -22,9 +22,10 @@ figcaption {
   color: #c5d3c8;
 }
 
+#kind { flex-basis: 100% }
 figcaption strong { color: #fffaf0; font: 600 1.5rem var(--font-heading) }
 
-.layers { display: grid; cursor: pointer; width: min(100%, max(24rem, 100dvh - 26rem)) }
+.layers { display: grid; cursor: pointer; width: min(100%, max(22rem, 100dvh - 27.5rem)) }
 .layers canvas { grid-area: 1 / 1; width: 100% }
 
 .legend { display: flex; flex-wrap: wrap; justify-content: center; gap: 0.35rem }
@@ -37,6 +38,11 @@ figcaption strong { color: #fffaf0; font: 600 1.5rem var(--font-heading) }
   box-shadow: none;
   color: inherit;
   font-size: 0.85rem;
+}
+
+@media (width < 46rem) {
+  .legend { gap: 0.25rem }
+  .legend button { gap: 0.25rem; padding-inline: 0.45rem; font-size: 0.75rem }
 }
 
 .legend button:hover { background: rgb(255 250 240 / 0.12) }

@@ -41,6 +41,7 @@ pub view Closeup(pot: Pot, number: Size, picked: Size?, on.pick: Size?) {
       <span id="leaf-count">
         "Week {number}, {@week.leaf_count.with_noun("leaf", "leaves")} so far"
       </span>
+      <span id="kind">{words.kind(@week.pattern)}</span>
     </figcaption>
     // The leaf card's buttons pick leaves from the keyboard.
     <div class="layers" role="presentation" on.click={tap(event)}>

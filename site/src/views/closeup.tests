@@ -34,6 +34,7 @@ test "the picture has as many spirals as the label says" {
   wait(2s)
   expect text_of(tab, "#pattern") == "8 + 13 spirals"
   expect text_of(tab, ".legend button") == "Both | 8 clockwise | 13 counterclockwise | None"
+  expect text_of(tab, "#kind") == "Fibonacci, uncommon"
   expect lines_crossed(tab, is_gold) == 8
   tab.click("13 counterclockwise")
   wait(2s)

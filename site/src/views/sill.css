@@ -4,7 +4,7 @@
   border: 8px solid var(--frame);
   border-bottom: 0;
   border-radius: 18px 18px 6px 6px;
-  background: #bfe0ea;
+  background: var(--wood-edge);
   box-shadow: 0 8px 14px -8px rgb(60 40 10 / 0.5);
 }
 
@@ -13,7 +13,7 @@
   width: 100%;
   height: calc(100% - 4.3rem);
   object-fit: cover;
-  object-position: 70% bottom;
+  object-position: 63% bottom;
 }
 
 @media (prefers-color-scheme: dark) {
@@ -58,16 +58,20 @@
   height: 2.3rem;
   margin: 0.35rem 0 0.25rem;
   border-radius: 6px;
-  background: #fffaf0;
-  color: #3b3226;
+  background: light-dark(#fffaf0, #2c2a24);
+  color: light-dark(#3b3226, #f1e9d8);
   line-height: 1.15;
   text-align: center;
 }
 
 .tag > * { overflow: hidden; color: inherit; text-overflow: ellipsis; white-space: nowrap }
 .tag strong { font-family: var(--font-heading) }
-.pot[aria-pressed="true"] .tag { background: #24523f; color: #fffaf0 }
-.vacant .tag { background: rgb(255 250 240 / 0.6) }
+.pot[aria-pressed="true"] .tag {
+  background: light-dark(#24523f, #a5d8bf);
+  color: light-dark(#fffaf0, #14231b);
+}
+
+.vacant .tag { background: light-dark(rgb(255 250 240 / 0.6), rgb(44 42 36 / 0.5)) }
 
 @media (width < 50rem) {
   .sill { grid-template-columns: repeat(4, minmax(0, 1fr)) }

@@ -56,6 +56,7 @@ input {
   height: 2.1rem;
   margin: 0;
   appearance: none;
+  border-radius: 0;
   background: none;
   cursor: ew-resize;
 }
@@ -68,6 +69,7 @@ input::-webkit-slider-thumb {
   height: 2.1rem;
   margin: 0;
   appearance: none;
+  box-shadow: none;
   border: 1px solid #fffaf0;
   border-radius: 4px;
   background: #24523f;
