@@ -7,8 +7,8 @@
   --radius: 10px;
   --paper: light-dark(#f6efe2, #1c1f1c);
   --primary-text: light-dark(#24523f, #8fcbb0);
-  --secondary: light-dark(#eadfc8, #30352f);
-  --muted: light-dark(#eee4d0, #282c28);
+  --secondary: light-dark(#ede3ce, #30352f);
+  --muted: light-dark(#f0e7d5, #282c28);
   --border: light-dark(#dccfb4, #3c423b);
   --frame: light-dark(#fffaf0, #4a4840);
   --wood: light-dark(#dfc39a, #6d5639);

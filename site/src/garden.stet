@@ -49,6 +49,12 @@ pub type Garden {
   next_id: Int,
 }
   claim @sill.size == pot_count
+  // Whatever is done on the sill, a plant that stays on it has only grown.
+  claim every method {
+    every i in 0..pot_count {
+      @sill[i] is none or old @sill[i] is none or has_only_grown(@sill[i], old @sill[i])
+    }
+  }
 
 pub Garden is Json
 

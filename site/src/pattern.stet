@@ -26,6 +26,12 @@ pub fn net(leaves: [Leaf], first: Size, gauge: Gauge) -> Net {
 }
 
 pub fn Net.pattern(self) -> Pattern {
+  claim (result == :irregular) == not (@clockwise.is_regular() and @counterclockwise.is_regular())
+  claim if result is :spirals(few, many) {
+    few <= many
+      and is_permutation([few, many], [@clockwise.spiral_count(), @counterclockwise.spiral_count()])
+  }
+
   claim if @clockwise.has_fork() or @counterclockwise.has_fork() { result == :irregular }
 
   if not @clockwise.is_regular() or not @counterclockwise.is_regular() { return :irregular }

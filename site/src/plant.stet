@@ -22,20 +22,31 @@ pub type Plant {
 }
   claim 1 <= @weeks.size <= lifespan + 1
   claim every week in @weeks { 1 <= week.leaf_count <= @stem.leaves.size }
+  claim every week in @weeks {
+    if week.cause is some(cause) { 2 <= cause.week < @weeks.size }
+  }
   claim every method { has_grown_from(@stem.leaves, old @stem.leaves) }
 
 pub Plant is Json
 
 // A seed opens with a pair of large leaves, and its buds shrink from there to their inherited size.
-pub fn Plant.from_seed(genes: Genes) -> Plant { potted(genes, Stem.sprout(seedling_bud, 2)) }
+pub fn Plant.from_seed(genes: Genes) -> Plant {
+  claim has_grown_from(result.stem.leaves, []) and result.genes == genes
+
+  potted(genes, Stem.sprout(seedling_bud, 2))
+}
 
 // A cutting starts from one leaf, with buds twice the size of the one that the leaf came from. It
 // skips the seedling's first patterns, so it often ends up unlike its parent.
 pub fn Plant.from_leaf(genes: Genes, bud: Bud) -> Plant {
+  claim has_grown_from(result.stem.leaves, []) and result.genes == genes
+
   potted(genes, Stem.sprout(min(2 * bud, seedling_bud), 1))
 }
 
 fn potted(genes: Genes, take stem: Stem) -> Plant {
+  proved require stem.leaves.size >= 1
+
   week = Week { care: Care {}, leaf_count: stem.leaves.size, tip: stem.tip, pattern: :too_young }
   Plant { genes, stem, weeks: [week] }
 }
