@@ -9,6 +9,7 @@
   --primary-text: light-dark(#24523f, #8fcbb0);
   --secondary: light-dark(#ede3ce, #30352f);
   --muted: light-dark(#f0e7d5, #282c28);
+  --input: light-dark(#857a64, #82887f);
   --border: light-dark(#dccfb4, #3c423b);
   --frame: light-dark(#fffaf0, #4a4840);
   --wood: light-dark(#dfc39a, #6d5639);

@@ -3,6 +3,7 @@ import browser
 import ../care { Light }
 import ../genes { Genes }
 import ../rosette { Blade, Rosette }
+import ./color { Color, hsl }
 
 pub type Pen = CanvasRenderingContext2D
 
@@ -40,32 +41,38 @@ pub fn Look.new(genes: Genes, light: Light) -> Look {
   }
 }
 
-pub fn Look.color(self, lightness: F64) -> Text { "hsl({@hue} {@saturation}% {lightness}%)" }
+fn Look.color(self, lightness: F64) -> Color { hsl(@hue, @saturation, lightness) }
 
-// `dome` raises the heart of the rosette, for a plant that's seen from the side.
+// A rosette that's shown small, whose leaves need no fine detail. `dome` raises its heart, for a
+// plant that's seen from the side.
 pub fn paint_rosette(pen: Pen, rosette: Rosette, look: Look, dome: F64 = 0.0) {
   for blade in rosette.blades {
     pen.save()
     pen.translate(0, -dome * (1.0 - blade.length))
-    paint_blade(pen, blade, look)
+    turn_to(pen, blade)
+    paint_shadow(pen, blade, look, 0.04, 0.26)
+    paint_flesh(pen, blade, look)
     pen.restore()
   }
 }
 
+// One leaf in full detail.
 pub fn paint_blade(pen: Pen, blade: Blade, look: Look) {
   pen.save()
-  pen.global_alpha = blade.opacity
-  pen.rotate((blade.degrees - 90.0).to_radians())
-  paint_shadow(pen, blade, look)
-  outline(pen, blade.length, blade.half_width, look.point)
-  pen.fill_style = flesh(pen, blade, look)
-  pen.fill()
-  pen.line_width = 0.003 + 0.006 * blade.length
-  pen.stroke_style = "hsl({look.hue} 40% 90% / 0.55)"
+  turn_to(pen, blade)
+  for spread in [0.018, 0.045] { paint_shadow(pen, blade, look, spread, 0.14) }
+
+  paint_flesh(pen, blade, look)
+  pen.line_width = 0.003 + 0.005 * blade.length
+  pen.stroke_style = "hsl({look.hue} 40% 90% / 0.5)"
   pen.stroke()
-  paint_blush(pen, blade, look)
   paint_fold(pen, blade, look)
   pen.restore()
+}
+
+fn turn_to(pen: Pen, blade: Blade) {
+  pen.global_alpha = blade.opacity
+  pen.rotate((blade.degrees - 90.0).to_radians())
 }
 
 // Makes a leaf's outline the pen's path.
@@ -76,37 +83,31 @@ pub fn trace_blade(pen: Pen, blade: Blade, look: Look) {
   pen.restore()
 }
 
-// Two faint, larger outlines make a soft shadow, far more cheaply than the canvas's own blur.
-fn paint_shadow(pen: Pen, blade: Blade, look: Look) {
-  pen.fill_style = "hsl({look.hue} 50% 8% / 0.14)"
-  for spread in [0.018, 0.045] {
-    margin = spread * blade.length + 0.003
-    outline(pen, blade.length + margin, blade.half_width + margin, look.point)
-    pen.fill()
-  }
+// A faint, larger outline makes a shadow far more cheaply than the canvas's own blur.
+fn paint_shadow(pen: Pen, blade: Blade, look: Look, spread: F64, darkness: F64) {
+  margin = spread * blade.length + 0.003
+  outline(pen, blade.length + margin, blade.half_width + margin, look.point)
+  pen.fill_style = "hsl({look.hue} 50% 8% / {darkness})"
+  pen.fill()
 }
 
-fn flesh(pen: Pen, blade: Blade, look: Look) -> CanvasGradient {
+const cream = Color { red: 255.0, green: 218.0, blue: 184.0 }
+const coral = Color { red: 250.0, green: 136.0, blue: 136.0 }
+const crimson = Color { red: 214.0, green: 50.0, blue: 90.0 }
+
+// A leaf is dark at its base, and blushes at its tip. Young ones are paler.
+fn paint_flesh(pen: Pen, blade: Blade, look: Look) {
   youth = 12.0 * (1.0 - blade.length)
+  blush = look.blush * (0.45 + 0.55 * blade.length)
   gradient = pen.create_linear_gradient(0, 0, blade.length, 0)
-  gradient.add_color_stop(0.3, look.color(20.0 + 2.0 * youth))
-  gradient.add_color_stop(0.72, look.color(47.0 + youth))
-  gradient.add_color_stop(1, look.color(68.0 + youth))
-  gradient
-}
-
-// This colors the outline that the pen already has.
-fn paint_blush(pen: Pen, blade: Blade, look: Look) {
-  strength = look.blush * (0.45 + 0.55 * blade.length)
-  gradient = pen.create_linear_gradient(0, 0, blade.length, 0)
-  gradient.add_color_stop(0.76, "rgb(250 236 190 / 0)")
-  gradient.add_color_stop(0.87, "rgb(255 218 184 / {0.6 * strength})")
-  gradient.add_color_stop(0.94, "rgb(250 136 136 / {strength})")
-  gradient.add_color_stop(1, "rgb(214 50 90 / {min(1.0, 1.4 * strength)})")
+  gradient.add_color_stop(0.3, look.color(20.0 + 2.0 * youth).css())
+  gradient.add_color_stop(0.75, look.color(50.0 + youth).css())
+  gradient.add_color_stop(0.87, look.color(60.0 + youth).toward(cream, 0.6 * blush).css())
+  gradient.add_color_stop(0.94, look.color(66.0 + youth).toward(coral, blush).css())
+  gradient.add_color_stop(1, look.color(70.0 + youth).toward(crimson, 1.4 * blush).css())
+  outline(pen, blade.length, blade.half_width, look.point)
   pen.fill_style = gradient
   pen.fill()
-  pen.stroke_style = gradient
-  pen.stroke()
 }
 
 // One half of each leaf is a little darker, as though it were folded along its middle.

@@ -8,6 +8,8 @@ import ../state
 import ../words
 import ./seeds
 
+const steps_in_week = 12.0
+
 pub view Sill() {
   <section class="window" aria-label="The windowsill">
     <Outdoors/>
@@ -42,7 +44,8 @@ view Outdoors() {
 view Potted(pot: Pot) {
   var canvas: HTMLCanvasElement? = none
 
-  live age = clock.shown_age(pot)
+  // These pictures are small, so a few steps a week look smooth, and leave time for the large one.
+  live age = (clock.shown_age(pot) * steps_in_week).round() / steps_in_week
 
   task paint {
     restart on @canvas, pot, @age
