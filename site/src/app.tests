@@ -63,3 +63,19 @@ test "the page fits a small phone, with Next week in reach" {
   button = tab.bounding_box("Next week")
   expect button.y + button.height <= 700.0 and not tab.overflows_horizontally(css(".controls"))
 }
+
+test "a save that can't be read gives a fresh sill, and is kept" {
+  tab = visit()
+  tab.store(:local, "windowsill", `{"week": 3, "sill": []}`)
+  tab.reload()
+  expect text_of(tab, ".pot strong") == "Juniper | Clover | Button | Ladder"
+  tab.click("Next week")
+  expect tab.stored(:local, "windowsill.unread") == `{"week": 3, "sill": []}`
+}
+
+test "nothing that's pressed at random breaks the page" {
+  set_time_limit(120s)
+  tab = visit()
+  tab.set_reduced_motion(true)
+  tab.run_random_steps(120)
+}

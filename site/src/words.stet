@@ -22,7 +22,7 @@ pub fn kind(pattern: Pattern) -> Text {
 
   match pattern {
     :too_young => "It needs a dozen leaves"
-    :irregular => "Its youngest leaves don't line up in spirals"
+    :irregular => "Its youngest leaves keep to no even pattern"
     :spirals(_, _) => "An oddity"
   }
 }

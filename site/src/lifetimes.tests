@@ -1,0 +1,57 @@
+// Whole lives under restless care, checked week by week against what a person would see.
+import random
+import ./care { Care, Light, Water }
+import ./crowding { Leaf, degrees_apart }
+import ./genes { Genes }
+import ./neighbors { Hand }
+import ./plant { Plant, lifespan }
+import ./rosette { Rosette }
+import ./tracing { tracing_of }
+
+fn restless_life(seed: Int) -> Plant {
+  var rng = random.new(seed), care = Care {}
+  genes = Genes { bud: rng.between(1, 9), speed: rng.between(1, 9) }
+  var plant = if seed % 3 == 0 {
+    Plant.from_leaf(genes, rng.between(350, 4500))
+  } else {
+    Plant.from_seed(genes)
+  }
+
+  for _ in 0..lifespan {
+    if rng.chance(0.15) {
+      care = Care { water: Water.all[rng.below(3)], light: Light.all[rng.below(3)] }
+    }
+
+    plant.grow_week(care)
+  }
+
+  plant
+}
+
+// How far round from the newest leaves the ones just before them are.
+fn latest_turns(leaves: [Leaf]) -> List<Int> {
+  List.filled_by(
+    4,
+    i => degrees_apart(leaves[leaves.size - 1 - i].angle, leaves[leaves.size - 2 - i].angle),
+  )
+}
+
+test "a label always matches the picture, and ranks and pairs really are opposite leaves" {
+  set_time_limit(120s)
+  plant = restless_life(each(0..24))
+  for number, week in plant.weeks {
+    :spirals(few, many) = week.pattern else continue
+    leaves = plant.stem.leaves[..week.leaf_count]
+    fallen = Rosette.of(plant, F64(number)).fallen_count()
+    tracing = tracing_of(leaves, week.pattern, fallen)
+    expect tracing.hands().map(hand => tracing.family(hand).size) == [few, many]
+    for hand in Hand.all {
+      expect tracing.family(hand).all(spiral => spiral.links.any(link => link.from >= fallen))
+    }
+
+    // Pairs can be staggered, but their leaves are nearer to opposite than to a right angle.
+    turns = latest_turns(leaves)
+    if (few, many) == (1, 1) { expect turns.all(turn => turn >= 150) }
+    if (few, many) == (2, 2) { expect turns.count(turn => turn > 135) == 2 }
+  }
+}
