@@ -80,8 +80,7 @@ pub fn Garden.is_growing(self) -> Bool {
   @sill.any(place => place is some(pot) and not pot.plant.is_in_flower())
 }
 
-// Puts a plant in the pot at `wanted` if that's empty, or else in the first that is. Returns its
-// id.
+// Uses the pot at `wanted` if that's empty, or else the first that is. Returns the plant's id.
 pub fn Garden.pot_up(edit self, take plant: Plant, origin: Str, wanted: Size = 0) -> Int? {
   claim (result is none) == not old @has_room()
   claim every i in 0..pot_count { old @sill[i] is none or identical(@sill[i], old @sill[i]) }

@@ -15,9 +15,9 @@ pub type Showing = everything | one(Hand) | leaves_only
 
 pub data Picture { rosette: Rosette, look: Look, tracing: Tracing, showing: Showing }
 
-// The family with fewer spirals has rank 0. Pink is lost on purple leaves, so those get blue.
-pub fn family_color(rank: Int, look: Look) -> Literal {
-  if rank == 0 { "#ffcf3f" } else if look.hue < 200.0 { "#ff5fa8" } else { "#5fdcff" }
+// The family with fewer spirals comes first. Pink is lost on purple leaves, so those get blue.
+pub fn family_color(order: Int, look: Look) -> Literal {
+  if order == 0 { "#ffcf3f" } else if look.hue < 200.0 { "#ff5fa8" } else { "#5fdcff" }
 }
 
 // When one family is shown, each of its spirals has leaves of its own color.
@@ -44,22 +44,22 @@ pub fn paint_lines(pen: Pen, picture: Picture, extent: F64) {
   } else if picture.showing is :one(hand) {
     paint_numbered(pen, shown, picture.tracing.family(hand), hand)
   } else if picture.tracing.ranks().is_empty() {
-    for rank, hand in reverse picture.tracing.hands() {
-      for spiral in picture.tracing.family(hand) {
-        paint_spiral(pen, shown, spiral, hand, family_color(rank, picture.look))
-      }
-    }
+    paint_families(pen, shown, picture.tracing, picture.look)
   } else {
-    for number, rank in picture.tracing.ranks() {
-      paint_spiral(
-        pen,
-        shown,
-        rank,
-        :clockwise,
-        family_color(number % 2, picture.look),
-        width: 0.018,
-      )
-    }
+    paint_ranks(pen, shown, picture.tracing.ranks(), picture.look)
+  }
+}
+
+fn paint_families(pen: Pen, rosette: Rosette, tracing: Tracing, look: Look) {
+  for order, hand in reverse tracing.hands() {
+    color = family_color(order, look)
+    for spiral in tracing.family(hand) { paint_spiral(pen, rosette, spiral, hand, color) }
+  }
+}
+
+fn paint_ranks(pen: Pen, rosette: Rosette, ranks: [Spiral], look: Look) {
+  for number, rank in ranks {
+    paint_spiral(pen, rosette, rank, :clockwise, family_color(number % 2, look), width: 0.018)
   }
 }
 
@@ -108,7 +108,10 @@ fn paint_numbered(pen: Pen, rosette: Rosette, spirals: [Spiral], hand: Hand) {
 fn paint_tangle(pen: Pen, rosette: Rosette, net: Net) {
   pen.begin_path()
   for hand in Hand.all {
-    for link in net.family(hand).links { trace_link(pen, rosette, link, hand) }
+    for link in net.family(hand).links {
+      // A seedling's first leaves can only find a neighbor by going most of the way round.
+      if link.degrees <= 190 { trace_link(pen, rosette, link, hand) }
+    }
   }
 
   stroke_edged(pen, 0.004, chalk)

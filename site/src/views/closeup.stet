@@ -49,7 +49,9 @@ pub view Closeup(pot: Pot, number: Size, picked: Size?, on.pick: Size?) {
       <Leaves picture={@picture} label="{pot.name} from above: {words.label(@week.pattern)}"/>
       <Lines picture={@picture} picked={picked}/>
     </div>
-    <Legend tracing={@tracing} look={@picture.look} showing={edit @showing}/>
+    if @tracing != :nothing {
+      <Legend tracing={@tracing} look={@picture.look} showing={edit @showing}/>
+    }
   </figure>
 }
 
@@ -121,9 +123,9 @@ view Legend(tracing: Tracing, look: Look, edit showing: Showing) {
         "{tracing.ranks().size} ranks"
       }
     </button>
-    for rank, hand in tracing.hands() key rank {
+    for order, hand in tracing.hands() key order {
       <button aria-pressed={@showing == :one(hand)} on.click={@showing = :one(hand)}>
-        <i style.background-color={family_color(rank, look)}></i>
+        <i style.background-color={family_color(order, look)}></i>
         "{tracing.family(hand).size} {hand.label}"
       </button>
     }

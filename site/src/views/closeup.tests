@@ -1,22 +1,20 @@
 import test_tabs { BrowserTab, TestColor, css, wait }
-import ../visits { choose, text_of, visit }
+import ../visits { choose, pass_weeks, text_of, visit }
 
 with test_tabs
 
-// Goes once round the middle of the picture, and counts the lines of one color that it crosses.
-fn lines_crossed(tab: BrowserTab, is_line: fn(TestColor) -> Bool) -> Int {
+// Goes clockwise round the middle of the picture, and says at which degrees it's on a line.
+fn hits_round(tab: BrowserTab, radius: F64, is_line: fn(TestColor) -> Bool) -> List<Bool> {
   half = tab.bounding_box(css("#lines")).width / 2.0
-  hits = List.filled_by(360, degrees => {
+  List.filled_by(360, degrees => {
     angle = F64(degrees).to_radians()
-    is_line(
-      tab.color_at(
-        css("#lines"),
-        half * (1.0 + 0.4 * angle.cos()),
-        half * (1.0 + 0.4 * angle.sin()),
-      )
-    )
+    (x, y) = (1.0 + radius * angle.cos(), 1.0 + radius * angle.sin())
+    is_line(tab.color_at(css("#lines"), half * x, half * y))
   })
+}
 
+fn lines_crossed(tab: BrowserTab, is_line: fn(TestColor) -> Bool) -> Int {
+  hits = hits_round(tab, 0.4, is_line)
   var crossed = 0
   for degrees, is_hit in hits {
     if is_hit and not hits[(degrees + 1) % 360] { crossed += 1 }
@@ -53,4 +51,26 @@ test "tapping another plant traces that one, from the start" {
   expect text_of(tab, "#pattern") == "Pairs"
   expect text_of(tab, ".legend [aria-pressed=true]") == "4 ranks"
   expect lines_crossed(tab, is_painted) == 4
+}
+
+// Going outward from the heart, a clockwise spiral turns as a clock's hands do.
+test "the spirals that are called clockwise turn clockwise" {
+  set_time_limit(120s)
+  tab = visit()
+  choose(tab, "Clover")
+  tab.click("3 clockwise")
+  wait(2s)
+  inner = hits_round(tab, 0.4, is_painted).find(true) else panic("no line")
+  outer = hits_round(tab, 0.43, is_painted)
+  expect any step in 10..45 { outer[(inner + step) % 360] }
+  expect every step in 10..45 { not outer[(inner - step).floor_mod(360)] }
+}
+
+test "a seedling's picture catches up with its weeks" {
+  tab = visit()
+  tab.click("Root a fallen leaf")
+  size = tab.bounding_box(css("#leaves")).width
+  expect not is_painted(tab.color_at(css("#leaves"), 0.5 * size, 0.68 * size))
+  pass_weeks(tab, 6)
+  expect is_painted(tab.color_at(css("#leaves"), 0.5 * size, 0.68 * size))
 }

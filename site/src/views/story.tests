@@ -56,3 +56,16 @@ test "looking back pauses the weeks, and a new week or another plant returns to 
   choose(tab, "Clover")
   expect tab.value("Week to look at") == "24"
 }
+
+test "the timeline's chapters and its arrow are where the diary says" {
+  tab = visit()
+  expect text_of(tab, ".diary button")
+    == "Week 12 | Week 11 | Week 7 | Week 6 | Week 4 | Week 2 | Week 1"
+  track = tab.bounding_box(css(".chapters"))
+
+  // Week 11 starts 10 weeks into 22, and week 12 starts halfway.
+  arrow = tab.bounding_box(css(".care-marks .changed"))
+  latest = tab.bounding_box(css(".chapters span", text: "8+13"))
+  expect arrow.x.is_near(track.x + track.width * 10.0 / 22.0, 1.0)
+  expect latest.x.is_near(track.x + track.width / 2.0, 1.0)
+}
