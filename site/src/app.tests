@@ -79,3 +79,12 @@ test "nothing that's pressed at random breaks the page" {
   tab.set_reduced_motion(true)
   tab.run_random_steps(120)
 }
+
+test "on the sill, a grown plant spreads beyond its pot and a cutting doesn't" {
+  tab = visit()
+  tab.click("Root a fallen leaf")
+  (grown, cutting) = (css(".sill li:nth-child(1) canvas"), css(".sill li:nth-child(5) canvas"))
+  size = tab.bounding_box(grown).width
+  expect tab.color_at(grown, 0.25 * size, 0.35 * size).a == 255
+  expect tab.color_at(cutting, 0.25 * size, 0.35 * size).a == 0
+}

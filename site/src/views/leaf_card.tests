@@ -25,6 +25,9 @@ test "the card starts at the newest leaf, and shows it in the gap that it took" 
   // The white bud is just past six o'clock.
   size = tab.bounding_box(css("#tip")).width
   expect tab.color_at(css("#tip"), 0.47 * size, 0.713 * size).b == 240
+
+  // Beyond it there's only the dark background, since no ridge of crowding stood there.
+  expect tab.color_at(css("#tip"), 0.451 * size, 0.847 * size).r == 29
 }
 
 test "a leaf keeps its number as the weeks go by, and can't be picked before its birth" {

@@ -69,3 +69,11 @@ test "the timeline's chapters and its arrow are where the diary says" {
   expect arrow.x.is_near(track.x + track.width * 10.0 / 22.0, 1.0)
   expect latest.x.is_near(track.x + track.width / 2.0, 1.0)
 }
+
+test "looking back shows the plant as small as it was" {
+  tab = visit()
+  size = tab.bounding_box(css("#leaves")).width
+  expect tab.color_at(css("#leaves"), 0.5 * size, 0.8 * size).a == 255
+  tab.click("Week 2")
+  expect tab.color_at(css("#leaves"), 0.5 * size, 0.8 * size).a == 0
+}
