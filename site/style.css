@@ -5,13 +5,11 @@
 :root {
   --font-heading: "Iowan Old Style", "Palatino Linotype", Palatino, Georgia, serif;
   --radius: 10px;
-  --paper: light-dark(#f6efe2, #1c1f1c);
+  --paper: light-dark(#faf5ea, #1c1f1c);
   --primary-text: light-dark(#24523f, #8fcbb0);
-  --secondary: light-dark(#ede3ce, #30352f);
-  --muted: light-dark(#f0e7d5, #282c28);
+  --secondary: light-dark(#f1e8d5, #2b302a);
+  --muted: light-dark(#f1e8d6, #282c28);
   --input: light-dark(#857a64, #82887f);
-  --success-mark: light-dark(#2a7a4b, #6fcf97);
-  --warning-mark: light-dark(#a2630a, #f0b46e);
   --border: light-dark(#dccfb4, #3c423b);
   --frame: light-dark(#fffaf0, #4a4840);
   --wood: light-dark(#dfc39a, #6d5639);
