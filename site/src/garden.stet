@@ -4,7 +4,7 @@ import random
 import unicode
 import ./almanac { Almanac, Specimen }
 import ./care { Care }
-import ./genes { Genes, cross, from_packet }
+import ./genes { Genes, cross, from_packet, has_to_be_bred, is_child_of }
 import ./names { fresh_name }
 import ./plant { Plant }
 import ./rosette { Rosette }
@@ -118,19 +118,34 @@ pub fn Garden.give_away(edit self, id: Int) {
 fn Garden.luck(self, source: Int) -> random.Rng { random.stream(@week * 1000 + @next_id, source) }
 
 pub fn Garden.packet(self) -> List<Genes> {
+  claim result.size == seeds_offered and every seed in result { not has_to_be_bred(seed) }
+
   var rng = @luck(0)
   List.filled_by(seeds_offered, _ => from_packet(edit rng))
 }
 
 // The grown plants that this one can be crossed with.
 pub fn Garden.partners(self, pot: Pot) -> List<Pot> {
+  claim every other in result {
+    other.id != pot.id and min(pot.plant.age(), other.plant.age()) >= 6
+  }
+
   if not pot.plant.is_grown() { return [] }
   @pots().filter(other => other.id != pot.id and other.plant.is_grown())
 }
 
 pub fn Garden.seed_pod(self, a: Pot, b: Pot) -> List<Genes> {
+  claim result.size == seeds_offered
+  claim every seed in result { is_child_of(seed, a.plant.genes, b.plant.genes) }
+
   var rng = @luck(min(a.id, b.id) * 1000 + max(a.id, b.id))
-  List.filled_by(seeds_offered, _ => cross(a.plant.genes, b.plant.genes, edit rng))
+  (one, other) = (a.plant.genes, b.plant.genes)
+  [cross(one, other, edit rng), cross(one, other, edit rng), cross(one, other, edit rng)]
+}
+
+// A pod that took after just one parent would still lie between the two, but it would break this.
+pub proof fn parents_count_equally(garden: Garden, a: Pot, b: Pot) {
+  claim garden.seed_pod(a, b) == garden.seed_pod(b, a)
 }
 
 pub fn Garden.set_care(edit self, id: Int, care: Care) {

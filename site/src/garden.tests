@@ -50,3 +50,39 @@ test "each fallen leaf roots once, newest first, and isn't used up when there's 
   expect garden.pots()[0].rooted == List.filled_by(7, i => fallen - 1 - i)
   expect garden.pots().all(pot => pot.plant.genes == seedling().genes)
 }
+
+// The levels that each gene has among these seeds: bud, speed, color, blush and point.
+fn levels(seeds: [Genes]) -> List<Text> {
+  genes = seeds.map(seed => [seed.bud, seed.speed, seed.color, seed.blush, seed.point])
+  List.filled_by(5, gene => {
+    List
+      .filled_by(9, i => i + 1)
+      .filter(level => genes.any(seed => seed[gene] == level))
+      .map(level => "{level}")
+      .join("")
+  })
+}
+
+test "over the weeks, pods span both parents and a step beyond, in every gene" {
+  var garden = Garden(), seeds = List<Genes>()
+  _ = garden.pot_up(Plant.from_seed(Genes { bud: 8, speed: 2, color: 1, blush: 7, point: 5 }), "")
+  _ = garden.pot_up(Plant.from_seed(Genes { bud: 5, speed: 6, color: 3, blush: 9, point: 3 }), "")
+  for _ in 0..40 {
+    garden.pass_week()
+    (a, b) = (garden.pots()[0], garden.pots()[1])
+    expect garden.seed_pod(a, b) == garden.seed_pod(b, a)
+    seeds.extend(garden.seed_pod(a, b))
+  }
+
+  expect levels(seeds) == ["456789", "1234567", "1234", "6789", "23456"]
+}
+
+test "over the weeks, packets have every seed that needn't be bred, and no other" {
+  var garden = Garden(), seeds = List<Genes>()
+  for _ in 0..100 {
+    garden.pass_week()
+    seeds.extend(garden.packet())
+  }
+
+  expect levels(seeds) == ["456789", "34567", "123456789", "123456789", "123456789"]
+}

@@ -22,10 +22,16 @@ spec fn takes_after(child: Level, a: Level, b: Level) -> Bool {
 }
 
 // Each gene lies between the parents' own, or one step beyond, so the extremes take generations.
+pub spec fn is_child_of(seed: Genes, a: Genes, b: Genes) -> Bool {
+  takes_after(seed.bud, a.bud, b.bud)
+    and takes_after(seed.speed, a.speed, b.speed)
+    and takes_after(seed.color, a.color, b.color)
+    and takes_after(seed.blush, a.blush, b.blush)
+    and takes_after(seed.point, a.point, b.point)
+}
+
 pub fn cross(a: Genes, b: Genes, edit rng: Rng) -> Genes {
-  claim takes_after(result.bud, a.bud, b.bud) and takes_after(result.speed, a.speed, b.speed)
-  claim takes_after(result.color, a.color, b.color) and takes_after(result.blush, a.blush, b.blush)
-  claim takes_after(result.point, a.point, b.point)
+  claim is_child_of(result, a, b)
 
   Genes {
     bud: inherit(a.bud, b.bud, edit rng),
@@ -40,8 +46,15 @@ fn inherit(a: Level, b: Level, edit rng: Rng) -> Level {
   rng.between(max(1, min(a, b) - 1), min(9, max(a, b) + 1))
 }
 
-// A seed from a shop's packet, which never has the smallest buds or the slowest or fastest growth.
+// The smallest buds, and the slowest and fastest growth, can only be had by crossing.
+pub spec fn has_to_be_bred(seed: Genes) -> Bool {
+  seed.bud <= 3 or seed.speed <= 2 or seed.speed >= 8
+}
+
+// A seed from a shop's packet.
 pub fn from_packet(edit rng: Rng) -> Genes {
+  claim not has_to_be_bred(result)
+
   Genes {
     bud: rng.between(4, 9),
     speed: rng.between(3, 7),

@@ -1,4 +1,6 @@
 import test_tabs { BrowserTab, css }
+import ../genes { Genes }
+import ../starters { first_garden }
 import ../visits { choose, pass_weeks, text_of, visit }
 
 with test_tabs
@@ -31,6 +33,22 @@ test "the seed that's chosen from a cross is the one that's sown" {
   expect text_of(tab, "#origin") == "A seedling of Juniper and Button"
   expect text_of(tab, "#leaf-count") == "Week 0, 2 leaves so far"
   expect text_of(tab, "#pattern") == "Too young to count"
+}
+
+fn as_shown(seeds: [Genes]) -> Text {
+  seeds.map(seed => "{seed.bud} of 9 | {seed.speed} of 9").join(" | ")
+}
+
+test "the page offers the pod of the two plants that it names, and the shop's own packet" {
+  (tab, garden) = (visit(), first_garden())
+  choose(tab, "Clover")
+  tab.click("Cross with another")
+  tab.click(css(".partners strong", text: "Ladder"))
+  (clover, ladder) = (garden.pots()[1], garden.pots()[3])
+  expect text_of(tab, ".seeds dd") == as_shown(garden.seed_pod(clover, ladder))
+  tab.click("Cancel")
+  tab.click("Sow a seed in pot 5")
+  expect text_of(tab, ".seeds dd") == as_shown(garden.packet())
 }
 
 // Juniper's tip is at 48,820, and leaf 205, at 45,324, is the newest that's seven buds of 496 below
