@@ -6,7 +6,7 @@ import ./almanac { Almanac, Specimen }
 import ./care { Care }
 import ./genes { Genes, cross, from_packet, has_to_be_bred, is_child_of }
 import ./names { fresh_name }
-import ./plant { Plant }
+import ./plant { Plant, is_cutting }
 import ./rosette { Rosette }
 import ./stem { has_grown_from }
 
@@ -32,7 +32,13 @@ pub fn Pot.fallen_count(self) -> Size { Rosette.of(@plant, F64(@plant.age())).fa
 
 // The leaf that fell last, of those that haven't been rooted.
 pub fn Pot.leaf_to_root(self) -> Size? {
-  claim if result is some(leaf) { not @rooted.has(leaf) }
+  claim if result is some(leaf) {
+    @plant.age() >= 6 and leaf < @fallen_count() and not @rooted.has(leaf)
+  }
+
+  claim if @plant.age() >= 6 {
+    every later in 0..@fallen_count() { later <= (result else -1) or @rooted.has(later) }
+  }
 
   if not @plant.is_grown() { return none }
   for leaf in reverse 0..@fallen_count() {
@@ -84,6 +90,11 @@ pub fn Garden.is_growing(self) -> Bool {
 pub fn Garden.pot_up(edit self, take plant: Plant, origin: Str, wanted: Size = 0) -> Int? {
   claim (result is none) == not old @has_room()
   claim every i in 0..pot_count { old @sill[i] is none or identical(@sill[i], old @sill[i]) }
+  claim if result is some(id) {
+    any i in 0..pot_count {
+      old @sill[i] is none and @sill[i] is some(pot) and pot.id == id and pot.plant == old plant
+    }
+  }
 
   first_empty = try @sill.find_where(place => place is none)
   place = if wanted < pot_count and @sill[wanted] is none { wanted } else { first_empty }
@@ -96,6 +107,20 @@ pub fn Garden.pot_up(edit self, take plant: Plant, origin: Str, wanted: Size = 0
 
 // Pots a fallen leaf of this plant, and returns the cutting's id.
 pub fn Garden.root_leaf(edit self, id: Int) -> Int? {
+  claim if result is none { identical(self, old self) }
+  claim if result is some(cutting_id) {
+    any from in 0..pot_count {
+      any to in 0..pot_count {
+        old @sill[from] is some(parent)
+          and parent.id == id
+          and old @sill[to] is none
+          and @sill[to] is some(cutting)
+          and cutting.id == cutting_id
+          and has_rooted(parent, @sill[from], cutting.plant)
+      }
+    }
+  }
+
   place = try @place_of(id)
   parent = try @sill[place]
   leaf = try parent.leaf_to_root()
@@ -103,6 +128,14 @@ pub fn Garden.root_leaf(edit self, id: Int) -> Int? {
   cutting_id = try @pot_up(cutting, "Rooted from leaf {leaf + 1} of {parent.name}")
   if edit @sill[place] is some(pot) { pot.rooted.push(leaf) }
   cutting_id
+}
+
+// The cutting starts from the bud of the leaf that fell, and that leaf can't be rooted again.
+spec fn has_rooted(parent: Pot, parent_now: Pot?, cutting: Plant) -> Bool {
+  leaf = parent.leaf_to_root() else return false
+  fallen = parent.plant.stem.leaves.get(leaf) else return false
+  after = parent_now else return false
+  is_cutting(cutting, parent.plant.genes, fallen.bud) and after.rooted == parent.rooted + [leaf]
 }
 
 pub fn Garden.give_away(edit self, id: Int) {

@@ -86,3 +86,28 @@ test "over the weeks, packets have every seed that needn't be bred, and no other
 
   expect levels(seeds) == ["456789", "34567", "123456789", "123456789", "123456789"]
 }
+
+test "a cutting starts from the bud of the leaf that fell, and not from today's" {
+  var garden = Garden()
+  _ = garden.pot_up(Plant.from_seed(Genes { bud: 3, speed: 8 }), "")
+  for _ in 0..12 { garden.pass_week() }
+  garden.set_care(1, Care { light: :shade })
+  for _ in 0..2 { garden.pass_week() }
+  expect garden.root_leaf(1) == 2
+
+  // The leaf was born in bright light, with a bud of 760. Shade has since made them 30% larger.
+  expect garden.pots().map(pot => Int(pot.plant.stem.tip.bud)) == [988, 1520]
+}
+
+test "rooting stops when the fallen leaves run out" {
+  var garden = Garden()
+  _ = garden.pot_up(Plant.from_seed(Genes { bud: 5, speed: 2 }), "")
+  for _ in 0..12 { garden.pass_week() }
+  fallen = garden.pots()[0].fallen_count()
+  expect fallen > 0
+  for _ in 0..fallen {
+    garden.give_away(garden.root_leaf(1) else panic("a leaf didn't root"))
+  }
+
+  expect garden.root_leaf(1) is none and garden.pots().size == 1
+}

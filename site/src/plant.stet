@@ -39,9 +39,14 @@ pub fn Plant.from_seed(genes: Genes) -> Plant {
 // A cutting starts from one leaf, with buds twice the size of the one that the leaf came from. It
 // skips the seedling's first patterns, so it often ends up unlike its parent.
 pub fn Plant.from_leaf(genes: Genes, bud: Bud) -> Plant {
-  claim has_grown_from(result.stem.leaves, []) and result.genes == genes
+  claim has_grown_from(result.stem.leaves, []) and is_cutting(result, genes, bud)
 
   potted(genes, Stem.sprout(min(2 * bud, seedling_bud), 1))
+}
+
+pub spec fn is_cutting(plant: Plant, genes: Genes, bud: Bud) -> Bool {
+  plant.genes == genes and plant.age() == 0 and plant.stem.leaves.size == 1
+    and plant.stem.tip.bud == min(2 * bud, 4000)
 }
 
 fn potted(genes: Genes, take stem: Stem) -> Plant {

@@ -29,6 +29,8 @@ pub spec fn has_grown_from(now: [Leaf], earlier: [Leaf]) -> Bool {
 // A stem with its first leaves, which all start together.
 pub fn Stem.sprout(bud: Bud, leaf_count: Size) -> Stem {
   claim has_grown_from(result.leaves, []) and result.leaves.size == leaf_count
+  claim result.tip == Tip { height: 0, bud }
+  claim every leaf in result.leaves { leaf.tip() == result.tip }
 
   var stem = Stem { leaves: [], tip: Tip { height: 0, bud } }
   for _ in 0..leaf_count { stem.add_leaf(roomiest_gap(stem.leaves, stem.tip).angle) }
