@@ -62,8 +62,12 @@ pub spec fn crowding(leaves: [Leaf], tip: Tip, angle: Angle) -> Int {
   leaves.sum(leaf => pressure(leaf, tip, angle))
 }
 
+// No place is less crowded, and no smaller angle ties with it. So only one angle is the roomiest.
 pub spec fn is_roomiest(leaves: [Leaf], tip: Tip, angle: Angle) -> Bool {
-  every other in 0..places { crowding(leaves, tip, angle) <= crowding(leaves, tip, other) }
+  (every other in 0..places { crowding(leaves, tip, angle) <= crowding(leaves, tip, other) })
+    and every smaller in 0..angle {
+      crowding(leaves, tip, angle) < crowding(leaves, tip, smaller)
+    }
 }
 
 // The crowding at each angle round the tip.

@@ -29,3 +29,9 @@ test "crowding falls with distance, down to nothing" {
   expect every angle in 1..=180 { totals[angle] <= totals[angle - 1] }
   expect ring([leaf_at(0, below: 5300)], tip).all(total => total == 0)
 }
+
+test "a tie goes to the smallest angle" {
+  expect roomiest_gap([], tip).angle == 0
+  expect roomiest_gap([leaf_at(0), leaf_at(180)], tip).angle == 90
+  expect roomiest_gap([leaf_at(100), leaf_at(280)], tip).angle == 10
+}

@@ -45,7 +45,9 @@ pub fn Plant.from_leaf(genes: Genes, bud: Bud) -> Plant {
 }
 
 pub spec fn is_cutting(plant: Plant, genes: Genes, bud: Bud) -> Bool {
-  plant.genes == genes and plant.age() == 0 and plant.stem.leaves.size == 1
+  plant.genes == genes
+    and plant.age() == 0
+    and plant.stem.leaves.size == 1
     and plant.stem.tip.bud == min(2 * bud, 4000)
 }
 

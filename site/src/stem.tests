@@ -43,3 +43,24 @@ test "whatever the pace, earlier leaves stay put and later ones are higher" (a: 
   expect stem.leaves[..before.size] == before
   expect every i in 1..stem.leaves.size { stem.leaves[i - 1].height < stem.leaves[i].height }
 }
+
+// A bud of 2,000 changes by at most 2,000 × 3,500 / 168,000 = 41 in a beat, and a tip at speed 78
+// rises by its bud's square over 10,000.
+test climb {
+  Tip { height: 50, bud: 2000 }, Pace { bud: 2000, speed: 78 } => Tip { height: 450, bud: 2000 }
+  Tip { height: 50, bud: 2000 }, Pace { bud: 4000, speed: 78 } => Tip { height: 466, bud: 2041 }
+  Tip { height: 50, bud: 2000 }, Pace { bud: 1000, speed: 78 } => Tip { height: 433, bud: 1959 }
+  Tip { height: 50, bud: 2000 }, Pace { bud: 1990, speed: 78 } => Tip { height: 446, bud: 1990 }
+  Tip { height: 50, bud: 200 }, Pace { bud: 200, speed: 1 }    => Tip { height: 51, bud: 200 }
+}
+
+test "a tip with room makes a leaf at each of its 14 chances, and a crowded one waits" {
+  // Buds this small leave room all round the stem, and the tip rises by 1 at each beat.
+  var roomy = Stem.sprout(200, 1)
+  roomy.grow_week(Pace { bud: 200, speed: 1 })
+  expect roomy.leaves.map(leaf => Int(leaf.height)) == List.filled_by(15, i => i)
+
+  var crowded = Stem.sprout(4000, 2)
+  crowded.grow_week(Pace { bud: 4000, speed: 1 })
+  expect crowded.leaves.size == 2 and crowded.tip.height == 14 * 20
+}
