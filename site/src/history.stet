@@ -22,33 +22,66 @@ pub fn is_care_change(weeks: [Week], week: Int) -> Bool {
   2 <= week < weeks.size and weeks[week].care != weeks[week - 1].care
 }
 
+spec fn changes_from(weeks: [Week], first: Int) -> Int {
+  if first >= weeks.size or first < 0 { return 0 }
+  Int(is_care_change(weeks, first)) + changes_from(weeks, first + 1)
+}
+
+// One of the last four changes in care.
+spec fn is_suspect(weeks: [Week], week: Int) -> Bool {
+  is_care_change(weeks, week) and changes_from(weeks, week) <= 4
+}
+
+// This is rule 5. A cause is a suspect whose twin has another pattern today, and the twin of every
+// later suspect has the same one. With no cause, they all have.
+pub spec fn is_verdict(verdict: Cause?, stem: Stem, genes: Genes, weeks: [Week]) -> Bool {
+  today = weeks.last() else return false
+  is_fair = if verdict is some(cause) {
+    is_suspect(weeks, cause.week)
+      and cause.otherwise != today.pattern
+      and cause.otherwise
+        == twin_pattern(stem, genes, weeks[cause.week - 1], weeks.size - cause.week)
+  } else {
+    true
+  }
+
+  is_fair and every week in 0..weeks.size {
+    if is_suspect(weeks, week) and week > (verdict?.week else 0) {
+      twin_pattern(stem, genes, weeks[week - 1], weeks.size - week) == today.pattern
+    }
+  }
+}
+
 // Finds the latest change in care without which the newest week's pattern would be different.
 pub fn find_cause(stem: Stem, genes: Genes, weeks: [Week]) -> Cause? {
   require weeks.size >= 1
-  claim if result is some(cause) {
-    is_care_change(weeks, cause.week)
-      and cause.otherwise == pattern_without(stem, genes, weeks, cause.week)
-      and cause.otherwise != weeks[weeks.size - 1].pattern
-  }
+  claim is_verdict(result, stem, genes, weeks)
 
   var suspects = 0
   for week in reverse 0..weeks.size {
+    invariant suspects == changes_from(weeks, week) and suspects <= 4
+    invariant every later in week..weeks.size {
+      if is_care_change(weeks, later) {
+        twin_pattern(stem, genes, weeks[later - 1], weeks.size - later)
+          == weeks[weeks.size - 1].pattern
+      }
+    }
+
     if suspects == most_suspects { break }
     if not is_care_change(weeks, week) { continue }
     suspects += 1
-    otherwise = pattern_without(stem, genes, weeks, week)
+    otherwise = twin_pattern(stem, genes, weeks[week - 1], weeks.size - week)
     if otherwise != weeks[weeks.size - 1].pattern { return Cause { week, otherwise } }
   }
 
   none
 }
 
-// Grows a twin from just before a change in care up to today, and keeps it on the old care.
-fn pattern_without(stem: Stem, genes: Genes, weeks: [Week], change: Size) -> Pattern {
-  before = weeks[change - 1]
-  var twin = stem.as_it_was(before.leaf_count, before.tip), found = before.pattern
-  for _ in change..weeks.size {
-    twin.grow_week(pace(genes, before.care))
+// Regrows a twin from how the plant stood in an earlier week, and keeps it on that week's care.
+fn twin_pattern(stem: Stem, genes: Genes, start: Week, week_count: Size) -> Pattern {
+  var twin = stem.as_it_was(start.leaf_count, start.tip), found = start.pattern
+  for _ in 0..week_count {
+    twin.grow_week(pace(genes, start.care))
     found = pattern_of(twin.leaves, before: found)
   }
 

@@ -1,0 +1,51 @@
+import random
+import ./care { Light, Water }
+import ./plant { Plant }
+
+const usual = Care {}
+const wet = Care { water: :generous }
+
+// `routine` has the care for each week from the first.
+fn raised(genes: Genes, routine: [Care]) -> Plant {
+  var plant = Plant.from_seed(genes)
+  for care in routine { plant.grow_week(care) }
+
+  plant
+}
+
+test "the fourth change back can be the cause" {
+  routine = List.filled(8, usual) + [wet, usual, wet, Care { water: :generous, light: :shade }]
+  plant = raised(Genes { bud: 3, speed: 5 }, routine)
+  expect plant.pattern() == :irregular
+  expect plant.weeks[12].cause == Cause { week: 9, otherwise: :spirals(5, 8) }
+}
+
+// Rule 5, done the slow way. Each twin is grown from seed, so no stem is wound back.
+fn cause_by_sowing(genes: Genes, routine: [Care], pattern: Pattern) -> Cause? {
+  changes = List.filled_by(routine.size, i => i).filter(i => i > 0 and routine[i] != routine[i - 1])
+  for i in changes.reversed()[..min(4, changes.size)] {
+    twin = raised(genes, routine[..i] + List.filled(routine.size - i, routine[i - 1]))
+    if twin.pattern() != pattern { return Cause { week: i + 1, otherwise: twin.pattern() } }
+  }
+
+  none
+}
+
+test "under restless care, every cause is the one that twins grown from seed give" {
+  set_time_limit(120s)
+  var rng = random.new(each(0..40)), care = usual
+  genes = Genes { bud: rng.between(2, 9), speed: rng.between(1, 9) }
+  routine = List.filled_by(14, _ => {
+    if rng.chance(0.5) { care.water = Water.all[rng.below(3)] }
+    if rng.chance(0.2) { care.light = Light.all[rng.below(3)] }
+    care
+  })
+
+  weeks = raised(genes, routine).weeks
+  for week in 1..weeks.size {
+    pattern = weeks[week].pattern
+    is_new = pattern != weeks[week - 1].pattern
+    expect weeks[week].cause
+      == if is_new { cause_by_sowing(genes, routine[..week], pattern) } else { none }
+  }
+}
