@@ -3,9 +3,9 @@ import json { Json }
 import ./care { Care, pace }
 import ./crowding { Bud }
 import ./genes { Genes }
-import ./history { Week, find_cause }
+import ./history { Week, find_cause, is_verdict }
 import ./pattern { Pattern, pattern_of }
-import ./stem { Stem, has_grown_from }
+import ./stem { Stem, has_grown_from, is_week_on }
 
 // After a year a plant flowers, and then it stays as it is.
 pub const lifespan = 52
@@ -26,12 +26,41 @@ pub type Plant {
     if week.cause is some(cause) { 2 <= cause.week < @weeks.size }
   }
   claim every method { has_grown_from(@stem.leaves, old @stem.leaves) }
+  claim every method { identical(self, old self) or is_week_older(self, old self) }
 
 pub Plant is Json
 
+// The earlier weeks are as they were, and the new one is a true record of a week's growth on the
+// care that it names.
+pub spec fn is_week_older(now: Plant, earlier: Plant) -> Bool {
+  week = now.weeks[now.age()]
+  now.genes == earlier.genes
+    and now.weeks == earlier.weeks + [week]
+    and is_week_on(now.stem, earlier.stem, pace(now.genes, week.care))
+    and week.leaf_count == now.stem.leaves.size
+    and week.tip == now.stem.tip
+    and week.pattern == pattern_of(now.stem.leaves, before: earlier.pattern())
+    and if week.pattern == earlier.pattern() {
+      week.cause is none
+    } else {
+      is_verdict(week.cause, now.stem, now.genes, now.weeks)
+    }
+}
+
+// A plant on the day that it's potted. Its first leaves were born where its tip still is.
+pub spec fn is_newborn(plant: Plant) -> Bool {
+  stem = plant.stem
+  has_grown_from(stem.leaves, [])
+    and (every leaf in stem.leaves { leaf.tip() == stem.tip })
+    and plant.age() == 0
+    and plant.pattern() == :too_young
+    and plant.weeks[0].leaf_count == stem.leaves.size
+    and plant.weeks[0].tip == stem.tip
+}
+
 // A seed opens with a pair of large leaves, and its buds shrink from there to their inherited size.
 pub fn Plant.from_seed(genes: Genes) -> Plant {
-  claim has_grown_from(result.stem.leaves, []) and result.genes == genes
+  claim is_newborn(result) and result.genes == genes and result.stem.leaves.size == 2
 
   potted(genes, Stem.sprout(seedling_bud, 2))
 }
@@ -39,14 +68,14 @@ pub fn Plant.from_seed(genes: Genes) -> Plant {
 // A cutting starts from one leaf, with buds twice the size of the one that the leaf came from. It
 // skips the seedling's first patterns, so it often ends up unlike its parent.
 pub fn Plant.from_leaf(genes: Genes, bud: Bud) -> Plant {
-  claim has_grown_from(result.stem.leaves, []) and is_cutting(result, genes, bud)
+  claim is_cutting(result, genes, bud)
 
   potted(genes, Stem.sprout(min(2 * bud, seedling_bud), 1))
 }
 
 pub spec fn is_cutting(plant: Plant, genes: Genes, bud: Bud) -> Bool {
-  plant.genes == genes
-    and plant.age() == 0
+  is_newborn(plant)
+    and plant.genes == genes
     and plant.stem.leaves.size == 1
     and plant.stem.tip.bud == min(2 * bud, 4000)
 }
@@ -71,6 +100,11 @@ pub fn Plant.grow_week(edit self, care: Care) {
   claim has_grown_from(@stem.leaves, old @stem.leaves) and @genes == old @genes
   claim @age() == min(old @age() + 1, lifespan)
   claim old @is_in_flower() or @pattern() == pattern_of(@stem.leaves, before: old @pattern())
+  claim if old @is_in_flower() {
+    identical(self, old self)
+  } else {
+    is_week_older(self, old self) and @weeks[@age()].care == care
+  }
 
   if @is_in_flower() { return }
   before = @pattern()

@@ -70,3 +70,25 @@ test "a cutting starts from a single leaf" {
   expect cutting.stem.leaves.size == 1 and cutting.stem.tip.bud == 1400
   expect Plant.from_leaf(cutting.genes, 3000).stem.tip.bud == 4000
 }
+
+test "looking back at a week shows the plant as it stood then" (
+  genes: Genes,
+  first: Care,
+  then: Care,
+) {
+  var plant = Plant.from_seed(genes), seen: List<Plant> = [plant]
+  for week in 1..=10 {
+    plant.grow_week(if week < 6 { first } else { then })
+    seen.push(plant)
+  }
+
+  for number, earlier in seen {
+    week = plant.weeks[number]
+    expect plant.weeks[..number + 1] == earlier.weeks
+    expect plant.stem.as_it_was(week.leaf_count, week.tip) == earlier.stem
+  }
+
+  for leaf in 0..plant.stem.leaves.size {
+    expect plant.birth_week(leaf) == seen.find_where(earlier => leaf < earlier.stem.leaves.size)
+  }
+}
