@@ -6,7 +6,7 @@ import ./almanac { Almanac, Specimen }
 import ./care { Care }
 import ./genes { Genes, cross, from_packet, has_to_be_bred, is_child_of }
 import ./names { fresh_name }
-import ./plant { Plant, is_cutting }
+import ./plant { Plant, is_cutting, is_week_older }
 import ./rosette { Rosette }
 import ./stem { has_grown_from }
 
@@ -60,6 +60,22 @@ pub type Garden {
     every i in 0..pot_count {
       @sill[i] is none or old @sill[i] is none or has_only_grown(@sill[i], old @sill[i])
     }
+  }
+  // Only giving away empties a pot, and only the passing of a week changes a plant.
+  claim every method except [give_away, pass_week] {
+    every i in 0..pot_count {
+      old @sill[i] is none or identical(@sill[i]?.plant, (old @sill[i])?.plant)
+    }
+  }
+  // Whatever has been found stays in the almanac, even once its plant has gone.
+  claim every method except [pass_week] { identical(@almanac, old @almanac) }
+  // An id names just one plant, so nothing that's meant for one is done to another.
+  claim every place in @sill {
+    if place is some(pot) { pot.id < @next_id }
+  }
+  // allow(slow-guard): There are only eight pots.
+  claim every i, place in @sill {
+    every j in 0..i { place is none or @sill[j]?.id != place?.id }
   }
 
 pub Garden is Json
@@ -140,7 +156,7 @@ spec fn has_rooted(parent: Pot, parent_now: Pot?, cutting: Plant) -> Bool {
 
 pub fn Garden.give_away(edit self, id: Int) {
   claim every i in 0..pot_count {
-    (old @sill[i])?.id == id or identical(@sill[i], old @sill[i])
+    if (old @sill[i])?.id == id { @sill[i] is none } else { identical(@sill[i], old @sill[i]) }
   }
 
   place = @place_of(id) else return
@@ -182,6 +198,14 @@ pub proof fn parents_count_equally(garden: Garden, a: Pot, b: Pot) {
 }
 
 pub fn Garden.set_care(edit self, id: Int, care: Care) {
+  claim every i in 0..pot_count {
+    if old @sill[i] is some(pot) and pot.id == id {
+      identical(@sill[i], some(Pot { ..pot, care }))
+    } else {
+      identical(@sill[i], old @sill[i])
+    }
+  }
+
   place = @place_of(id) else return
   if edit @sill[place] is some(pot) { pot.care = care }
 }
@@ -199,9 +223,21 @@ spec fn has_only_grown(now: Pot?, earlier: Pot?) -> Bool {
   after.id == before.id and has_grown_from(after.plant.stem.leaves, before.plant.stem.leaves)
 }
 
+// The plant has had a week of its own care, unless it's in flower, and the rest of the pot is as it
+// was.
+spec fn has_had_week(now: Pot?, earlier: Pot?) -> Bool {
+  before = earlier else return now is none
+  after = now else return false
+  if before.plant.is_in_flower() { return identical(after, before) }
+  identical(after, Pot { ..before, plant: after.plant })
+    and is_week_older(after.plant, before.plant)
+    and after.plant.weeks[after.plant.age()].care == before.care
+}
+
 // Returns the specimens that are new to the almanac.
 pub fn Garden.pass_week(edit self) -> ignorable List<Specimen> {
   claim every i in 0..pot_count { has_only_grown(@sill[i], old @sill[i]) }
+  claim every i in 0..pot_count { has_had_week(@sill[i], old @sill[i]) }
 
   known = @almanac.specimens.size
   @week += 1

@@ -111,3 +111,28 @@ test "rooting stops when the fallen leaves run out" {
 
   expect garden.root_leaf(1) is none and garden.pots().size == 1
 }
+
+// Another tab can give a plant away while this one still shows it.
+test "nothing that's meant for a plant that has gone is done to the next in its pot" {
+  var garden = Garden()
+  _ = garden.pot_up(seedling(), "")
+  garden.give_away(1)
+  _ = garden.pot_up(seedling(), "")
+  for _ in 0..12 { garden.pass_week() }
+  before = copy garden
+  garden.set_care(1, Care { light: :shade })
+  garden.rename(1, "Ghost")
+  expect garden.root_leaf(1) is none
+  garden.give_away(1)
+  expect garden == before
+}
+
+test "a garden reads back as it was saved, but not if two of its plants share an id" {
+  var garden = Garden()
+  for _ in 0..2 { _ = garden.pot_up(seedling(), "") }
+  for _ in 0..12 { garden.pass_week() }
+  expect garden.root_leaf(1) == 3
+  save = json.encode(garden)
+  expect json.try_decode<Garden>(save) == garden
+  expect json.try_decode<Garden>(save.replace(`"id":2`, `"id":1`)) is none
+}
