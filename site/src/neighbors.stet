@@ -96,8 +96,71 @@ pub fn Family.starting_at(self, first: Size) -> Family {
   Family { first, links: @links[first - @first..] }
 }
 
-// If no links fork, each spiral leaves the band by exactly one of them.
-pub fn Family.spiral_count(self) -> Size { @links.count(link => link.to < @first) }
+// Each leaf of the band has one link, which goes to an older leaf.
+pub spec fn Family.is_in_order(self) -> Bool {
+  every i in 0..@links.size { @links[i].from == @first + i and @links[i].to < @first + i }
+}
+
+// Follows the links from a leaf, to the first leaf that's outside the band. Leaves are on the same
+// chain if they lead to the same end.
+spec fn Family.end_of_chain(self, leaf: Int) -> Int {
+  decreases max(leaf, 0)
+
+  if not (@first <= leaf < @first + @links.size) { return leaf }
+  next = @links[leaf - @first].to
+  if next < leaf { @end_of_chain(next) } else { leaf }
+}
+
+spec fn Family.is_oldest_on_chain(self, leaf: Int) -> Bool {
+  every older in @first..leaf { @end_of_chain(older) != @end_of_chain(leaf) }
+}
+
+// How many different chains the leaves of the band are on.
+pub spec fn Family.chain_count(self) -> Int { @links.count(link => @is_oldest_on_chain(link.from)) }
+
+pub fn Family.spiral_count(self) -> Size {
+  claim if @is_in_order() and not @has_fork() { result == @chain_count() }
+
+  prove if @is_in_order() and not @has_fork() {
+    @links.count(link => link.to < @first) == @chain_count()
+  } by {
+    prove every i in 0..@links.size {
+      (@links[i].to < @first) == @is_oldest_on_chain(@links[i].from)
+    } by {
+      each_chain_leaves_once(self, i)
+    }
+
+    count_same(@links, link => link.to < @first, link => @is_oldest_on_chain(link.from))
+  }
+
+  @links.count(link => link.to < @first)
+}
+
+// If no links fork, each chain leaves the band by exactly one of them, which is its oldest.
+proof fn each_chain_leaves_once(family: Family, i: Int) {
+  require family.is_in_order() and not family.has_fork() and 0 <= i < family.links.size
+  claim (family.links[i].to < family.first) == family.is_oldest_on_chain(family.first + i)
+
+  if family.links[i].to < family.first {
+    prove every older in family.first..family.first + i {
+      family.end_of_chain(older) != family.links[i].to
+    } by {
+      no_older_leaf_leads_there(family, i, older)
+    }
+  } else {
+    prove family.end_of_chain(family.links[i].to) == family.end_of_chain(family.first + i)
+  }
+}
+
+proof fn no_older_leaf_leads_there(family: Family, i: Int, older: Int) {
+  require family.is_in_order() and not family.has_fork() and 0 <= i < family.links.size
+  require family.first <= older < family.first + i
+  claim family.end_of_chain(older) != family.links[i].to
+  decreases older
+
+  next = family.links[older - family.first].to
+  if next >= family.first { no_older_leaf_leads_there(family, i, next) }
+}
 
 // Links make spirals if they run side by side, which means that none merge and all are much alike.
 pub fn Family.is_regular(self) -> Bool { not @has_fork() and @is_even() }

@@ -39,3 +39,9 @@ test "links of very different lengths aren't spirals" {
     links: [link(2, 0, degrees: 32), link(3, 1, degrees: 68)],
   }.is_regular()
 }
+
+test "chains of different lengths count once each" {
+  // The chains are 3, 5, 6 and 8, then 4 alone, and then 7 alone.
+  links = [link(3, 1), link(4, 0), link(5, 3), link(6, 5), link(7, 2), link(8, 6)]
+  expect Family { first: 3, links }.spiral_count() == 3
+}

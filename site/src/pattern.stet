@@ -18,6 +18,7 @@ pub fn Net.family(self, hand: Hand) -> read Family {
 pub fn net(leaves: [Leaf], first: Size, gauge: Gauge) -> Net {
   require 1 <= first < leaves.size
   claim every hand: Hand { is_family(leaves, result.family(hand), hand, gauge) }
+  claim every hand: Hand { result.family(hand).first == first }
 
   Net {
     clockwise: family(leaves, first, :clockwise, gauge),
@@ -53,8 +54,20 @@ pub fn band_start(leaves: [Leaf], gauge: Gauge) -> Size {
   max(1, leaves.size - max(6, 2 * row + 2))
 }
 
+// This is rule 3. The net's links join nearest neighbors, none merge, and they make this many
+// chains.
+spec fn shows_spirals(leaves: [Leaf], net: Net, gauge: Gauge, few: Size, many: Size) -> Bool {
+  (one_way, other_way) = (net.clockwise.chain_count(), net.counterclockwise.chain_count())
+  few == min(one_way, other_way) and many == max(one_way, other_way) and every hand: Hand {
+    is_family(leaves, net.family(hand), hand, gauge) and not net.family(hand).has_fork()
+  }
+}
+
 pub fn pattern_by(leaves: [Leaf], gauge: Gauge) -> Pattern {
   require leaves.size >= 2
+  spec band = net(leaves, band_start(leaves, gauge), gauge)
+  claim if result is :spirals(few, many) { shows_spirals(leaves, band, gauge, few, many) }
+  claim (result == :irregular) == any hand: Hand { not band.family(hand).is_regular() }
 
   net(leaves, band_start(leaves, gauge), gauge).pattern()
 }
@@ -69,6 +82,10 @@ pub fn pattern_of(leaves: [Leaf], before: Pattern = :too_young) -> Pattern {
 
   claim if leaves.size >= fewest_to_count {
     (result == :irregular) == every gauge: Gauge { pattern_by(leaves, gauge) == :irregular }
+  }
+
+  claim if leaves.size >= fewest_to_count and before is :spirals(_, _) {
+    (result == before) == any gauge: Gauge { pattern_by(leaves, gauge) == before }
   }
 
   if leaves.size < fewest_to_count { return :too_young }
