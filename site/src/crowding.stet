@@ -46,8 +46,20 @@ fn is_within_reach(leaf: Leaf, tip: Tip) -> Bool {
   2 * (tip.height - leaf.height) <= 3 * (leaf.bud + tip.bud)
 }
 
+spec fn squared_distance(leaf: Leaf, tip: Tip, angle: Angle) -> Int {
+  (across, down) = (degrees_apart(leaf.angle, angle) * 20, tip.height - leaf.height)
+  across * across + down * down
+}
+
 // How much one older leaf crowds a bud at this angle.
 fn pressure(leaf: Leaf, tip: Tip, angle: Angle) -> Int {
+  // A leaf is felt within 2.6 buds, and not beyond 2.62. So the cutoff on height only saves time.
+  spec mean_bud = (leaf.bud + tip.bud) / 2
+  spec distance = squared_distance(leaf, tip, angle)
+  claim result >= 0
+  claim if 100 * distance <= 676 * mean_bud * mean_bud { result > 0 }
+  claim if 10_000 * distance >= 68_644 * mean_bud * mean_bud { result == 0 }
+
   if not is_within_reach(leaf, tip) { return 0 }
   across = degrees_apart(leaf.angle, angle) * length_of_degree
   down = tip.height - leaf.height
@@ -55,6 +67,34 @@ fn pressure(leaf: Leaf, tip: Tip, angle: Angle) -> Int {
   closeness = size * size * touching / (across * across + down * down + 1)
   felt = closeness.clamp(faintest, closest) - faintest
   felt * felt
+}
+
+// Of two leaves of one size, the nearer never crowds a bud less.
+pub proof fn crowding_falls_with_distance(near: Leaf, far: Leaf, tip: Tip, angle: Angle) {
+  require near.bud == far.bud
+  require squared_distance(near, tip, angle) <= squared_distance(far, tip, angle)
+  claim pressure(near, tip, angle) >= pressure(far, tip, angle)
+
+  size = (near.bud + tip.bud) / 2
+  (short, long) = (squared_distance(near, tip, angle), squared_distance(far, tip, angle))
+  (more, less) = (size * size * touching / (short + 1), size * size * touching / (long + 1))
+  larger_divisor_gives_less(size * size * touching, short + 1, long + 1)
+  (most_felt, least_felt) =
+    (more.clamp(faintest, closest) - faintest, less.clamp(faintest, closest) - faintest)
+  prove 0 <= least_felt <= most_felt
+  prove least_felt * least_felt <= most_felt * most_felt
+  if is_within_reach(near, tip) {
+    prove pressure(near, tip, angle) == most_felt * most_felt
+    prove pressure(far, tip, angle) <= least_felt * least_felt
+  } else {
+    prove 10_000 * short >= 68_644 * size * size
+    prove pressure(far, tip, angle) == 0
+  }
+}
+
+proof fn larger_divisor_gives_less(whole: Int, small: Int, large: Int) {
+  require whole >= 0 and 1 <= small <= large
+  claim whole / large <= whole / small
 }
 
 // This is what "crowded" means. It counts every leaf that the plant has ever had.

@@ -35,3 +35,9 @@ test "a tie goes to the smallest angle" {
   expect roomiest_gap([leaf_at(0), leaf_at(180)], tip).angle == 90
   expect roomiest_gap([leaf_at(100), leaf_at(280)], tip).angle == 10
 }
+
+test "the size of a leaf's bud counts as much as the new one's" {
+  // Buds of 1,000 and 2,000 just touch at 1,500 apart: 45° round the stem is 900, and 1,200 down.
+  small = Leaf { angle: 0, height: tip.height - 1200, bud: 1000 }
+  expect ring([small], tip)[45] == (1023 - 150) * (1023 - 150)
+}
