@@ -1,9 +1,11 @@
 // Whole lives under restless care, checked week by week against what a person would see.
 import random
 import ./care { Care, Light, Water }
+import ./counting_by_hand { count_by_hand }
 import ./crowding { Leaf, degrees_apart }
 import ./genes { Genes }
-import ./neighbors { Hand }
+import ./neighbors { Gauge, Hand }
+import ./pattern { pattern_by, pattern_of }
 import ./plant { Plant, lifespan }
 import ./rosette { Rosette }
 import ./tracing { tracing_of }
@@ -53,5 +55,22 @@ test "a label always matches the picture, and ranks and pairs really are opposit
     turns = latest_turns(leaves)
     if (few, many) == (1, 1) { expect turns.all(turn => turn >= 150) }
     if (few, many) == (2, 2) { expect turns.count(turn => turn > 135) == 2 }
+  }
+}
+
+test "every week's leaves are counted as they would be by hand" {
+  set_time_limit(120s)
+  plant = restless_life(each(0..24))
+  for week in plant.weeks.filter(week => week.leaf_count >= 12) {
+    leaves = plant.stem.leaves[..week.leaf_count]
+    for (gauge, stretch) in [(Gauge.plain, 10.0), (:stretched, 16.0), (:squashed, 6.0)] {
+      // The code rounds its averages to whole numbers, so a link right on 35% may go either way.
+      by_hand = [0.345, 0.355].map(most_stray => count_by_hand(leaves, stretch, most_stray))
+      expect by_hand.has(pattern_by(leaves, gauge))
+    }
+
+    // With no count to keep, the plain measurement comes first.
+    plain = pattern_by(leaves, :plain)
+    if plain != :irregular { expect pattern_of(leaves) == plain }
   }
 }
