@@ -25,7 +25,21 @@ pub data Specimen {
 pub Specimen is Json
 
 pub type Almanac { pub readonly specimens: List<Specimen> = [] }
+  claim every method { keeps_patterns(self, old self) }
+
 pub Almanac is Json
+
+pub spec fn keeps_patterns(now: Almanac, earlier: Almanac) -> Bool {
+  now.specimens.size >= earlier.specimens.size
+    and every i, specimen in earlier.specimens { now.specimens[i].pattern == specimen.pattern }
+}
+
+// The plant has had one count of spirals for each of the last three weeks.
+spec fn has_earned_place(plant: Plant) -> Bool {
+  plant.pattern() is :spirals(_, _)
+    and plant.age() >= 3
+    and every back in 0..3 { plant.weeks[plant.age() - back].pattern == plant.pattern() }
+}
 
 pub fn Almanac.new() -> Almanac { Almanac {} }
 
@@ -42,9 +56,13 @@ pub fn Almanac.found_count(self) -> Int { @specimens.size - @oddities().size }
 
 // The portrait is of the plant that has held a pattern longest, since more of its leaves show it.
 pub fn Almanac.record(edit self, plant: Plant, name: Str) {
-  claim @specimens.size >= old @specimens.size
-  claim every i in 0..old @specimens.size { @specimens[i].pattern == (old @specimens)[i].pattern }
-  claim if plant.pattern() is not :spirals(_, _) { identical(self, old self) }
+  claim if has_earned_place(plant) {
+    any specimen in @specimens { specimen.pattern == plant.pattern() }
+  } else {
+    identical(self, old self)
+  }
+
+  claim every i in old @specimens.size..@specimens.size { @specimens[i].pattern == plant.pattern() }
 
   held = weeks_held(plant)
   if plant.pattern() is not :spirals(_, _) or held < weeks_to_hold { return }

@@ -23,3 +23,16 @@ test "a count that isn't in the catalog is an oddity" {
   expect almanac.oddities().map(specimen => specimen.pattern) == [:spirals(5, 6)]
   expect almanac.found_count() == 0
 }
+
+test "a plant that only matches the longest run doesn't take the portrait, and one that beats it does" {
+  var almanac = Almanac(), plant = Plant.from_seed(Genes { bud: 2, speed: 9 })
+  for _ in 0..10 { plant.grow_week(Care {}) }
+  almanac.record(plant, "First")
+  almanac.record(plant, "Second")
+  expect almanac.specimens.map(specimen => specimen.name) == ["First"]
+  plant.grow_week(Care { light: :full_sun })
+  almanac.record(plant, "Third")
+  [portrait] = almanac.specimens else panic("one pattern has one place")
+  expect (portrait.name, portrait.weeks_held, portrait.light) == ("Third", 5, :full_sun)
+  expect portrait.leaves.last() == plant.stem.leaves.last()
+}

@@ -2,7 +2,7 @@
 import json { Json }
 import random
 import unicode
-import ./almanac { Almanac, Specimen }
+import ./almanac { Almanac, Specimen, keeps_patterns }
 import ./care { Care }
 import ./genes { Genes, cross, from_packet, has_to_be_bred, is_child_of }
 import ./names { fresh_name }
@@ -68,7 +68,7 @@ pub type Garden {
     }
   }
   // Whatever has been found stays in the almanac, even once its plant has gone.
-  claim every method except [pass_week] { identical(@almanac, old @almanac) }
+  claim every method { keeps_patterns(@almanac, old @almanac) }
   // An id names just one plant, so nothing that's meant for one is done to another.
   claim every place in @sill {
     if place is some(pot) { pot.id < @next_id }
