@@ -3,12 +3,17 @@ import widgets/dialog
 import widgets/toasts
 import ./catalog { catalog }
 import ./clock
+import ./garden { Garden }
 import ./season { season_of, year_of }
 import ./state
 import ./views/almanac { AlmanacDialog }
 import ./views/bench { Bench }
 import ./views/seeds { SeedDialog }
 import ./views/sill { Sill }
+
+// A plant that's given away can't be brought back, so no part of the page does that without a yes.
+claim before state.give_away(_) { dialog.confirm returned true }
+claim never uses Garden.give_away except [state.give_away]
 
 var is_almanac_open = false
 

@@ -1,5 +1,5 @@
-// Rules 3 and 4 done slowly, as someone with a ruler would. It shares no code with the counting that
-// it checks, and has to stay that way.
+// Rules 3 and 4 done slowly, as someone with a ruler would. It shares no code with the counting
+// that it checks, and has to stay that way.
 import ./crowding { Leaf }
 import ./pattern { Pattern }
 
@@ -41,7 +41,11 @@ fn side(leaves: [Leaf], first: Size, direction: Int, stretch: F64) -> Side {
   across = steps.sum(way => way.across) / F64(steps.size)
   down = steps.sum(way => way.down) / F64(steps.size)
   furthest = steps.map(way => (way.across - across).hypot(way.down - down)).max() else 0.0
-  Side { chains: chains.size, has_merge: linked.size < steps.size, stray: furthest / across.hypot(down) }
+  Side {
+    chains: chains.size,
+    has_merge: linked.size < steps.size,
+    stray: furthest / across.hypot(down),
+  }
 }
 
 // `stretch` is the weight of height, where a step round the stem has 10.
