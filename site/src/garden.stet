@@ -67,6 +67,12 @@ pub type Garden {
       old @sill[i] is none or identical(@sill[i]?.plant, (old @sill[i])?.plant)
     }
   }
+  // Nothing but rooting changes the record of rooted leaves, so each roots only once.
+  claim every method except [give_away, root_leaf] {
+    every i in 0..pot_count {
+      old @sill[i] is none or @sill[i]?.rooted == (old @sill[i])?.rooted
+    }
+  }
   // Whatever has been found stays in the almanac, even once its plant has gone.
   claim every method { keeps_patterns(@almanac, old @almanac) }
   // An id names just one plant, so nothing that's meant for one is done to another.
@@ -108,7 +114,11 @@ pub fn Garden.pot_up(edit self, take plant: Plant, origin: Str, wanted: Size = 0
   claim every i in 0..pot_count { old @sill[i] is none or identical(@sill[i], old @sill[i]) }
   claim if result is some(id) {
     any i in 0..pot_count {
-      old @sill[i] is none and @sill[i] is some(pot) and pot.id == id and pot.plant == old plant
+      old @sill[i] is none
+        and @sill[i] is some(pot)
+        and pot.id == id
+        and pot.plant == old plant
+        and pot.since == @week
     }
   }
 
@@ -123,6 +133,11 @@ pub fn Garden.pot_up(edit self, take plant: Plant, origin: Str, wanted: Size = 0
 
 // Pots a fallen leaf of this plant, and returns the cutting's id.
 pub fn Garden.root_leaf(edit self, id: Int) -> Int? {
+  spec has_leaf = any place in old @sill {
+    place is some(pot) and pot.id == id and pot.leaf_to_root() is not none
+  }
+
+  claim (result is not none) == (has_leaf and old @has_room())
   claim if result is none { identical(self, old self) }
   claim if result is some(cutting_id) {
     any from in 0..pot_count {
@@ -212,6 +227,14 @@ pub fn Garden.set_care(edit self, id: Int, care: Care) {
 
 // A blank name is ignored.
 pub fn Garden.rename(edit self, id: Int, name: Str) {
+  claim every i in 0..pot_count {
+    if old @sill[i] is some(before) and before.id == id and @sill[i] is some(after) {
+      identical(after, Pot { ..before, name: after.name })
+    } else {
+      identical(@sill[i], old @sill[i])
+    }
+  }
+
   place = @place_of(id) else return
   trimmed = unicode.trim(name)
   if edit @sill[place] is some(pot) and not trimmed.is_empty() { pot.name = trimmed }

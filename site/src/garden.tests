@@ -136,3 +136,38 @@ test "a garden reads back as it was saved, but not if two of its plants share an
   expect json.try_decode<Garden>(save) == garden
   expect json.try_decode<Garden>(save.replace(`"id":2`, `"id":1`)) is none
 }
+
+test "each pair of parents has its own pod, and a sowing brings new seeds" {
+  var garden = Garden()
+  for _ in 0..3 { _ = garden.pot_up(seedling(), "") }
+  pots = garden.pots()
+  (packet, pod) = (garden.packet(), garden.seed_pod(pots[0], pots[1]))
+  expect garden.seed_pod(pots[0], pots[2]) != pod and garden.seed_pod(pots[1], pots[2]) != pod
+  _ = garden.pot_up(seedling(), "")
+  expect garden.packet() != packet and garden.seed_pod(pots[0], pots[1]) != pod
+}
+
+// These plants have 2 + 3 and 3 + 5 spirals from week 4.
+test "a pattern is found in any pot, and two that are found in one week are both announced" {
+  place = each(0..8)
+  var garden = Garden(), news = List<List<Text>>()
+  _ = garden.pot_up(Plant.from_seed(Genes { bud: 6, speed: 7 }), "", wanted: place)
+  _ = garden.pot_up(Plant.from_seed(Genes { bud: 5, speed: 7 }), "", wanted: (place + 1) % 8)
+  for _ in 0..12 {
+    news.push(garden.pass_week().map(specimen => specimen.name).sorted())
+  }
+
+  expect news.filter(names => not names.is_empty()) == [["Pebble", "Sorrel"]]
+}
+
+test "the sill keeps growing until its youngest plant has flowered" {
+  var garden = Garden()
+  expect not garden.is_growing()
+  _ = garden.pot_up(seedling(), "")
+  garden.pass_week()
+  _ = garden.pot_up(seedling(), "")
+  for _ in 0..51 { garden.pass_week() }
+  expect garden.pots().map(pot => pot.plant.is_in_flower()) == [true, false] and garden.is_growing()
+  garden.pass_week()
+  expect not garden.is_growing()
+}
