@@ -41,3 +41,9 @@ test "the size of a leaf's bud counts as much as the new one's" {
   small = Leaf { angle: 0, height: tip.height - 1200, bud: 1000 }
   expect ring([small], tip)[45] == (1023 - 150) * (1023 - 150)
 }
+
+test "crowding stops rising within a quarter of a bud" {
+  totals = ring([leaf_at(0)], tip)
+  expect totals[0] == (16_384 - 150) * (16_384 - 150)
+  expect totals[24] == totals[0] and totals[26] < totals[0]
+}

@@ -38,3 +38,11 @@ test "the turning point is the latest change that care made" {
     == "The change to generous water and bright light in week 3 gave it 2 + 3 spirals."
       + " A twin that was kept on the old care was irregular that week."
 }
+
+test "the turning point names the care that was blamed, even if the care has changed since" {
+  blamed = Cause { week: 3, otherwise: :spirals(2, 2) }
+  later =
+    weeks[..4] + [week(:irregular, care: Care { water: :sparse, light: :full_sun }, cause: blamed)]
+  turn = turning_point(later) else panic("no turning point")
+  expect turn.text.starts_with("The change to generous water and bright light in week 3 made")
+}

@@ -45,3 +45,9 @@ test "chains of different lengths count once each" {
   links = [link(3, 1), link(4, 0), link(5, 3), link(6, 5), link(7, 2), link(8, 6)]
   expect Family { first: 3, links }.spiral_count() == 3
 }
+
+test "of two neighbors that are equally near, the younger is linked" {
+  // One is 300 across and 400 down, and the other 400 across and 300 down.
+  leaves = [leaf(15, 600), leaf(20, 700), leaf(0, 1000)]
+  expect nearest(leaves, 2, :clockwise, :plain).to == 1
+}

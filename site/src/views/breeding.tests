@@ -64,6 +64,10 @@ test "a fallen leaf becomes a cutting with the same genes, and the next is anoth
   expect text_of(tab, "#leaf-count") == "Week 22, 297 leaves so far"
   tab.click("Root a fallen leaf")
   expect text_of(tab, "#origin") == "Rooted from leaf 204 of Juniper"
+  choose(tab, "Clover")
+  tab.click("Root a fallen leaf")
+  expect text_of(tab, "#origin").ends_with(" of Clover")
+  expect text_of(tab, ".genes dd") == "5 of 9 | 7 of 9"
 }
 
 test "canceling sows nothing, and the same seeds are there until the next week" {

@@ -42,6 +42,15 @@ test "the picture has as many spirals as the label says" {
   expect lines_crossed(tab, is_painted) == 0
 }
 
+test "an earlier week's picture has that week's spirals, on leaves that have since fallen" {
+  set_time_limit(120s)
+  tab = visit()
+  tab.click("See week 11")
+  wait(2s)
+  expect text_of(tab, "#pattern") == "5 + 8 spirals"
+  expect lines_crossed(tab, is_gold) == 5
+}
+
 test "tapping another plant traces that one, from the start" {
   set_time_limit(120s)
   tab = visit()

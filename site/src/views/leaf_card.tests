@@ -1,5 +1,5 @@
 import test_tabs { BrowserTab, css }
-import ../visits { choose, text_of, visit }
+import ../visits { choose, pass_weeks, text_of, visit }
 
 with test_tabs
 
@@ -44,4 +44,18 @@ test "a leaf keeps its number as the weeks go by, and can't be picked before its
   expect text_of(tab, ".leaf-card h3").ends_with("from week 23")
   choose(tab, "Ladder")
   expect text_of(tab, "#birth").contains("180° round")
+}
+
+test "an old leaf's card shows the crowding at its birth, and not today's" {
+  tab = visit()
+  tab.click("Root a fallen leaf")
+  tab.set_reduced_motion(true)
+  pass_weeks(tab, 4)
+  tab.type("Week to look at", "1")
+  while not text_of(tab, ".leaf-card h3").starts_with("Leaf 2,") { tab.click("Older leaf") }
+
+  // The second leaf met just one ridge, straight up, where the first leaf is.
+  size = tab.bounding_box(css("#tip")).width
+  expect tab.color_at(css("#tip"), 0.5 * size, 0.12 * size).r > 200
+  expect tab.color_at(css("#tip"), 0.5 * size, 0.88 * size).r == 29
 }
