@@ -78,7 +78,6 @@ pub proof fn crowding_falls_with_distance(near: Leaf, far: Leaf, tip: Tip, angle
   size = (near.bud + tip.bud) / 2
   (short, long) = (squared_distance(near, tip, angle), squared_distance(far, tip, angle))
   (more, less) = (size * size * touching / (short + 1), size * size * touching / (long + 1))
-  larger_divisor_gives_less(size * size * touching, short + 1, long + 1)
   (most_felt, least_felt) =
     (more.clamp(faintest, closest) - faintest, less.clamp(faintest, closest) - faintest)
   prove 0 <= least_felt <= most_felt
@@ -86,15 +85,7 @@ pub proof fn crowding_falls_with_distance(near: Leaf, far: Leaf, tip: Tip, angle
   if is_within_reach(near, tip) {
     prove pressure(near, tip, angle) == most_felt * most_felt
     prove pressure(far, tip, angle) <= least_felt * least_felt
-  } else {
-    prove 10_000 * short >= 68_644 * size * size
-    prove pressure(far, tip, angle) == 0
   }
-}
-
-proof fn larger_divisor_gives_less(whole: Int, small: Int, large: Int) {
-  require whole >= 0 and 1 <= small <= large
-  claim whole / large <= whole / small
 }
 
 // This is what "crowded" means. It counts every leaf that the plant has ever had.

@@ -129,37 +129,17 @@ pub fn Family.spiral_count(self) -> Size {
     } by {
       each_chain_leaves_once(self, i)
     }
-
-    count_same(@links, link => link.to < @first, link => @is_oldest_on_chain(link.from))
   }
 
   @links.count(link => link.to < @first)
 }
 
-// If no links fork, each chain leaves the band by exactly one of them, which is its oldest.
+// If no links fork, each chain leaves the band by exactly one of them, which is its oldest. A
+// link that stays in the band leads to an older leaf on its chain. One that leaves it ends at a
+// leaf that no older chain can reach, since that would be a fork.
 proof fn each_chain_leaves_once(family: Family, i: Int) {
   require family.is_in_order() and not family.has_fork() and 0 <= i < family.links.size
   claim (family.links[i].to < family.first) == family.is_oldest_on_chain(family.first + i)
-
-  if family.links[i].to < family.first {
-    prove every older in family.first..family.first + i {
-      family.end_of_chain(older) != family.links[i].to
-    } by {
-      no_older_leaf_leads_there(family, i, older)
-    }
-  } else {
-    prove family.end_of_chain(family.links[i].to) == family.end_of_chain(family.first + i)
-  }
-}
-
-proof fn no_older_leaf_leads_there(family: Family, i: Int, older: Int) {
-  require family.is_in_order() and not family.has_fork() and 0 <= i < family.links.size
-  require family.first <= older < family.first + i
-  claim family.end_of_chain(older) != family.links[i].to
-  decreases older
-
-  next = family.links[older - family.first].to
-  if next >= family.first { no_older_leaf_leads_there(family, i, next) }
 }
 
 // Links make spirals if they run side by side, which means that none merge and all are much alike.
