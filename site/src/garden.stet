@@ -139,6 +139,10 @@ pub fn Garden.root_leaf(edit self, id: Int) -> Int? {
 
   claim (result is not none) == (has_leaf and old @has_room())
   claim if result is none { identical(self, old self) }
+  claim every i, place in old @sill {
+    place is none or place?.id == id or identical(@sill[i], place)
+  }
+
   claim if result is some(cutting_id) {
     any from in 0..pot_count {
       any to in 0..pot_count {
@@ -188,11 +192,14 @@ pub fn Garden.packet(self) -> List<Genes> {
   List.filled_by(seeds_offered, _ => from_packet(edit rng))
 }
 
+spec fn can_cross(a: Pot, b: Pot) -> Bool {
+  a.id != b.id and min(a.plant.age(), b.plant.age()) >= 6
+}
+
 // The grown plants that this one can be crossed with.
 pub fn Garden.partners(self, pot: Pot) -> List<Pot> {
-  claim every other in result {
-    other.id != pot.id and min(pot.plant.age(), other.plant.age()) >= 6
-  }
+  claim every other in result { can_cross(pot, other) }
+  claim every other in @pots() { result.has(other) or not can_cross(pot, other) }
 
   if not pot.plant.is_grown() { return [] }
   @pots().filter(other => other.id != pot.id and other.plant.is_grown())
