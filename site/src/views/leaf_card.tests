@@ -59,3 +59,16 @@ test "an old leaf's card shows the crowding at its birth, and not today's" {
   expect tab.color_at(css("#tip"), 0.5 * size, 0.12 * size).r > 200
   expect tab.color_at(css("#tip"), 0.5 * size, 0.88 * size).r == 29
 }
+
+// Ladder's odd leaves lie in a stack that points to the right, with leaf 111 at the bottom.
+test "a tap on a leaf's tip or its side picks that leaf, and one beside it picks none" {
+  tab = visit()
+  choose(tab, "Ladder")
+  tap_picture(tab, 0.855, 0.494)
+  expect text_of(tab, ".leaf-card h3").starts_with("Leaf 113,")
+  tap_picture(tab, 0.764, 0.63)
+  expect text_of(tab, ".leaf-card h3").starts_with("Leaf 111,")
+  tap_picture(tab, 0.855, 0.494)
+  tap_picture(tab, 0.886, 0.614)
+  expect text_of(tab, ".leaf-card h3").starts_with("Leaf 124,")
+}
