@@ -1,3 +1,4 @@
+import random
 import test_tabs { BrowserTab, css }
 import ../visits { choose, pass_weeks, text_of, visit }
 
@@ -71,4 +72,59 @@ test "a tap on a leaf's tip or its side picks that leaf, and one beside it picks
   tap_picture(tab, 0.855, 0.494)
   tap_picture(tab, 0.886, 0.614)
   expect text_of(tab, ".leaf-card h3").starts_with("Leaf 124,")
+}
+
+data Spot { x: F64, y: F64, card: Text }
+
+// Scatters spots over the picture, each with the card that it should bring up. That's found by eye:
+// the buttons light up each leaf in turn, youngest first, and the first to cover a spot is on top.
+fn spots_by_eye(tab: BrowserTab, count: Int) -> List<Spot> {
+  size = tab.bounding_box(css(".layers")).width
+  var rng = random.new(1), spots = List<Spot>(), waiting = List<Spot>()
+  for _ in 0..count {
+    (x, y) = (0.1 + 0.8 * rng.float(), 0.1 + 0.8 * rng.float())
+
+    // With no leaf picked, the card has the newest.
+    spot = Spot { x, y, card: text_of(tab, ".leaf-card h3") }
+    match tab.color_at(css("#leaves"), x * size, y * size).a {
+      0 => spots.push(spot)
+      255 => waiting.push(spot)
+      else => continue
+    }
+  }
+
+  tab.click("Older leaf")
+  tab.click("Younger leaf")
+  while not waiting.is_empty() {
+    card = text_of(tab, ".leaf-card h3")
+    for spot in replace(edit waiting, []) {
+      // A lit leaf has a thin wash over it. Its edge and the badges hide what's under them.
+      match tab.color_at(css("#lines"), spot.x * size, spot.y * size).a {
+        0 => waiting.push(spot)
+        76 | 77 => spots.push(Spot { ..spot, card })
+        else => continue
+      }
+    }
+
+    tab.click("Older leaf")
+  }
+
+  spots
+}
+
+test "a tap anywhere picks the leaf that's seen there, whatever the leaves' shape and pattern" {
+  set_time_limit(180s)
+  tab = visit()
+  tab.set_reduced_motion(true)
+  (name, week) = each(("Ladder", "22"), ("Button", "22"), ("Juniper", "4"))
+  choose(tab, name)
+  tab.type("Week to look at", week)
+  tab.click("None")
+  spots = spots_by_eye(tab, 30)
+  expect Set.of(spots.map(spot => spot.card)).size >= 4
+  for spot in spots {
+    tap_picture(tab, 0.02, 0.02)
+    tap_picture(tab, spot.x, spot.y)
+    expect text_of(tab, ".leaf-card h3") == spot.card
+  }
 }
