@@ -88,11 +88,3 @@ pub fn polar(degrees: F64, radius: F64) -> Point {
 // How far out a leaf is marked, which is in the part of it that younger leaves don't cover.
 pub fn Blade.reach(self) -> F64 { 0.87 * @length }
 pub fn Blade.middle(self) -> Point { polar(@degrees, @reach()) }
-
-// The leaf whose middle is nearest to a point, unless the point is well off the plant.
-pub fn Rosette.leaf_at(self, point: Point) -> Size? {
-  nearest = try @blades.min_by(blade => distance(blade.middle(), point))
-  if distance(nearest.middle(), point) <= 0.05 + nearest.half_width { nearest.index } else { none }
-}
-
-fn distance(a: Point, b: Point) -> F64 { (a.x - b.x).hypot(a.y - b.y) }

@@ -32,9 +32,3 @@ test "a rosette shows a week's own leaves, and no fallen leaf comes back" (
     fallen = rosette.fallen_count()
   }
 }
-
-test "a tap finds the leaf that's under it, and none beside the plant" {
-  rosette = Rosette(leaves, 10_050.0)
-  expect rosette.blades.all(blade => rosette.leaf_at(blade.middle()) == blade.index)
-  expect rosette.leaf_at(Point { x: 1.1, y: 1.1 }) is none
-}

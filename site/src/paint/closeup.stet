@@ -79,6 +79,16 @@ pub fn paint_picked(pen: Pen, picture: Picture, leaf: Size) {
   badge(pen, blade.middle(), leaf + 1, chalk, radius: 0.056)
 }
 
+// The leaf that's on top at one of the canvas's pixels. The pen has to be as `fresh_pen` left it.
+pub fn leaf_at(pen: Pen, picture: Picture, pixel: Point) -> Size? {
+  for blade in reverse picture.rosette.blades {
+    trace_blade(pen, blade, picture.look)
+    if pen.is_point_in_path(pixel.x, pixel.y) { return blade.index }
+  }
+
+  none
+}
+
 pub fn paint_soil(pen: Pen) {
   middle = Point { x: 0.0, y: 0.0 }
   disc(pen, Point { x: 0.02, y: 0.035 }, 0.9, "rgb(0 0 0 / 0.25)")

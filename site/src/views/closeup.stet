@@ -25,16 +25,6 @@ pub view Closeup(pot: Pot, number: Size, picked: Size?, on.pick: Size?) {
     showing: @showing,
   }
 
-  fn tap(event: PointerEvent) {
-    point = Point {
-      x: (2.0 * event.x / event.width - 1.0) * half_width,
-      y: (2.0 * event.y / event.height - 1.0) * half_width,
-    }
-
-    leaf = @picture.rosette.leaf_at(point)
-    on.pick(if leaf == picked { none } else { leaf })
-  }
-
   <figure class="closeup">
     <figcaption>
       <strong id="pattern">{words.label(@week.pattern)}</strong>
@@ -43,11 +33,10 @@ pub view Closeup(pot: Pot, number: Size, picked: Size?, on.pick: Size?) {
       </span>
       <span id="kind">{words.kind(@week.pattern)}</span>
     </figcaption>
-    // The leaf card's buttons pick leaves from the keyboard.
-    <div class="layers" role="presentation" on.click={tap(event)}>
+    <div class="layers">
       <Soil/>
       <Leaves picture={@picture} label="{pot.name} from above: {words.label(@week.pattern)}"/>
-      <Lines picture={@picture} picked={picked}/>
+      <Lines picture={@picture} picked={picked} on.pick={on.pick(value)}/>
     </div>
     if @tracing != :nothing {
       <Legend tracing={@tracing} look={@picture.look} showing={edit @showing}/>
@@ -83,7 +72,7 @@ view Leaves(picture: Picture, label: Str) {
 }
 
 // The lines have a canvas of their own, so they can run outward without the leaves being repainted.
-view Lines(picture: Picture, picked: Size?) {
+view Lines(picture: Picture, picked: Size?, on.pick: Size?) {
   var canvas: HTMLCanvasElement? = none
   var extent = 0.0
 
@@ -106,7 +95,22 @@ view Lines(picture: Picture, picked: Size?) {
     if picked is some(leaf) { closeup.paint_picked(pen, picture, leaf) }
   }
 
-  <canvas id="lines" width="900" height="900" on.mount={@canvas = element}></canvas>
+  fn tap(surface: HTMLCanvasElement, event: PointerEvent) {
+    pen = surface.get_context("2d") else return
+    scale = F64(surface.width) / event.width
+    leaf = closeup.leaf_at(pen, picture, Point { x: scale * event.x, y: scale * event.y })
+    on.pick(if leaf == picked { none } else { leaf })
+  }
+
+  // The leaf card's buttons pick leaves from the keyboard.
+  <canvas
+    id="lines"
+    role="presentation"
+    width="900"
+    height="900"
+    on.mount={@canvas = element}
+    on.click={tap(@canvas else return, event)}
+  ></canvas>
 }
 
 view Legend(tracing: Tracing, look: Look, edit showing: Showing) {
