@@ -1,4 +1,8 @@
+import json
 import test_tabs { BrowserTab, TestColor, css, wait }
+import ../garden { Garden }
+import ../genes { Genes }
+import ../plant { Plant }
 import ../visits { choose, pass_weeks, text_of, visit }
 
 with test_tabs
@@ -60,6 +64,22 @@ test "tapping another plant traces that one, from the start" {
   expect text_of(tab, "#pattern") == "Pairs"
   expect text_of(tab, ".legend [aria-pressed=true]") == "4 ranks"
   expect lines_crossed(tab, is_painted) == 4
+}
+
+// These pairs keep to their ranks for just six leaves, so two of the four have only one leaf.
+test "a rank with only one leaf still has a line" {
+  var garden = Garden()
+  _ = garden.pot_up(Plant.from_seed(Genes { bud: 8, speed: 7 }), "")
+  for _ in 0..12 { garden.pass_week() }
+  tab = visit()
+  tab.store(:local, "windowsill", json.encode(garden))
+  wait(2s)
+  expect text_of(tab, ".legend [aria-pressed=true]") == "4 ranks"
+  half = tab.bounding_box(css("#lines")).width / 2.0
+  for blade in Rosette.of(garden.pots()[0].plant, 12.0).blades.reversed()[..6] {
+    (x, y) = (1.0 + blade.middle().x / half_width, 1.0 + blade.middle().y / half_width)
+    expect is_painted(tab.color_at(css("#lines"), half * x, half * y))
+  }
 }
 
 // Going outward from the heart, a clockwise spiral turns as a clock's hands do.
