@@ -58,6 +58,25 @@ test "a label always matches the picture, and ranks and pairs really are opposit
   }
 }
 
+test "every spiral and rank has a line between leaves that can be seen, and no two lines meet" {
+  set_time_limit(120s)
+  plant = restless_life(each(0..24))
+  for number, week in plant.weeks {
+    fallen = Rosette.of(plant, F64(number)).fallen_count()
+    tracing = tracing_of(plant.stem.leaves[..week.leaf_count], week.pattern, fallen)
+    for family in [tracing.family(:clockwise), tracing.family(:counterclockwise), tracing.ranks()] {
+      expect family.all(spiral => spiral.line().any(link => link.to >= fallen))
+      ends = family.flat_map(spiral => spiral.line().map(link => link.to))
+      expect Set.of(ends).size == ends.size
+    }
+
+    // A rank may twist, but it never strays as far as the next one, which is a right angle away.
+    if week.pattern == :spirals(1, 1) { expect tracing.ranks().size == 2 }
+    if week.pattern == :spirals(2, 2) { expect tracing.ranks().size == 4 }
+    expect tracing.ranks().all(rank => rank.line().all(link => link.degrees.abs() < 75))
+  }
+}
+
 test "every week's leaves are counted as they would be by hand" {
   set_time_limit(120s)
   plant = restless_life(each(0..24))

@@ -6,6 +6,9 @@ import ./pattern { Net, Pattern, band_start, net, pattern_by }
 // A spiral's links, from its outer end inward.
 pub data Spiral { links: List<Link> }
 
+// The links to draw. The first leads out of the pattern, so it's left off.
+pub fn Spiral.line(self) -> [Link] { @links[1..] }
+
 pub type Tracing =
   | nothing
   // Each leaf's links to its neighbors, which don't line up.

@@ -137,9 +137,7 @@ fn paint_spiral(
   width: F64 = 0.011,
 ) {
   pen.begin_path()
-
-  // The first link leads out of the pattern, so it isn't drawn.
-  for link in spiral.links[1..] { trace_link(pen, rosette, link, hand) }
+  for link in spiral.line() { trace_link(pen, rosette, link, hand) }
 
   stroke_edged(pen, width, color)
 }
