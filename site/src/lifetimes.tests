@@ -73,7 +73,7 @@ test "every spiral and rank has a line between leaves that can be seen, and no t
     // A rank may twist, but it never strays as far as the next one, which is a right angle away.
     if week.pattern == :spirals(1, 1) { expect tracing.ranks().size == 2 }
     if week.pattern == :spirals(2, 2) { expect tracing.ranks().size == 4 }
-    expect tracing.ranks().all(rank => rank.line().all(link => link.degrees.abs() < 75))
+    expect tracing.ranks().all(rank => rank.line().all(link => link.degrees.abs() < 90))
   }
 }
 

@@ -1,13 +1,15 @@
 // Turns the links that were counted into spirals to draw.
 import ./crowding { Leaf }
-import ./neighbors { Family, Gauge, Hand, Link }
+import ./neighbors { Family, Gauge, Hand, Link, nearest }
 import ./pattern { Net, Pattern, band_start, net, pattern_by }
 
 // A spiral's links, from its outer end inward.
 pub data Spiral { links: List<Link> }
 
-// The links to draw. The first leads out of the pattern, so it's left off.
-pub fn Spiral.line(self) -> [Link] { @links[1..] }
+// The links to draw. The first leads out of the pattern, so it's left off unless it's all there is.
+pub fn Spiral.line(self) -> [Link] {
+  if @links.size > 1 { @links[1..] } else { @links }
+}
 
 pub type Tracing =
   | nothing
@@ -26,20 +28,25 @@ pub fn tracing_of(leaves: [Leaf], pattern: Pattern, fallen: Size) -> Tracing {
   :spirals(
     spirals_in(leaves, widest.clockwise),
     spirals_in(leaves, widest.counterclockwise),
-    if has_ranks { spirals_in(leaves, straight_down(widest)) } else { [] },
+    if has_ranks {
+      spirals_in(leaves, straight_down(leaves, widest.clockwise, gauge))
+    } else {
+      []
+    },
   )
 }
 
 // In ranks and pairs, a step clockwise and then one counterclockwise lead to the leaf straight
 // below. Those lines are what the eye sees, since the spirals are too flat to notice.
-fn straight_down(net: Net) -> Family {
-  first = net.clockwise.first
-  links = net.clockwise.links.map(step => {
-    back = net.counterclockwise.links.get(step.to - first) else return step
+fn straight_down(leaves: [Leaf], clockwise: Family, gauge: Gauge) -> Family {
+  links = clockwise.links.map(step => {
+    // The first leaf has nothing below it.
+    if step.to == 0 { return step }
+    back = nearest(leaves, step.to, :counterclockwise, gauge)
     Link { ..step, to: back.to, degrees: step.degrees - back.degrees, drop: step.drop + back.drop }
   })
 
-  Family { first, links }
+  Family { ..clockwise, links }
 }
 
 // Widens the band that was counted, for as long as the older leaves keep to the same spirals.
