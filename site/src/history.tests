@@ -20,6 +20,14 @@ test "the fourth change back can be the cause" {
   expect plant.weeks[12].cause == Cause { week: 9, otherwise: :spirals(5, 8) }
 }
 
+test "water that only brings on the twelfth leaf sooner hasn't changed the pattern" {
+  genes = Genes { bud: 9, speed: 2 }
+  (watered, twin) = (raised(genes, [usual, wet, wet]), raised(genes, [usual, usual, usual]))
+  expect watered.weeks[2].pattern == :spirals(1, 1) and twin.weeks[2].pattern == :too_young
+  expect watered.pattern() == :spirals(1, 1) and twin.pattern() == :spirals(1, 1)
+  expect watered.weeks.all(week => week.cause is none)
+}
+
 // Rule 5, done the slow way. Each twin is grown from seed, so no stem is wound back.
 fn cause_by_sowing(genes: Genes, routine: [Care], pattern: Pattern) -> Cause? {
   changes = List.filled_by(routine.size, i => i).filter(i => i > 0 and routine[i] != routine[i - 1])
