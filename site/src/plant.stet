@@ -106,6 +106,9 @@ pub fn Plant.grow_week(edit self, care: Care) {
     is_week_older(self, old self) and @weeks[@age()].care == care
   }
 
+  // Care is never credited on the word of a twin whose pattern can't be seen yet.
+  claim old @is_in_flower() or @weeks[@age()].cause?.otherwise != :too_young
+
   if @is_in_flower() { return }
   before = @pattern()
   @stem.grow_week(pace(@genes, care))
