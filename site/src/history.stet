@@ -32,13 +32,18 @@ spec fn is_suspect(weeks: [Week], week: Int) -> Bool {
   is_care_change(weeks, week) and changes_from(weeks, week) <= 4
 }
 
-// This is rule 5. A cause is a suspect whose twin has another pattern today, and the twin of every
-// later suspect has the same one. With no cause, they all have.
+// A twin that's too young to count may well have the same pattern, so it shows nothing.
+spec fn shows_difference(twin: Pattern, today: Pattern) -> Bool {
+  twin != today and twin != :too_young
+}
+
+// This is rule 5. A cause is a suspect whose twin shows a difference today, and the twin of no
+// later suspect does. With no cause, none of them does.
 pub spec fn is_verdict(verdict: Cause?, stem: Stem, genes: Genes, weeks: [Week]) -> Bool {
   today = weeks.last() else return false
   is_fair = if verdict is some(cause) {
     is_suspect(weeks, cause.week)
-      and cause.otherwise != today.pattern
+      and shows_difference(cause.otherwise, today.pattern)
       and cause.otherwise
         == twin_pattern(stem, genes, weeks[cause.week - 1], weeks.size - cause.week)
   } else {
@@ -47,7 +52,8 @@ pub spec fn is_verdict(verdict: Cause?, stem: Stem, genes: Genes, weeks: [Week])
 
   is_fair and every week in 0..weeks.size {
     if is_suspect(weeks, week) and week > (verdict?.week else 0) {
-      twin_pattern(stem, genes, weeks[week - 1], weeks.size - week) == today.pattern
+      twin = twin_pattern(stem, genes, weeks[week - 1], weeks.size - week)
+      not shows_difference(twin, today.pattern)
     }
   }
 }
@@ -62,8 +68,8 @@ pub fn find_cause(stem: Stem, genes: Genes, weeks: [Week]) -> Cause? {
     invariant suspects == changes_from(weeks, week) and suspects <= 4
     invariant every later in week..weeks.size {
       if is_care_change(weeks, later) {
-        twin_pattern(stem, genes, weeks[later - 1], weeks.size - later)
-          == weeks[weeks.size - 1].pattern
+        twin = twin_pattern(stem, genes, weeks[later - 1], weeks.size - later)
+        not shows_difference(twin, weeks[weeks.size - 1].pattern)
       }
     }
 
@@ -71,6 +77,7 @@ pub fn find_cause(stem: Stem, genes: Genes, weeks: [Week]) -> Cause? {
     if not is_care_change(weeks, week) { continue }
     suspects += 1
     otherwise = twin_pattern(stem, genes, weeks[week - 1], weeks.size - week)
+    if otherwise == :too_young { continue }
     if otherwise != weeks[weeks.size - 1].pattern { return Cause { week, otherwise } }
   }
 

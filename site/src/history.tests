@@ -33,6 +33,7 @@ fn cause_by_sowing(genes: Genes, routine: [Care], pattern: Pattern) -> Cause? {
   changes = List.filled_by(routine.size, i => i).filter(i => i > 0 and routine[i] != routine[i - 1])
   for i in changes.reversed()[..min(4, changes.size)] {
     twin = raised(genes, routine[..i] + List.filled(routine.size - i, routine[i - 1]))
+    if twin.stem.leaves.size < 12 { continue }
     if twin.pattern() != pattern { return Cause { week: i + 1, otherwise: twin.pattern() } }
   }
 

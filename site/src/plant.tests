@@ -46,7 +46,7 @@ test "a cause's other pattern is what a twin on the old care really grows" (
   twin = raised(genes, [(10, first)])
   for week in 1..=10 {
     (now, other) = (plant.weeks[week].pattern, twin.weeks[week].pattern)
-    if now != plant.weeks[week - 1].pattern and now != other {
+    if now != plant.weeks[week - 1].pattern and now != other and other != :too_young {
       expect plant.weeks[week].cause == Cause { week: 6, otherwise: other }
     } else {
       expect plant.weeks[week].cause is none
