@@ -40,3 +40,12 @@ test "a plant can be renamed, but not to nothing" {
   choose(tab, "Clover")
   expect tab.value("Name") == "Clover"
 }
+
+test "rubbing a name out a letter at a time, and leaving, brings back the whole name" {
+  tab = visit()
+  tab.press_in("Name", "end")
+  for _ in 0..7 { tab.press("backspace") }
+  expect tab.value("Name") == ""
+  tab.press("tab")
+  expect tab.value("Name") == "Juniper"
+}
