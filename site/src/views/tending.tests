@@ -1,3 +1,4 @@
+import random
 import test_tabs { css }
 import ../visits { choose, pass_weeks, text_of, visit }
 
@@ -48,4 +49,25 @@ test "rubbing a name out a letter at a time, and leaving, brings back the whole 
   expect tab.value("Name") == ""
   tab.press("tab")
   expect tab.value("Name") == "Juniper"
+}
+
+test "whatever keys are pressed, a plant is named what's left in the field, or else keeps its name" {
+  set_time_limit(120s)
+  tab = visit()
+  var rng = random.new(1), name: Text = "Juniper", blanks = 0
+  for _ in 0..12 {
+    tab.press_in("Name", "end")
+    for _ in 0..rng.between(1, 12) {
+      tab.press(["a", "b", "space", "backspace", "backspace", "backspace"][rng.below(6)])
+    }
+
+    left: Text = tab.value("Name").trim()
+    if left.is_empty() { blanks += 1 } else { name = left }
+
+    // Closing the page in the middle of typing is one more way to leave the field.
+    if rng.chance(0.3) { tab.reload() } else { tab.press("tab") }
+    expect tab.value("Name") == name
+  }
+
+  expect 2 <= blanks <= 10
 }
