@@ -1,4 +1,5 @@
 // The chosen plant's name, what it has inherited, and the care that it gets.
+import unicode
 import ../care { Care, Light, Water }
 import ../garden { Pot }
 import ../state
@@ -24,19 +25,24 @@ pub view Tending(pot: Pot) {
   </section>
 }
 
-// A blank name is never saved, so leaving the field empty brings back the last one that was.
+data Draft { typed: Text, old_name: Text }
+
+// A name is saved as it's typed. While the field is blank, the plant has the one from before.
 view Name(pot: Pot) {
-  var draft: Text? = none
+  var draft: Draft? = none
+
+  fn retype(typed: Text) {
+    old_name = @draft?.old_name else pot.name
+    state.rename(pot.id, if unicode.trim(typed).is_empty() { old_name } else { typed })
+    @draft = Draft { typed, old_name }
+  }
 
   <input
     class="name"
     aria-label="Name"
     maxlength="18"
-    value={@draft else pot.name}
-    on.input={
-      @draft = value
-      state.rename(pot.id, value)
-    }
+    value={@draft?.typed else pot.name}
+    on.input={retype(value)}
     on.blur={@draft = none}
   />
 }

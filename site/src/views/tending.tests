@@ -35,6 +35,7 @@ test "a plant can be renamed, but not to nothing" {
   tab = visit()
   tab.type("Name", "  Old Faithful ")
   expect tab.texts(css(".pot strong"))[0] == "Old Faithful"
+  tab.press("tab")
   tab.type("Name", " ")
   tab.click("Steady")
   expect tab.value("Name") == "Old Faithful"
