@@ -73,6 +73,19 @@ test "a save that can't be read gives a fresh sill, and is kept" {
   expect tab.stored(:local, "windowsill.unread") == `{"week": 3, "sill": []}`
 }
 
+test "the page says when a save can't be read, until the fresh sill is played on" {
+  tab = visit()
+  tab.click("Root a fallen leaf")
+  tab.reload()
+  expect tab.count(css(".alert")) == 0
+  whole = tab.stored(:local, "windowsill") else panic("nothing was saved")
+  tab.store(:local, "windowsill", whole.first_bytes(whole.size / 2))
+  tab.reload()
+  expect text_of(tab, ".alert").starts_with("Your saved garden couldn't be read")
+  tab.click("Next week")
+  expect tab.count(css(".alert")) == 0
+}
+
 test "nothing that's pressed at random breaks the page" {
   set_time_limit(120s)
   tab = visit()
