@@ -33,6 +33,11 @@ view Page() {
       </hgroup>
       <Controls/>
     </header>
+    if state.is_save_unreadable {
+      <p class="alert warning" role="alert">
+        "Your saved garden couldn't be read, so this is a fresh sill. The old save is kept in this browser's storage."
+      </p>
+    }
     <Sill/>
     if state.chosen is some(pot) {
       <Bench key={pot.id} pot={pot}/>

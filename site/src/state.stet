@@ -10,6 +10,7 @@ import ./words
 
 live saved = storage.slot("windowsill", starters.first_garden())
 pub live garden: Garden = @saved.value
+pub live is_save_unreadable = @saved.is_unreadable
 
 var chosen_id = 0
 
