@@ -20,6 +20,18 @@ test "the fourth change back can be the cause" {
   expect plant.weeks[12].cause == Cause { week: 9, otherwise: :spirals(5, 8) }
 }
 
+test "potting day counts among the last four changes, until it's the fifth" {
+  (sunny, dry) = (Care { light: :full_sun }, Care { water: :sparse, light: :full_sun })
+  weeks = raised(Genes { bud: 9, speed: 5 }, [sunny, dry, sunny, dry, sunny]).weeks
+  expect weeks[2].pattern == :irregular
+  expect weeks[2].cause == Cause { week: 2, otherwise: :spirals(2, 2) }
+  expect weeks[4].pattern != :spirals(2, 2) and weeks[5].pattern == :spirals(2, 2)
+  expect weeks[5].cause is none
+
+  // Potting day's twin would have shown a difference, had it been tried.
+  expect raised(Genes { bud: 9, speed: 5 }, List.filled(5, usual)).pattern() == :spirals(1, 1)
+}
+
 test "water that only brings on the twelfth leaf sooner hasn't changed the pattern" {
   genes = Genes { bud: 9, speed: 2 }
   (watered, twin) = (raised(genes, [usual, wet, wet]), raised(genes, [usual, usual, usual]))

@@ -1,5 +1,8 @@
 // Steps that the page tests share.
+import json
 import test_tabs { BrowserTab, css, open_blank_tab, wait }
+import ./garden { Garden }
+import ./plant { Plant }
 
 // Few frames keep the tests quick, since each one paints the canvases.
 pub fn visit() -> BrowserTab {
@@ -7,6 +10,15 @@ pub fn visit() -> BrowserTab {
   tab.resize(1366, 900)
   tab.set_frame_rate(4)
   tab.visit("/")
+  tab
+}
+
+// A visit to a sill that has just this plant.
+pub fn visit_with(take plant: Plant) -> BrowserTab {
+  var garden = Garden()
+  _ = garden.pot_up(plant, "")
+  tab = visit()
+  tab.store(:local, "windowsill", json.encode(garden))
   tab
 }
 

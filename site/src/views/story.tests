@@ -1,5 +1,7 @@
 import test_tabs { css, wait }
-import ../visits { choose, pass_weeks, text_of, visit }
+import ../genes { Genes }
+import ../plant { Plant }
+import ../visits { choose, pass_weeks, text_of, visit, visit_with }
 
 with test_tabs
 
@@ -32,6 +34,106 @@ test "a change that the player makes goes in the diary, with what came of it" {
   expect text_of(tab, ".turn p")
     == "The change to full sun in week 23 gave it pairs."
       + " A twin that was kept on the old care had two ranks that week."
+}
+
+test "full sun from potting day is a change in week 1, and gets the credit" {
+  tab = visit()
+  tab.click("Sow a seed in pot 5")
+  tab.click("Sow seed 1")
+  expect text_of(tab, ".genes dd") == "8 of 9 | 5 of 9"
+  tab.click("Full sun")
+  pass_weeks(tab, 3)
+  tab.reload()
+  choose(tab, "Olive")
+  expect text_of(tab, ".turn h3") == "Care changed its pattern in week 3"
+  expect text_of(tab, ".turn p")
+    == "The change to full sun in week 1 gave it pairs."
+      + " A twin that was kept on the old care had 1 + 2 spirals that week."
+  expect tab.texts(css(".diary li")) == [
+    "Week 3 Pairs, from the care begun in week 1",
+    "Week 2 Irregular, from the care begun in week 1",
+    "Week 1 Changed to full sun",
+  ]
+
+  arrow = tab.bounding_box(css(".care-marks .changed"))
+  expect arrow.x.is_near(tab.bounding_box(css(".chapters")).x, 1.0)
+}
+
+test "care that's put back before the first week is no change" {
+  tab = visit()
+  tab.click("Sow a seed in pot 5")
+  tab.click("Sow seed 1")
+  tab.click("Full sun")
+  tab.click("Bright")
+  pass_weeks(tab, 3)
+  expect text_of(tab, ".diary li") == "Week 2 1 + 2 spirals"
+  expect text_of(tab, ".turn h3") == "No turning point yet"
+  expect tab.count(css(".care-marks .changed")) == 0
+}
+
+test "a cutting's twin is on steady water and bright light, whatever its parent had" {
+  tab = visit()
+  tab.click("Root a fallen leaf")
+  expect text_of(tab, "#origin") == "Rooted from leaf 205 of Juniper"
+  tab.click("Shade")
+  pass_weeks(tab, 5)
+  expect tab.texts(css(".diary li")) == [
+    "Week 5 4 + 5 spirals, from the care begun in week 1",
+    "Week 1 Irregular",
+    "Week 1 Changed to shade",
+  ]
+
+  expect text_of(tab, ".turn p")
+    == "The change to shade in week 1 gave it 4 + 5 spirals."
+      + " A twin that was kept on the old care had 6 + 10 spirals that week."
+}
+
+test "potting-day care is in the diary, but isn't credited against a twin too young to count" {
+  tab = visit_with(Plant.from_seed(Genes { bud: 9, speed: 2 }))
+  tab.click("Generous")
+  pass_weeks(tab, 10)
+  expect text_of(tab, ".diary li") == "Week 2 Two ranks | Week 1 Changed to generous water"
+  expect text_of(tab, ".turn h3") == "No turning point yet"
+}
+
+test "a turning point in week 1 looks back to the day that the plant was potted" {
+  tab = visit_with(Plant.from_seed(Genes { bud: 5, speed: 9 }))
+  tab.click("Generous")
+  tab.click("Full sun")
+  pass_weeks(tab, 1)
+  expect text_of(tab, ".turn h3") == "Care changed its pattern in week 1"
+  expect text_of(tab, ".turn p")
+    == "The change to generous water and full sun in week 1 made it irregular."
+      + " A twin that was kept on the old care had two ranks that week."
+  tab.click("See week 0")
+  expect text_of(tab, "#leaf-count") == "Week 0, 2 leaves so far"
+  expect text_of(tab, ".leaf-card h3") == "Leaf 2, from week 0"
+  expect tab.is_visible("Looking back at week 0") and tab.value("Week to look at") == "0"
+  tab.click("Back to today")
+  expect text_of(tab, "#pattern") == "Irregular" and tab.value("Week to look at") == "1"
+
+  // The slider's next step from week 0 is week 1.
+  tab.click("See week 0")
+  tab.press_in("Week to look at", "right")
+  expect text_of(tab, "#leaf-count").starts_with("Week 1,")
+}
+
+// The page saved this when potting-day care got no credit. It has bud 6, speed 5, after five weeks
+// of full sun.
+const old_save: [u8] = embed "../golden/sunny_seedling.json"
+
+test "an old save keeps the credits that it has, and its next week credits potting day" {
+  tab = visit()
+  tab.store(:local, "windowsill", old_save.utf8_lossy())
+  tab.reload()
+  expect text_of(tab, ".pot strong") == "Pebble" and tab.value("Week to look at") == "5"
+  expect text_of(tab, ".turn h3") == "No turning point yet"
+  pass_weeks(tab, 1)
+  expect tab.texts(css(".diary li")).filter(line => line.contains("from the care"))
+    == ["Week 6 3 + 5 spirals, from the care begun in week 1"]
+  expect text_of(tab, ".turn p")
+    == "The change to full sun in week 1 gave it 3 + 5 spirals."
+      + " A twin that was kept on the old care had 2 + 3 spirals that week."
 }
 
 test "an irregular week is labeled irregular, and has no families to trace" {
