@@ -119,6 +119,7 @@ pub fn Garden.pot_up(edit self, take plant: Plant, origin: Str, wanted: Size = 0
         and pot.id == id
         and pot.plant == old plant
         and pot.since == @week
+        and pot.care == Care { water: :steady, light: :bright }
     }
   }
 

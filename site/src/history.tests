@@ -6,12 +6,14 @@ const usual = Care {}
 const wet = Care { water: :generous }
 
 // `routine` has the care for each week from the first.
-fn raised(genes: Genes, routine: [Care]) -> Plant {
-  var plant = Plant.from_seed(genes)
+fn grown(start: Plant, routine: [Care]) -> Plant {
+  var plant = start
   for care in routine { plant.grow_week(care) }
 
   plant
 }
+
+fn raised(genes: Genes, routine: [Care]) -> Plant { grown(Plant.from_seed(genes), routine) }
 
 test "the fourth change back can be the cause" {
   routine = List.filled(8, usual) + [wet, usual, wet, Care { water: :generous, light: :shade }]
@@ -40,11 +42,12 @@ test "water that only brings on the twelfth leaf sooner hasn't changed the patte
   expect watered.weeks.all(week => week.cause is none)
 }
 
-// Rule 5, done the slow way. Each twin is grown from seed, so no stem is wound back.
-fn cause_by_sowing(genes: Genes, routine: [Care], pattern: Pattern) -> Cause? {
-  changes = List.filled_by(routine.size, i => i).filter(i => i > 0 and routine[i] != routine[i - 1])
+// Rule 5, done the slow way. Each twin is grown from potting day, so no stem is wound back.
+fn cause_by_repotting(start: Plant, routine: [Care], pattern: Pattern) -> Cause? {
+  before = [Care { water: :steady, light: :bright }] + routine
+  changes = List.filled_by(routine.size, i => i).filter(i => routine[i] != before[i])
   for i in changes.reversed()[..min(4, changes.size)] {
-    twin = raised(genes, routine[..i] + List.filled(routine.size - i, routine[i - 1]))
+    twin = grown(start, routine[..i] + List.filled(routine.size - i, before[i]))
     if twin.stem.leaves.size < 12 { continue }
     if twin.pattern() != pattern { return Cause { week: i + 1, otherwise: twin.pattern() } }
   }
@@ -52,7 +55,7 @@ fn cause_by_sowing(genes: Genes, routine: [Care], pattern: Pattern) -> Cause? {
   none
 }
 
-test "under restless care, every cause is the one that twins grown from seed give" {
+test "under restless care, every cause is the one that twins grown from potting day give" {
   set_time_limit(120s)
   var rng = random.new(each(0..40)), care = usual
   genes = Genes { bud: rng.between(2, 9), speed: rng.between(1, 9) }
@@ -62,11 +65,13 @@ test "under restless care, every cause is the one that twins grown from seed giv
     care
   })
 
-  weeks = raised(genes, routine).weeks
-  for week in 1..weeks.size {
-    pattern = weeks[week].pattern
-    is_new = pattern != weeks[week - 1].pattern
-    expect weeks[week].cause
-      == if is_new { cause_by_sowing(genes, routine[..week], pattern) } else { none }
+  for start in [Plant.from_seed(genes), Plant.from_leaf(genes, rng.between(350, 4500))] {
+    weeks = grown(start, routine).weeks
+    for week in 1..weeks.size {
+      pattern = weeks[week].pattern
+      is_new = pattern != weeks[week - 1].pattern
+      expect weeks[week].cause
+        == if is_new { cause_by_repotting(start, routine[..week], pattern) } else { none }
+    }
   }
 }

@@ -3,7 +3,7 @@ import json { Json }
 import ./care { Care, pace }
 import ./crowding { Bud }
 import ./genes { Genes }
-import ./history { Week, find_cause, is_verdict }
+import ./history { Week, find_cause, is_care_change, is_verdict }
 import ./pattern { Pattern, pattern_of }
 import ./stem { Stem, has_grown_from, is_week_on }
 
@@ -54,6 +54,7 @@ pub spec fn is_newborn(plant: Plant) -> Bool {
     and (every leaf in stem.leaves { leaf.tip() == stem.tip })
     and plant.age() == 0
     and plant.pattern() == :too_young
+    and plant.weeks[0].care == Care { water: :steady, light: :bright }
     and plant.weeks[0].leaf_count == stem.leaves.size
     and plant.weeks[0].tip == stem.tip
 }
@@ -105,6 +106,9 @@ pub fn Plant.grow_week(edit self, care: Care) {
   } else {
     is_week_older(self, old self) and @weeks[@age()].care == care
   }
+
+  // No change in care goes unnoticed, whatever the plant's age.
+  claim old @is_in_flower() or is_care_change(@weeks, @age()) == (care != old @weeks[@age()].care)
 
   // Care is never credited on the word of a twin whose pattern can't be seen yet.
   claim old @is_in_flower() or @weeks[@age()].cause?.otherwise != :too_young
