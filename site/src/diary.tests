@@ -19,12 +19,13 @@ const weeks = [
 expect chapters(weeks).map(chapter => (Int(chapter.first_week), chapter.length))
   == [(1, 1), (2, 2), (4, 1), (5, 1)]
 
-test "the diary lists changes, and the care that a plant starts with isn't one" {
+test "the diary lists changes, and care that's chosen on potting day is one" {
   expect entries(weeks).map(entry => "{entry.week}: {entry.text}") == [
     "5: 2 + 3 spirals, from the care begun in week 3",
     "4: Irregular, from the care begun in week 3",
     "3: Changed to generous water and bright light",
     "2: Pairs",
+    "1: Changed to shade",
   ]
 }
 

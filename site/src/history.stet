@@ -17,9 +17,9 @@ pub Cause is Json
 // Each suspect costs a regrowing, so only the latest changes in care are tried.
 const most_suspects = 4
 
-// The care of week 1 is what a plant starts with, so it isn't a change.
+// Week 0 has the care that every plant is potted on, so any other in week 1 is a change.
 pub fn is_care_change(weeks: [Week], week: Int) -> Bool {
-  2 <= week < weeks.size and weeks[week].care != weeks[week - 1].care
+  1 <= week < weeks.size and weeks[week].care != weeks[week - 1].care
 }
 
 spec fn changes_from(weeks: [Week], first: Int) -> Int {

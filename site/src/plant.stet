@@ -23,7 +23,7 @@ pub type Plant {
   claim 1 <= @weeks.size <= lifespan + 1
   claim every week in @weeks { 1 <= week.leaf_count <= @stem.leaves.size }
   claim every week in @weeks {
-    if week.cause is some(cause) { 2 <= cause.week < @weeks.size }
+    if week.cause is some(cause) { 1 <= cause.week < @weeks.size }
   }
   claim every method { has_grown_from(@stem.leaves, old @stem.leaves) }
   claim every method { identical(self, old self) or is_week_older(self, old self) }

@@ -18,7 +18,7 @@ test "genes alone give ranks, pairs or spirals" {
 }
 
 test "a plant whose care never changed has nothing to blame" {
-  plant = raised(Genes { bud: 2, speed: 9 }, [(20, sunny)])
+  plant = raised(Genes { bud: 2, speed: 9 }, [(20, Care {})])
   expect plant.weeks.all(week => week.cause is none)
 }
 
@@ -36,18 +36,21 @@ test "a later change that made no difference isn't blamed" {
   expect plant.weeks[10].cause == Cause { week: 9, otherwise: :spirals(1, 1) }
 }
 
-// The twin here is grown from seed, and so doesn't rely on winding a stem back.
+// The twins here are grown from seed, and so don't rely on winding a stem back.
 test "a cause's other pattern is what a twin on the old care really grows" (
   genes: Genes,
   first: Care,
   second: Care,
 ) {
   plant = raised(genes, [(5, first), (5, second)])
-  twin = raised(genes, [(10, first)])
+  (twin, untended) = (raised(genes, [(10, first)]), raised(genes, [(10, Care {})]))
   for week in 1..=10 {
     (now, other) = (plant.weeks[week].pattern, twin.weeks[week].pattern)
-    if now != plant.weeks[week - 1].pattern and now != other and other != :too_young {
+    (is_new, usual) = (now != plant.weeks[week - 1].pattern, untended.weeks[week].pattern)
+    if is_new and now != other and other != :too_young {
       expect plant.weeks[week].cause == Cause { week: 6, otherwise: other }
+    } else if is_new and now != usual and usual != :too_young {
+      expect plant.weeks[week].cause == Cause { week: 1, otherwise: usual }
     } else {
       expect plant.weeks[week].cause is none
     }

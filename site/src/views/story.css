@@ -48,10 +48,11 @@ header { display: flex; align-items: baseline; justify-content: space-between; f
 /* The slider lies over the chapters, and its thumb stops at the middle of each week. */
 input {
   --half-week: calc(50% / var(--weeks));
+  --start: var(--half-week);
   position: absolute;
   bottom: -0.2rem;
-  left: calc(var(--half-week) - 4px);
-  width: calc(100% - 2 * var(--half-week) + 8px);
+  left: calc(var(--start) - 4px);
+  width: calc(100% - var(--start) - var(--half-week) + 8px);
   min-width: 0;
   height: 2.1rem;
   margin: 0;
@@ -60,6 +61,9 @@ input {
   background: none;
   cursor: ew-resize;
 }
+
+/* Week 0 has no chapter, so while it's shown the thumb stands at the start of the track. */
+.at-potting { --start: 0px }
 
 input::-webkit-slider-runnable-track { height: 2.1rem; background: none }
 input::-moz-range-track { background: none }

@@ -72,8 +72,9 @@ view Timeline(weeks: [Week], shown: Size, on.look: Size) {
       <input
         type="range"
         aria-label="Week to look at"
-        min="1"
+        min={min(shown, 1)}
         max={@age}
+        class.at-potting={shown == 0}
         style.--weeks={@age}
         value={shown}
         on.input={on.look(value)}
