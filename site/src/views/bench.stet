@@ -35,7 +35,7 @@ pub view Bench(pot: Pot) {
       <Story weeks={pot.plant.weeks} shown={@shown_week} on.look={look_at(value)}/>
       <LeafCard
         plant={pot.plant}
-        index={@picked else (@born - 1)}
+        picked={@picked}
         born={@born}
         on.pick={@tapped_leaf = value}
       />

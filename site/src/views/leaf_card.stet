@@ -6,21 +6,24 @@ import ../paint/leaves { fresh_pen }
 import ../paint/tip { paint_tip }
 import ../plant { Plant }
 
-// `born` is how many leaves the plant had in the week that's shown.
-pub view LeafCard(plant: Plant, index: Size, born: Size, on.pick: Size) {
+// `born` is how many leaves the plant had in the week that's shown. With none picked, the card has
+// the newest of them.
+pub view LeafCard(plant: Plant, picked: Size?, born: Size, on.pick: Size?) {
   var canvas: HTMLCanvasElement? = none
 
+  live index: Size = picked else (born - 1)
   live leaves = plant.stem.leaves
-  live leaf = @leaves[index]
+  live leaf = @leaves[@index]
 
   task paint {
-    restart on @canvas, index
+    restart on @canvas, @index
 
     pen = fresh_pen(@canvas else return, 1.0) else return
-    paint_tip(pen, ring(@leaves[..index], @leaf.tip()), @leaf.angle)
+    paint_tip(pen, ring(@leaves[..@index], @leaf.tip()), @leaf.angle)
   }
 
-  <section class="leaf-card" aria-label="One leaf">
+  // The tabindex lets the card take the focus when the button that had it goes.
+  <section class="leaf-card" aria-label="One leaf" tabindex="-1">
     <canvas
       id="tip"
       width="240"
@@ -31,35 +34,38 @@ pub view LeafCard(plant: Plant, index: Size, born: Size, on.pick: Size) {
     ></canvas>
     <div>
       <header>
-        <h3>"Leaf {index + 1}, from week {plant.birth_week(index)}"</h3>
+        <h3>"Leaf {@index + 1}, from week {plant.birth_week(@index)}"</h3>
         <button
           class="ghost icon small"
           aria-label="Older leaf"
-          disabled={index == 0}
-          on.click={on.pick(index - 1)}
+          disabled={@index == 0}
+          on.click={on.pick(@index - 1)}
         >
           <Icon name={icons.chevron_left}/>
         </button>
         <button
           class="ghost icon small"
           aria-label="Younger leaf"
-          disabled={index + 1 >= born}
-          on.click={on.pick(index + 1)}
+          disabled={@index + 1 >= born}
+          on.click={on.pick(@index + 1)}
         >
           <Icon name={icons.chevron_right}/>
         </button>
       </header>
       <p id="birth">
-        if index == 0 {
+        if @index == 0 {
           "The first leaf had the whole tip to itself."
         } else {
           "It took the least crowded of 360 places, "
-          "{degrees_apart(@leaf.angle, @leaves[index - 1].angle)}° round from leaf {index}."
+          "{degrees_apart(@leaf.angle, @leaves[@index - 1].angle)}° round from leaf {@index}."
         }
       </p>
       <small class="muted">
         "Red ridges are the crowding that it met. Tap any leaf on the plant."
       </small>
+      if picked is not none {
+        <button class="small follow" on.click={on.pick(none)}>"Follow the newest leaf"</button>
+      }
     </div>
   </section>
 }

@@ -47,6 +47,38 @@ test "a leaf keeps its number as the weeks go by, and can't be picked before its
   expect text_of(tab, "#birth").contains("180° round")
 }
 
+// With no spirals traced, all that's drawn over the leaves is the mark on a picked one. The newest
+// leaves are at the heart, where their badges cover the very middle.
+fn is_heart_marked(tab: BrowserTab) -> Bool {
+  half = tab.bounding_box(css("#lines")).width / 2.0
+  tab.color_at(css("#lines"), half, half).a > 0
+}
+
+test "the keyboard can unpick a leaf, and the card then follows the newest again" {
+  tab = visit()
+  tab.press_in("None", "enter")
+  expect not tab.is_visible("Follow the newest leaf")
+  tab.press_in("Older leaf", "enter")
+  expect text_of(tab, ".leaf-card h3") == "Leaf 296, from week 22" and is_heart_marked(tab)
+  for _ in 0..2 { tab.press("tab") }
+  expect tab.is_focused("Follow the newest leaf")
+  tab.press("enter")
+  expect text_of(tab, ".leaf-card h3") == "Leaf 297, from week 22" and not is_heart_marked(tab)
+  expect not tab.is_visible("Follow the newest leaf") and tab.is_focused(css(".leaf-card"))
+  tab.press_in("Next week", "enter")
+  expect text_of(tab, "#leaf-count") == "Week 23, 311 leaves so far"
+  expect text_of(tab, ".leaf-card h3") == "Leaf 311, from week 23"
+}
+
+test "a cutting's only leaf can be unpicked, and the focus stays in a card with no live button" {
+  tab = visit()
+  tab.click("Root a fallen leaf")
+  tap_picture(tab, 0.5, 0.42)
+  tab.click("Follow the newest leaf")
+  expect tab.is_disabled("Older leaf") and tab.is_disabled("Younger leaf")
+  expect not tab.is_visible("Follow the newest leaf") and tab.is_focused(css(".leaf-card"))
+}
+
 test "an old leaf's card shows the crowding at its birth, and not today's" {
   tab = visit()
   tab.click("Root a fallen leaf")
