@@ -107,6 +107,16 @@ test "a full sill says so, even if another tab filled it while a seed was being 
   expect tab.has_text(css(".toast"), "The sill is full.")
 }
 
+test "the cross dialog says so when another tab gives the parent away" {
+  (tab, other) = (visit(), visit())
+  tab.click("Cross with another")
+  expect tab.count(css(".seeds li")) == 3
+  give_away(other)
+  expect tab.is_visible("That plant has been given away.") and tab.count(css(".seeds li")) == 0
+  tab.click("Cancel")
+  expect tab.count(css(".seed-dialog")) == 0 and names(tab) == "Clover | Button | Ladder"
+}
+
 test "giving away asks first, and a bare sill can be sown again" {
   tab = visit()
   choose(tab, "Button")
