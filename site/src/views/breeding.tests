@@ -117,6 +117,32 @@ test "the cross dialog says so when another tab gives the parent away" {
   expect tab.count(css(".seed-dialog")) == 0 and names(tab) == "Clover | Button | Ladder"
 }
 
+test "whichever plants go, in any order, the cross dialog has seeds or says why not" {
+  set_time_limit(120s)
+  (tab, other) = (visit(), visit())
+  tab.click("Cross with another")
+  var left: List<Text> = ["Clover", "Button", "Ladder"]
+  left.rotate_left(each(0, 2))
+  left.insert(each(0..4), "Juniper")
+  while not left.is_empty() {
+    choose(other, left.remove(0))
+    give_away(other)
+    reason = if not left.has("Juniper") {
+      "That plant has been given away."
+    } else if left.size == 1 {
+      "A cross needs a second plant that's 6 weeks old."
+    } else {
+      ""
+    }
+
+    expect text_of(tab, ".seed-dialog [role=alert]") == reason
+    expect tab.count(css(".seeds li")) == if reason.is_empty() { 3 } else { 0 }
+  }
+
+  tab.press("escape")
+  expect tab.count(css(".seed-dialog")) == 0
+}
+
 test "giving away asks first, and a bare sill can be sown again" {
   tab = visit()
   choose(tab, "Button")
