@@ -2,6 +2,9 @@
 import ./care { Care }
 import ./catalog { entry_for }
 import ./pattern { Pattern }
+import ./plant { weeks_to_grow_up }
+
+pub const needs_partner: Text = "A cross needs a second plant that's {weeks_to_grow_up} weeks old."
 
 pub fn label(pattern: Pattern) -> Text {
   match pattern {

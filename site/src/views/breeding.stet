@@ -5,6 +5,7 @@ import ../clock
 import ../garden { Pot }
 import ../plant { weeks_to_grow_up }
 import ../state
+import ../words
 import ./seeds
 
 pub view Breeding(pot: Pot) {
@@ -26,7 +27,7 @@ pub view Breeding(pot: Pot) {
       } else if not @has_room {
         "The sill is full. Give a plant away to make room."
       } else if not @has_partner {
-        "A cross needs a second plant that's {weeks_to_grow_up} weeks old."
+        {words.needs_partner}
       } else if not @has_leaf {
         "It has no fallen leaf to root just now."
       } else {

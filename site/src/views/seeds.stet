@@ -7,6 +7,7 @@ import ../garden { Pot }
 import ../genes { Genes }
 import ../paint/pots { paint_sprig }
 import ../state
+import ../words
 import ./gene_bars { GeneBars }
 
 type Source = packet(place: Size) | cross(parent_id: Int)
@@ -38,7 +39,11 @@ pub view SeedDialog() {
     <dialog.Dialog class="seed-dialog" aria-label="Choose a seed" on.close={close()}>
       match source {
         :packet(_) => <Packet/>
-        :cross(id) => if state.garden.pot(id) is some(parent) { <Cross parent={parent}/> }
+        :cross(id) => if state.garden.pot(id) is some(parent) {
+          <Cross parent={parent}/>
+        } else {
+          <p role="alert">"That plant has been given away."</p>
+        }
       }
       <footer><button on.click={close()}>"Cancel"</button></footer>
     </dialog.Dialog>
@@ -60,23 +65,25 @@ view Cross(parent: Pot) {
   live partner = @partners.first_where(pot => pot.id == @partner_id) else @partners.first()
 
   <h2>"Cross {parent.name} with…"</h2>
-  <div class="partners" role="group" aria-label="Partner">
-    for pot in @partners key pot.id {
-      <button aria-pressed={@partner?.id == pot.id} on.click={@partner_id = pot.id}>
-        <strong>{pot.name}</strong>
-        <small>"Bud {pot.plant.genes.bud}, speed {pot.plant.genes.speed}"</small>
-      </button>
-    }
-  </div>
-  <p class="muted">
-    "{parent.name} has bud size {parent.plant.genes.bud} and speed {parent.plant.genes.speed}. "
-    "A seed falls between its parents, or one step beyond. There's a new pod each week."
-  </p>
   if @partner is some(partner) {
+    <div class="partners" role="group" aria-label="Partner">
+      for pot in @partners key pot.id {
+        <button aria-pressed={partner.id == pot.id} on.click={@partner_id = pot.id}>
+          <strong>{pot.name}</strong>
+          <small>"Bud {pot.plant.genes.bud}, speed {pot.plant.genes.speed}"</small>
+        </button>
+      }
+    </div>
+    <p class="muted">
+      "{parent.name} has bud size {parent.plant.genes.bud} and speed {parent.plant.genes.speed}. "
+      "A seed falls between its parents, or one step beyond. There's a new pod each week."
+    </p>
     <Seeds
       seeds={state.garden.seed_pod(parent, partner)}
       origin="A seedling of {parent.name} and {partner.name}"
     />
+  } else {
+    <p role="alert">{words.needs_partner}</p>
   }
 }
 
