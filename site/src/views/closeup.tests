@@ -28,6 +28,7 @@ fn lines_crossed(tab: BrowserTab, is_line: fn(TestColor) -> Bool) -> Int {
 }
 
 fn is_gold(color: TestColor) -> Bool { color.r > 200 and color.g > 160 and color.b < 110 }
+fn is_pink(color: TestColor) -> Bool { color.r > 200 and color.g < 130 and color.b > 130 }
 fn is_painted(color: TestColor) -> Bool { color.a > 60 }
 
 test "the picture has as many spirals as the label says" {
@@ -64,6 +65,15 @@ test "tapping another plant traces that one, from the start" {
   expect text_of(tab, "#pattern") == "Pairs"
   expect text_of(tab, ".legend [aria-pressed=true]") == "4 ranks"
   expect lines_crossed(tab, is_painted) == 4
+}
+
+test "Ladder's ranks aren't drawn in the colors of clockwise and counterclockwise" {
+  set_time_limit(120s)
+  tab = visit()
+  choose(tab, "Ladder")
+  wait(2s)
+  expect lines_crossed(tab, is_painted) == 2
+  expect lines_crossed(tab, color => is_gold(color) or is_pink(color)) == 0
 }
 
 // These pairs keep to their ranks for just six leaves, so two of the four have only one leaf.
