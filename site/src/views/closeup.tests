@@ -1,9 +1,10 @@
 import json
 import test_tabs { BrowserTab, TestColor, css, wait }
+import ../care { Care }
 import ../garden { Garden }
 import ../genes { Genes }
 import ../plant { Plant }
-import ../visits { choose, pass_weeks, text_of, visit }
+import ../visits { choose, pass_weeks, text_of, visit, visit_with }
 
 with test_tabs
 
@@ -74,6 +75,25 @@ test "Ladder's ranks aren't drawn in the colors of clockwise and counterclockwis
   wait(2s)
   expect lines_crossed(tab, is_painted) == 2
   expect lines_crossed(tab, color => is_gold(color) or is_pink(color)) == 0
+}
+
+// How many lines have the color of the dot on one of the buttons under the picture.
+fn lines_like_button(tab: BrowserTab, number: Int) -> Int {
+  style = tab.attribute(css(".legend button:nth-child({number}) i"), "style") else ""
+  lines_crossed(tab, color => style.contains("rgb({color.r}, {color.g}, {color.b})"))
+}
+
+test "on leaves of any color, a button's dot has the color of its own lines and no others" {
+  set_time_limit(120s)
+  (bud, speed, ranks) = each((9, 3, 2), (7, 2, 4), (5, 7, 0))
+  var plant = Plant.from_seed(Genes { bud, speed, color: each(4, 8) })
+  for _ in 0..22 { plant.grow_week(Care {}) }
+  tab = visit_with(plant)
+  wait(2s)
+  expect tab.count(css(".legend i")) == if ranks > 0 { 3 } else { 2 }
+  if ranks > 0 { expect lines_like_button(tab, 1) == ranks }
+  expect [2, 3].map(number => lines_like_button(tab, number))
+    == if ranks > 0 { [0, 0] } else { [3, 5] }
 }
 
 // These pairs keep to their ranks for just six leaves, so two of the four have only one leaf.
