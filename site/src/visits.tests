@@ -13,10 +13,11 @@ pub fn visit() -> BrowserTab {
   tab
 }
 
-// A visit to a sill that has just this plant.
-pub fn visit_with(take plant: Plant) -> BrowserTab {
+// A visit to a sill that has just this plant, some weeks after it was potted.
+pub fn visit_with(take plant: Plant, weeks: Int = 0) -> BrowserTab {
   var garden = Garden()
   _ = garden.pot_up(plant, "")
+  for _ in 0..weeks { garden.pass_week() }
   tab = visit()
   tab.store(:local, "windowsill", json.encode(garden))
   tab

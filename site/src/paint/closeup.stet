@@ -17,7 +17,13 @@ pub data Picture { rosette: Rosette, look: Look, tracing: Tracing, showing: Show
 
 // The family with fewer spirals comes first. Pink is lost on purple leaves, so those get blue.
 pub fn family_color(order: Int, look: Look) -> Literal {
-  if order == 0 { "#ffcf3f" } else if look.hue < 200.0 { "#ff5fa8" } else { "#5fdcff" }
+  if order == 0 { "#ffcf3f" } else if look.is_purple() { "#5fdcff" } else { "#ff5fa8" }
+}
+
+// Ranks belong to neither family, so they have a color that neither ever has. Violet is lost on
+// purple leaves, so those get green.
+pub fn rank_color(look: Look) -> Literal {
+  if look.is_purple() { "#4be05a" } else { "#8a4dff" }
 }
 
 // When one family is shown, each of its spirals has leaves of its own color.
@@ -58,8 +64,8 @@ fn paint_families(pen: Pen, rosette: Rosette, tracing: Tracing, look: Look) {
 }
 
 fn paint_ranks(pen: Pen, rosette: Rosette, ranks: [Spiral], look: Look) {
-  for number, rank in ranks {
-    paint_spiral(pen, rosette, rank, :clockwise, family_color(number % 2, look), width: 0.018)
+  for rank in ranks {
+    paint_spiral(pen, rosette, rank, :clockwise, rank_color(look), width: 0.018)
   }
 }
 

@@ -41,6 +41,8 @@ pub fn Look.new(genes: Genes, light: Light) -> Look {
   }
 }
 
+pub fn Look.is_purple(self) -> Bool { @hue >= 200.0 }
+
 fn Look.color(self, lightness: F64) -> Color { hsl(@hue, @saturation, lightness) }
 
 // A rosette that's shown small, whose leaves need no fine detail. `dome` raises its heart, for a

@@ -2,7 +2,7 @@
 import browser
 import ../clock
 import ../garden { Pot }
-import ../paint/closeup { Picture, Showing, family_color, half_width }
+import ../paint/closeup { Picture, Showing, family_color, half_width, rank_color }
 import ../paint/leaves { Look, fresh_pen }
 import ../rosette { Point, Rosette }
 import ../tracing { Tracing, tracing_of }
@@ -124,6 +124,7 @@ view Legend(tracing: Tracing, look: Look, edit showing: Showing) {
       } else if tracing.ranks().is_empty() {
         "Both"
       } else {
+        <i style.background-color={rank_color(look)}></i>
         "{tracing.ranks().size} ranks"
       }
     </button>

@@ -1,6 +1,5 @@
 import json
 import test_tabs { BrowserTab, TestColor, css, wait }
-import ../care { Care }
 import ../garden { Garden }
 import ../genes { Genes }
 import ../plant { Plant }
@@ -18,8 +17,8 @@ fn hits_round(tab: BrowserTab, radius: F64, is_line: fn(TestColor) -> Bool) -> L
   })
 }
 
-fn lines_crossed(tab: BrowserTab, is_line: fn(TestColor) -> Bool) -> Int {
-  hits = hits_round(tab, 0.4, is_line)
+fn lines_crossed(tab: BrowserTab, is_line: fn(TestColor) -> Bool, radius: F64 = 0.4) -> Int {
+  hits = hits_round(tab, radius, is_line)
   var crossed = 0
   for degrees, is_hit in hits {
     if is_hit and not hits[(degrees + 1) % 360] { crossed += 1 }
@@ -77,18 +76,17 @@ test "Ladder's ranks aren't drawn in the colors of clockwise and counterclockwis
   expect lines_crossed(tab, color => is_gold(color) or is_pink(color)) == 0
 }
 
-// How many lines have the color of the dot on one of the buttons under the picture.
+// How many lines have the color of the dot on one of the buttons under the picture. They're
+// counted at a radius where none of the spirals below passes under another.
 fn lines_like_button(tab: BrowserTab, number: Int) -> Int {
   style = tab.attribute(css(".legend button:nth-child({number}) i"), "style") else ""
-  lines_crossed(tab, color => style.contains("rgb({color.r}, {color.g}, {color.b})"))
+  lines_crossed(tab, color => style.contains("rgb({color.r}, {color.g}, {color.b})"), radius: 0.445)
 }
 
 test "on leaves of any color, a button's dot has the color of its own lines and no others" {
   set_time_limit(120s)
   (bud, speed, ranks) = each((9, 3, 2), (7, 2, 4), (5, 7, 0))
-  var plant = Plant.from_seed(Genes { bud, speed, color: each(4, 8) })
-  for _ in 0..22 { plant.grow_week(Care {}) }
-  tab = visit_with(plant)
+  tab = visit_with(Plant.from_seed(Genes { bud, speed, color: each(4, 8) }), weeks: 22)
   wait(2s)
   expect tab.count(css(".legend i")) == if ranks > 0 { 3 } else { 2 }
   if ranks > 0 { expect lines_like_button(tab, 1) == ranks }
