@@ -131,3 +131,16 @@ test "a seedling's picture catches up with its weeks" {
   pass_weeks(tab, 6)
   expect is_painted(tab.color_at(css("#leaves"), 0.5 * size, 0.68 * size))
 }
+
+// This seedling's leaves stand in one narrow row, from top to bottom.
+test "an irregular seedling has no rings round it" {
+  set_time_limit(120s)
+  tab = visit_with(Plant.from_seed(Genes { bud: 5, speed: 9 }))
+  tab.click("Generous")
+  tab.click("Full sun")
+  pass_weeks(tab, 1)
+  expect text_of(tab, "#pattern") == "Irregular"
+  half = tab.bounding_box(css("#lines")).width / 2.0
+  beside = List.filled_by(100, i => half * (1.1 + 0.004 * F64(i)))
+  expect beside.count(x => is_painted(tab.color_at(css("#lines"), x, half))) == 0
+}
