@@ -1,8 +1,12 @@
 import json
 import test_tabs { BrowserTab, TestColor, css, wait }
+import ../care { Care }
 import ../garden { Garden }
 import ../genes { Genes }
+import ../neighbors { Hand }
+import ../pattern { band_start, net }
 import ../plant { Plant }
+import ../rosette { polar }
 import ../visits { choose, pass_weeks, text_of, visit, visit_with }
 
 with test_tabs
@@ -143,4 +147,40 @@ test "an irregular seedling has no rings round it" {
   half = tab.bounding_box(css("#lines")).width / 2.0
   beside = List.filled_by(100, i => half * (1.1 + 0.004 * F64(i)))
   expect beside.count(x => is_painted(tab.color_at(css("#lines"), x, half))) == 0
+}
+
+fn color_over(tab: BrowserTab, layer: Str, half: F64, at: Point) -> TestColor {
+  tab.color_at(css(layer), half * (1.0 + at.x / half_width), half * (1.0 + at.y / half_width))
+}
+
+test "an irregular plant shows through its links, which run straight from leaf to leaf" {
+  set_time_limit(120s)
+  (bud, speed) = each((2, 9), (3, 2), (4, 7), (5, 4), (6, 5), (1, 6))
+  var plant = Plant.from_seed(Genes { bud, speed })
+  while plant.pattern() != :irregular and not plant.is_in_flower() { plant.grow_week(Care {}) }
+  tab = visit_with(Plant.from_seed(plant.genes), weeks: plant.age())
+  wait(2s)
+  expect text_of(tab, "#pattern") == "Irregular"
+  half = tab.bounding_box(css("#lines")).width / 2.0
+  rosette = Rosette.of(plant, F64(plant.age()))
+
+  // The spots are spread evenly over the circle that the leaves reach.
+  spots = List.filled_by(400, i => {
+    polar(137.5 * F64(i), rosette.blades[0].length * (F64(i) / 400.0).sqrt())
+  })
+
+  on_lines = spots.count(spot => is_painted(color_over(tab, "#lines", half, spot)))
+  on_leaves = spots.count(spot => color_over(tab, "#leaves", half, spot).a == 255)
+  expect 3 * on_lines < on_leaves
+
+  counted = net(plant.stem.leaves, band_start(plant.stem.leaves, :plain), :plain)
+  for link in Hand.all.flat_map(hand => counted.family(hand).links) {
+    [from, to] = [link.from, link.to].filter_map(leaf => rosette.blade(leaf)?.middle())
+      else panic("a counted leaf has fallen")
+    for end in [from, to] { expect color_over(tab, "#lines", half, end).a == 255 }
+
+    // A link that has the heart in its way may bow round it.
+    midway = Point { x: (from.x + to.x) / 2.0, y: (from.y + to.y) / 2.0 }
+    if link.degrees <= 90 { expect is_painted(color_over(tab, "#lines", half, midway)) }
+  }
 }
