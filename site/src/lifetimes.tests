@@ -5,7 +5,7 @@ import ./counting_by_hand { count_by_hand }
 import ./crowding { Leaf, degrees_apart }
 import ./genes { Genes }
 import ./neighbors { Gauge, Hand }
-import ./pattern { pattern_by, pattern_of }
+import ./pattern { band_start, net, pattern_by, pattern_of }
 import ./plant { Plant, lifespan }
 import ./rosette { Rosette }
 import ./tracing { tracing_of }
@@ -74,6 +74,24 @@ test "every spiral and rank has a line between leaves that can be seen, and no t
     if week.pattern == :spirals(1, 1) { expect tracing.ranks().size == 2 }
     if week.pattern == :spirals(2, 2) { expect tracing.ranks().size == 4 }
     expect tracing.ranks().all(rank => rank.line().all(link => link.degrees.abs() < 90))
+  }
+}
+
+test "an irregular week has one line for each pair of leaves that was counted, and no false line" {
+  set_time_limit(120s)
+  plant = restless_life(each(0..24))
+  for week in plant.weeks {
+    leaves = plant.stem.leaves[..week.leaf_count]
+    :tangle(tangle) = tracing_of(leaves, week.pattern, 0) else continue
+    drawn = tangle.lines().map(line => (line.from, line.to))
+    (counted, whole) = (net(leaves, band_start(leaves, :plain), :plain), net(leaves, 1, :plain))
+    for hand in Hand.all {
+      expect counted.family(hand).links.all(link => drawn.has((link.from, link.to)))
+    }
+
+    links = whole.clockwise.links + whole.counterclockwise.links
+    expect drawn.all(ends => links.any(link => (link.from, link.to) == ends))
+    expect Set.of(drawn).size == drawn.size
   }
 }
 

@@ -11,17 +11,45 @@ pub fn Spiral.line(self) -> [Link] {
   if @links.size > 1 { @links[1..] } else { @links }
 }
 
+// Each leaf's links to its neighbors, which don't line up. The count was tried from `band_start`.
+pub data Tangle { net: Net, band_start: Size }
+
+// A link that goes further round than this passes over the leaves between its ends.
+const widest_old_link = 110
+
+// The links to draw, each with its degrees clockwise by the shorter way round. Two leaves are only
+// joined once. A seedling's first leaves stand opposite each other, and their links would hide the
+// heart, so the wide ones are left off unless they were counted.
+pub fn Tangle.lines(self) -> List<Link> {
+  var lines = List<Link>()
+  for hand in Hand.all {
+    for link in @net.family(hand).links {
+      if link.degrees > widest_old_link and link.from < @band_start { continue }
+      if lines.any(line => line.from == link.from and line.to == link.to) { continue }
+      degrees = if link.degrees > 180 { link.degrees - 360 } else { link.degrees }
+      lines.push(Link { ..link, degrees: if hand == :clockwise { degrees } else { -degrees } })
+    }
+  }
+
+  lines
+}
+
 pub type Tracing =
   | nothing
-  // Each leaf's links to its neighbors, which don't line up.
-  | tangle(Net)
+  | tangle(Tangle)
   | spirals(clockwise: List<Spiral>, counterclockwise: List<Spiral>, ranks: List<Spiral>)
 
 // Traces the pattern that these leaves were found to have. Leaves before `fallen` are left out.
 pub fn tracing_of(leaves: [Leaf], pattern: Pattern, fallen: Size) -> Tracing {
   if pattern == :too_young or leaves.size < 2 { return :nothing }
   oldest = Int(fallen).clamp(1, leaves.size - 1)
-  if pattern == :irregular { return :tangle(net(leaves, oldest, :plain)) }
+  if pattern == :irregular {
+    return :tangle(Tangle {
+      net: net(leaves, oldest, :plain),
+      band_start: band_start(leaves, :plain),
+    })
+  }
+
   gauge = Gauge.all.first_where(gauge => pattern_by(leaves, gauge) == pattern) else return :nothing
   widest = widest_net(leaves, gauge, pattern, oldest)
   has_ranks = pattern is :spirals(1, 1) | :spirals(2, 2)
@@ -100,8 +128,8 @@ pub fn Tracing.hands(self) -> List<Hand> {
 // The older leaves that this one is linked to in the tracing.
 pub fn Tracing.neighbors_of(self, leaf: Size) -> List<Size> {
   Hand.all.filter_map(hand => {
-    links = if self is :tangle(net) {
-      net.family(hand).links
+    links = if self is :tangle(tangle) {
+      tangle.net.family(hand).links
     } else {
       @family(hand).flat_map(spiral => spiral.links)
     }

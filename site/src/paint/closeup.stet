@@ -2,11 +2,10 @@
 import browser
 import random
 import ../neighbors { Hand, Link }
-import ../pattern { Net }
-import ../rosette { Point, Rosette, polar }
-import ../tracing { Spiral, Tracing }
+import ../rosette { Blade, Point, Rosette, polar }
+import ../tracing { Spiral, Tangle, Tracing }
 import ./leaves { Look, Pen, paint_blade, trace_blade }
-import ./marks { badge, chalk, disc, stroke_edged }
+import ./marks { badge, chalk, disc, ink, stroke_edged }
 
 // The canvas runs this far from the middle to each edge, where the longest leaf is 1.
 pub const half_width = 1.1
@@ -45,8 +44,8 @@ pub fn paint_leaves(pen: Pen, picture: Picture) {
 pub fn paint_lines(pen: Pen, picture: Picture, extent: F64) {
   shown = Rosette { blades: picture.rosette.blades.filter(blade => blade.length <= extent) }
   if picture.showing == :leaves_only { return }
-  if picture.tracing is :tangle(net) {
-    paint_tangle(pen, shown, net)
+  if picture.tracing is :tangle(tangle) {
+    paint_tangle(pen, shown, tangle)
   } else if picture.showing is :one(hand) {
     paint_numbered(pen, shown, picture.tracing.family(hand), hand)
   } else if picture.tracing.ranks().is_empty() {
@@ -120,18 +119,38 @@ fn paint_numbered(pen: Pen, rosette: Rosette, spirals: [Spiral], hand: Hand) {
   }
 }
 
-// An irregular plant's links are drawn as they are, so that its forks and dead ends show.
-fn paint_tangle(pen: Pen, rosette: Rosette, net: Net) {
+// An irregular plant's links run from dot to dot, so that its forks and dead ends show.
+fn paint_tangle(pen: Pen, rosette: Rosette, tangle: Tangle) {
+  var ends = List<Blade>()
   pen.begin_path()
-  for hand in Hand.all {
-    for link in net.family(hand).links {
-      // A seedling's first leaves can only find a neighbor by going most of the way round.
-      if link.degrees <= 190 { trace_link(pen, rosette, link, hand) }
-    }
+  for line in tangle.lines() {
+    from = rosette.blade(line.from) else continue
+    to = rosette.blade(line.to) else continue
+    trace_chord(pen, from.middle(), to.middle(), line.degrees)
+    ends.extend([from, to])
   }
 
   stroke_edged(pen, 0.004, chalk)
-  for blade in rosette.blades { disc(pen, blade.middle(), 0.011, chalk) }
+
+  // The dots are smaller at the heart, where the leaves are close together.
+  for blade in ends {
+    radius = 0.005 + 0.012 * blade.length.sqrt()
+    disc(pen, blade.middle(), radius + 0.004, ink)
+    disc(pen, blade.middle(), radius, chalk)
+  }
+}
+
+// A line that's all but straight, unless its ends are nearly opposite. Then it bows to one side, to
+// miss the dots that lie between them.
+fn trace_chord(pen: Pen, from: Point, to: Point, degrees: Int) {
+  bow = 0.4 * (F64(degrees) / 180.0).pow(5.0)
+  pen.move_to(from.x, from.y)
+  pen.quadratic_curve_to(
+    (from.x + to.x) / 2.0 + bow * (to.y - from.y),
+    (from.y + to.y) / 2.0 - bow * (to.x - from.x),
+    to.x,
+    to.y,
+  )
 }
 
 fn paint_spiral(
