@@ -13,6 +13,16 @@ pub fn visit() -> BrowserTab {
   tab
 }
 
+// A touch screen gets larger buttons and type than a narrow window does.
+pub fn visit_by_phone() -> BrowserTab {
+  tab = open_blank_tab()
+  tab.add_touch_screen()
+  tab.resize(390, 800)
+  tab.set_frame_rate(4)
+  tab.visit("/")
+  tab
+}
+
 // A visit to a sill that has just this plant, some weeks after it was potted.
 pub fn visit_with(take plant: Plant, weeks: Int = 0) -> BrowserTab {
   var garden = Garden()

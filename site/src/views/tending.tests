@@ -1,6 +1,6 @@
 import random
-import test_tabs { css }
-import ../visits { choose, pass_weeks, text_of, visit }
+import test_tabs { BrowserTab, css, wait }
+import ../visits { choose, pass_weeks, text_of, visit, visit_by_phone }
 
 with test_tabs
 
@@ -71,4 +71,23 @@ test "whatever keys are pressed, a plant is named what's left in the field, or e
   }
 
   expect 2 <= blanks <= 10
+}
+
+// Scrolls the rosette and its caption to the top. Next week is in the bar along the bottom.
+fn expect_plant_and_care_on_screen(tab: BrowserTab) {
+  tab.scroll_by(css(".controls"), 0.0, tab.bounding_box(css(".closeup")).y - 4.0)
+  wait(1s)
+  bar = tab.bounding_box(css(".controls"))
+  boxes = tab.bounding_boxes(css(".closeup, .segmented button"))
+  expect boxes.size == 7 and boxes.all(box => box.x >= 0.0 and box.x + box.width <= 390.0)
+  for box in boxes { expect box.y >= 0.0 and box.y + box.height <= bar.y }
+
+  button = tab.bounding_box("Next week")
+  expect button.y >= bar.y and button.y + button.height <= 800.0
+}
+
+test "on a phone, the rosette, the care buttons and Next week are on the screen together" {
+  tab = visit_by_phone()
+  expect_plant_and_care_on_screen(tab)
+  expect tab.bounding_box("Name").y > tab.bounding_box("Full sun").y
 }
