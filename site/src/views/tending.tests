@@ -91,3 +91,23 @@ test "on a phone, the rosette, the care buttons and Next week are on the screen 
   expect_plant_and_care_on_screen(tab)
   expect tab.bounding_box("Name").y > tab.bounding_box("Full sun").y
 }
+
+// Between them these have every shape of caption, and every kind of row of buttons under the
+// rosette.
+test "a plant of any pattern can be watched on a phone while it's tended" {
+  set_time_limit(120s)
+  tab = visit_by_phone()
+  tab.set_reduced_motion(true)
+  for name in ["Ladder", "Button", "Clover", "Juniper"] {
+    choose(tab, name)
+    expect_plant_and_care_on_screen(tab)
+  }
+
+  tab.click("Root a fallen leaf")
+  tab.click("Shade")
+  for pattern in ["Too young to count", "Irregular"] {
+    expect text_of(tab, "#pattern") == pattern
+    expect_plant_and_care_on_screen(tab)
+    tab.click("Next week")
+  }
+}
