@@ -41,7 +41,7 @@ figcaption strong { color: #fffaf0; font: 600 1.5rem var(--font-heading) }
 }
 
 @media (width < 46rem) {
-  .legend { gap: 0.25rem }
+  .legend { gap: 0.25rem; margin-inline: -0.6rem }
   .legend button { gap: 0.25rem; padding-inline: 0.45rem; font-size: 0.75rem }
 }
 

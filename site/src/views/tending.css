@@ -19,3 +19,8 @@ p { margin: 0 }
 .segmented { display: flex; width: 100% }
 .segmented button { flex: 1; padding-inline: 0.3rem }
 .segmented button[aria-pressed="true"] { background: var(--primary); color: var(--primary-foreground) }
+
+/* On a phone the rosette is just above, so that it can be watched while it's tended. */
+@media (width < 46rem) {
+  .care { order: -1 }
+}

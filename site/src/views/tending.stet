@@ -15,7 +15,7 @@ pub view Tending(pot: Pot) {
     </div>
     <GeneBars genes={pot.plant.genes}/>
     if pot.plant.is_in_flower() {
-      <p id="effect">
+      <p id="effect" class="care">
         "In flower after a full year. It makes no more leaves, and needs no more care."
       </p>
     } else {
@@ -48,7 +48,7 @@ view Name(pot: Pot) {
 }
 
 view CareControls(id: Int, care: Care) {
-  <div>
+  <div class="care">
     <h3>"Water"</h3>
     <div class="segmented" role="group" aria-label="Water">
       for water in Water.all {
@@ -61,7 +61,7 @@ view CareControls(id: Int, care: Care) {
       }
     </div>
   </div>
-  <div>
+  <div class="care">
     <h3>"Light"</h3>
     <div class="segmented" role="group" aria-label="Light">
       for light in Light.all {
