@@ -8,6 +8,7 @@ import ./season { season_of, year_of }
 import ./state
 import ./views/almanac { AlmanacDialog }
 import ./views/bench { Bench }
+import ./views/cuttings { CuttingDialog }
 import ./views/seeds { SeedDialog }
 import ./views/sill { Sill }
 
@@ -46,6 +47,7 @@ view Page() {
     }
     if @is_almanac_open { <AlmanacDialog on.close={@is_almanac_open = false}/> }
     <SeedDialog/>
+    <CuttingDialog/>
     <dialog.ConfirmDialog/>
     <toasts.ToastList/>
   </main>

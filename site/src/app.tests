@@ -1,5 +1,5 @@
 import test_tabs { css, wait }
-import ./visits { pass_weeks, text_of, visit }
+import ./visits { pass_weeks, root_youngest, text_of, visit }
 
 with test_tabs
 
@@ -75,7 +75,7 @@ test "a save that can't be read gives a fresh sill, and is kept" {
 
 test "the page says when a save can't be read, until the fresh sill is played on" {
   tab = visit()
-  tab.click("Root a fallen leaf")
+  root_youngest(tab)
   tab.reload()
   expect tab.count(css(".alert")) == 0
   whole = tab.stored(:local, "windowsill") else panic("nothing was saved")
@@ -95,7 +95,7 @@ test "nothing that's pressed at random breaks the page" {
 
 test "on the sill, a grown plant spreads beyond its pot and a cutting doesn't" {
   tab = visit()
-  tab.click("Root a fallen leaf")
+  root_youngest(tab)
   (grown, cutting) = (css(".sill li:nth-child(1) canvas"), css(".sill li:nth-child(5) canvas"))
   size = tab.bounding_box(grown).width
   expect tab.color_at(grown, 0.25 * size, 0.35 * size).a == 255

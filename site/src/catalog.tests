@@ -53,7 +53,8 @@ test "every pattern in the catalog can be grown by following its hint" {
   _ = garden.pot_up(Plant.from_seed(Genes { bud: way.bud, speed: way.speed }), "")
   if way.is_cutting {
     for _ in 0..20 { garden.pass_week() }
-    id = garden.root_leaf(1) else panic("no leaf has fallen")
+    leaf = garden.pots()[0].leaf_to_root() else panic("no leaf has fallen")
+    id = garden.root_leaf(1, leaf) else panic("it didn't root")
     garden.give_away(1)
   }
 

@@ -30,6 +30,12 @@ pub Pot is Json
 
 pub fn Pot.fallen_count(self) -> Size { Rosette.of(@plant, F64(@plant.age())).fallen_count() }
 
+pub fn Pot.can_root(self, leaf: Size) -> Bool {
+  claim result == (@plant.age() >= 6 and leaf < @fallen_count() and not @rooted.has(leaf))
+
+  @plant.is_grown() and leaf < @fallen_count() and not @rooted.has(leaf)
+}
+
 // The leaf that fell last, of those that haven't been rooted.
 pub fn Pot.leaf_to_root(self) -> Size? {
   claim if result is some(leaf) {
@@ -133,9 +139,9 @@ pub fn Garden.pot_up(edit self, take plant: Plant, origin: Str, wanted: Size = 0
 }
 
 // Pots a fallen leaf of this plant, and returns the cutting's id.
-pub fn Garden.root_leaf(edit self, id: Int) -> Int? {
+pub fn Garden.root_leaf(edit self, id: Int, leaf: Size) -> Int? {
   spec has_leaf = any place in old @sill {
-    place is some(pot) and pot.id == id and pot.leaf_to_root() is not none
+    place is some(pot) and pot.id == id and pot.can_root(leaf)
   }
 
   claim (result is not none) == (has_leaf and old @has_room())
@@ -152,14 +158,14 @@ pub fn Garden.root_leaf(edit self, id: Int) -> Int? {
           and old @sill[to] is none
           and @sill[to] is some(cutting)
           and cutting.id == cutting_id
-          and has_rooted(parent, @sill[from], cutting.plant)
+          and has_rooted(parent, leaf, @sill[from], cutting.plant)
       }
     }
   }
 
   place = try @place_of(id)
   parent = try @sill[place]
-  leaf = try parent.leaf_to_root()
+  if not parent.can_root(leaf) { return none }
   cutting = Plant.from_leaf(parent.plant.genes, parent.plant.stem.leaves[leaf].bud)
   cutting_id = try @pot_up(cutting, "Rooted from leaf {leaf + 1} of {parent.name}")
   if edit @sill[place] is some(pot) { pot.rooted.push(leaf) }
@@ -167,8 +173,7 @@ pub fn Garden.root_leaf(edit self, id: Int) -> Int? {
 }
 
 // The cutting starts from the bud of the leaf that fell, and that leaf can't be rooted again.
-spec fn has_rooted(parent: Pot, parent_now: Pot?, cutting: Plant) -> Bool {
-  leaf = parent.leaf_to_root() else return false
+spec fn has_rooted(parent: Pot, leaf: Size, parent_now: Pot?, cutting: Plant) -> Bool {
   fallen = parent.plant.stem.leaves.get(leaf) else return false
   after = parent_now else return false
   is_cutting(cutting, parent.plant.genes, fallen.bud) and after.rooted == parent.rooted + [leaf]

@@ -38,15 +38,34 @@ test "only two different plants of six weeks or more can be crossed" {
   expect garden.pots().map(pot => garden.partners(pot).map(other => other.id)) == [[2], [1], []]
 }
 
+fn root_youngest(edit garden: Garden) -> Int? {
+  garden.root_leaf(1, try garden.pots()[0].leaf_to_root())
+}
+
+test "any leaf that has fallen roots once, even after its cutting has gone, and no other does" {
+  var garden = Garden()
+  _ = garden.pot_up(seedling(), "")
+  for _ in 0..12 { garden.pass_week() }
+  parent = garden.pots()[0]
+  for leaf, born in parent.plant.stem.leaves {
+    cutting = garden.root_leaf(1, leaf)
+    expect (cutting is not none) == (leaf < parent.fallen_count())
+    id = cutting else continue
+    expect garden.pot(id)?.plant.stem.tip.bud == min(2 * born.bud, 4000)
+    garden.give_away(id)
+    expect garden.root_leaf(1, leaf) is none
+  }
+}
+
 test "each fallen leaf roots once, newest first, and isn't used up when there's no room" {
   var garden = Garden()
   _ = garden.pot_up(seedling(), "")
   for _ in 0..5 { garden.pass_week() }
-  expect garden.root_leaf(1) is none
+  expect garden.root_leaf(1, 0) is none
   for _ in 0..7 { garden.pass_week() }
   fallen = garden.pots()[0].fallen_count()
-  for id in 2..=8 { expect garden.root_leaf(1) == id }
-  expect garden.root_leaf(1) is none
+  for id in 2..=8 { expect root_youngest(edit garden) == id }
+  expect root_youngest(edit garden) is none
   expect garden.pots()[0].rooted == List.filled_by(7, i => fallen - 1 - i)
   expect garden.pots().all(pot => pot.plant.genes == seedling().genes)
 }
@@ -93,7 +112,7 @@ test "a cutting starts from the bud of the leaf that fell, and not from today's"
   for _ in 0..12 { garden.pass_week() }
   garden.set_care(1, Care { light: :shade })
   for _ in 0..2 { garden.pass_week() }
-  expect garden.root_leaf(1) == 2
+  expect root_youngest(edit garden) == 2
 
   // The leaf was born in bright light, with a bud of 760. Shade has since made them 30% larger.
   expect garden.pots().map(pot => Int(pot.plant.stem.tip.bud)) == [988, 1520]
@@ -106,10 +125,10 @@ test "rooting stops when the fallen leaves run out" {
   fallen = garden.pots()[0].fallen_count()
   expect fallen > 0
   for _ in 0..fallen {
-    garden.give_away(garden.root_leaf(1) else panic("a leaf didn't root"))
+    garden.give_away(root_youngest(edit garden) else panic("a leaf didn't root"))
   }
 
-  expect garden.root_leaf(1) is none and garden.pots().size == 1
+  expect root_youngest(edit garden) is none and garden.pots().size == 1
 }
 
 // Another tab can give a plant away while this one still shows it.
@@ -122,7 +141,7 @@ test "nothing that's meant for a plant that has gone is done to the next in its 
   before = copy garden
   garden.set_care(1, Care { light: :shade })
   garden.rename(1, "Ghost")
-  expect garden.root_leaf(1) is none
+  expect garden.root_leaf(1, 0) is none
   garden.give_away(1)
   expect garden == before
 }
@@ -131,7 +150,7 @@ test "a garden reads back as it was saved, but not if two of its plants share an
   var garden = Garden()
   for _ in 0..2 { _ = garden.pot_up(seedling(), "") }
   for _ in 0..12 { garden.pass_week() }
-  expect garden.root_leaf(1) == 3
+  expect root_youngest(edit garden) == 3
   save = json.encode(garden)
   expect json.try_decode<Garden>(save) == garden
   expect json.try_decode<Garden>(save.replace(`"id":2`, `"id":1`)) is none

@@ -39,8 +39,10 @@ pub fn sow(genes: Genes, origin: Str, wanted: Size) -> Bool {
   true
 }
 
-pub fn root_leaf(id: Int) {
-  @chosen_id = @saved.change(it => it.root_leaf(id)) else return
+// Returns false if nothing was rooted. Otherwise the cutting becomes the chosen plant.
+pub fn root_leaf(id: Int, leaf: Size) -> Bool {
+  @chosen_id = @saved.change(it => it.root_leaf(id, leaf)) else return false
+  true
 }
 
 pub fn give_away(id: Int) { @saved.change(it => it.give_away(id)) }

@@ -35,6 +35,33 @@ pub fn visit_with(take plant: Plant, weeks: Int = 0) -> BrowserTab {
 
 pub fn choose(tab: BrowserTab, name: Str) { tab.click(css(".pot strong", text: name)) }
 
+// Roots the leaf that the dialog starts at.
+pub fn root_youngest(tab: BrowserTab) {
+  tab.click("Root a fallen leaf")
+  tab.click("Root this leaf")
+}
+
+// `number` counts from 1, as the page does.
+pub fn fallen_leaf(number: Int) -> Text { css(".tray input[aria-label^='Leaf {number},']") }
+
+pub fn root_leaf(tab: BrowserTab, number: Int) {
+  tab.click("Root a fallen leaf")
+  tab.click(fallen_leaf(number))
+  tab.click("Root this leaf")
+}
+
+pub fn sow_from_packet(tab: BrowserTab, pot: Int) {
+  tab.click("Sow a seed in pot {pot}")
+  tab.click("Sow seed 1")
+}
+
+pub fn give_away(tab: BrowserTab) {
+  tab.click("Give away")
+  tab.click("Give it away")
+}
+
+pub fn names(tab: BrowserTab) -> Text { text_of(tab, ".pot strong") }
+
 pub fn text_of(tab: BrowserTab, selector: Str) -> Text { tab.texts(css(selector)).join(" | ") }
 
 pub fn pass_weeks(tab: BrowserTab, count: Int) {

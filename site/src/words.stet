@@ -5,6 +5,8 @@ import ./pattern { Pattern }
 import ./plant { weeks_to_grow_up }
 
 pub const needs_partner: Text = "A cross needs a second plant that's {weeks_to_grow_up} weeks old."
+pub const sill_is_full = "The sill is full. Give a plant away to make room."
+pub const plant_has_gone = "That plant has been given away."
 
 pub fn label(pattern: Pattern) -> Text {
   match pattern {
@@ -34,6 +36,8 @@ pub fn kind(pattern: Pattern) -> Text {
 pub fn short_label(pattern: Pattern) -> Text {
   if pattern is :spirals(few, many) { "{few}+{many}" } else { "" }
 }
+
+pub fn leaf_name(leaf: Size, birth_week: Size) -> Text { "Leaf {leaf + 1}, from week {birth_week}" }
 
 // What this care does to what the plant has inherited.
 pub fn effect(care: Care) -> Text {

@@ -6,6 +6,7 @@ import ../garden { Pot }
 import ../plant { weeks_to_grow_up }
 import ../state
 import ../words
+import ./cuttings
 import ./seeds
 
 pub view Breeding(pot: Pot) {
@@ -18,14 +19,14 @@ pub view Breeding(pot: Pot) {
     <button disabled={not @has_room or not @has_partner} on.click={seeds.open_cross(pot.id)}>
       <Icon name={icons.flower_2}/>"Cross with another"
     </button>
-    <button disabled={not @has_room or not @has_leaf} on.click={state.root_leaf(pot.id)}>
+    <button disabled={not @has_room or not @has_leaf} on.click={cuttings.open(pot)}>
       <Icon name={icons.leaf}/>"Root a fallen leaf"
     </button>
     <small id="breeding-hint" class="muted">
       if not pot.plant.is_grown() {
         "It can be bred when it's {weeks_to_grow_up} weeks old."
       } else if not @has_room {
-        "The sill is full. Give a plant away to make room."
+        {words.sill_is_full}
       } else if not @has_partner {
         {words.needs_partner}
       } else if not @has_leaf {

@@ -1,21 +1,11 @@
 import test_tabs { BrowserTab, css }
 import ../genes { Genes }
 import ../starters { first_garden }
-import ../visits { choose, pass_weeks, text_of, visit }
+import ../visits {
+  choose, give_away, names, pass_weeks, root_youngest, sow_from_packet, text_of, visit,
+}
 
 with test_tabs
-
-fn names(tab: BrowserTab) -> Text { text_of(tab, ".pot strong") }
-
-fn sow_from_packet(tab: BrowserTab, pot: Int) {
-  tab.click("Sow a seed in pot {pot}")
-  tab.click("Sow seed 1")
-}
-
-fn give_away(tab: BrowserTab) {
-  tab.click("Give away")
-  tab.click("Give it away")
-}
 
 test "the seed that's chosen from a cross is the one that's sown" {
   tab = visit()
@@ -55,17 +45,17 @@ test "the page offers the pod of the two plants that it names, and the shop's ow
 // it.
 test "a fallen leaf becomes a cutting with the same genes, and the next is another leaf" {
   tab = visit()
-  tab.click("Root a fallen leaf")
+  root_youngest(tab)
   expect text_of(tab, "#origin") == "Rooted from leaf 205 of Juniper"
   expect text_of(tab, ".genes dd") == "2 of 9 | 9 of 9"
   expect text_of(tab, "#leaf-count") == "Week 0, 1 leaf so far"
   expect tab.is_disabled("Root a fallen leaf")
   choose(tab, "Juniper")
   expect text_of(tab, "#leaf-count") == "Week 22, 297 leaves so far"
-  tab.click("Root a fallen leaf")
+  root_youngest(tab)
   expect text_of(tab, "#origin") == "Rooted from leaf 204 of Juniper"
   choose(tab, "Clover")
-  tab.click("Root a fallen leaf")
+  root_youngest(tab)
   expect text_of(tab, "#origin").ends_with(" of Clover")
   expect text_of(tab, ".genes dd") == "5 of 9 | 7 of 9"
 }

@@ -7,7 +7,7 @@ import ../neighbors { Hand }
 import ../pattern { band_start, net }
 import ../plant { Plant }
 import ../rosette { polar }
-import ../visits { choose, pass_weeks, text_of, visit, visit_with }
+import ../visits { choose, pass_weeks, root_youngest, text_of, visit, visit_with }
 
 with test_tabs
 
@@ -129,7 +129,7 @@ test "the spirals that are called clockwise turn clockwise" {
 
 test "a seedling's picture catches up with its weeks" {
   tab = visit()
-  tab.click("Root a fallen leaf")
+  root_youngest(tab)
   size = tab.bounding_box(css("#leaves")).width
   expect not is_painted(tab.color_at(css("#leaves"), 0.5 * size, 0.68 * size))
   pass_weeks(tab, 6)

@@ -5,6 +5,7 @@ import ../crowding { degrees_apart, ring }
 import ../paint/leaves { fresh_pen }
 import ../paint/tip { paint_tip }
 import ../plant { Plant }
+import ../words
 
 // `born` is how many leaves the plant had in the week that's shown. With none picked, the card has
 // the newest of them.
@@ -34,7 +35,7 @@ pub view LeafCard(plant: Plant, picked: Size?, born: Size, on.pick: Size?) {
     ></canvas>
     <div>
       <header>
-        <h3>"Leaf {@index + 1}, from week {plant.birth_week(@index)}"</h3>
+        <h3>{words.leaf_name(@index, plant.birth_week(@index))}</h3>
         <button
           class="ghost icon small"
           aria-label="Older leaf"

@@ -1,6 +1,6 @@
 import random
 import test_tabs { BrowserTab, css }
-import ../visits { choose, pass_weeks, text_of, visit }
+import ../visits { choose, pass_weeks, root_youngest, text_of, visit }
 
 with test_tabs
 
@@ -72,7 +72,7 @@ test "the keyboard can unpick a leaf, and the card then follows the newest again
 
 test "a cutting's only leaf can be unpicked, and the focus stays in a card with no live button" {
   tab = visit()
-  tab.click("Root a fallen leaf")
+  root_youngest(tab)
   tap_picture(tab, 0.5, 0.42)
   tab.click("Follow the newest leaf")
   expect tab.is_disabled("Older leaf") and tab.is_disabled("Younger leaf")
@@ -81,7 +81,7 @@ test "a cutting's only leaf can be unpicked, and the focus stays in a card with 
 
 test "an old leaf's card shows the crowding at its birth, and not today's" {
   tab = visit()
-  tab.click("Root a fallen leaf")
+  root_youngest(tab)
   tab.set_reduced_motion(true)
   pass_weeks(tab, 4)
   tab.type("Week to look at", "1")

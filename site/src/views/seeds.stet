@@ -30,7 +30,7 @@ fn sow(genes: Genes, origin: Str) {
   from = @source else return
   close()
   if not state.sow(genes, origin, if from is :packet(place) { place } else { 0 }) {
-    toasts.show("The sill is full. Give a plant away to make room.", kind: :warning)
+    toasts.show(words.sill_is_full, kind: :warning)
   }
 }
 
@@ -42,7 +42,7 @@ pub view SeedDialog() {
         :cross(id) => if state.garden.pot(id) is some(parent) {
           <Cross parent={parent}/>
         } else {
-          <p role="alert">"That plant has been given away."</p>
+          <p role="alert">{words.plant_has_gone}</p>
         }
       }
       <footer><button on.click={close()}>"Cancel"</button></footer>

@@ -1,7 +1,7 @@
 import test_tabs { css, wait }
 import ../genes { Genes }
 import ../plant { Plant }
-import ../visits { choose, pass_weeks, text_of, visit, visit_with }
+import ../visits { choose, pass_weeks, root_youngest, text_of, visit, visit_with }
 
 with test_tabs
 
@@ -73,7 +73,7 @@ test "care that's put back before the first week is no change" {
 
 test "a cutting's twin is on steady water and bright light, whatever its parent had" {
   tab = visit()
-  tab.click("Root a fallen leaf")
+  root_youngest(tab)
   expect text_of(tab, "#origin") == "Rooted from leaf 205 of Juniper"
   tab.click("Shade")
   pass_weeks(tab, 5)

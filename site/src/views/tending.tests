@@ -1,6 +1,6 @@
 import random
 import test_tabs { BrowserTab, css, wait }
-import ../visits { choose, pass_weeks, text_of, visit, visit_by_phone }
+import ../visits { choose, pass_weeks, root_youngest, text_of, visit, visit_by_phone }
 
 with test_tabs
 
@@ -103,7 +103,7 @@ test "a plant of any pattern can be watched on a phone while it's tended" {
     expect_plant_and_care_on_screen(tab)
   }
 
-  tab.click("Root a fallen leaf")
+  root_youngest(tab)
   tab.click("Shade")
   for pattern in ["Too young to count", "Irregular"] {
     expect text_of(tab, "#pattern") == pattern
