@@ -1,5 +1,5 @@
-// The patterns that have been grown on this sill. Each keeps a portrait, even once its plant has
-// gone.
+// The patterns that have been grown on this sill. Each keeps a portrait and a recipe, even once its
+// plant has gone.
 import json { Json }
 import ./care { Light }
 import ./catalog { entry_for }
@@ -7,6 +7,7 @@ import ./crowding { Leaf }
 import ./genes { Genes }
 import ./pattern { Pattern }
 import ./plant { Plant }
+import ./recipe { Recipe }
 import ./rosette { Rosette }
 
 // A count that a plant only passes through doesn't go in.
@@ -20,6 +21,8 @@ pub data Specimen {
   weeks_held: Int,
   // The leaves that were on the plant, oldest first.
   leaves: List<Leaf>,
+  // An entry from an old save has none.
+  recipe: Recipe? = none,
 }
 
 pub Specimen is Json
@@ -41,6 +44,12 @@ spec fn has_earned_place(plant: Plant) -> Bool {
     and every back in 0..3 { plant.weeks[plant.age() - back].pattern == plant.pattern() }
 }
 
+spec fn is_beaten(entry: Specimen, plant: Plant) -> Bool {
+  entry.pattern == plant.pattern()
+    and has_earned_place(plant)
+    and (entry.recipe is none or weeks_held(plant) > entry.weeks_held)
+}
+
 pub fn Almanac.new() -> Almanac { Almanac {} }
 
 pub fn Almanac.specimen(self, pattern: Pattern) -> read Specimen? {
@@ -55,7 +64,8 @@ pub fn Almanac.oddities(self) -> List<Specimen> {
 pub fn Almanac.found_count(self) -> Int { @specimens.size - @oddities().size }
 
 // The portrait is of the plant that has held a pattern longest, since more of its leaves show it.
-pub fn Almanac.record(edit self, plant: Plant, name: Str) {
+// One that has no recipe gives way to any plant that has earned a place.
+pub fn Almanac.record(edit self, plant: Plant, id: Int, name: Str) {
   claim if has_earned_place(plant) {
     any specimen in @specimens { specimen.pattern == plant.pattern() }
   } else {
@@ -64,12 +74,25 @@ pub fn Almanac.record(edit self, plant: Plant, name: Str) {
 
   claim every i in old @specimens.size..@specimens.size { @specimens[i].pattern == plant.pattern() }
 
+  // An entry is replaced whole or not at all, so its recipe is always its portrait's.
+  spec fresh = portrait(plant, id, name, weeks_held(plant))
+  claim every i in old @specimens.size..@specimens.size { @specimens[i] == fresh }
+  claim every i, before in old @specimens {
+    @specimens[i] == before or (is_beaten(before, plant) and @specimens[i] == fresh)
+  }
+
+  claim if old @specimen(plant.pattern()) is some(before) and is_beaten(before, plant) {
+    @specimens.has(fresh)
+  }
+
   held = weeks_held(plant)
   if plant.pattern() is not :spirals(_, _) or held < weeks_to_hold { return }
   if @specimens.find_where(specimen => specimen.pattern == plant.pattern()) is some(at) {
-    if held > @specimens[at].weeks_held { @specimens[at] = portrait(plant, name, held) }
+    if @specimens[at].recipe is none or held > @specimens[at].weeks_held {
+      @specimens[at] = portrait(plant, id, name, held)
+    }
   } else {
-    @specimens.push(portrait(plant, name, held))
+    @specimens.push(portrait(plant, id, name, held))
   }
 }
 
@@ -77,7 +100,9 @@ fn weeks_held(plant: Plant) -> Int {
   plant.age() - (plant.weeks.find_last_where(week => week.pattern != plant.pattern()) else 0)
 }
 
-fn portrait(plant: Plant, name: Str, weeks_held: Int) -> Specimen {
+fn portrait(plant: Plant, id: Int, name: Str, weeks_held: Int) -> Specimen {
+  claim result.recipe == Recipe.of(plant, id) and result.weeks_held == weeks_held
+
   Specimen {
     pattern: plant.pattern(),
     name,
@@ -85,5 +110,6 @@ fn portrait(plant: Plant, name: Str, weeks_held: Int) -> Specimen {
     light: plant.weeks[plant.age()].care.light,
     weeks_held,
     leaves: plant.stem.leaves[Rosette.of(plant, F64(plant.age())).fallen_count()..],
+    recipe: Recipe.of(plant, id),
   }
 }

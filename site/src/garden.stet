@@ -280,7 +280,7 @@ pub fn Garden.pass_week(edit self) -> ignorable List<Specimen> {
   for i in 0..pot_count {
     if edit @sill[i] is some(pot) {
       pot.plant.grow_week(pot.care)
-      @almanac.record(pot.plant, pot.name)
+      @almanac.record(pot.plant, pot.id, pot.name)
     }
   }
 

@@ -30,6 +30,10 @@ pub type Plant {
 
 pub Plant is Json
 
+// A cutting has the bud that it was potted with.
+pub type Start = seed | cutting(bud: Bud)
+pub Start is Json
+
 // The earlier weeks are as they were, and the new one is a true record of a week's growth on the
 // care that it names.
 pub spec fn is_week_older(now: Plant, earlier: Plant) -> Bool {
@@ -92,6 +96,10 @@ pub fn Plant.age(self) -> Size { @weeks.size - 1 }
 pub fn Plant.pattern(self) -> Pattern { @weeks[@age()].pattern }
 pub fn Plant.is_grown(self) -> Bool { @age() >= weeks_to_grow_up }
 pub fn Plant.is_in_flower(self) -> Bool { @age() == lifespan }
+
+pub fn Plant.start(self) -> Start {
+  if @weeks[0].leaf_count == 1 { :cutting(@weeks[0].tip.bud) } else { :seed }
+}
 
 pub fn Plant.birth_week(self, leaf: Size) -> Size {
   @weeks.partition_point(week => week.leaf_count <= leaf)
