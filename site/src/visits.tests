@@ -33,6 +33,28 @@ pub fn visit_with(take plant: Plant, weeks: Int = 0) -> BrowserTab {
   tab
 }
 
+// The page saved this garden before there were recipes or family trees.
+const old_first_visit: [u8] = embed "golden/first_visit.json"
+
+pub fn visit_old_garden() -> BrowserTab {
+  tab = visit()
+  tab.store(:local, "windowsill", old_first_visit.utf8_lossy())
+  tab.reload()
+  tab
+}
+
+pub fn open_almanac(tab: BrowserTab) { tab.click(css(".controls button:first-of-type")) }
+
+pub fn open_recipe(tab: BrowserTab, label: Str) {
+  open_almanac(tab)
+  tab.click("Recipe for {label}")
+}
+
+// All that an open recipe says about its plant.
+pub fn recipe_lines(tab: BrowserTab) -> List<Text> {
+  tab.texts(css("#holder, .recipe dd, #start, .recipe li"))
+}
+
 pub fn choose(tab: BrowserTab, name: Str) { tab.click(css(".pot strong", text: name)) }
 
 // Roots the leaf that the dialog starts at.

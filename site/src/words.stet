@@ -3,6 +3,7 @@ import ./care { Care }
 import ./catalog { entry_for }
 import ./pattern { Pattern }
 import ./plant { weeks_to_grow_up }
+import ./recipe { Run }
 
 pub const needs_partner: Text = "A cross needs a second plant that's {weeks_to_grow_up} weeks old."
 pub const sill_is_full = "The sill is full. Give a plant away to make room."
@@ -38,6 +39,12 @@ pub fn short_label(pattern: Pattern) -> Text {
 }
 
 pub fn leaf_name(leaf: Size, birth_week: Size) -> Text { "Leaf {leaf + 1}, from week {birth_week}" }
+
+pub fn run_of_care(run: Run) -> Text {
+  (first, last) = (run.first_week, run.last_week)
+  weeks = if first == last { "week {first}" } else { "weeks {first} to {last}" }
+  "{run.care.water.label} water and {run.care.light.phrase} in {weeks}"
+}
 
 // What this care does to what the plant has inherited.
 pub fn effect(care: Care) -> Text {

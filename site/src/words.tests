@@ -16,3 +16,6 @@ test kind {
 }
 
 expect short_label(:spirals(5, 8)) == "5+8" and short_label(:irregular) == ""
+
+expect run_of_care(Run { first_week: 5, last_week: 5, care: Care { light: :shade } })
+  == "Steady water and shade in week 5"

@@ -1,14 +1,16 @@
 // The almanac: a portrait of each pattern that's been grown, and a hint for each that hasn't.
-import browser
 import widgets/dialog
 import ../almanac { Specimen, weeks_to_hold }
 import ../catalog { Series, Wanted, catalog }
-import ../paint/leaves { Look, fresh_pen, paint_rosette }
-import ../rosette { Rosette }
+import ../pattern { Pattern }
 import ../state
 import ../words
+import ./portrait { Portrait }
+import ./recipe { RecipeDialog }
 
 pub view AlmanacDialog(on.close) {
+  var opened: Pattern? = none
+
   live book = state.garden.almanac
 
   <dialog.Dialog class="almanac" aria-label="Almanac" on.close={on.close()}>
@@ -25,7 +27,11 @@ pub view AlmanacDialog(on.close) {
       <ul>
         for entry in catalog.filter(entry => entry.series == series) key entry.pattern() {
           if @book.specimen(entry.pattern()) is some(specimen) {
-            <Found specimen={specimen} rarity={entry.rarity.label}/>
+            <Found
+              specimen={specimen}
+              rarity={entry.rarity.label}
+              on.open={@opened = specimen.pattern}
+            />
           } else {
             <Missing entry={entry}/>
           }
@@ -41,37 +47,37 @@ pub view AlmanacDialog(on.close) {
     if @book.oddities().is_empty() { <p class="muted">"None yet."</p> }
     <ul class="oddities">
       for specimen in @book.oddities() key specimen.pattern {
-        <Found specimen={specimen} rarity="Oddity"/>
+        <Found specimen={specimen} rarity="Oddity" on.open={@opened = specimen.pattern}/>
       }
     </ul>
   </dialog.Dialog>
+  if @opened is some(pattern)
+      and @book.specimen(pattern) is some(specimen)
+      and specimen.recipe is some(recipe) {
+    <RecipeDialog specimen={specimen} recipe={recipe} on.close={@opened = none}/>
+  }
 }
 
-view Found(specimen: Specimen, rarity: Str) {
+view Found(specimen: Specimen, rarity: Str, on.open) {
   <li class="found">
-    <canvas
-      key={specimen.weeks_held}
-      width="300"
-      height="300"
-      aria-hidden="true"
-      on.mount={paint_specimen(element, specimen)}
-    ></canvas>
+    <Portrait leaves={specimen.leaves} genes={specimen.genes} light={specimen.light}/>
     <strong>{words.label(specimen.pattern)}</strong>
     <span class="rarity">{rarity}</span>
     <small>
       "{specimen.name} held it for {specimen.weeks_held} weeks. Bud {specimen.genes.bud}, speed {specimen.genes.speed}."
     </small>
+    if specimen.recipe is none {
+      <span class="no-recipe">"No recipe was kept"</span>
+    } else {
+      <button
+        class="plain open"
+        aria-label="Recipe for {words.label(specimen.pattern)}"
+        on.click={on.open()}
+      >
+        "Recipe"
+      </button>
+    }
   </li>
-}
-
-fn paint_specimen(canvas: HTMLCanvasElement, specimen: Specimen) {
-  pen = fresh_pen(canvas, 1.05) else return
-  newest = specimen.leaves.last() else return
-  paint_rosette(
-    pen,
-    Rosette(specimen.leaves, F64(newest.height)),
-    Look(specimen.genes, specimen.light),
-  )
 }
 
 view Missing(entry: Wanted) {

@@ -1,5 +1,8 @@
 import test_tabs { css }
-import ../visits { choose, pass_weeks, text_of, visit }
+import ../visits {
+  choose, open_almanac, open_recipe, pass_weeks, recipe_lines, root_leaf, text_of, visit,
+  visit_by_phone, visit_old_garden,
+}
 
 with test_tabs
 
@@ -32,4 +35,59 @@ test "a new pattern is announced once, and stays when its plant has gone" {
   tab.reload()
   tab.click("Almanac: 6 of 19")
   expect tab.texts(css(".found strong")).has("2 + 3 spirals")
+}
+
+test "a recipe has the genes, the start and a line for each run of care" {
+  tab = visit()
+  open_recipe(tab, "8 + 13 spirals")
+  expect recipe_lines(tab) == [
+    "Juniper held it for 11 weeks.",
+    "2 of 9",
+    "9 of 9",
+    "From seed",
+    "Steady water and bright light in weeks 1 to 10",
+    "Generous water and full sun in weeks 11 to 22",
+  ]
+  tab.press("escape")
+  expect tab.is_focused("Recipe for 8 + 13 spirals")
+
+  // This one stops at its portrait's week, though Juniper has grown on.
+  tab.click("Recipe for 5 + 8 spirals")
+  expect recipe_lines(tab).last() == "Generous water and full sun in week 11"
+}
+
+test "on a phone, a tap on an entry's portrait opens a recipe that fits" {
+  tab = visit_by_phone()
+  open_almanac(tab)
+  tab.finger_down(css(".almanac ul:first-of-type li:first-child"), 60.0, 50.0)
+  tab.finger_up()
+  expect text_of(tab, ".recipe h2") == "Two ranks"
+  box = tab.bounding_box(css(".recipe"))
+  expect box.x >= 0.0
+    and box.x + box.width <= 390.0
+    and not tab.overflows_horizontally(css(".recipe"))
+}
+
+test "an old save's entries have no recipes, until a plant that holds their count takes them over" {
+  set_time_limit(120s)
+  tab = visit_old_garden()
+  tab.set_reduced_motion(true)
+  open_almanac(tab)
+  expect tab.texts(css(".no-recipe")) == List.filled(5, "No recipe was kept")
+  expect tab.count(css(".found button")) == 0
+  tab.click("Close")
+  pass_weeks(tab, 1)
+  open_almanac(tab)
+  expect text_of(tab, ".found:has(.no-recipe) strong") == "5 + 8 spirals"
+  for label in ["Two ranks", "Pairs", "3 + 5 spirals", "8 + 13 spirals"] {
+    tab.click("Recipe for {label}")
+    expect text_of(tab, ".recipe li").ends_with(" to 23")
+    tab.click("Back")
+  }
+
+  tab.click("Close")
+  root_leaf(tab, 67)
+  pass_weeks(tab, 6)
+  open_recipe(tab, "5 + 8 spirals")
+  expect text_of(tab, "#holder, #start") == "Olive held it for 3 weeks. | From a cutting"
 }

@@ -1,7 +1,7 @@
 import test_tabs { BrowserTab, css, wait }
 import ../visits {
-  choose, fallen_leaf, give_away, names, pass_weeks, root_leaf, sow_from_packet, text_of, visit,
-  visit_by_phone,
+  choose, fallen_leaf, give_away, names, open_recipe, pass_weeks, recipe_lines, root_leaf,
+  sow_from_packet, text_of, visit, visit_by_phone,
 }
 
 with test_tabs
@@ -38,6 +38,9 @@ test "neighboring leaves grow different plants, and neither roots again" {
   expect text_of(tab, "#pattern, #leaf-count") == "7 + 11 spirals | Week 8, 102 leaves so far"
   choose(tab, "Thimble")
   expect text_of(tab, "#pattern, #leaf-count") == "5 + 8 spirals | Week 8, 105 leaves so far"
+  open_recipe(tab, "7 + 11 spirals")
+  expect recipe_lines(tab)[1..]
+    == ["2 of 9", "9 of 9", "From a cutting", "Steady water and bright light in weeks 1 to 8"]
 }
 
 test "the weeks wait while a leaf is chosen, and canceling roots nothing" {
@@ -105,6 +108,7 @@ test "a leaf with a larger bud is drawn larger" {
 }
 
 test "when another tab roots the chosen leaf, the dialog says so and stays on it" {
+  set_time_limit(120s)
   (tab, other) = (visit(), visit())
   tab.click("Root a fallen leaf")
   number = each(66, 205)

@@ -1,0 +1,31 @@
+// An almanac entry, opened to show how its plant was grown.
+import widgets/dialog
+import ../almanac { Specimen }
+import ../recipe { Recipe }
+import ../words
+import ./gene_bars { GeneBars }
+import ./portrait { Portrait }
+
+pub view RecipeDialog(specimen: Specimen, recipe: Recipe, on.close) {
+  <dialog.Dialog class="recipe" aria-label="Recipe" on.close={on.close()}>
+    <header>
+      <h2>{words.label(specimen.pattern)}</h2>
+      <button on.click={on.close()}>"Back"</button>
+    </header>
+    <div class="plant">
+      <div class="frame">
+        <Portrait leaves={specimen.leaves} genes={specimen.genes} light={specimen.light}/>
+      </div>
+      <div class="facts">
+        <p id="holder">"{specimen.name} held it for {specimen.weeks_held} weeks."</p>
+        <GeneBars genes={recipe.genes}/>
+      </div>
+    </div>
+    <h3 id="start">
+      if recipe.start == :seed { "From seed" } else { "From a cutting" }
+    </h3>
+    <ol aria-label="Its care">
+      for run in recipe.runs() { <li>{words.run_of_care(run)}</li> }
+    </ol>
+  </dialog.Dialog>
+}
