@@ -6,7 +6,9 @@ import ./almanac { Almanac, Specimen, keeps_patterns }
 import ./care { Care }
 import ./genes { Genes, cross, from_packet, has_to_be_bred, is_child_of }
 import ./names { fresh_name }
+import ./pattern { Pattern }
 import ./plant { Plant, is_cutting, is_week_older }
+import ./recipe { Recipe }
 import ./rosette { Rosette }
 import ./stem { has_grown_from }
 
@@ -19,11 +21,13 @@ pub data Pot {
   origin: Text,
   // The garden's week when this was potted.
   since: Int,
-  // What the plant will get in the weeks to come.
+  // What the plant will get in the coming week.
   care: Care = Care {},
   plant: Plant,
   // The fallen leaves that have been rooted.
   rooted: List<Size> = [],
+  // Its own copy of the recipe that it's following.
+  recipe: Recipe? = none,
 }
 
 pub Pot is Json
@@ -54,6 +58,25 @@ pub fn Pot.leaf_to_root(self) -> Size? {
   none
 }
 
+// Sets the coming week's care from the recipe, or drops a recipe that has no more weeks.
+fn Pot.follow_recipe(edit self) {
+  claim is_on_recipe(self, old @recipe, old @care)
+  claim identical(self, Pot { ..old self, care: @care, recipe: @recipe })
+
+  recipe = @recipe else return
+  if recipe.care.get(@plant.age()) is some(care) { @care = care } else { @recipe = none }
+}
+
+// While a recipe has weeks to go, the pot keeps it and has its next care. Otherwise the pot has no
+// recipe, and stays on the care that it had.
+spec fn is_on_recipe(pot: Pot, given: Recipe?, care_before: Care) -> Bool {
+  if given is some(recipe) and pot.plant.age() < recipe.care.size {
+    pot.recipe == given and pot.care == recipe.care[pot.plant.age()]
+  } else {
+    pot.recipe is none and pot.care == care_before
+  }
+}
+
 pub type Garden {
   pub readonly week: Int,
   pub readonly sill: List<Pot?>,
@@ -77,6 +100,14 @@ pub type Garden {
   claim every method except [give_away, root_leaf] {
     every i in 0..pot_count {
       old @sill[i] is none or @sill[i]?.rooted == (old @sill[i])?.rooted
+    }
+  }
+  // A plant keeps the recipe that it was potted with, and once it stops following, that's for good.
+  claim every method {
+    every i in 0..pot_count {
+      if old @sill[i] is some(before) and @sill[i] is some(after) {
+        after.recipe is none or after.recipe == before.recipe
+      }
     }
   }
   // Whatever has been found stays in the almanac, even once its plant has gone.
@@ -106,6 +137,8 @@ pub fn Garden.pot(self, id: Int) -> read Pot? {
 
 fn Garden.place_of(self, id: Int) -> Size? { @sill.find_where(place => place?.id == id) }
 
+fn Garden.first_empty(self) -> Size? { @sill.find_where(place => place is none) }
+
 pub fn Garden.has_room(self) -> Bool { @sill.any(place => place is none) }
 
 pub fn Garden.pots(self) -> List<Pot> { @sill.filter_map(place => place) }
@@ -129,7 +162,7 @@ pub fn Garden.pot_up(edit self, take plant: Plant, origin: Str, wanted: Size = 0
     }
   }
 
-  first_empty = try @sill.find_where(place => place is none)
+  first_empty = try @first_empty()
   place = if wanted < pot_count and @sill[wanted] is none { wanted } else { first_empty }
   id = @next_id
   @next_id += 1
@@ -179,6 +212,32 @@ spec fn has_rooted(parent: Pot, leaf: Size, parent_now: Pot?, cutting: Plant) ->
   is_cutting(cutting, parent.plant.genes, fallen.bud) and after.rooted == parent.rooted + [leaf]
 }
 
+// Pots a plant that follows the almanac's recipe for this pattern, and returns its id.
+pub fn Garden.grow_again(edit self, pattern: Pattern) -> Int? {
+  spec kept = old @almanac.specimen(pattern)?.recipe
+  claim (result is not none) == (kept is not none and old @has_room())
+  claim if result is none { identical(self, old self) }
+  claim every i in 0..pot_count { old @sill[i] is none or identical(@sill[i], old @sill[i]) }
+  claim if kept is some(recipe) and old @first_empty() is some(place) {
+    @sill[place] is some(pot)
+      and pot.id == result
+      and pot.plant == Plant.from_start(recipe.genes, recipe.start)
+      and is_on_recipe(pot, recipe, Care {})
+  }
+
+  specimen = try @almanac.specimen(pattern)
+  recipe = try specimen.recipe
+  place = try @first_empty()
+  plant = Plant.from_start(recipe.genes, recipe.start)
+  id = try @pot_up(plant, "Grown again from {specimen.name}'s recipe", wanted: place)
+  if edit @sill[place] is some(pot) {
+    pot.recipe = recipe
+    pot.follow_recipe()
+  }
+
+  id
+}
+
 pub fn Garden.give_away(edit self, id: Int) {
   claim every i in 0..pot_count {
     if (old @sill[i])?.id == id { @sill[i] is none } else { identical(@sill[i], old @sill[i]) }
@@ -225,17 +284,21 @@ pub proof fn parents_count_equally(garden: Garden, a: Pot, b: Pot) {
   claim garden.seed_pod(a, b) == garden.seed_pod(b, a)
 }
 
+// Different care ends the following of a recipe.
 pub fn Garden.set_care(edit self, id: Int, care: Care) {
   claim every i in 0..pot_count {
-    if old @sill[i] is some(pot) and pot.id == id {
-      identical(@sill[i], some(Pot { ..pot, care }))
+    if old @sill[i] is some(pot) and pot.id == id and pot.care != care {
+      identical(@sill[i], some(Pot { ..pot, care, recipe: none }))
     } else {
       identical(@sill[i], old @sill[i])
     }
   }
 
   place = @place_of(id) else return
-  if edit @sill[place] is some(pot) { pot.care = care }
+  if edit @sill[place] is some(pot) and pot.care != care {
+    pot.care = care
+    pot.recipe = none
+  }
 }
 
 // A blank name is ignored.
@@ -259,13 +322,14 @@ spec fn has_only_grown(now: Pot?, earlier: Pot?) -> Bool {
   after.id == before.id and has_grown_from(after.plant.stem.leaves, before.plant.stem.leaves)
 }
 
-// The plant has had a week of its own care, unless it's in flower, and the rest of the pot is as it
-// was.
+// The plant has had a week of its own care, unless it's in flower. Any recipe has moved on a week,
+// and the rest of the pot is as it was.
 spec fn has_had_week(now: Pot?, earlier: Pot?) -> Bool {
   before = earlier else return now is none
   after = now else return false
   if before.plant.is_in_flower() { return identical(after, before) }
-  identical(after, Pot { ..before, plant: after.plant })
+  identical(after, Pot { ..before, plant: after.plant, care: after.care, recipe: after.recipe })
+    and is_on_recipe(after, before.recipe, before.care)
     and is_week_older(after.plant, before.plant)
     and after.plant.weeks[after.plant.age()].care == before.care
 }
@@ -280,6 +344,7 @@ pub fn Garden.pass_week(edit self) -> ignorable List<Specimen> {
   for i in 0..pot_count {
     if edit @sill[i] is some(pot) {
       pot.plant.grow_week(pot.care)
+      pot.follow_recipe()
       @almanac.record(pot.plant, pot.id, pot.name)
     }
   }

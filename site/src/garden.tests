@@ -190,3 +190,15 @@ test "the sill keeps growing until its youngest plant has flowered" {
   garden.pass_week()
   expect not garden.is_growing()
 }
+
+// This plant had five weeks of full sun, before there were recipes.
+const old_save: [u8] = embed "golden/sunny_seedling.json"
+
+test "a plant from an old save gets a recipe that covers its whole life" {
+  var garden = json.decode<Garden>(old_save)
+  for _ in 0..3 { garden.pass_week() }
+  original = garden.pots()[0].plant
+  expect garden.grow_again(:spirals(3, 5)) == 2
+  for _ in 0..8 { garden.pass_week() }
+  expect garden.pots()[1].plant == original
+}

@@ -1,8 +1,11 @@
 // Whole lives under restless care, checked week by week against what a person would see.
+import json
 import random
 import ./care { Care, Light, Water }
 import ./counting_by_hand { count_by_hand }
 import ./crowding { Leaf, degrees_apart }
+import ./diary { chapters }
+import ./garden { Garden }
 import ./genes { Genes }
 import ./neighbors { Gauge, Hand }
 import ./pattern { band_start, net, pattern_by, pattern_of }
@@ -110,4 +113,31 @@ test "every week's leaves are counted as they would be by hand" {
     plain = pattern_by(leaves, :plain)
     if plain != :irregular { expect pattern_of(leaves) == plain }
   }
+}
+
+test "a life's longest recipe grows the same leaves, patterns and credits again, from a save" {
+  set_time_limit(120s)
+  life = restless_life(each(0..24))
+  var garden = Garden()
+  _ = garden.pot_up(Plant.from_start(life.genes, life.start()), "")
+  for week in life.weeks[1..] {
+    garden.set_care(1, week.care)
+    garden.pass_week()
+  }
+
+  garden.give_away(1)
+  entry = garden.almanac.specimens.max_by(entry => entry.recipe?.care.size else 0) else {
+    // Some lives never hold a count for three weeks.
+    expect chapters(life.weeks).all(run => run.length < 3 or run.pattern is not :spirals(_, _))
+    return
+  }
+
+  age = entry.recipe?.care.size else panic("no recipe was kept")
+  expect garden.grow_again(entry.pattern) == 2
+  garden = json.decode<Garden>(json.encode(garden))
+  for _ in 0..age { garden.pass_week() }
+  again = garden.pots()[0]
+  expect again.recipe is none and again.plant.pattern() == entry.pattern
+  expect again.plant.weeks == life.weeks[..age + 1]
+  expect again.plant.stem.leaves == life.stem.leaves[..life.weeks[age].leaf_count]
 }

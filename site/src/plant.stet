@@ -85,6 +85,15 @@ pub spec fn is_cutting(plant: Plant, genes: Genes, bud: Bud) -> Bool {
     and plant.stem.tip.bud == min(2 * bud, 4000)
 }
 
+pub fn Plant.from_start(genes: Genes, start: Start) -> Plant {
+  claim is_newborn(result) and result.genes == genes and result.start() == start
+
+  match start {
+    :seed => Plant.from_seed(genes)
+    :cutting(bud) => potted(genes, Stem.sprout(bud, 1))
+  }
+}
+
 fn potted(genes: Genes, take stem: Stem) -> Plant {
   proved require stem.leaves.size >= 1
 

@@ -4,6 +4,7 @@ import widgets/toasts
 import ./care { Care }
 import ./garden { Garden, Pot }
 import ./genes { Genes }
+import ./pattern { Pattern }
 import ./plant { Plant }
 import ./starters
 import ./words
@@ -42,6 +43,12 @@ pub fn sow(genes: Genes, origin: Str, wanted: Size) -> Bool {
 // Returns false if nothing was rooted. Otherwise the cutting becomes the chosen plant.
 pub fn root_leaf(id: Int, leaf: Size) -> Bool {
   @chosen_id = @saved.change(it => it.root_leaf(id, leaf)) else return false
+  true
+}
+
+// Returns false if nothing was potted. Otherwise the new plant becomes the chosen one.
+pub fn grow_again(pattern: Pattern) -> Bool {
+  @chosen_id = @saved.change(it => it.grow_again(pattern)) else return false
   true
 }
 

@@ -50,6 +50,11 @@ pub fn open_recipe(tab: BrowserTab, label: Str) {
   tab.click("Recipe for {label}")
 }
 
+pub fn grow_again(tab: BrowserTab, label: Str) {
+  open_recipe(tab, label)
+  tab.click("Grow it again")
+}
+
 // All that an open recipe says about its plant.
 pub fn recipe_lines(tab: BrowserTab) -> List<Text> {
   tab.texts(css("#holder, .recipe dd, #start, .recipe li"))

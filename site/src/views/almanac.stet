@@ -54,7 +54,12 @@ pub view AlmanacDialog(on.close) {
   if @opened is some(pattern)
       and @book.specimen(pattern) is some(specimen)
       and specimen.recipe is some(recipe) {
-    <RecipeDialog specimen={specimen} recipe={recipe} on.close={@opened = none}/>
+    <RecipeDialog
+      specimen={specimen}
+      recipe={recipe}
+      on.close={@opened = none}
+      on.potted={on.close()}
+    />
   }
 }
 

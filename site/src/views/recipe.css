@@ -11,3 +11,6 @@ p { margin: 0; overflow-wrap: anywhere }
 
 ol { margin: 0.3rem 0 0; padding: 0; font-size: 0.88rem; list-style: none }
 li { margin: 0; padding: 0.35rem 0; border-top: 1px solid var(--border) }
+
+footer { flex-wrap: nowrap; align-items: center; justify-content: space-between }
+footer button { flex: none }

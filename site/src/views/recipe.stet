@@ -2,11 +2,14 @@
 import widgets/dialog
 import ../almanac { Specimen }
 import ../recipe { Recipe }
+import ../state
 import ../words
 import ./gene_bars { GeneBars }
 import ./portrait { Portrait }
 
-pub view RecipeDialog(specimen: Specimen, recipe: Recipe, on.close) {
+pub view RecipeDialog(specimen: Specimen, recipe: Recipe, on.close, on.potted) {
+  live has_room = state.garden.has_room()
+
   <dialog.Dialog class="recipe" aria-label="Recipe" on.close={on.close()}>
     <header>
       <h2>{words.label(specimen.pattern)}</h2>
@@ -27,5 +30,17 @@ pub view RecipeDialog(specimen: Specimen, recipe: Recipe, on.close) {
     <ol aria-label="Its care">
       for run in recipe.runs() { <li>{words.run_of_care(run)}</li> }
     </ol>
+    <footer>
+      <small id="grow-hint" class="muted" role="status">
+        if @has_room { "A new plant will follow this by itself." } else { {words.sill_is_full} }
+      </small>
+      <button
+        class="primary"
+        disabled={not @has_room}
+        on.click={if state.grow_again(specimen.pattern) { on.potted() }}
+      >
+        "Grow it again"
+      </button>
+    </footer>
   </dialog.Dialog>
 }

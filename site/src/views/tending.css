@@ -20,6 +20,14 @@ p { margin: 0 }
 .segmented button { flex: 1; padding-inline: 0.3rem }
 .segmented button[aria-pressed="true"] { background: var(--primary); color: var(--primary-foreground) }
 
+.following {
+  padding: 0.45rem 0.7rem;
+  border-radius: 10px;
+  background: light-dark(#dcebdd, #25382e);
+  font-size: 0.85rem;
+  line-height: 1.35;
+}
+
 /* On a phone the rosette is just above, so that it can be watched while it's tended. */
 @media (width < 46rem) {
   .care { order: -1 }

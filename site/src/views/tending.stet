@@ -20,6 +20,12 @@ pub view Tending(pot: Pot) {
       </p>
     } else {
       <CareControls id={pot.id} care={pot.care}/>
+      if pot.recipe is some(recipe) {
+        <p class="care following">
+          <strong id="following">"Following a recipe to week {recipe.care.size}."</strong>
+          " Choosing different care ends that."
+        </p>
+      }
     }
     <Breeding pot={pot}/>
   </section>
