@@ -4,6 +4,7 @@ import random
 import unicode
 import ./almanac { Almanac, Specimen, keeps_patterns }
 import ./care { Care }
+import ./family { Parents, Relative, generations, with_parents }
 import ./genes { Genes, cross, from_packet, has_to_be_bred, is_child_of }
 import ./names { fresh_name }
 import ./pattern { Pattern }
@@ -19,6 +20,7 @@ pub data Pot {
   id: Int,
   name: Text,
   origin: Text,
+  parents: Parents = :nobody,
   // The garden's week when this was potted.
   since: Int,
   // What the plant will get in the coming week.
@@ -33,6 +35,21 @@ pub data Pot {
 pub Pot is Json
 
 pub fn Pot.fallen_count(self) -> Size { Rosette.of(@plant, F64(@plant.age())).fallen_count() }
+
+pub fn Pot.as_relative(self) -> Relative {
+  claim result.id == @id and result.parents == @parents
+
+  Relative {
+    id: @id,
+    name: @name,
+    origin: @origin,
+    parents: @parents,
+    genes: @plant.genes,
+    pattern: @plant.pattern(),
+    light: @care.light,
+    leaves: @plant.stem.leaves[@fallen_count()..],
+  }
+}
 
 pub fn Pot.can_root(self, leaf: Size) -> Bool {
   claim result == (@plant.age() >= 6 and leaf < @fallen_count() and not @rooted.has(leaf))
@@ -82,6 +99,8 @@ pub type Garden {
   pub readonly sill: List<Pot?>,
   pub readonly almanac: Almanac,
   next_id: Int,
+  // The plants that were given away, as they left.
+  departed: List<Relative> = [],
 }
   claim @sill.size == pot_count
   // Whatever is done on the sill, a plant that stays on it has only grown.
@@ -102,6 +121,15 @@ pub type Garden {
       old @sill[i] is none or @sill[i]?.rooted == (old @sill[i])?.rooted
     }
   }
+  // A plant's parents never change, whatever is renamed or given away.
+  claim every method {
+    every i in 0..pot_count {
+      if old @sill[i] is some(before) and @sill[i] is some(after) {
+        after.parents == before.parents
+      }
+    }
+  }
+  claim every method except [give_away] { @departed == old @departed }
   // A plant keeps the recipe that it was potted with, and once it stops following, that's for good.
   claim every method {
     every i in 0..pot_count {
@@ -135,6 +163,16 @@ pub fn Garden.pot(self, id: Int) -> read Pot? {
   none
 }
 
+// A plant as it is today, or as it left.
+pub fn Garden.relative(self, id: Int) -> Relative? {
+  if @pot(id) is some(pot) { return pot.as_relative() }
+  @departed.first_where(relative => relative.id == id)
+}
+
+pub fn Garden.parents_of(self, child: Relative) -> List<Relative> {
+  child.parents.ids().filter_map(id => @relative(id))
+}
+
 fn Garden.place_of(self, id: Int) -> Size? { @sill.find_where(place => place?.id == id) }
 
 fn Garden.first_empty(self) -> Size? { @sill.find_where(place => place is none) }
@@ -148,7 +186,13 @@ pub fn Garden.is_growing(self) -> Bool {
 }
 
 // Uses the pot at `wanted` if that's empty, or else the first that is. Returns the plant's id.
-pub fn Garden.pot_up(edit self, take plant: Plant, origin: Str, wanted: Size = 0) -> Int? {
+pub fn Garden.pot_up(
+  edit self,
+  take plant: Plant,
+  origin: Str,
+  wanted: Size = 0,
+  parents: Parents = :nobody,
+) -> Int? {
   claim (result is none) == not old @has_room()
   claim every i in 0..pot_count { old @sill[i] is none or identical(@sill[i], old @sill[i]) }
   claim if result is some(id) {
@@ -157,6 +201,7 @@ pub fn Garden.pot_up(edit self, take plant: Plant, origin: Str, wanted: Size = 0
         and @sill[i] is some(pot)
         and pot.id == id
         and pot.plant == old plant
+        and pot.parents == parents
         and pot.since == @week
         and pot.care == Care { water: :steady, light: :bright }
     }
@@ -167,8 +212,14 @@ pub fn Garden.pot_up(edit self, take plant: Plant, origin: Str, wanted: Size = 0
   id = @next_id
   @next_id += 1
   name = fresh_name(id, @pots().map(pot => pot.name))
-  @sill[place] = Pot { id, name, origin, since: @week, plant }
+  @sill[place] = Pot { id, name, origin, parents, since: @week, plant }
   id
+}
+
+// Refuses a seed whose parent has just been given away, since it may not have been remembered.
+pub fn Garden.sow(edit self, genes: Genes, origin: Str, parents: Parents, wanted: Size) -> Int? {
+  if parents.ids().any(id => @pot(id) is none) { return none }
+  @pot_up(Plant.from_seed(genes), origin, wanted: wanted, parents: parents)
 }
 
 // Pots a fallen leaf of this plant, and returns the cutting's id.
@@ -191,6 +242,7 @@ pub fn Garden.root_leaf(edit self, id: Int, leaf: Size) -> Int? {
           and old @sill[to] is none
           and @sill[to] is some(cutting)
           and cutting.id == cutting_id
+          and cutting.parents == :cutting(id, leaf)
           and has_rooted(parent, leaf, @sill[from], cutting.plant)
       }
     }
@@ -200,7 +252,8 @@ pub fn Garden.root_leaf(edit self, id: Int, leaf: Size) -> Int? {
   parent = try @sill[place]
   if not parent.can_root(leaf) { return none }
   cutting = Plant.from_leaf(parent.plant.genes, parent.plant.stem.leaves[leaf].bud)
-  cutting_id = try @pot_up(cutting, "Rooted from leaf {leaf + 1} of {parent.name}")
+  origin = "Rooted from leaf {leaf + 1} of {parent.name}"
+  cutting_id = try @pot_up(cutting, origin, parents: :cutting(id, leaf))
   if edit @sill[place] is some(pot) { pot.rooted.push(leaf) }
   cutting_id
 }
@@ -221,6 +274,7 @@ pub fn Garden.grow_again(edit self, pattern: Pattern) -> Int? {
   claim if kept is some(recipe) and old @first_empty() is some(place) {
     @sill[place] is some(pot)
       and pot.id == result
+      and pot.parents == :recipe(recipe.plant_id)
       and pot.plant == Plant.from_start(recipe.genes, recipe.start)
       and is_on_recipe(pot, recipe, Care {})
   }
@@ -229,7 +283,8 @@ pub fn Garden.grow_again(edit self, pattern: Pattern) -> Int? {
   recipe = try specimen.recipe
   place = try @first_empty()
   plant = Plant.from_start(recipe.genes, recipe.start)
-  id = try @pot_up(plant, "Grown again from {specimen.name}'s recipe", wanted: place)
+  origin = "Grown again from {specimen.name}'s recipe"
+  id = try @pot_up(plant, origin, wanted: place, parents: :recipe(recipe.plant_id))
   if edit @sill[place] is some(pot) {
     pot.recipe = recipe
     pot.follow_recipe()
@@ -243,8 +298,28 @@ pub fn Garden.give_away(edit self, id: Int) {
     if (old @sill[i])?.id == id { @sill[i] is none } else { identical(@sill[i], old @sill[i]) }
   }
 
+  // Whoever is remembered is just as they left, with the same parents.
+  claim every relative in @departed {
+    (old @departed).has(relative) or any place in old @sill {
+      place is some(pot) and pot.id == id and relative == pot.as_relative()
+    }
+  }
+
   place = @place_of(id) else return
+  if @sill[place] is some(pot) { @departed.push(pot.as_relative()) }
   @sill[place] = none
+  needed = ids_in_trees(@sill, @almanac, @departed)
+  @departed.retain(relative => needed.has(relative.id))
+}
+
+// The plants that a tree can still show, now or once a recipe is grown again. Forgetting the rest
+// keeps the save from growing with every plant that's given away.
+fn ids_in_trees(sill: [Pot?], almanac: Almanac, departed: [Relative]) -> List<Int> {
+  var ids = sill.flat_map(place => place?.parents.ids() else [])
+  ids.extend(almanac.specimens.filter_map(specimen => specimen.recipe?.plant_id))
+  for _ in 1..generations { ids = with_parents(ids, departed) }
+
+  ids
 }
 
 // The seeds on offer change with each week and each sowing, but not by asking again.

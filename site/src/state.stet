@@ -2,10 +2,10 @@
 import storage
 import widgets/toasts
 import ./care { Care }
+import ./family { Parents }
 import ./garden { Garden, Pot }
 import ./genes { Genes }
 import ./pattern { Pattern }
-import ./plant { Plant }
 import ./starters
 import ./words
 
@@ -33,10 +33,9 @@ pub fn set_care(id: Int, care: Care) { @saved.change(it => it.set_care(id, care)
 
 pub fn rename(id: Int, name: Str) { @saved.change(it => it.rename(id, name)) }
 
-// Returns false if the sill is full. Otherwise the new plant becomes the chosen one.
-pub fn sow(genes: Genes, origin: Str, wanted: Size) -> Bool {
-  @chosen_id =
-    @saved.change(it => it.pot_up(Plant.from_seed(genes), origin, wanted: wanted)) else return false
+// Returns false if nothing was sown. Otherwise the new plant becomes the chosen one.
+pub fn sow(genes: Genes, origin: Str, parents: Parents, wanted: Size) -> Bool {
+  @chosen_id = @saved.change(it => it.sow(genes, origin, parents, wanted)) else return false
   true
 }
 

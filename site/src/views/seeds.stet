@@ -3,6 +3,7 @@ import browser
 import widgets/dialog
 import widgets/toasts
 import ../clock
+import ../family { Parents }
 import ../garden { Pot }
 import ../genes { Genes }
 import ../paint/pots { paint_sprig }
@@ -26,11 +27,12 @@ fn open(from: Source) {
 
 fn close() { @source = none }
 
-fn sow(genes: Genes, origin: Str) {
+fn sow(genes: Genes, origin: Str, parents: Parents) {
   from = @source else return
   close()
-  if not state.sow(genes, origin, if from is :packet(place) { place } else { 0 }) {
-    toasts.show(words.sill_is_full, kind: :warning)
+  if not state.sow(genes, origin, parents, if from is :packet(place) { place } else { 0 }) {
+    reason = if state.garden.has_room() { words.plant_has_gone } else { words.sill_is_full }
+    toasts.show(reason, kind: :warning)
   }
 }
 
@@ -55,7 +57,7 @@ view Packet() {
   <p class="muted">
     "Shop seeds are a mixed lot. For the smallest buds or the slowest and fastest growth, cross your own plants."
   </p>
-  <Seeds seeds={state.garden.packet()} origin="From a shop's packet"/>
+  <Seeds seeds={state.garden.packet()} origin="From a shop's packet" parents={:nobody}/>
 }
 
 view Cross(parent: Pot) {
@@ -81,13 +83,14 @@ view Cross(parent: Pot) {
     <Seeds
       seeds={state.garden.seed_pod(parent, partner)}
       origin="A seedling of {parent.name} and {partner.name}"
+      parents={:cross(parent.id, partner.id)}
     />
   } else {
     <p role="alert">{words.needs_partner}</p>
   }
 }
 
-view Seeds(seeds: [Genes], origin: Str) {
+view Seeds(seeds: [Genes], origin: Str, parents: Parents) {
   <ul class="seeds">
     for i, genes in seeds key (i, genes) {
       <li>
@@ -98,7 +101,7 @@ view Seeds(seeds: [Genes], origin: Str) {
           on.mount={paint_sprig(element, genes)}
         ></canvas>
         <GeneBars genes={genes}/>
-        <button class="primary" on.click={sow(genes, origin)}>"Sow seed {i + 1}"</button>
+        <button class="primary" on.click={sow(genes, origin, parents)}>"Sow seed {i + 1}"</button>
       </li>
     }
   </ul>

@@ -1,0 +1,46 @@
+// Where plants come from. A parent is known by its id, since names change and get used again.
+import json { Json }
+import ./care { Light }
+import ./crowding { Leaf }
+import ./genes { Genes }
+import ./pattern { Pattern }
+
+// A tree goes back to the great-grandparents.
+pub const generations = 3
+
+// Gifts, shop seeds and the plants in an old save have nobody.
+pub type Parents =
+  | nobody
+  | cross(one: Int, other: Int)
+  | cutting(parent: Int, leaf: Size)
+  | recipe(parent: Int)
+
+pub Parents is Json
+
+pub fn Parents.ids(self) -> List<Int> {
+  match self {
+    :nobody => []
+    :cross(one, other) => [one, other]
+    :cutting(parent, _) | :recipe(parent) => [parent]
+  }
+}
+
+// What a family tree shows of a plant.
+pub data Relative {
+  id: Int,
+  name: Text,
+  origin: Text,
+  parents: Parents,
+  genes: Genes,
+  pattern: Pattern,
+  light: Light,
+  // The leaves that are on the plant, oldest first.
+  leaves: List<Leaf>,
+}
+
+pub Relative is Json
+
+// These plants' ids, and their parents'.
+pub fn with_parents(ids: [Int], relatives: [Relative]) -> List<Int> {
+  ids + relatives.flat_map(child => if ids.has(child.id) { child.parents.ids() } else { [] })
+}
