@@ -9,6 +9,7 @@ import ./state
 import ./views/almanac { AlmanacDialog }
 import ./views/bench { Bench }
 import ./views/cuttings { CuttingDialog }
+import ./views/family { FamilyDialog }
 import ./views/seeds { SeedDialog }
 import ./views/sill { Sill }
 
@@ -48,6 +49,7 @@ view Page() {
     if @is_almanac_open { <AlmanacDialog on.close={@is_almanac_open = false}/> }
     <SeedDialog/>
     <CuttingDialog/>
+    <FamilyDialog/>
     <dialog.ConfirmDialog/>
     <toasts.ToastList/>
   </main>

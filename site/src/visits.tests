@@ -55,6 +55,11 @@ pub fn grow_again(tab: BrowserTab, label: Str) {
   tab.click("Grow it again")
 }
 
+// Each plant in one generation of the open family tree, where the parents are 1.
+pub fn generation(tab: BrowserTab, number: Size) -> List<Text> {
+  tab.texts(css(".tree > li{" > ul > li".repeat(number)} > .relative"))
+}
+
 // All that an open recipe says about its plant.
 pub fn recipe_lines(tab: BrowserTab) -> List<Text> {
   tab.texts(css("#holder, .recipe dd, #start, .recipe li"))

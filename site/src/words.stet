@@ -1,6 +1,7 @@
 // How the page puts things into words.
 import ./care { Care }
 import ./catalog { entry_for }
+import ./family { Relative }
 import ./pattern { Pattern }
 import ./plant { weeks_to_grow_up }
 import ./recipe { Run }
@@ -44,6 +45,16 @@ pub fn run_of_care(run: Run) -> Text {
   (first, last) = (run.first_week, run.last_week)
   weeks = if first == last { "week {first}" } else { "weeks {first} to {last}" }
   "{run.care.water.label} water and {run.care.light.phrase} in {weeks}"
+}
+
+// A line of origin has the names that the parents had then, so it's only used where there are none.
+pub fn source(relative: Relative) -> Text {
+  match relative.parents {
+    :nobody => relative.origin
+    :cross(_, _) => "A seedling of a cross"
+    :cutting(_, leaf) => "A cutting of leaf {leaf + 1}"
+    :recipe(_) => "Grown from a recipe"
+  }
 }
 
 // What this care does to what the plant has inherited.

@@ -1,7 +1,7 @@
 import test_tabs { css }
 import ../visits {
-  choose, open_almanac, open_recipe, pass_weeks, recipe_lines, root_leaf, text_of, visit,
-  visit_by_phone, visit_old_garden,
+  choose, generation, open_almanac, open_recipe, pass_weeks, recipe_lines, root_leaf, text_of,
+  visit, visit_by_phone, visit_old_garden,
 }
 
 with test_tabs
@@ -90,4 +90,6 @@ test "an old save's entries have no recipes, until a plant that holds their coun
   pass_weeks(tab, 6)
   open_recipe(tab, "5 + 8 spirals")
   expect text_of(tab, "#holder, #start") == "Olive held it for 3 weeks. | From a cutting"
+  for button in ["Back", "Close", "Family"] { tab.click(button) }
+  expect generation(tab, 1) == ["Juniper 8 + 13 spirals Bud 2, speed 9 A gift from a neighbor"]
 }

@@ -2,8 +2,8 @@ import json
 import test_tabs { BrowserTab, css }
 import ../garden { Garden }
 import ../visits {
-  choose, give_away, grow_again, names, open_recipe, pass_weeks, recipe_lines, root_youngest,
-  sow_from_packet, text_of, visit,
+  choose, generation, give_away, grow_again, names, open_recipe, pass_weeks, recipe_lines,
+  root_youngest, sow_from_packet, text_of, visit,
 }
 
 with test_tabs
@@ -78,6 +78,14 @@ test "an oddity is grown again from a cutting that has gone, but not on a full s
   expect text_of(tab, ".turn p")
     == "The change to shade in week 1 gave it 4 + 5 spirals."
       + " A twin that was kept on the old care had 6 + 10 spirals that week."
+  tab.click("Family")
+  expect [0, 1, 2, 3].map(number => generation(tab, number).join(" | ")) == [
+    "Thimble 4 + 5 spirals Bud 2, speed 9 Grown from a recipe",
+    "Olive 4 + 5 spirals Bud 2, speed 9 A cutting of leaf 205 Given away",
+    "Juniper 8 + 13 spirals Bud 2, speed 9 A gift from a neighbor Given away",
+    "",
+  ]
+  tab.click("Close")
   for pot in 5..=8 { sow_from_packet(tab, pot) }
   open_recipe(tab, "4 + 5 spirals")
   expect text_of(tab, "#holder") == "Olive held it for 3 weeks."

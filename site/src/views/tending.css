@@ -16,6 +16,9 @@ p { margin: 0 }
   font: 600 1.6rem var(--font-heading);
 }
 
+.descent { display: grid; grid-template-columns: minmax(0, 1fr) auto; align-items: center; gap: 0.5rem }
+.descent small { overflow-wrap: anywhere }
+
 .segmented { display: flex; width: 100% }
 .segmented button { flex: 1; padding-inline: 0.3rem }
 .segmented button[aria-pressed="true"] { background: var(--primary); color: var(--primary-foreground) }

@@ -1,17 +1,24 @@
 // The chosen plant's name, what it has inherited, and the care that it gets.
+import icons { Icon }
 import unicode
 import ../care { Care, Light, Water }
 import ../garden { Pot }
 import ../state
 import ../words
 import ./breeding { Breeding }
+import ./family
 import ./gene_bars { GeneBars }
 
 pub view Tending(pot: Pot) {
   <section class="tending" aria-label="Care">
     <div>
       <Name pot={pot}/>
-      <small id="origin" class="muted">{pot.origin}</small>
+      <div class="descent">
+        <small id="origin" class="muted">{pot.origin}</small>
+        <button class="small" on.click={family.open(pot.id)}>
+          <Icon name={icons.network}/>"Family"
+        </button>
+      </div>
     </div>
     <GeneBars genes={pot.plant.genes}/>
     if pot.plant.is_in_flower() {
