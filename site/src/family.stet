@@ -34,6 +34,7 @@ pub data Relative {
   genes: Genes,
   pattern: Pattern,
   light: Light,
+  is_in_flower: Bool,
   // The leaves that are on the plant, oldest first.
   leaves: List<Leaf>,
 }

@@ -47,6 +47,7 @@ pub fn Pot.as_relative(self) -> Relative {
     genes: @plant.genes,
     pattern: @plant.pattern(),
     light: @care.light,
+    is_in_flower: @plant.is_in_flower(),
     leaves: @plant.stem.leaves[@fallen_count()..],
   }
 }

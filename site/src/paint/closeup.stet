@@ -1,9 +1,11 @@
 // Paints one plant from above, in three layers: the soil, the leaves, and the lines over them.
 import browser
 import random
+import ../genes { Genes }
 import ../neighbors { Hand, Link }
 import ../rosette { Blade, Point, Rosette, polar }
 import ../tracing { Spiral, Tangle, Tracing }
+import ./flowers
 import ./leaves { Look, Pen, paint_blade, trace_blade }
 import ./marks { badge, chalk, disc, ink, stroke_edged }
 
@@ -12,7 +14,14 @@ pub const half_width = 1.1
 
 pub type Showing = everything | one(Hand) | leaves_only
 
-pub data Picture { rosette: Rosette, look: Look, tracing: Tracing, showing: Showing }
+// `flower` has the genes of a plant that's in flower.
+pub data Picture {
+  rosette: Rosette,
+  look: Look,
+  tracing: Tracing,
+  showing: Showing,
+  flower: Genes?,
+}
 
 // The family with fewer spirals comes first. Pink is lost on purple leaves, so those get blue.
 pub fn family_color(order: Int, look: Look) -> Literal {
@@ -27,6 +36,7 @@ pub fn rank_color(look: Look) -> Literal {
 
 // When one family is shown, each of its spirals has leaves of its own color.
 pub fn paint_leaves(pen: Pen, picture: Picture) {
+  if picture.flower is some(genes) { flowers.paint_in_corner(pen, genes) }
   spirals = if picture.showing is :one(hand) { picture.tracing.family(hand) } else { [] }
   for blade in picture.rosette.blades {
     owner = spirals.find_where(spiral => spiral.links.any(link => link.from == blade.index))

@@ -121,7 +121,7 @@ fn paint_fold(pen: Pen, blade: Blade, look: Look) {
   pen.fill()
 }
 
-fn outline(pen: Pen, length: F64, half_width: F64, point: F64) {
+pub fn outline(pen: Pen, length: F64, half_width: F64, point: F64) {
   pen.begin_path()
   trace_edge(pen, length, half_width, point)
   widest = widest_at(length, point)

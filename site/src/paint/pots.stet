@@ -5,6 +5,7 @@ import ../garden { Pot }
 import ../genes { Genes }
 import ../plant { lifespan }
 import ../rosette { Blade, Rosette }
+import ./flowers
 import ./leaves { Look, Pen, fresh_pen, paint_blade, paint_rosette }
 
 data Glaze { hue: Int, saturation: Int, lightness: Int }
@@ -43,7 +44,7 @@ pub fn paint_potted(canvas: HTMLCanvasElement, pot: Pot, week: F64) {
   pen.translate(0, rim_y - 0.23 * lift)
   pen.scale(0.92, 0.7)
   paint_rosette(pen, Rosette.of(pot.plant, week), look, dome: 0.24 * lift)
-  if week >= F64(lifespan) { paint_flowers(pen) }
+  if week >= F64(lifespan) { flowers.paint_overhead(pen, pot.plant.genes, 0.7 / 0.92) }
 }
 
 fn paint_fallen_leaf(pen: Pen, look: Look) {
@@ -65,23 +66,6 @@ pub fn paint_sprig(canvas: HTMLCanvasElement, genes: Genes) {
   for (degrees, length) in [(-33.0, 0.8), (33.0, 0.8), (0.0, 1.0)] {
     blade = Blade { index: 0, degrees, length, half_width: 0.24 * length, depth: 0.0 }
     paint_blade(pen, blade, Look(genes, :full_sun))
-  }
-}
-
-// An arching stalk, hung with coral bells.
-fn paint_flowers(pen: Pen) {
-  pen.begin_path()
-  pen.move_to(0, -0.24)
-  pen.quadratic_curve_to(0, -1.45, 0.62, -1.2)
-  pen.line_width = 0.04
-  pen.stroke_style = "#d9818a"
-  pen.stroke()
-  for (x, y) in [(0.08, -0.93), (0.19, -1.1), (0.33, -1.16), (0.48, -1.15), (0.63, -1.09)] {
-    pen.save()
-    pen.translate(x, 0)
-    oval(pen, y + 0.1, 0.045, 0.06, "#ffd45e")
-    oval(pen, y, 0.07, 0.12, "#f2644f")
-    pen.restore()
   }
 }
 

@@ -4,6 +4,7 @@ import ../clock
 import ../garden { Pot }
 import ../paint/closeup { Picture, Showing, family_color, half_width, rank_color }
 import ../paint/leaves { Look, fresh_pen }
+import ../plant { lifespan }
 import ../rosette { Point, Rosette }
 import ../tracing { Tracing, tracing_of }
 import ../words
@@ -18,12 +19,16 @@ pub view Closeup(pot: Pot, number: Size, picked: Size?, on.pick: Size?) {
   live week = pot.plant.weeks[number]
   live fallen = Rosette.of(pot.plant, F64(number)).fallen_count()
   live tracing = tracing_of(pot.plant.stem.leaves[..@week.leaf_count], @week.pattern, @fallen)
+  live drawn_age = if @is_today { clock.shown_age(pot) } else { F64(number) }
   live picture = Picture {
-    rosette: Rosette.of(pot.plant, if @is_today { clock.shown_age(pot) } else { F64(number) }),
+    rosette: Rosette.of(pot.plant, @drawn_age),
     look: Look(pot.plant.genes, if @is_today { pot.care.light } else { @week.care.light }),
     tracing: @tracing,
     showing: @showing,
+    flower: if @drawn_age >= F64(lifespan) { pot.plant.genes } else { none },
   }
+
+  live in_flower = if number == lifespan { ", in flower" } else { "" }
 
   <figure class="closeup">
     <figcaption>
@@ -35,7 +40,10 @@ pub view Closeup(pot: Pot, number: Size, picked: Size?, on.pick: Size?) {
     </figcaption>
     <div class="layers">
       <Soil/>
-      <Leaves picture={@picture} label="{pot.name} from above: {words.label(@week.pattern)}"/>
+      <Leaves
+        picture={@picture}
+        label="{pot.name} from above: {words.label(@week.pattern)}{@in_flower}"
+      />
       <Lines picture={@picture} picked={picked} on.pick={on.pick(value)}/>
     </div>
     if @tracing != :nothing {

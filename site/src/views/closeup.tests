@@ -184,3 +184,56 @@ test "an irregular plant shows through its links, which run straight from leaf t
     if link.degrees <= 90 { expect is_painted(color_over(tab, "#lines", half, midway)) }
   }
 }
+
+const bloom = Point { x: 0.87, y: -0.87 }
+
+// Goes round the close-up's largest flower, near the tips of its petals.
+fn petals_crossed(tab: BrowserTab, half: F64) -> Int {
+  hits = List.filled_by(120, step => {
+    out = polar(3.0 * F64(step), 0.19)
+    color = color_over(tab, "#leaves", half, Point { x: bloom.x + out.x, y: bloom.y + out.y })
+    is_stalk =
+      [Int(color.r) - 217, Int(color.g) - 129, Int(color.b) - 138].all(off => off.abs() < 6)
+    is_painted(color) and not is_stalk
+  })
+
+  List.filled_by(120, step => hits[step] and not hits[(step + 1) % 120]).count(is_edge => is_edge)
+}
+
+test "each plant has its own flower in week 52, and its spirals can still be counted" {
+  set_time_limit(180s)
+  tab = visit()
+  tab.set_reduced_motion(true)
+  half = tab.bounding_box(css("#lines")).width / 2.0
+  pass_weeks(tab, 29)
+  expect petals_crossed(tab, half) == 0
+  pass_weeks(tab, 1)
+  expect tab.name_of(css("#leaves")) == "Juniper from above: 8 + 13 spirals, in flower"
+  expect lines_crossed(tab, is_gold) == 8
+  tab.click("13 counterclockwise")
+  wait(2s)
+  expect lines_crossed(tab, is_painted) == 13
+  tab.type("Week to look at", "51")
+  expect petals_crossed(tab, half) == 0
+  tab.click("Back to today")
+
+  var close_up = List<TestColor>(), on_sill = List<TestColor>()
+  for (name, petals) in [("Juniper", 11), ("Clover", 8), ("Button", 6), ("Ladder", 4)] {
+    choose(tab, name)
+    expect petals_crossed(tab, half) == petals
+    close_up.push(color_over(tab, "#leaves", half, Point { ..bloom, y: bloom.y - 0.12 }))
+    pot = css(".pot[aria-pressed=true] canvas")
+    size = tab.bounding_box(pot).width
+    on_sill.push(tab.color_at(pot, 0.83 * size, 0.05 * size))
+  }
+
+  for colors in [close_up, on_sill] {
+    for i, color in colors {
+      expect color.a == 255 and colors[..i].all(other => contrast(color, other) > 60)
+    }
+  }
+}
+
+fn contrast(a: TestColor, b: TestColor) -> Int {
+  (Int(a.r) - b.r).abs() + (Int(a.g) - b.g).abs() + (Int(a.b) - b.b).abs()
+}

@@ -63,7 +63,12 @@ view Branch(relative: Relative, generation: Int) {
 }
 
 view Card(relative: Relative, is_gone: Bool) {
-  <Portrait leaves={relative.leaves} genes={relative.genes} light={relative.light}/>
+  <Portrait
+    leaves={relative.leaves}
+    genes={relative.genes}
+    light={relative.light}
+    is_in_flower={relative.is_in_flower}
+  />
   <span class="facts">
     <strong>{relative.name}</strong>
     <span>{words.label(relative.pattern)}</span>

@@ -3,17 +3,19 @@ import browser
 import ../care { Light }
 import ../crowding { Leaf }
 import ../genes { Genes }
+import ../paint/flowers
 import ../paint/leaves { Look, fresh_pen, paint_rosette }
 import ../rosette { Rosette }
 
-pub view Portrait(leaves: [Leaf], genes: Genes, light: Light) {
+pub view Portrait(leaves: [Leaf], genes: Genes, light: Light, is_in_flower: Bool = false) {
   var canvas: HTMLCanvasElement? = none
 
   task paint {
-    restart on @canvas, leaves, genes, light
+    restart on @canvas, leaves, genes, light, is_in_flower
 
-    pen = fresh_pen(@canvas else return, 1.05) else return
+    pen = fresh_pen(@canvas else return, if is_in_flower { 1.1 } else { 1.05 }) else return
     newest = leaves.last() else return
+    if is_in_flower { flowers.paint_in_corner(pen, genes) }
     paint_rosette(pen, Rosette(leaves, F64(newest.height)), Look(genes, light))
   }
 
