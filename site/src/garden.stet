@@ -294,6 +294,11 @@ pub fn Garden.grow_again(edit self, pattern: Pattern) -> Int? {
   id
 }
 
+spec fn is_known(garden: Garden, id: Int) -> Bool {
+  (any place in garden.sill { place?.id == id })
+    or any relative in garden.departed { relative.id == id }
+}
+
 pub fn Garden.give_away(edit self, id: Int) {
   claim every i in 0..pot_count {
     if (old @sill[i])?.id == id { @sill[i] is none } else { identical(@sill[i], old @sill[i]) }
@@ -303,6 +308,13 @@ pub fn Garden.give_away(edit self, id: Int) {
   claim every relative in @departed {
     (old @departed).has(relative) or any place in old @sill {
       place is some(pot) and pot.id == id and relative == pot.as_relative()
+    }
+  }
+
+  // No plant on the sill loses a parent from its tree.
+  claim every place in @sill {
+    every parent in place?.parents.ids() else [] {
+      is_known(self, parent) or not is_known(old self, parent)
     }
   }
 
@@ -316,6 +328,10 @@ pub fn Garden.give_away(edit self, id: Int) {
 // The plants that a tree can still show, now or once a recipe is grown again. Forgetting the rest
 // keeps the save from growing with every plant that's given away.
 fn ids_in_trees(sill: [Pot?], almanac: Almanac, departed: [Relative]) -> List<Int> {
+  claim every place in sill {
+    every parent in place?.parents.ids() else [] { result.has(parent) }
+  }
+
   var ids = sill.flat_map(place => place?.parents.ids() else [])
   ids.extend(almanac.specimens.filter_map(specimen => specimen.recipe?.plant_id))
   for _ in 1..generations { ids = with_parents(ids, departed) }
@@ -406,8 +422,17 @@ spec fn has_had_week(now: Pot?, earlier: Pot?) -> Bool {
   if before.plant.is_in_flower() { return identical(after, before) }
   identical(after, Pot { ..before, plant: after.plant, care: after.care, recipe: after.recipe })
     and is_on_recipe(after, before.recipe, before.care)
+    and after.plant == before.plant.after_week(before.care)
     and is_week_older(after.plant, before.plant)
     and after.plant.weeks[after.plant.age()].care == before.care
+}
+
+fn Pot.pass_week(edit self) {
+  claim has_only_grown(self, old self) and has_had_week(self, old self)
+
+  if @plant.is_in_flower() { return }
+  @plant.grow_week(@care)
+  @follow_recipe()
 }
 
 // Returns the specimens that are new to the almanac.
@@ -419,8 +444,7 @@ pub fn Garden.pass_week(edit self) -> ignorable List<Specimen> {
   @week += 1
   for i in 0..pot_count {
     if edit @sill[i] is some(pot) {
-      pot.plant.grow_week(pot.care)
-      pot.follow_recipe()
+      pot.pass_week()
       @almanac.record(pot.plant, pot.id, pot.name)
     }
   }

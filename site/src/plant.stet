@@ -73,9 +73,9 @@ pub fn Plant.from_seed(genes: Genes) -> Plant {
 // A cutting starts from one leaf, with buds twice the size of the one that the leaf came from. It
 // skips the seedling's first patterns, so it often ends up unlike its parent.
 pub fn Plant.from_leaf(genes: Genes, bud: Bud) -> Plant {
-  claim is_cutting(result, genes, bud)
+  claim is_cutting(result, genes, bud) and result == Plant.from_start(genes, result.start())
 
-  potted(genes, Stem.sprout(min(2 * bud, seedling_bud), 1))
+  Plant.from_start(genes, :cutting(min(2 * bud, seedling_bud)))
 }
 
 pub spec fn is_cutting(plant: Plant, genes: Genes, bud: Bud) -> Bool {
@@ -138,4 +138,15 @@ pub fn Plant.grow_week(edit self, care: Care) {
   if found != before {
     @weeks[@weeks.size - 1].cause = find_cause(@stem, @genes, @weeks)
   }
+}
+
+// Claims can't edit a plant, so they grow a copy.
+pub fn Plant.after_week(self, care: Care) -> Plant {
+  claim result.genes == @genes
+  claim @is_in_flower() or result.weeks == @weeks + [result.weeks[result.age()]]
+  claim @is_in_flower() or result.weeks[result.age()].care == care
+
+  var plant = self
+  plant.grow_week(care)
+  plant
 }

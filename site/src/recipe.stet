@@ -2,7 +2,7 @@
 import json { Json }
 import ./care { Care }
 import ./genes { Genes }
-import ./plant { Plant, Start }
+import ./plant { Plant, Start, lifespan }
 
 pub data Recipe {
   // The plant that it was taken from.
@@ -27,6 +27,26 @@ pub fn Recipe.of(plant: Plant, plant_id: Int) -> Recipe {
     genes: plant.genes,
     start: plant.start(),
     care: plant.weeks[1..].map(week => week.care),
+  }
+}
+
+// The plant that has had just this start and this care. Only the claim below uses it.
+fn raised(genes: Genes, start: Start, care: [Care]) -> Plant {
+  require care.size <= lifespan
+  claim result.genes == genes and result.start() == start and result.age() == care.size
+  claim every i in 0..care.size { result.weeks[i + 1].care == care[i] }
+
+  latest = care.last() else return Plant.from_start(genes, start)
+  raised(genes, start, care[..care.size - 1]).after_week(latest)
+}
+
+// However a plant was raised, its recipe raises one with the same leaves, patterns and credits.
+pub proof fn recipe_grows_same_plant(genes: Genes, start: Start, care: [Care], id: Int) {
+  require care.size <= lifespan
+
+  claim if raised(genes, start, care) returns original {
+    recipe = Recipe.of(original, id)
+    raised(recipe.genes, recipe.start, recipe.care) == original
   }
 }
 
