@@ -1,6 +1,6 @@
 import random
 import test_tabs { BrowserTab, css, wait }
-import ../visits { choose, pass_weeks, root_youngest, text_of, visit, visit_by_phone }
+import ../visits { choose, grow_again, pass_weeks, root_youngest, text_of, visit, visit_by_phone }
 
 with test_tabs
 
@@ -110,4 +110,12 @@ test "a plant of any pattern can be watched on a phone while it's tended" {
     expect_plant_and_care_on_screen(tab)
     tab.click("Next week")
   }
+}
+
+test "on a phone, the note that a plant is following a recipe doesn't push its care off the screen" {
+  tab = visit_by_phone()
+  grow_again(tab, "8 + 13 spirals")
+  expect tab.is_visible("Following a recipe to week 22.")
+    and not tab.overflows_horizontally(css("html"))
+  expect_plant_and_care_on_screen(tab)
 }
