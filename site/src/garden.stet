@@ -16,6 +16,10 @@ import ./stem { has_grown_from }
 pub const pot_count = 8
 const seeds_offered = 3
 
+// `week` is the plant's age when the leaf was pinched off.
+pub data Pinch { leaf: Size, week: Size }
+pub Pinch is Json
+
 pub data Pot {
   id: Int,
   name: Text,
@@ -26,8 +30,9 @@ pub data Pot {
   // What the plant will get in the coming week.
   care: Care = Care {},
   plant: Plant,
-  // The fallen leaves that have been rooted.
+  // The leaves that have been rooted, whether they fell or were pinched off.
   rooted: List<Size> = [],
+  pinched: List<Pinch> = [],
   // Its own copy of the recipe that it's following.
   recipe: Recipe? = none,
 }
@@ -76,6 +81,20 @@ pub fn Pot.leaf_to_root(self) -> Size? {
   none
 }
 
+// The leaf is on the plant today. One that's been pinched off has always been rooted.
+pub fn Pot.holds(self, leaf: Size) -> Bool {
+  @fallen_count() <= leaf < @plant.stem.leaves.size and not @rooted.has(leaf)
+}
+
+pub fn Pot.can_pinch(self, leaf: Size) -> Bool {
+  claim result
+    == (@plant.age() >= 6
+      and @fallen_count() <= leaf < @plant.stem.leaves.size
+      and not @rooted.has(leaf))
+
+  @plant.is_grown() and @holds(leaf)
+}
+
 // Sets the coming week's care from the recipe, or drops a recipe that has no more weeks.
 fn Pot.follow_recipe(edit self) {
   claim is_on_recipe(self, old @recipe, old @care)
@@ -117,9 +136,15 @@ pub type Garden {
     }
   }
   // Nothing but rooting changes the record of rooted leaves, so each roots only once.
-  claim every method except [give_away, root_leaf] {
+  claim every method except [give_away, root_leaf, pinch_leaf, pot_cutting] {
     every i in 0..pot_count {
       old @sill[i] is none or @sill[i]?.rooted == (old @sill[i])?.rooted
+    }
+  }
+  // Nothing but pinching takes a leaf off, and nothing puts one back.
+  claim every method except [give_away, pinch_leaf] {
+    every i in 0..pot_count {
+      old @sill[i] is none or @sill[i]?.pinched == (old @sill[i])?.pinched
     }
   }
   // A plant's parents never change, whatever is renamed or given away.
@@ -252,18 +277,65 @@ pub fn Garden.root_leaf(edit self, id: Int, leaf: Size) -> Int? {
   place = try @place_of(id)
   parent = try @sill[place]
   if not parent.can_root(leaf) { return none }
+  @pot_cutting(place, leaf)
+}
+
+// Takes a leaf off this plant and pots it, and returns the cutting's id.
+pub fn Garden.pinch_leaf(edit self, id: Int, leaf: Size) -> Int? {
+  spec has_leaf = any place in old @sill {
+    place is some(pot) and pot.id == id and pot.can_pinch(leaf)
+  }
+
+  claim (result is not none) == (has_leaf and old @has_room())
+  claim if result is none { identical(self, old self) }
+  claim every i, place in old @sill {
+    place is none or place?.id == id or identical(@sill[i], place)
+  }
+
+  // The leaf comes off in this week of the plant's life, and nothing else about the plant changes.
+  claim every i, place in old @sill {
+    if result is not none and place is some(before) and before.id == id {
+      @sill[i] is some(after)
+        and after.pinched == before.pinched + [Pinch { leaf, week: before.plant.age() }]
+        and identical(after, Pot { ..before, rooted: after.rooted, pinched: after.pinched })
+    }
+  }
+
+  claim if result is some(cutting_id) {
+    any from in 0..pot_count {
+      old @sill[from] is some(parent)
+        and parent.id == id
+        and old @first_empty() is some(to)
+        and @sill[to] is some(cutting)
+        and cutting.id == cutting_id
+        and cutting.parents == :cutting(id, leaf)
+        and has_rooted(parent, leaf, @sill[from], cutting.plant)
+    }
+  }
+
+  place = try @place_of(id)
+  parent = try @sill[place]
+  if not parent.can_pinch(leaf) { return none }
+  cutting_id = try @pot_cutting(place, leaf)
+  if edit @sill[place] is some(pot) { pot.pinched.push(Pinch { leaf, week: pot.plant.age() }) }
+  cutting_id
+}
+
+// Every cutting is potted here, so a leaf gives the same one whether it fell or was pinched off.
+fn Garden.pot_cutting(edit self, place: Size, leaf: Size) -> Int? {
+  parent = try @sill[place]
   cutting = Plant.from_leaf(parent.plant.genes, parent.plant.stem.leaves[leaf].bud)
   origin = "Rooted from leaf {leaf + 1} of {parent.name}"
-  cutting_id = try @pot_up(cutting, origin, parents: :cutting(id, leaf))
+  cutting_id = try @pot_up(cutting, origin, parents: :cutting(parent.id, leaf))
   if edit @sill[place] is some(pot) { pot.rooted.push(leaf) }
   cutting_id
 }
 
-// The cutting starts from the bud of the leaf that fell, and that leaf can't be rooted again.
+// The cutting starts from its leaf's bud, and that leaf can't be rooted again.
 spec fn has_rooted(parent: Pot, leaf: Size, parent_now: Pot?, cutting: Plant) -> Bool {
-  fallen = parent.plant.stem.leaves.get(leaf) else return false
+  taken = parent.plant.stem.leaves.get(leaf) else return false
   after = parent_now else return false
-  is_cutting(cutting, parent.plant.genes, fallen.bud) and after.rooted == parent.rooted + [leaf]
+  is_cutting(cutting, parent.plant.genes, taken.bud) and after.rooted == parent.rooted + [leaf]
 }
 
 // Pots a plant that follows the almanac's recipe for this pattern, and returns its id.

@@ -70,6 +70,65 @@ test "each fallen leaf roots once, newest first, and isn't used up when there's 
   expect garden.pots().all(pot => pot.plant.genes == seedling().genes)
 }
 
+fn grown_garden(weeks: Int) -> Garden {
+  var garden = Garden()
+  _ = garden.pot_up(seedling(), "")
+  for _ in 0..weeks { garden.pass_week() }
+  garden
+}
+
+test "any leaf on the plant can be pinched, and gives the cutting that it would have once fallen" {
+  var garden = grown_garden(12), patient = grown_garden(30)
+  parent = garden.pots()[0]
+  for leaf in 0..=parent.plant.stem.leaves.size {
+    cutting = garden.pinch_leaf(1, leaf)
+    expect (cutting is not none) == (parent.fallen_count() <= leaf < parent.plant.stem.leaves.size)
+    id = cutting else continue
+    expect patient.root_leaf(1, leaf) == id
+    expect garden.pots()[1] == Pot { ..patient.pots()[1], since: 12 }
+    garden.give_away(id)
+    patient.give_away(id)
+    expect garden.pinch_leaf(1, leaf) is none
+  }
+
+  // With every leaf pinched off, the plant grows as it would have, and none of them roots again.
+  for _ in 0..18 { garden.pass_week() }
+  expect garden.pots()[0].plant == patient.pots()[0].plant
+  for leaf in parent.fallen_count()..parent.plant.stem.leaves.size {
+    expect leaf < garden.pots()[0].fallen_count() and garden.root_leaf(1, leaf) is none
+  }
+}
+
+test "a leaf stays on a plant that's under six weeks old, or when there's no room" {
+  var garden = grown_garden(5)
+  leaf: Size = garden.pots()[0].plant.stem.leaves.size - 1
+  expect garden.pinch_leaf(1, leaf) is none and garden == grown_garden(5)
+  garden.pass_week()
+  for _ in 0..7 { _ = garden.pot_up(seedling(), "") }
+  full = copy garden
+  expect garden.pinch_leaf(1, leaf) is none and garden == full
+  for id in [6, 3] { garden.give_away(id) }
+  expect garden.pinch_leaf(1, leaf) == 9 and garden.sill[2]?.id == 9
+  expect garden.pots()[0].pinched == [Pinch { leaf, week: 6 }]
+}
+
+test "a pinch is dated by its plant's age, even long after it flowered, and is saved" {
+  var garden = grown_garden(60)
+  leaf: Size = garden.pots()[0].plant.stem.leaves.size - 1
+  expect garden.pinch_leaf(1, leaf) == 2
+  expect garden.pots()[0].pinched == [Pinch { leaf, week: 52 }]
+  expect json.try_decode<Garden>(json.encode(garden)) == garden
+}
+
+// A tab that still runs the old page drops the pinches when it saves.
+test "a leaf whose pinch was lost from the save still gives no second cutting" {
+  var garden = grown_garden(12)
+  leaf = garden.pots()[0].fallen_count()
+  expect garden.pinch_leaf(1, leaf) == 2
+  garden = json.decode<Garden>(json.encode(garden).replace(`"pinched"`, `"unknown"`))
+  expect garden.pots()[0].pinched == [] and garden.pinch_leaf(1, leaf) is none
+}
+
 // The levels that each gene has among these seeds: bud, speed, color, blush and point.
 fn levels(seeds: [Genes]) -> List<Text> {
   genes = seeds.map(seed => [seed.bud, seed.speed, seed.color, seed.blush, seed.point])
@@ -142,6 +201,7 @@ test "nothing that's meant for a plant that has gone is done to the next in its 
   garden.set_care(1, Care { light: :shade })
   garden.rename(1, "Ghost")
   expect garden.root_leaf(1, 0) is none
+  expect garden.pinch_leaf(1, garden.pots()[0].fallen_count()) is none
   garden.give_away(1)
   expect garden == before
 }
@@ -201,4 +261,13 @@ test "a plant from an old save gets a recipe that covers its whole life" {
   expect garden.grow_again(:spirals(3, 5)) == 2
   for _ in 0..8 { garden.pass_week() }
   expect garden.pots()[1].plant == original
+}
+
+// A first visit's garden, saved after Juniper's leaf 205 was rooted and before there was pinching.
+const save_before_pinching: [u8] = embed "golden/one_leaf_rooted.json"
+
+test "an old save opens with nothing pinched, and keeps its rooted leaf" {
+  var garden = json.decode<Garden>(save_before_pinching)
+  expect garden.pots().all(pot => pot.pinched == []) and garden.pots()[0].rooted == [204]
+  expect garden.pinch_leaf(1, 205) == 6
 }
