@@ -41,6 +41,17 @@ pub Pot is Json
 
 pub fn Pot.fallen_count(self) -> Size { Rosette.of(@plant, F64(@plant.age())).fallen_count() }
 
+// The plant as it's drawn in this week of its life. `drawn_age` is behind that while the picture
+// catches up, but a leaf that's pinched off goes at once.
+pub fn Pot.rosette(self, week: Size, drawn_age: F64) -> Rosette {
+  claim every leaf: Size {
+    result.pinched.has(leaf) == any pinch in @pinched { pinch.leaf == leaf and pinch.week <= week }
+  }
+
+  pinched = @pinched.filter(pinch => pinch.week <= week).map(pinch => pinch.leaf)
+  Rosette { ..Rosette.of(@plant, drawn_age), pinched }
+}
+
 pub fn Pot.as_relative(self) -> Relative {
   claim result.id == @id and result.parents == @parents
 

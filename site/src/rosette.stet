@@ -15,8 +15,9 @@ pub data Blade {
   opacity: F64 = 1.0,
 }
 
-// The leaves that are still on the plant, oldest first.
-pub data Rosette { blades: List<Blade> }
+// The leaves that haven't fallen, oldest first. One that's been pinched off keeps its place among
+// them, so that the others don't move and lines can be traced across the gap.
+pub data Rosette { blades: List<Blade>, pinched: List<Size> = [] }
 
 // The rosette when the tip was at `height`. Any leaves above that aren't born yet.
 pub fn Rosette.new(leaves: [Leaf], height: F64) -> Rosette {
@@ -77,6 +78,14 @@ fn depths_below(leaves: [Leaf], height: F64) -> List<(Size, F64)> {
 pub fn Rosette.fallen_count(self) -> Size { @blades.first()?.index else 0 }
 
 pub fn Rosette.blade(self, index: Int) -> Blade? { @blades.get(index - @fallen_count()) }
+
+// The leaves that can be seen and tapped, oldest first.
+pub fn Rosette.on_plant(self) -> List<Blade> {
+  claim every blade in result { @blades.has(blade) and not @pinched.has(blade.index) }
+  claim every blade in @blades { result.has(blade) or @pinched.has(blade.index) }
+
+  @blades.filter(blade => not @pinched.has(blade.index))
+}
 
 pub data Point { x: F64, y: F64 }
 

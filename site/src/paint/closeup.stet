@@ -38,7 +38,7 @@ pub fn rank_color(look: Look) -> Literal {
 pub fn paint_leaves(pen: Pen, picture: Picture) {
   if picture.flower is some(genes) { flowers.paint_in_corner(pen, genes) }
   spirals = if picture.showing is :one(hand) { picture.tracing.family(hand) } else { [] }
-  for blade in picture.rosette.blades {
+  for blade in picture.rosette.on_plant() {
     owner = spirals.find_where(spiral => spiral.links.any(link => link.from == blade.index))
     var look = picture.look
     if owner is some(number) {
@@ -80,13 +80,14 @@ fn paint_ranks(pen: Pen, rosette: Rosette, ranks: [Spiral], look: Look) {
 
 // Outlines a leaf, and marks it and its older neighbors with their numbers in the birth order.
 pub fn paint_picked(pen: Pen, picture: Picture, leaf: Size) {
-  blade = picture.rosette.blade(leaf) else return
+  blades = picture.rosette.on_plant()
+  blade = blades.first_where(blade => blade.index == leaf) else return
   trace_blade(pen, blade, picture.look)
   pen.fill_style = "rgb(255 250 240 / 0.3)"
   pen.fill()
   stroke_edged(pen, 0.008, chalk)
   for neighbor in picture.tracing.neighbors_of(leaf) {
-    if picture.rosette.blade(neighbor) is some(older) {
+    if blades.first_where(other => other.index == neighbor) is some(older) {
       badge(pen, older.middle(), neighbor + 1, "#c5d3c8")
     }
   }
@@ -96,7 +97,7 @@ pub fn paint_picked(pen: Pen, picture: Picture, leaf: Size) {
 
 // The leaf that's on top at one of the canvas's pixels. The pen has to be as `fresh_pen` left it.
 pub fn leaf_at(pen: Pen, picture: Picture, pixel: Point) -> Size? {
-  for blade in reverse picture.rosette.blades {
+  for blade in reverse picture.rosette.on_plant() {
     trace_blade(pen, blade, picture.look)
     if pen.is_point_in_path(pixel.x, pixel.y) { return blade.index }
   }

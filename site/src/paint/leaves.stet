@@ -48,7 +48,7 @@ fn Look.color(self, lightness: F64) -> Color { hsl(@hue, @saturation, lightness)
 // A rosette that's shown small, whose leaves need no fine detail. `dome` raises its heart, for a
 // plant that's seen from the side.
 pub fn paint_rosette(pen: Pen, rosette: Rosette, look: Look, dome: F64 = 0.0) {
-  for blade in rosette.blades {
+  for blade in rosette.on_plant() {
     pen.save()
     pen.translate(0, -dome * (1.0 - blade.length))
     turn_to(pen, blade)

@@ -4,7 +4,7 @@ import math { tau }
 import ../garden { Pot }
 import ../genes { Genes }
 import ../plant { lifespan }
-import ../rosette { Blade, Rosette }
+import ../rosette { Blade }
 import ./flowers
 import ./leaves { Look, Pen, fresh_pen, paint_blade, paint_rosette }
 
@@ -43,7 +43,7 @@ pub fn paint_potted(canvas: HTMLCanvasElement, pot: Pot, week: F64) {
   lift = 1.0 - (-week / 4.0).exp()
   pen.translate(0, rim_y - 0.23 * lift)
   pen.scale(0.92, 0.7)
-  paint_rosette(pen, Rosette.of(pot.plant, week), look, dome: 0.24 * lift)
+  paint_rosette(pen, pot.rosette(pot.plant.age(), week), look, dome: 0.24 * lift)
   if week >= F64(lifespan) { flowers.paint_overhead(pen, pot.plant.genes, 0.7 / 0.92) }
 }
 

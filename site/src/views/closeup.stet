@@ -21,7 +21,7 @@ pub view Closeup(pot: Pot, number: Size, picked: Size?, on.pick: Size?) {
   live tracing = tracing_of(pot.plant.stem.leaves[..@week.leaf_count], @week.pattern, @fallen)
   live drawn_age = if @is_today { clock.shown_age(pot) } else { F64(number) }
   live picture = Picture {
-    rosette: Rosette.of(pot.plant, @drawn_age),
+    rosette: pot.rosette(number, @drawn_age),
     look: Look(pot.plant.genes, if @is_today { pot.care.light } else { @week.care.light }),
     tracing: @tracing,
     showing: @showing,

@@ -185,6 +185,37 @@ test "an irregular plant shows through its links, which run straight from leaf t
   }
 }
 
+// What's painted on a layer, at spots that are spread evenly over it.
+fn sampled(tab: BrowserTab, layer: Str) -> List<TestColor> {
+  half = tab.bounding_box(css(layer)).width / 2.0
+  List.filled_by(300, i => color_over(tab, layer, half, polar(137.5 * F64(i), F64(i) / 300.0)))
+}
+
+test "with every leaf pinched off, none is drawn, and the lines and numbers are as they were" {
+  set_time_limit(120s)
+  (weeks, lines) = each((12, "Both"), (12, "5 counterclockwise"), (6, "Neighbors"))
+  var garden = Garden()
+  _ = garden.pot_up(Plant.from_seed(Genes { bud: 2, speed: 9 }), "")
+  for _ in 0..weeks { garden.pass_week() }
+  tab = visit()
+  tab.store(:local, "windowsill", json.encode(garden))
+  tab.click(lines)
+  wait(2s)
+  traced = sampled(tab, "#lines")
+  pot = css(".sill li:first-child canvas")
+  size = tab.bounding_box(pot).width
+  expect traced.any(is_painted) and sampled(tab, "#leaves").any(is_painted)
+  expect tab.color_at(pot, 0.5 * size, 0.3 * size).a == 255
+
+  for leaf in 0..garden.pots()[0].plant.stem.leaves.size {
+    garden.give_away(garden.pinch_leaf(1, leaf) else continue)
+  }
+
+  tab.store(:local, "windowsill", json.encode(garden))
+  expect sampled(tab, "#lines") == traced and not sampled(tab, "#leaves").any(is_painted)
+  expect tab.color_at(pot, 0.5 * size, 0.3 * size).a == 0
+}
+
 const bloom = Point { x: 0.87, y: -0.87 }
 
 // Goes round the close-up's largest flower, near the tips of its petals.
