@@ -45,6 +45,12 @@ pub fn root_leaf(id: Int, leaf: Size) -> Bool {
   true
 }
 
+// Returns false if nothing was pinched off. Otherwise the cutting becomes the chosen plant.
+pub fn pinch_leaf(id: Int, leaf: Size) -> Bool {
+  @chosen_id = @saved.change(it => it.pinch_leaf(id, leaf)) else return false
+  true
+}
+
 // Returns false if nothing was potted. Otherwise the new plant becomes the chosen one.
 pub fn grow_again(pattern: Pattern) -> Bool {
   @chosen_id = @saved.change(it => it.grow_again(pattern)) else return false

@@ -82,6 +82,14 @@ pub fn root_leaf(tab: BrowserTab, number: Int) {
   tab.click("Root this leaf")
 }
 
+// `x` and `y` are fractions of the picture's size.
+pub fn tap_picture(tab: BrowserTab, x: F64, y: F64) {
+  size = tab.bounding_box(css(".layers")).width
+  tab.point_at(css(".layers"), x * size, y * size)
+  tab.pointer_down()
+  tab.pointer_up()
+}
+
 pub fn sow_from_packet(tab: BrowserTab, pot: Int) {
   tab.click("Sow a seed in pot {pot}")
   tab.click("Sow seed 1")

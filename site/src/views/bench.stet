@@ -33,7 +33,7 @@ pub view Bench(pot: Pot) {
     <Closeup pot={pot} number={@shown_week} picked={@picked} on.pick={@tapped_leaf = value}/>
     <div class="notes">
       <Story weeks={pot.plant.weeks} shown={@shown_week} on.look={look_at(value)}/>
-      <LeafCard plant={pot.plant} picked={@picked} born={@born} on.pick={@tapped_leaf = value}/>
+      <LeafCard pot={pot} number={@shown_week} picked={@picked} on.pick={@tapped_leaf = value}/>
     </div>
   </div>
 }

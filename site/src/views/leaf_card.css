@@ -12,4 +12,6 @@ header { display: flex; align-items: center }
 h3 { flex: 1; margin: 0; font-size: 1rem }
 p { margin: 0 0 0.2rem; font-size: 0.88rem; line-height: 1.4 }
 small { display: block; line-height: 1.35 }
-.follow { margin-top: 0.4rem }
+.follow, .pinch { margin-top: 0.4rem }
+.pinch { display: grid; justify-items: start; gap: 0.2rem }
+#pinched { font-weight: 600 }

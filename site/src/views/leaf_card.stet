@@ -1,19 +1,22 @@
-// One leaf's birth: how crowded the tip was, and where that put it.
+// One leaf: how crowded the tip was at its birth, where that put it, and a button to pinch it off.
 import browser
 import icons { Icon }
 import ../crowding { degrees_apart, ring }
+import ../garden { Pot }
 import ../paint/leaves { fresh_pen }
 import ../paint/tip { paint_tip }
-import ../plant { Plant }
+import ../plant { weeks_to_grow_up }
+import ../state
 import ../words
+import ./sill
 
-// `born` is how many leaves the plant had in the week that's shown. With none picked, the card has
-// the newest of them.
-pub view LeafCard(plant: Plant, picked: Size?, born: Size, on.pick: Size?) {
+// `number` is the week that's shown. With no leaf picked, the card has that week's newest.
+pub view LeafCard(pot: Pot, number: Size, picked: Size?, on.pick: Size?) {
   var canvas: HTMLCanvasElement? = none
 
-  live index: Size = picked else (born - 1)
-  live leaves = plant.stem.leaves
+  live born = pot.plant.weeks[number].leaf_count
+  live index: Size = picked else (@born - 1)
+  live leaves = pot.plant.stem.leaves
   live leaf = @leaves[@index]
 
   task paint {
@@ -35,7 +38,7 @@ pub view LeafCard(plant: Plant, picked: Size?, born: Size, on.pick: Size?) {
     ></canvas>
     <div>
       <header>
-        <h3>{words.leaf_name(@index, plant.birth_week(@index))}</h3>
+        <h3>{words.leaf_name(@index, pot.plant.birth_week(@index))}</h3>
         <button
           class="ghost icon small"
           aria-label="Older leaf"
@@ -47,7 +50,7 @@ pub view LeafCard(plant: Plant, picked: Size?, born: Size, on.pick: Size?) {
         <button
           class="ghost icon small"
           aria-label="Younger leaf"
-          disabled={@index + 1 >= born}
+          disabled={@index + 1 >= @born}
           on.click={on.pick(@index + 1)}
         >
           <Icon name={icons.chevron_right}/>
@@ -61,12 +64,40 @@ pub view LeafCard(plant: Plant, picked: Size?, born: Size, on.pick: Size?) {
           "{degrees_apart(@leaf.angle, @leaves[@index - 1].angle)}° round from leaf {@index}."
         }
       </p>
+      if pot.pinched.first_where(pinch => pinch.leaf == @index) is some(pinch) {
+        <p id="pinched">"Pinched off in week {pinch.week}"</p>
+      }
       <small class="muted">
         "Red ridges are the crowding that it met. Tap any leaf on the plant."
       </small>
       if picked is not none {
         <button class="small follow" on.click={on.pick(none)}>"Follow the newest leaf"</button>
       }
+      if picked is some(leaf) and number == pot.plant.age() and pot.holds(leaf) {
+        <PinchButton pot={pot} leaf={leaf}/>
+      }
     </div>
   </section>
+}
+
+view PinchButton(pot: Pot, leaf: Size) {
+  live obstacle: Text? = if not pot.plant.is_grown() {
+    "The plant must be {weeks_to_grow_up} weeks old."
+  } else if not state.garden.has_room() {
+    words.sill_is_full
+  } else {
+    none
+  }
+
+  <div class="pinch">
+    <button
+      class="small"
+      aria-describedby="pinch-hint"
+      disabled={@obstacle is not none}
+      on.click={if state.pinch_leaf(pot.id, leaf) { sill.focus_chosen() }}
+    >
+      <Icon name={icons.leaf}/>"Pinch it off and root it"
+    </button>
+    <small id="pinch-hint" class="muted">{@obstacle else ""}</small>
+  </div>
 }

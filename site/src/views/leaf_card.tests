@@ -1,16 +1,8 @@
 import random
 import test_tabs { BrowserTab, css }
-import ../visits { choose, pass_weeks, root_youngest, text_of, visit }
+import ../visits { choose, pass_weeks, root_youngest, tap_picture, text_of, visit }
 
 with test_tabs
-
-// `x` and `y` are fractions of the picture's size.
-fn tap_picture(tab: BrowserTab, x: F64, y: F64) {
-  size = tab.bounding_box(css(".layers")).width
-  tab.point_at(css(".layers"), x * size, y * size)
-  tab.pointer_down()
-  tab.pointer_up()
-}
 
 // Juniper's three newest leaves are at 326°, 188° and 51°.
 test "the card starts at the newest leaf, and shows it in the gap that it took" {

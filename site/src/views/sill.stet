@@ -10,6 +10,11 @@ import ./seeds
 
 const steps_in_week = 12.0
 
+// For a control that goes when it chooses another plant. On a phone this brings the sill into view.
+pub fn focus_chosen() {
+  if state.chosen is some(pot) { Window.focus("pot-{pot.id}") }
+}
+
 pub view Sill() {
   <section class="window" aria-label="The windowsill">
     <Outdoors/>
@@ -54,6 +59,7 @@ view Potted(pot: Pot) {
   }
 
   <button
+    id="pot-{pot.id}"
     class="plain pot"
     aria-pressed={state.chosen?.id == pot.id}
     on.click={state.choose(pot.id)}
