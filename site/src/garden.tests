@@ -120,6 +120,16 @@ test "a pinch is dated by its plant's age, even long after it flowered, and is s
   expect json.try_decode<Garden>(json.encode(garden)) == garden
 }
 
+test "a leaf is gone from its pinch's week on, even while the picture is still catching up" {
+  var garden = grown_garden(12)
+  leaf = garden.pots()[0].fallen_count() + 20
+  expect garden.pinch_leaf(1, leaf) == 2
+  (week, drawn_age, is_drawn) = each((11, 11.0, true), (12, 11.5, false), (12, 12.0, false))
+  rosette = garden.pots()[0].rosette(week, drawn_age)
+  expect rosette.blade(leaf) is not none
+  expect rosette.on_plant().any(blade => blade.index == leaf) == is_drawn
+}
+
 // A tab that still runs the old page drops the pinches when it saves.
 test "a leaf whose pinch was lost from the save still gives no second cutting" {
   var garden = grown_garden(12)

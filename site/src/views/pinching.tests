@@ -1,18 +1,21 @@
 // Pinching off a leaf, from its card to the sill, the close-up and the fallen leaves.
 import json
-import test_tabs { BrowserTab, css }
+import test_tabs { BrowserTab, TestColor, css }
 import ../garden { Garden }
 import ../paint/closeup { half_width }
-import ../rosette { Blade, Point, Rosette }
+import ../rosette { Blade, Point, Rosette, polar }
 import ../starters
 import ../visits {
-  choose, generation, give_away, names, open_recipe, pass_weeks, recipe_lines, sow_from_packet,
+  choose, fallen_leaf, generation, names, open_recipe, pass_weeks, recipe_lines, sow_from_packet,
   tap_picture, text_of, visit, visit_by_phone,
 }
 
 with test_tabs
 
 const pinch_button = "Pinch it off and root it"
+
+// A first visit's garden, saved after Juniper's leaf 205 was rooted and before there was pinching.
+const save_before_pinching: [u8] = embed "../golden/one_leaf_rooted.json"
 
 fn still_visit() -> BrowserTab {
   tab = visit()
@@ -143,4 +146,140 @@ test "on a phone the button fits, and pressing it brings the cutting into view" 
   cutting = tab.bounding_box(css(".pot[aria-pressed=true]"))
   expect text_of(tab, "#origin") == "Rooted from leaf 296 of Juniper"
   expect cutting.y >= 0.0 and cutting.y + cutting.height <= tab.bounding_box(css(".controls")).y
+}
+
+fn color_on(tab: BrowserTab, layer: Str, at: Point) -> TestColor {
+  half = tab.bounding_box(css(layer)).width / 2.0
+  tab.color_at(css(layer), half * (1.0 + at.x / half_width), half * (1.0 + at.y / half_width))
+}
+
+// The close-up's color at a leaf's middle, in the week that's shown.
+fn color_of(tab: BrowserTab, number: Int) -> TestColor {
+  color_on(tab, "#leaves", blade_of(tab, number).middle())
+}
+
+// The colors on a grid over the first pot's rosette.
+fn sill_colors(tab: BrowserTab) -> List<TestColor> {
+  pot = css(".sill li:first-child canvas")
+  size = tab.bounding_box(pot).width
+  List.filled_by(144, i => tab.color_at(pot, size * F64(i % 12) / 12.0, size * F64(i / 12) / 15.0))
+}
+
+// How many of the outermost leaves carry a spiral's number. Beside the digits, that's a white disc.
+fn numbers_shown(tab: BrowserTab) -> Int {
+  List.filled_by(21, i => blade_of(tab, 206 + i).middle()).count(at => {
+    [-0.04, 0.04].all(off => color_on(tab, "#lines", Point { ..at, y: at.y + off }).a == 255)
+  })
+}
+
+test "a pinched leaf is gone after a reload, but its card and the earlier weeks still have it" {
+  set_time_limit(120s)
+  tab = still_visit()
+  (on_sill, today) = (sill_colors(tab), color_of(tab, 220))
+  tab.type("Week to look at", "21")
+  week_before = color_of(tab, 220)
+  tab.click("Back to today")
+  pinch(tab, 220)
+  tab.reload()
+  choose(tab, "Juniper")
+  expect sill_colors(tab) != on_sill and color_of(tab, 220) != today
+  for (button, count) in [("8 clockwise", 8), ("13 counterclockwise", 13)] {
+    tab.click(button)
+    expect numbers_shown(tab) == count
+  }
+
+  // Leaf 207 lay beneath it.
+  tab.click("None")
+  gap = blade_of(tab, 220)
+  expect tap_at(tab, gap.middle()) == 207
+  for part in [0.8, 0.9, 0.98] {
+    for turn in [-5.0, 0.0, 5.0] {
+      expect tap_at(tab, polar(gap.degrees + turn, part * gap.length)) != 220
+    }
+  }
+
+  // Leaf 228 has it as a neighbor, but the gap isn't marked for that or for its own card.
+  pick(tab, 228)
+  expect color_on(tab, "#lines", blade_of(tab, 215).middle()).a == 255
+  expect color_on(tab, "#lines", gap.middle()).a == 0
+  step_to(tab, 220)
+  expect color_on(tab, "#lines", gap.middle()).a == 0
+  expect text_of(tab, "#pinched") == "Pinched off in week 22" and not tab.is_visible(pinch_button)
+
+  tab.click("Follow the newest leaf")
+  tab.click("Both")
+  tab.type("Week to look at", "21")
+  pick(tab, 220)
+  expect color_of(tab, 220) == week_before and not tab.is_visible(pinch_button)
+
+  // A leaf that's still on the plant only has its button today.
+  step_to(tab, 221)
+  expect not tab.is_visible(pinch_button) and tab.count(css("#pinched")) == 0
+  tab.click("Back to today")
+  expect tab.is_enabled(pinch_button)
+}
+
+test "pinched leaves show as rooted from the week when they would have fallen" {
+  set_time_limit(120s)
+  tab = still_visit()
+  for number in [210, 219] {
+    pinch(tab, number)
+    choose(tab, "Juniper")
+  }
+
+  tab.click("Root a fallen leaf")
+  expect text_of(tab, "#offer").starts_with("Leaves 1 to 205 have fallen.")
+  expect tab.count(css(".tray input")) == 205 and tab.count(css(".rooted")) == 0
+  tab.click("Cancel")
+  pass_weeks(tab, 1)
+  tab.click("Root a fallen leaf")
+  expect text_of(tab, "#offer").starts_with("Leaves 1 to 219 have fallen.")
+  expect text_of(tab, "#choice").starts_with("Leaf 218,") and tab.count(css(".rooted")) == 2
+  for number in [210, 219] {
+    expect tab.name_of(fallen_leaf(number)).ends_with(", rooted")
+    tab.click(fallen_leaf(number))
+    expect tab.is_disabled("Root this leaf")
+  }
+}
+
+test "a plant in flower gives a leaf in week 52, and keeps its flower" {
+  set_time_limit(120s)
+  tab = still_visit()
+  pass_weeks(tab, 30)
+  bloom = Point { x: 0.87, y: -0.87 }
+  (flower, today) = (color_on(tab, "#leaves", bloom), color_of(tab, 630))
+  tab.type("Week to look at", "51")
+  week_before = color_of(tab, 630)
+  tab.click("Back to today")
+  pick(tab, 630)
+  expect text_of(tab, ".leaf-card h3") == "Leaf 630, from week 46"
+  tab.click(pinch_button)
+  expect names(tab) == "Juniper | Clover | Button | Ladder | Olive"
+  choose(tab, "Juniper")
+  expect flower.a == 255 and color_on(tab, "#leaves", bloom) == flower
+  expect color_of(tab, 630) != today and tap_at(tab, blade_of(tab, 630).middle()) != 630
+  tab.type("Week to look at", "51")
+  expect color_of(tab, 630) == week_before
+  pick(tab, 630)
+  tab.click("Back to today")
+  expect text_of(tab, "#pinched") == "Pinched off in week 52"
+}
+
+test "an old save has every leaf, and its rooted one isn't said to be pinched" {
+  set_time_limit(120s)
+  tab = still_visit()
+  (on_sill, oldest) = (sill_colors(tab), color_of(tab, 206))
+  tab.store(:local, "windowsill", save_before_pinching.utf8_lossy())
+  tab.reload()
+  expect names(tab) == "Juniper | Clover | Button | Ladder | Olive"
+  expect sill_colors(tab) == on_sill and color_of(tab, 206) == oldest
+  tab.click("Root a fallen leaf")
+  expect tab.name_of(css(".rooted")) == "Leaf 205, from week 16, rooted"
+  tab.click("Cancel")
+  pick(tab, 206)
+  step_to(tab, 205)
+  expect tab.count(css("#pinched")) == 0 and not tab.is_visible(pinch_button)
+  step_to(tab, 206)
+  tab.click(pinch_button)
+  expect text_of(tab, "#origin") == "Rooted from leaf 206 of Juniper"
 }
