@@ -146,7 +146,7 @@ pub type Garden {
       old @sill[i] is none or identical(@sill[i]?.plant, (old @sill[i])?.plant)
     }
   }
-  // Nothing but rooting changes the record of rooted leaves, so each roots only once.
+  // Nothing but rooting a fallen or a pinched leaf changes the record of rooted leaves.
   claim every method except [give_away, root_leaf, pinch_leaf, pot_cutting] {
     every i in 0..pot_count {
       old @sill[i] is none or @sill[i]?.rooted == (old @sill[i])?.rooted
@@ -156,6 +156,34 @@ pub type Garden {
   claim every method except [give_away, pinch_leaf] {
     every i in 0..pot_count {
       old @sill[i] is none or @sill[i]?.pinched == (old @sill[i])?.pinched
+    }
+  }
+  // No leaf gives two cuttings: a new one uses up a leaf that was unused, and that's for good.
+  // Sowing and potting up record whichever parents they're given, and take no leaf.
+  claim every method except [pot_up, sow] {
+    every i in 0..pot_count {
+      if old @sill[i] is none and @sill[i] is some(pot) and pot.parents is :cutting(id, leaf) {
+        any j in 0..pot_count { has_used_up(@sill[j], old @sill[j], id, leaf) }
+      }
+    }
+  }
+  claim every method {
+    every i in 0..pot_count {
+      if old @sill[i] is some(before) and @sill[i] is some(after) {
+        every leaf in before.rooted { after.rooted.has(leaf) }
+      }
+    }
+  }
+  // A leaf comes off only if its cutting is potted.
+  claim every method {
+    every i in 0..pot_count {
+      if old @sill[i] is some(before) and @sill[i] is some(after) {
+        every pinch in after.pinched {
+          before.pinched.has(pinch) or any j in 0..pot_count {
+            old @sill[j] is none and @sill[j]?.parents == :cutting(after.id, pinch.leaf)
+          }
+        }
+      }
     }
   }
   // A plant's parents never change, whatever is renamed or given away.
@@ -187,6 +215,12 @@ pub type Garden {
   }
 
 pub Garden is Json
+
+spec fn has_used_up(now: Pot?, earlier: Pot?, id: Int, leaf: Size) -> Bool {
+  before = earlier else return false
+  after = now else return false
+  before.id == id and not before.rooted.has(leaf) and after.rooted.has(leaf)
+}
 
 pub fn Garden.new() -> Garden {
   Garden { week: 0, sill: List.filled_by(pot_count, _ => none), almanac: Almanac(), next_id: 1 }
@@ -334,6 +368,8 @@ pub fn Garden.pinch_leaf(edit self, id: Int, leaf: Size) -> Int? {
 
 // Every cutting is potted here, so a leaf gives the same one whether it fell or was pinched off.
 fn Garden.pot_cutting(edit self, place: Size, leaf: Size) -> Int? {
+  proved require place < pot_count and @sill[place] is some(pot) and not pot.rooted.has(leaf)
+
   parent = try @sill[place]
   cutting = Plant.from_leaf(parent.plant.genes, parent.plant.stem.leaves[leaf].bud)
   origin = "Rooted from leaf {leaf + 1} of {parent.name}"

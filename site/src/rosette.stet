@@ -81,8 +81,10 @@ pub fn Rosette.blade(self, index: Int) -> Blade? { @blades.get(index - @fallen_c
 
 // The leaves that can be seen and tapped, oldest first.
 pub fn Rosette.on_plant(self) -> List<Blade> {
-  claim every blade in result { @blades.has(blade) and not @pinched.has(blade.index) }
-  claim every blade in @blades { result.has(blade) or @pinched.has(blade.index) }
+  claim every leaf: Size {
+    result.any(blade => blade.index == leaf)
+      == (@blades.any(blade => blade.index == leaf) and not @pinched.has(leaf))
+  }
 
   @blades.filter(blade => not @pinched.has(blade.index))
 }
