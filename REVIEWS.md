@@ -48,3 +48,61 @@ One bug was found. The program wasn't changed.
   most 0.12 s.
 - **A save edited by hand** can make Next week fail, as README.md says. The page then shows an error, and
   the save stays in its week.
+
+## 2027-01-09, second review, at ff407eb
+
+Two bugs were found, both in what happens when the browser is disturbed, and none in the garden's rules.
+The program wasn't changed, and the bug above is still open. The page was the built one, in headless
+Chromium 156.
+
+### Bug: up to a minute of play is lost, without a word, if the browser is stopped from outside
+
+- **Input:** on a first visit, in one window, press Let it grow, and Pause after 20 seconds. Press Older
+  leaf on Juniper, and "Pinch it off and root it". Within 30 seconds, send the browser SIGKILL, as in a
+  crash or a forced quit. Start it again on the same profile, and open the page.
+- **Right answer:** Juniper is in week 44 without its leaf 604, and Olive is in pot 5. README.md says
+  that the garden is saved, with no such limit, and that a plant leaves the sill only if it's given away
+  (rule 7).
+- **What it did:** Juniper was back in week 28, Olive had gone, and nothing had been pinched. There was no
+  message. That was 5 tries of 5. SIGTERM, which a shutdown can send, did the same in 4 of 4, after 1 or
+  10 seconds. Light play lost its pinch too: one Next week, a pinch 8 seconds later, and a kill after 10
+  more.
+- **What was safe:** quitting the browser, closing the tab first, a crash of just the tab, and a kill 70
+  seconds after the last press. The older save that came back could always be read.
+
+### Bug (minor): every picture goes blank when the browser's graphics restart
+
+- **Input:** open a first visit with GPU canvases, and restart the GPU process, as a driver's reset does.
+  Here that was `Browser.crashGpuProcess` in the DevTools protocol, with `--enable-gpu
+  --use-angle=swiftshader --enable-unsafe-swiftshader --ignore-gpu-blocklist --enable-gpu-rasterization`.
+- **Right answer:** the plants are drawn again, since the browser gives every canvas back.
+- **What it did:** 8 seconds later the sill, the close-up and the leaf's card still had only their words.
+  Next week brought back the growing plants, but not the empty pots or the close-up's pot. Plants in
+  flower stayed off the sill through two more weeks and a tap on one. A reload mends it, and nothing is
+  lost.
+
+### For the owner to decide
+
+- **Should weeks in flower count toward the almanac?** Grow bud 4, speed 1 from seed on the usual care.
+  It flowers as "Whorls of 4", which it first had in week 52, and is called rare. Twenty weeks later it
+  still has that label, while the almanac has only the hint, and says that three weeks are enough. Of
+  729 lives from seed on fixed care, 6 flowered with a count that they hadn't earned an entry for.
+- **Does the page have to survive a rollback?** The build at 6dbeed6 opens today's save without a
+  warning, and its first change drops every pinch. The leaf stays marked as rooted. The one at 32fcead
+  also drops every recipe and parent. The last full save is set aside as `windowsill.replaced`, but going
+  forward again doesn't bring it back.
+
+### What else was tried, and held
+
+- **Real old saves:** gardens that were played on four earlier builds, from b6e9e31 on, opened and grew
+  on. Their 32 plants had the leaves and patterns that today's rules give, and lacked only week 1
+  credits, as rule 9 allows.
+- **The page against a native build of the rules:** 64 plants followed a 52-week recipe on the page, with
+  the same 24,433 leaves, patterns and credits. Some had extreme genes, or new care every week.
+- **Rule 5:** in 1,296 lives with one change in care, each new pattern was credited just when a twin that
+  was grown from seed said so.
+- **Storage:** blocked, full and then freed, full with an unreadable save, and cleared by another tab. A
+  failed save always warned. A tab that was frozen, or reached by Back, caught up and undid nothing.
+- **Input:** 40 taps picked the same leaves by mouse and by touch, on dense, sideways and zoomed screens.
+  A click on each week of the timeline gave that week. Names took undo, an input method and half an emoji.
+  Every way to pot or give away worked from the keyboard. Dark mode and high contrast could be read.
