@@ -6,8 +6,8 @@ import ../paint/closeup { half_width }
 import ../rosette { Blade, Point, Rosette, polar }
 import ../starters
 import ../visits {
-  choose, fallen_leaf, generation, names, open_recipe, pass_weeks, recipe_lines, sow_from_packet,
-  tap_picture, text_of, visit, visit_by_phone,
+  choose, fallen_leaf, generation, give_away, names, open_almanac, open_recipe, pass_weeks,
+  recipe_lines, sow_from_packet, tap_picture, text_of, visit, visit_by_phone,
 }
 
 with test_tabs
@@ -282,4 +282,119 @@ test "an old save has every leaf, and its rooted one isn't said to be pinched" {
   step_to(tab, 206)
   tab.click(pinch_button)
   expect text_of(tab, "#origin") == "Rooted from leaf 206 of Juniper"
+}
+
+// Whether a traced line has a pinch's red mark where it meets this leaf.
+fn is_marked(tab: BrowserTab, number: Int) -> Bool {
+  color = color_on(tab, "#lines", blade_of(tab, number).middle())
+  color.r > 190 and color.g < 90 and color.b < 80
+}
+
+fn near_base(blade: Blade) -> Point { polar(blade.degrees, 0.46 * blade.length) }
+
+const base_note = "Its base still crowds and counts."
+
+test "with all its leaves pinched off, Ladder's two ranks are two rows of stubs" {
+  set_time_limit(180s)
+  tab = still_visit()
+  for number in reverse 111..=124 {
+    choose(tab, "Ladder")
+    step_to(tab, 123)
+    step_to(tab, number)
+    tab.click(pinch_button)
+    give_away(tab)
+  }
+
+  choose(tab, "Ladder")
+  expect text_of(tab, "#pattern") == "Two ranks"
+  for number in 111..=124 { expect is_marked(tab, number) }
+
+  // The soil on the sill is as dark as 61 in red, and less in green.
+  pot = css(".sill li:nth-child(4) canvas")
+  size = tab.bounding_box(pot).width
+  for x in [0.38, 0.62] { expect tab.color_at(pot, x * size, 0.43 * size).g > 60 }
+
+  tab.click("None")
+  for number in 111..=124 {
+    expect color_on(tab, "#leaves", near_base(blade_of(tab, number))).a == 255
+    expect color_on(tab, "#lines", blade_of(tab, number).middle()).a == 0
+  }
+
+  for number in [111, 112] { expect color_of(tab, number).a == 0 }
+
+  for number in [111, 112, 117] {
+    expect tap_at(tab, near_base(blade_of(tab, number))) == number
+    expect text_of(tab, "#pinched, #base") == "Pinched off in week 22 | {base_note}"
+    expect not tab.is_visible(pinch_button)
+  }
+
+  tab.type("Week to look at", "21")
+  expect text_of(tab, "#pinched, #base") == "Pinched off in week 22"
+  tab.click("Follow the newest leaf")
+  tab.click("2 ranks")
+  for number in 111..=118 {
+    expect color_of(tab, number).a == 255 and not is_marked(tab, number)
+  }
+}
+
+test "a pinched leaf's base crowds and counts until the week when the leaf would have fallen" {
+  set_time_limit(120s)
+  tab = still_visit()
+  choose(tab, "Ladder")
+  for number in [123, 124] { step_to(tab, number) }
+  tab.click(pinch_button)
+  choose(tab, "Ladder")
+  for week in 22..=24 {
+    expect is_marked(tab, 124) and not is_marked(tab, 123)
+    if week == 23 {
+      expect text_of(tab, "#pattern, #leaf-count") == "Two ranks | Week 23, 130 leaves so far"
+      step_to(tab, 125)
+      expect text_of(tab, "#birth").ends_with("180° round from leaf 124.")
+      step_to(tab, 124)
+      expect text_of(tab, "#base") == base_note
+      tab.click("Follow the newest leaf")
+    }
+
+    pass_weeks(tab, 1)
+  }
+
+  step_to(tab, 124)
+  expect text_of(tab, "#pinched, #base") == "Pinched off in week 22"
+  tab.type("Week to look at", "24")
+  expect text_of(tab, "#base") == base_note
+  tab.click("Root a fallen leaf")
+  expect tab.name_of(fallen_leaf(124)).ends_with(", rooted")
+}
+
+// The page saved this after Juniper's leaf 210 and Ladder's leaf 124 were pinched, before there
+// were stubs or a copy on disk.
+const save_before_stubs: [u8] = embed "../golden/two_leaves_pinched.json"
+
+test "an old save's pinches get stubs, and it grows on with nothing lost" {
+  set_time_limit(120s)
+  tab = still_visit()
+  open_almanac(tab)
+  almanac = text_of(tab, ".found")
+  tab.store(:local, "windowsill", save_before_stubs.utf8_lossy())
+  tab.reload()
+  six_plants = "Juniper | Clover | Button | Ladder | Olive | Thimble"
+  expect names(tab) == six_plants
+  open_almanac(tab)
+  expect text_of(tab, ".found") == almanac
+  tab.click("Close")
+  for (name, number) in [("Juniper", 210), ("Ladder", 124)] {
+    choose(tab, name)
+    if number == 210 { pick(tab, 211) } else { pick(tab, 123) }
+    step_to(tab, number)
+    expect text_of(tab, "#pinched, #base") == "Pinched off in week 22 | {base_note}"
+    expect not tab.is_visible(pinch_button)
+  }
+
+  tab.click("Follow the newest leaf")
+  stub = blade_of(tab, 124)
+  expect tap_at(tab, polar(stub.degrees, 0.3 * stub.length)) == 124 and tab.is_visible(base_note)
+  expect tab.is_visible("Follow the newest leaf")
+  pass_weeks(tab, 1)
+  tab.reload()
+  expect names(tab) == six_plants and text_of(tab, "#leaf-count").starts_with("Week 23,")
 }
