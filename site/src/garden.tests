@@ -1,3 +1,7 @@
+import ./crowding { ring }
+import ./neighbors { Hand }
+import ./pattern { band_start, net }
+
 fn seedling() -> Plant { Plant.from_seed(Genes { bud: 5, speed: 5 }) }
 
 test "a ninth plant is refused" {
@@ -128,6 +132,35 @@ test "a leaf is gone from its pinch's week on, even while the picture is still c
   rosette = garden.pots()[0].rosette(week, drawn_age)
   expect rosette.blade(leaf) is not none
   expect rosette.on_plant().any(blade => blade.index == leaf) == is_drawn
+}
+
+test "whatever is pinched off, every leaf that crowds or counts is in that week's picture" (
+  genes: Genes,
+  care: Care,
+  seed: Int,
+) {
+  var garden = Garden(), rng = random.new(seed)
+  _ = garden.pot_up(Plant.from_seed(genes), "")
+  garden.set_care(1, care)
+  for _ in 0..10 {
+    garden.pass_week()
+    pot = garden.pots()[0]
+    for leaf in pot.fallen_count()..pot.plant.stem.leaves.size {
+      if rng.chance(0.2) { garden.give_away(garden.pinch_leaf(1, leaf) else continue) }
+    }
+  }
+
+  pot = garden.pots()[0]
+  for number, week in pot.plant.weeks {
+    fallen = Rosette.of(pot.plant, F64(number)).fallen_count()
+    drawn = pot.rosette(number, F64(number)).on_plant().map(blade => Int(blade.index))
+    expect drawn == List.filled_by(week.leaf_count - fallen, i => fallen + i)
+    leaves = pot.plant.stem.leaves[..week.leaf_count]
+    expect ring(leaves[..fallen], week.tip).all(crowding => crowding == 0)
+    if week.pattern == :too_young { continue }
+    counted = net(leaves, band_start(leaves, :plain), :plain)
+    expect Hand.all.all(hand => counted.family(hand).links.all(link => drawn.has(link.to)))
+  }
 }
 
 // A tab that still runs the old page drops the pinches when it saves.

@@ -86,6 +86,9 @@ pub fn Rosette.on_plant(self) -> List<Blade> {
       == (@blades.any(blade => blade.index == leaf) and not @pinched.has(leaf))
   }
 
+  // Every leaf crowds and counts, so none leaves the picture until it falls.
+  claim result.size == @blades.size
+
   @blades.filter(blade => not @pinched.has(blade.index))
 }
 
