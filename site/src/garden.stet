@@ -10,7 +10,7 @@ import ./names { fresh_name }
 import ./pattern { Pattern }
 import ./plant { Plant, is_cutting, is_week_older }
 import ./recipe { Recipe }
-import ./rosette { Rosette }
+import ./rosette { Blade, Rosette }
 import ./stem { has_grown_from }
 
 pub const pot_count = 8
@@ -42,14 +42,22 @@ pub Pot is Json
 pub fn Pot.fallen_count(self) -> Size { Rosette.of(@plant, F64(@plant.age())).fallen_count() }
 
 // The plant as it's drawn in this week of its life. `drawn_age` is behind that while the picture
-// catches up, but a leaf that's pinched off goes at once.
+// catches up, but a leaf that's pinched off loses its blade at once.
 pub fn Pot.rosette(self, week: Size, drawn_age: F64) -> Rosette {
-  claim every leaf: Size {
-    result.pinched.has(leaf) == any pinch in @pinched { pinch.leaf == leaf and pinch.week <= week }
+  // Every leaf crowds and counts, so none leaves the picture or moves in it because of a pinch.
+  spec whole = Rosette.of(@plant, drawn_age).blades
+  claim result.blades.size == whole.size
+  claim every i, blade in result.blades {
+    identical(blade, Blade { ..whole[i], is_pinched: blade.is_pinched })
+  }
+
+  claim every blade in result.blades {
+    blade.is_pinched == any pinch in @pinched { pinch.leaf == blade.index and pinch.week <= week }
   }
 
   pinched = @pinched.filter(pinch => pinch.week <= week).map(pinch => pinch.leaf)
-  Rosette { ..Rosette.of(@plant, drawn_age), pinched }
+  blades = Rosette.of(@plant, drawn_age).blades
+  Rosette { blades: blades.map(blade => Blade { ..blade, is_pinched: pinched.has(blade.index) }) }
 }
 
 pub fn Pot.as_relative(self) -> Relative {

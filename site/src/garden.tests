@@ -124,14 +124,13 @@ test "a pinch is dated by its plant's age, even long after it flowered, and is s
   expect json.try_decode<Garden>(json.encode(garden)) == garden
 }
 
-test "a leaf is gone from its pinch's week on, even while the picture is still catching up" {
+test "a leaf is a stub from its pinch's week on, even while the picture is still catching up" {
   var garden = grown_garden(12)
   leaf = garden.pots()[0].fallen_count() + 20
   expect garden.pinch_leaf(1, leaf) == 2
-  (week, drawn_age, is_drawn) = each((11, 11.0, true), (12, 11.5, false), (12, 12.0, false))
+  (week, drawn_age, is_whole) = each((11, 11.0, true), (12, 11.5, false), (12, 12.0, false))
   rosette = garden.pots()[0].rosette(week, drawn_age)
-  expect rosette.blade(leaf) is not none
-  expect rosette.on_plant().any(blade => blade.index == leaf) == is_drawn
+  expect rosette.blade(leaf)?.is_pinched == not is_whole
 }
 
 test "whatever is pinched off, every leaf that crowds or counts is in that week's picture" (
@@ -153,7 +152,7 @@ test "whatever is pinched off, every leaf that crowds or counts is in that week'
   pot = garden.pots()[0]
   for number, week in pot.plant.weeks {
     fallen = Rosette.of(pot.plant, F64(number)).fallen_count()
-    drawn = pot.rosette(number, F64(number)).on_plant().map(blade => Int(blade.index))
+    drawn = pot.rosette(number, F64(number)).blades.map(blade => Int(blade.index))
     expect drawn == List.filled_by(week.leaf_count - fallen, i => fallen + i)
     leaves = pot.plant.stem.leaves[..week.leaf_count]
     expect ring(leaves[..fallen], week.tip).all(crowding => crowding == 0)

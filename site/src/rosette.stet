@@ -13,11 +13,12 @@ pub data Blade {
   half_width: F64,
   depth: F64,
   opacity: F64 = 1.0,
+  // Only its base is left, but its sizes are still those of the whole leaf.
+  is_pinched: Bool = false,
 }
 
-// The leaves that haven't fallen, oldest first. One that's been pinched off keeps its place among
-// them, so that the others don't move and lines can be traced across the gap.
-pub data Rosette { blades: List<Blade>, pinched: List<Size> = [] }
+// The leaves that haven't fallen, oldest first.
+pub data Rosette { blades: List<Blade> }
 
 // The rosette when the tip was at `height`. Any leaves above that aren't born yet.
 pub fn Rosette.new(leaves: [Leaf], height: F64) -> Rosette {
@@ -79,25 +80,17 @@ pub fn Rosette.fallen_count(self) -> Size { @blades.first()?.index else 0 }
 
 pub fn Rosette.blade(self, index: Int) -> Blade? { @blades.get(index - @fallen_count()) }
 
-// The leaves that can be seen and tapped, oldest first.
-pub fn Rosette.on_plant(self) -> List<Blade> {
-  claim every leaf: Size {
-    result.any(blade => blade.index == leaf)
-      == (@blades.any(blade => blade.index == leaf) and not @pinched.has(leaf))
-  }
-
-  // Every leaf crowds and counts, so none leaves the picture until it falls.
-  claim result.size == @blades.size
-
-  @blades.filter(blade => not @pinched.has(blade.index))
-}
-
 pub data Point { x: F64, y: F64 }
+pub Point is vector
 
 // 0° is straight up, and y runs down the screen, so degrees run clockwise.
 pub fn polar(degrees: F64, radius: F64) -> Point {
   Point { x: radius * degrees.to_radians().sin(), y: -radius * degrees.to_radians().cos() }
 }
+
+// These two undo `polar`.
+pub fn Point.degrees(self) -> F64 { @x.atan2(-@y).to_degrees() }
+pub fn Point.distance(self) -> F64 { @x.hypot(@y) }
 
 // How far out a leaf is marked, which is in the part of it that younger leaves don't cover.
 pub fn Blade.reach(self) -> F64 { 0.87 * @length }

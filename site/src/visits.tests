@@ -1,6 +1,6 @@
 // Steps that the page tests share.
 import json
-import test_tabs { BrowserTab, css, open_blank_tab, wait }
+import test_tabs { BrowserTab, TestColor, css, open_blank_tab, wait }
 import ./garden { Garden }
 import ./plant { Plant }
 
@@ -89,6 +89,8 @@ pub fn tap_picture(tab: BrowserTab, x: F64, y: F64) {
   tab.pointer_down()
   tab.pointer_up()
 }
+
+pub fn is_pinch_mark(color: TestColor) -> Bool { color.r > 190 and color.g < 90 and color.b < 80 }
 
 pub fn sow_from_packet(tab: BrowserTab, pot: Int) {
   tab.click("Sow a seed in pot {pot}")

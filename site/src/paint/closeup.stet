@@ -6,8 +6,8 @@ import ../neighbors { Hand, Link }
 import ../rosette { Blade, Point, Rosette, polar }
 import ../tracing { Spiral, Tangle, Tracing }
 import ./flowers
-import ./leaves { Look, Pen, paint_blade, trace_blade }
-import ./marks { badge, chalk, disc, ink, stroke_edged }
+import ./leaves { Look, Pen, paint_blade, stub_length, trace_blade }
+import ./marks { Badge, chalk, disc, ink, paint_badge, paint_pinch_mark, stroke_edged }
 
 // The canvas runs this far from the middle to each edge, where the longest leaf is 1.
 pub const half_width = 1.1
@@ -38,7 +38,7 @@ pub fn rank_color(look: Look) -> Literal {
 pub fn paint_leaves(pen: Pen, picture: Picture) {
   if picture.flower is some(genes) { flowers.paint_in_corner(pen, genes) }
   spirals = if picture.showing is :one(hand) { picture.tracing.family(hand) } else { [] }
-  for blade in picture.rosette.on_plant() {
+  for blade in picture.rosette.blades {
     owner = spirals.find_where(spiral => spiral.links.any(link => link.from == blade.index))
     var look = picture.look
     if owner is some(number) {
@@ -51,53 +51,76 @@ pub fn paint_leaves(pen: Pen, picture: Picture) {
 }
 
 // `extent` is how far out from the heart the lines have got, from 0 to 1.
-pub fn paint_lines(pen: Pen, picture: Picture, extent: F64) {
+pub fn paint_lines(pen: Pen, picture: Picture, extent: F64, picked: Size?) {
   shown = Rosette { blades: picture.rosette.blades.filter(blade => blade.length <= extent) }
-  if picture.showing == :leaves_only { return }
-  if picture.tracing is :tangle(tangle) {
-    paint_tangle(pen, shown, tangle)
+  links = paint_tracing(pen, shown, picture)
+  var badges = spiral_numbers(shown, picture)
+  if picked is some(leaf) { badges.extend(paint_picked(pen, picture, leaf)) }
+  for badge in badges { paint_badge(pen, badge) }
+
+  met = links.filter(
+    link => shown.blade(link.from) is not none and shown.blade(link.to) is not none
+  )
+  for blade in shown.blades {
+    if blade.is_pinched and met.any(link => blade.index == link.from or blade.index == link.to) {
+      paint_pinch_mark(pen, blade.middle(), 0.014 + 0.014 * blade.length.sqrt(), badges)
+    }
+  }
+}
+
+// Returns the links that the lines follow, of which only those between two blades are drawn.
+fn paint_tracing(pen: Pen, rosette: Rosette, picture: Picture) -> List<Link> {
+  (tracing, look) = (picture.tracing, picture.look)
+  if picture.showing == :leaves_only { return [] }
+  if tracing is :tangle(tangle) {
+    paint_tangle(pen, rosette, tangle)
   } else if picture.showing is :one(hand) {
-    paint_numbered(pen, shown, picture.tracing.family(hand), hand)
-  } else if picture.tracing.ranks().is_empty() {
-    paint_families(pen, shown, picture.tracing, picture.look)
+    paint_spirals(pen, rosette, tracing.family(hand), hand, chalk, 0.007)
+  } else if tracing.ranks().is_empty() {
+    var links = List<Link>()
+    for order, hand in reverse tracing.hands() {
+      color = family_color(order, look)
+      links.extend(paint_spirals(pen, rosette, tracing.family(hand), hand, color, 0.011))
+    }
+
+    links
   } else {
-    paint_ranks(pen, shown, picture.tracing.ranks(), picture.look)
+    paint_spirals(pen, rosette, tracing.ranks(), :clockwise, rank_color(look), 0.018)
   }
 }
 
-fn paint_families(pen: Pen, rosette: Rosette, tracing: Tracing, look: Look) {
-  for order, hand in reverse tracing.hands() {
-    color = family_color(order, look)
-    for spiral in tracing.family(hand) { paint_spiral(pen, rosette, spiral, hand, color) }
-  }
-}
-
-fn paint_ranks(pen: Pen, rosette: Rosette, ranks: [Spiral], look: Look) {
-  for rank in ranks {
-    paint_spiral(pen, rosette, rank, :clockwise, rank_color(look), width: 0.018)
-  }
-}
-
-// Outlines a leaf, and marks it and its older neighbors with their numbers in the birth order.
-pub fn paint_picked(pen: Pen, picture: Picture, leaf: Size) {
-  blades = picture.rosette.on_plant()
-  blade = blades.first_where(blade => blade.index == leaf) else return
+// Outlines a leaf, and returns badges for it and its older neighbors, with their numbers in the
+// birth order.
+fn paint_picked(pen: Pen, picture: Picture, leaf: Size) -> List<Badge> {
+  blade = picture.rosette.blade(leaf) else return []
   trace_blade(pen, blade, picture.look)
   pen.fill_style = "rgb(255 250 240 / 0.3)"
   pen.fill()
   stroke_edged(pen, 0.008, chalk)
+  var badges = List<Badge>()
   for neighbor in picture.tracing.neighbors_of(leaf) {
-    if blades.first_where(other => other.index == neighbor) is some(older) {
-      badge(pen, older.middle(), neighbor + 1, "#c5d3c8")
+    older = picture.rosette.blade(neighbor) else continue
+    badges.push(Badge { at: label_place(older), number: neighbor + 1, color: neighbor_color })
+
+    // Younger leaves may cover a stub, and its number would then seem to be theirs.
+    if older.is_pinched {
+      trace_blade(pen, older, picture.look)
+      stroke_edged(pen, 0.004, neighbor_color)
     }
   }
 
-  badge(pen, blade.middle(), leaf + 1, chalk, radius: 0.056)
+  badges + [Badge { at: label_place(blade), number: leaf + 1, radius: 0.056 }]
+}
+
+const neighbor_color = "#c5d3c8"
+
+fn label_place(blade: Blade) -> Point {
+  polar(blade.degrees, if blade.is_pinched { stub_length * blade.reach() } else { blade.reach() })
 }
 
 // The leaf that's on top at one of the canvas's pixels. The pen has to be as `fresh_pen` left it.
 pub fn leaf_at(pen: Pen, picture: Picture, pixel: Point) -> Size? {
-  for blade in reverse picture.rosette.on_plant() {
+  for blade in reverse picture.rosette.blades {
     trace_blade(pen, blade, picture.look)
     if pen.is_point_in_path(pixel.x, pixel.y) { return blade.index }
   }
@@ -119,22 +142,23 @@ pub fn paint_soil(pen: Pen) {
 }
 
 // The spirals are numbered, so that anyone can check the count.
-fn paint_numbered(pen: Pen, rosette: Rosette, spirals: [Spiral], hand: Hand) {
-  for spiral in spirals {
-    paint_spiral(pen, rosette, spiral, hand, chalk, width: 0.007)
+fn spiral_numbers(rosette: Rosette, picture: Picture) -> List<Badge> {
+  :one(hand) = picture.showing else return []
+  var badges = List<Badge>()
+  for number, spiral in picture.tracing.family(hand) {
+    outermost = spiral.links.filter_map(link => rosette.blade(link.from)).first() else continue
+    badges.push(Badge { at: outermost.middle(), number: number + 1 })
   }
 
-  for number, spiral in spirals {
-    outermost = spiral.links.filter_map(link => rosette.blade(link.from)).first() else continue
-    badge(pen, outermost.middle(), number + 1, chalk)
-  }
+  badges
 }
 
 // An irregular plant's links run from dot to dot, so that its forks and dead ends show.
-fn paint_tangle(pen: Pen, rosette: Rosette, tangle: Tangle) {
+fn paint_tangle(pen: Pen, rosette: Rosette, tangle: Tangle) -> List<Link> {
+  lines = tangle.lines()
   var ends = List<Blade>()
   pen.begin_path()
-  for line in tangle.lines() {
+  for line in lines {
     from = rosette.blade(line.from) else continue
     to = rosette.blade(line.to) else continue
     trace_chord(pen, from.middle(), to.middle(), line.degrees)
@@ -149,6 +173,8 @@ fn paint_tangle(pen: Pen, rosette: Rosette, tangle: Tangle) {
     disc(pen, blade.middle(), radius + 0.004, ink)
     disc(pen, blade.middle(), radius, chalk)
   }
+
+  lines
 }
 
 // A line that's all but straight, unless its ends are nearly opposite. Then it bows to one side, to
@@ -164,18 +190,22 @@ fn trace_chord(pen: Pen, from: Point, to: Point, degrees: Int) {
   )
 }
 
-fn paint_spiral(
+fn paint_spirals(
   pen: Pen,
   rosette: Rosette,
-  spiral: Spiral,
+  spirals: [Spiral],
   hand: Hand,
   color: Str,
-  width: F64 = 0.011,
-) {
-  pen.begin_path()
-  for link in spiral.line() { trace_link(pen, rosette, link, hand) }
+  width: F64,
+) -> List<Link> {
+  for spiral in spirals {
+    pen.begin_path()
+    for link in spiral.line() { trace_link(pen, rosette, link, hand) }
 
-  stroke_edged(pen, width, color)
+    stroke_edged(pen, width, color)
+  }
+
+  spirals.flat_map(spiral => spiral.line())
 }
 
 // A link curves round the heart of the rosette, as it does round the stem.

@@ -1,5 +1,6 @@
 // Paints a rosette in a circle of radius 1 round the pen's origin.
 import browser
+import math { tau }
 import ../care { Light }
 import ../genes { Genes }
 import ../rosette { Blade, Rosette }
@@ -48,12 +49,13 @@ fn Look.color(self, lightness: F64) -> Color { hsl(@hue, @saturation, lightness)
 // A rosette that's shown small, whose leaves need no fine detail. `dome` raises its heart, for a
 // plant that's seen from the side.
 pub fn paint_rosette(pen: Pen, rosette: Rosette, look: Look, dome: F64 = 0.0) {
-  for blade in rosette.on_plant() {
+  for blade in rosette.blades {
     pen.save()
     pen.translate(0, -dome * (1.0 - blade.length))
     turn_to(pen, blade)
     paint_shadow(pen, blade, look, 0.04, 0.26)
     paint_flesh(pen, blade, look)
+    if blade.is_pinched { paint_cut_end(pen, blade, look) }
     pen.restore()
   }
 }
@@ -68,7 +70,7 @@ pub fn paint_blade(pen: Pen, blade: Blade, look: Look) {
   pen.line_width = 0.003 + 0.005 * blade.length
   pen.stroke_style = "hsl({look.hue} 40% 90% / 0.5)"
   pen.stroke()
-  paint_fold(pen, blade, look)
+  if blade.is_pinched { paint_cut_end(pen, blade, look) } else { paint_fold(pen, blade, look) }
   pen.restore()
 }
 
@@ -81,14 +83,50 @@ fn turn_to(pen: Pen, blade: Blade) {
 pub fn trace_blade(pen: Pen, blade: Blade, look: Look) {
   pen.save()
   pen.rotate((blade.degrees - 90.0).to_radians())
-  outline(pen, blade.length, blade.half_width, look.point)
+  outline_blade(pen, blade, look)
   pen.restore()
+}
+
+fn outline_blade(pen: Pen, blade: Blade, look: Look, margin: F64 = 0.0) {
+  if blade.is_pinched {
+    outline_stub(pen, stub_length * blade.length + margin, stub_width * blade.half_width + margin)
+  } else {
+    outline(pen, blade.length + margin, blade.half_width + margin, look.point)
+  }
+}
+
+// A stub's sizes are these parts of its leaf's. Its cut end is an oval, whose half-depth is a part
+// of the stub's length.
+pub const stub_length = 0.5
+const stub_width = 0.7
+const cut_depth = 0.07
+
+fn outline_stub(pen: Pen, length: F64, half_width: F64) {
+  (cut, depth) = ((1.0 - cut_depth) * length, cut_depth * length)
+  pen.begin_path()
+  pen.move_to(0, 0)
+  pen.quadratic_curve_to(0.4 * cut, -0.8 * half_width, cut, -half_width)
+  pen.ellipse(cut, 0, depth, half_width, 0, -tau / 4.0, tau / 4.0)
+  pen.quadratic_curve_to(0.4 * cut, 0.8 * half_width, 0, 0)
+  pen.close_path()
+}
+
+// The pale inside of the leaf shows, with a brown scar round it.
+fn paint_cut_end(pen: Pen, blade: Blade, look: Look) {
+  length = stub_length * blade.length
+  depth = cut_depth * length
+  pen.begin_path()
+  pen.ellipse(length - depth, 0, depth, stub_width * blade.half_width, 0, 0, tau)
+  pen.fill_style = look.color(86.0).toward(cream, 0.5).css()
+  pen.fill()
+  pen.line_width = 0.004 + 0.006 * blade.length
+  pen.stroke_style = "#7a4a2b"
+  pen.stroke()
 }
 
 // A faint, larger outline makes a shadow far more cheaply than the canvas's own blur.
 fn paint_shadow(pen: Pen, blade: Blade, look: Look, spread: F64, darkness: F64) {
-  margin = spread * blade.length + 0.003
-  outline(pen, blade.length + margin, blade.half_width + margin, look.point)
+  outline_blade(pen, blade, look, margin: spread * blade.length + 0.003)
   pen.fill_style = "hsl({look.hue} 50% 8% / {darkness})"
   pen.fill()
 }
@@ -101,13 +139,16 @@ const crimson = Color { red: 214.0, green: 50.0, blue: 90.0 }
 fn paint_flesh(pen: Pen, blade: Blade, look: Look) {
   youth = 12.0 * (1.0 - blade.length)
   blush = look.blush * (0.45 + 0.55 * blade.length)
-  gradient = pen.create_linear_gradient(0, 0, blade.length, 0)
+
+  // A stub's colors are drawn in toward the stem, or it would be too dark to see against the soil.
+  span = if blade.is_pinched { 1.2 * stub_length * blade.length } else { blade.length }
+  gradient = pen.create_linear_gradient(0, 0, span, 0)
   gradient.add_color_stop(0.3, look.color(20.0 + 2.0 * youth).css())
   gradient.add_color_stop(0.75, look.color(50.0 + youth).css())
   gradient.add_color_stop(0.87, look.color(60.0 + youth).toward(cream, 0.6 * blush).css())
   gradient.add_color_stop(0.94, look.color(66.0 + youth).toward(coral, blush).css())
   gradient.add_color_stop(1, look.color(70.0 + youth).toward(crimson, 1.4 * blush).css())
-  outline(pen, blade.length, blade.half_width, look.point)
+  outline_blade(pen, blade, look)
   pen.fill_style = gradient
   pen.fill()
 }

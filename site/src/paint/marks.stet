@@ -1,7 +1,7 @@
 // Small marks that are drawn over a rosette.
 import browser
 import math { tau }
-import ../rosette { Point }
+import ../rosette { Point, polar }
 import ./leaves { Pen }
 
 pub const ink = "#16201b"
@@ -25,18 +25,41 @@ pub fn stroke_edged(pen: Pen, width: F64, color: Str) {
 }
 
 // A number in a colored disc.
-pub fn badge(pen: Pen, at: Point, number: Int, color: Str, radius: F64 = 0.046) {
-  disc(pen, at, radius + 0.006, ink)
-  disc(pen, at, radius, color)
+pub data Badge { at: Point, number: Int, color: Text = chalk, radius: F64 = 0.046 }
+
+pub fn paint_badge(pen: Pen, badge: Badge) {
+  disc(pen, badge.at, badge.radius + 0.006, ink)
+  disc(pen, badge.at, badge.radius, badge.color)
 
   // Browsers won't set type at a fraction of a pixel, so it's set large and scaled down.
   pen.save()
-  pen.translate(at.x, at.y)
-  pen.scale(radius / 20.0, radius / 20.0)
-  pen.font = if number < 100 { "bold 24px sans-serif" } else { "bold 19px sans-serif" }
+  pen.translate(badge.at.x, badge.at.y)
+  pen.scale(badge.radius / 20.0, badge.radius / 20.0)
+  pen.font = if badge.number < 100 { "bold 24px sans-serif" } else { "bold 19px sans-serif" }
   pen.text_align = :center
   pen.text_baseline = :middle
   pen.fill_style = ink
-  pen.fill_text("{number}", 0, 1.5)
+  pen.fill_text("{badge.number}", 0, 1.5)
   pen.restore()
+}
+
+// A red diamond, for where a line meets a pinched leaf. If a badge is there, it goes at the badge's
+// edge, so that both can be seen.
+pub fn paint_pinch_mark(pen: Pen, place: Point, radius: F64, badges: [Badge]) {
+  var at = place
+  for badge in badges {
+    (room, away) = (badge.radius + 0.7 * radius, at - badge.at)
+    if away.distance() < room { at = badge.at + polar(away.degrees(), room) }
+  }
+
+  pen.begin_path()
+  for degrees in 0..360 by 90 {
+    corner = at + polar(F64(degrees), radius)
+    pen.line_to(corner.x, corner.y)
+  }
+
+  pen.close_path()
+  stroke_edged(pen, 0.008, chalk)
+  pen.fill_style = "#e0301e"
+  pen.fill()
 }

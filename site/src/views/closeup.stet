@@ -99,8 +99,7 @@ view Lines(picture: Picture, picked: Size?, on.pick: Size?) {
     restart on @canvas, picture, picked, @extent
 
     pen = fresh_pen(@canvas else return, half_width) else return
-    closeup.paint_lines(pen, picture, @extent)
-    if picked is some(leaf) { closeup.paint_picked(pen, picture, leaf) }
+    closeup.paint_lines(pen, picture, @extent, picked)
   }
 
   fn tap(surface: HTMLCanvasElement, event: PointerEvent) {

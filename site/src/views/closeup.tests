@@ -7,7 +7,7 @@ import ../neighbors { Hand }
 import ../pattern { band_start, net }
 import ../plant { Plant }
 import ../rosette { polar }
-import ../visits { choose, pass_weeks, root_youngest, text_of, visit, visit_with }
+import ../visits { choose, is_pinch_mark, pass_weeks, root_youngest, text_of, visit, visit_with }
 
 with test_tabs
 
@@ -188,10 +188,12 @@ test "an irregular plant shows through its links, which run straight from leaf t
 // What's painted on a layer, at spots that are spread evenly over it.
 fn sampled(tab: BrowserTab, layer: Str) -> List<TestColor> {
   half = tab.bounding_box(css(layer)).width / 2.0
-  List.filled_by(300, i => color_over(tab, layer, half, polar(137.5 * F64(i), F64(i) / 300.0)))
+  List.filled_by(300, i => color_over(tab, layer, half, spot(i)))
 }
 
-test "with every leaf pinched off, none is drawn, and the lines and numbers are as they were" {
+fn spot(i: Int) -> Point { polar(137.5 * F64(i), F64(i) / 300.0) }
+
+test "with every leaf pinched off, stubs are drawn, and the lines are as they were but for marks" {
   set_time_limit(120s)
   (weeks, lines) = each((12, "Both"), (12, "5 counterclockwise"), (6, "Neighbors"))
   var garden = Garden()
@@ -205,15 +207,36 @@ test "with every leaf pinched off, none is drawn, and the lines and numbers are 
   pot = css(".sill li:first-child canvas")
   size = tab.bounding_box(pot).width
   expect traced.any(is_painted) and sampled(tab, "#leaves").any(is_painted)
-  expect tab.color_at(pot, 0.5 * size, 0.3 * size).a == 255
+  expect tab.color_at(pot, 0.28 * size, 0.32 * size).a == 255
+  half = tab.bounding_box(css("#lines")).width / 2.0
+  blades = Rosette.of(garden.pots()[0].plant, F64(weeks)).blades
+  met = blades
+    .map(blade => blade.middle())
+    .filter(at => color_over(tab, "#lines", half, at).a == 255)
+  expect met.size >= 12
 
   for leaf in 0..garden.pots()[0].plant.stem.leaves.size {
     garden.give_away(garden.pinch_leaf(1, leaf) else continue)
   }
 
   tab.store(:local, "windowsill", json.encode(garden))
-  expect sampled(tab, "#lines") == traced and not sampled(tab, "#leaves").any(is_painted)
-  expect tab.color_at(pot, 0.5 * size, 0.3 * size).a == 0
+
+  // Each leaf that a line met has a mark. One that has a spiral's number has the mark below that.
+  var marks = List<Point>()
+  for at in met {
+    places = [at, at + polar(180.0, 0.065)]
+    mark = places.first_where(place => is_pinch_mark(color_over(tab, "#lines", half, place)))
+    marks.push(mark else panic("a leaf has no mark"))
+  }
+
+  for i, color in sampled(tab, "#lines") {
+    expect color == traced[i] or marks.any(mark => (mark - spot(i)).distance() < 0.04)
+  }
+
+  stubs = sampled(tab, "#leaves")
+  expect stubs[..100].all(is_painted) and not stubs[170..].any(is_painted)
+  expect tab.color_at(pot, 0.5 * size, 0.4 * size).a == 255
+  expect tab.color_at(pot, 0.28 * size, 0.32 * size).a == 0
 }
 
 const bloom = Point { x: 0.87, y: -0.87 }

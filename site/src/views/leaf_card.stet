@@ -66,6 +66,9 @@ pub view LeafCard(pot: Pot, number: Size, picked: Size?, on.pick: Size?) {
       </p>
       if pot.pinched.first_where(pinch => pinch.leaf == @index) is some(pinch) {
         <p id="pinched">"Pinched off in week {pinch.week}"</p>
+        if pot.rosette(number, F64(number)).blade(@index)?.is_pinched == true {
+          <p id="base">"Its base still crowds and counts."</p>
+        }
       }
       <small class="muted">
         "Red ridges are the crowding that it met. Tap any leaf on the plant."

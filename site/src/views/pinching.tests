@@ -6,8 +6,8 @@ import ../paint/closeup { half_width }
 import ../rosette { Blade, Point, Rosette, polar }
 import ../starters
 import ../visits {
-  choose, fallen_leaf, generation, give_away, names, open_almanac, open_recipe, pass_weeks,
-  recipe_lines, sow_from_packet, tap_picture, text_of, visit, visit_by_phone,
+  choose, fallen_leaf, generation, give_away, is_pinch_mark, names, open_almanac, open_recipe,
+  pass_weeks, recipe_lines, sow_from_packet, tap_picture, text_of, visit, visit_by_phone,
 }
 
 with test_tabs
@@ -172,7 +172,7 @@ fn numbers_shown(tab: BrowserTab) -> Int {
   })
 }
 
-test "a pinched leaf is gone after a reload, but its card and the earlier weeks still have it" {
+test "a pinched blade is gone after a reload, but its card and the earlier weeks still have it" {
   set_time_limit(120s)
   tab = still_visit()
   (on_sill, today) = (sill_colors(tab), color_of(tab, 220))
@@ -198,12 +198,14 @@ test "a pinched leaf is gone after a reload, but its card and the earlier weeks 
     }
   }
 
-  // Leaf 228 has it as a neighbor, but the gap isn't marked for that or for its own card.
+  // Leaf 228 has it as a neighbor. For that and for its own card, its number is on its stub.
   pick(tab, 228)
   expect color_on(tab, "#lines", blade_of(tab, 215).middle()).a == 255
   expect color_on(tab, "#lines", gap.middle()).a == 0
+  expect color_on(tab, "#lines", near_base(gap)).a == 255
   step_to(tab, 220)
   expect color_on(tab, "#lines", gap.middle()).a == 0
+  expect color_on(tab, "#lines", near_base(gap)).a == 255
   expect text_of(tab, "#pinched") == "Pinched off in week 22" and not tab.is_visible(pinch_button)
 
   tab.click("Follow the newest leaf")
@@ -286,8 +288,7 @@ test "an old save has every leaf, and its rooted one isn't said to be pinched" {
 
 // Whether a traced line has a pinch's red mark where it meets this leaf.
 fn is_marked(tab: BrowserTab, number: Int) -> Bool {
-  color = color_on(tab, "#lines", blade_of(tab, number).middle())
-  color.r > 190 and color.g < 90 and color.b < 80
+  is_pinch_mark(color_on(tab, "#lines", blade_of(tab, number).middle()))
 }
 
 fn near_base(blade: Blade) -> Point { polar(blade.degrees, 0.46 * blade.length) }
