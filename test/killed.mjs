@@ -1,0 +1,25 @@
+#!/usr/bin/env node
+// All that was on the screen two seconds before the browser was killed comes back.
+import { sleep, startBrowser } from "./chromium.mjs"
+
+let browser = startBrowser("killed")
+let window = await browser.openWindow()
+for (let week = 23; week <= 44; week++) {
+  await window.press("Next week")
+  await sleep(900)
+}
+
+await window.shows("#leaf-count", "Week 44, 605 leaves so far")
+await window.press("Older leaf")
+await window.press("Pinch it off")
+await window.shows("#origin", "Rooted from leaf 604 of Juniper")
+await sleep(2000)
+await browser.kill()
+
+browser = startBrowser("killed")
+window = await browser.openWindow()
+await window.shows("#leaf-count", "Week 44, 605 leaves so far")
+await window.shows(".sill li:nth-child(5) strong", "Olive")
+await window.press("Older leaf")
+await window.shows("#pinched", "Pinched off in week 44")
+await browser.kill()
