@@ -9,6 +9,7 @@ import { setTimeout as sleep } from "node:timers/promises"
 
 export { sleep }
 
+const title = "Spirals on the Windowsill"
 const types = { ".html": "text/html", ".js": "text/javascript", ".css": "text/css" }
 const server = createServer((request, response) => {
   const path = request.url === "/" ? "/index.html" : request.url
@@ -20,7 +21,7 @@ const server = createServer((request, response) => {
   }
 })
 await once(server.listen(0, "127.0.0.1").unref(), "listening")
-const address = `http://127.0.0.1:${server.address().port}/`
+const address = `http://127.0.0.1:${server.address().port}`
 
 const profiles = mkdtempSync(join(tmpdir(), "windowsill-"))
 const running = new Set()
@@ -62,17 +63,12 @@ export function startBrowser(profile, flags = []) {
     return result
   }
 
-  // Each is a first visit's own storage, which the windows that are opened in it share.
-  async function newContext() {
-    return (await send("Target.createBrowserContext")).browserContextId
-  }
-
-  async function openWindow(browserContextId) {
-    const place = { url: address, newWindow: true, width: 1366, height: 1000, browserContextId }
+  async function openWindow() {
+    const place = { url: address, newWindow: true, width: 1366, height: 1000 }
     const { targetId } = await send("Target.createTarget", place)
     const { sessionId } = await send("Target.attachToTarget", { targetId, flatten: true })
     const window = new Window((method, params) => send(method, params, sessionId))
-    await window.shows("h1", "Spirals on the Windowsill")
+    await window.shows("h1", title)
     return window
   }
 
@@ -82,7 +78,7 @@ export function startBrowser(profile, flags = []) {
     await once(child, "exit")
   }
 
-  return { send, newContext, openWindow, kill }
+  return { send, openWindow, kill }
 }
 
 // Waits for `read` to give `expected`, and fails if it never does.
@@ -117,17 +113,26 @@ class Window {
 
   shows(selector, text) { return becomes(selector, () => this.text(selector), text) }
 
-  // Presses the button whose label starts with this, once the clock has reached `at`.
-  press(label, { times = 1, at = 0 } = {}) {
-    return this.run(async (label, times, at) => {
-      for (let press = 0; press < times; press++) {
-        const button = [...document.querySelectorAll("button:enabled")]
-          .find(it => (it.ariaLabel ?? it.textContent).startsWith(label))
-        if (!button) throw new Error(`there's no "${label}" to press`)
-        while (Date.now() < at);
-        button.click()
-        await new Promise(resolve => setTimeout(resolve))
-      }
+  async reload() {
+    await this.run(() => document.querySelector("h1").remove())
+    await this.send("Page.reload")
+    await this.shows("h1", title)
+  }
+
+  forgetGarden() {
+    return this.send("Storage.clearDataForOrigin", { origin: address, storageTypes: "all" })
+  }
+
+  // Presses the button whose label starts with this, once it's there and the clock has reached `at`.
+  async press(label, { times = 1, at = 0 } = {}) {
+    const tryToPress = () => this.run(async (label, times, at) => {
+      const button = [...document.querySelectorAll("button:enabled")]
+        .find(it => (it.ariaLabel ?? it.textContent).startsWith(label))
+      if (!button) return "missing"
+      while (Date.now() < at);
+      for (let press = 0; press < times; press++) await button.click()
+      return "pressed"
     }, label, times, at)
+    await becomes(label, tryToPress, "pressed")
   }
 }
