@@ -135,4 +135,13 @@ class Window {
     }, label, times, at)
     await becomes(label, tryToPress, "pressed")
   }
+
+  type(label, text, { at = 0 } = {}) {
+    return this.run((label, text, at) => {
+      const field = document.querySelector(`input[aria-label="${label}"]`)
+      while (Date.now() < at);
+      field.value = text
+      field.dispatchEvent(new Event("input", { bubbles: true }))
+    }, label, text, at)
+  }
 }
