@@ -119,6 +119,12 @@ class Window {
     await this.shows("h1", title)
   }
 
+  // Has every later page in this window run some code first.
+  async prepare(code) {
+    await this.send("Page.enable")
+    await this.send("Page.addScriptToEvaluateOnNewDocument", { source: `(${code})()` })
+  }
+
   forgetGarden() {
     return this.send("Storage.clearDataForOrigin", { origin: address, storageTypes: "all" })
   }

@@ -18,8 +18,10 @@ pub fn shown_age(pot: Pot) -> F64 {
   (F64(state.garden.week - pot.since) - @lag).clamp(0.0, F64(pot.plant.age()))
 }
 
-pub fn next_week() {
-  state.pass_week()
+pub action next_week() {
+  overlap if running
+
+  await state.pass_week()
   if not is_motion_reduced() { @lag += 1.0 }
 }
 

@@ -1,10 +1,12 @@
-import test_tabs { BrowserTab }
-import ./visits { choose, give_away, grow_again, root_youngest, sow_from_packet, text_of, visit }
+import test_tabs { BrowserTab, css }
+import ./visits {
+  choose, give_away, grow_again, names, root_youngest, sow_from_packet, text_of, visit,
+}
 
 with test_tabs
 
 // Every kind of change that the page can make.
-type Press = next_week | water | light | rename | sow | cross | root | pinch | regrow | part_with
+type Press = next_week | water | light | rename | part_with | sow | cross | root | pinch | regrow
 
 fn make(tab: BrowserTab, press: Press) {
   choose(tab, "Clover")
@@ -58,15 +60,52 @@ fn kill_and_reopen(tab: BrowserTab, written: Map<Text, Text?>) {
   tab.reload()
 }
 
-test "any change outlasts a kill, whether or not the browser had written out an earlier one" {
+test "any change outlasts a kill, whether or not the browser had written out the one before" {
   set_time_limit(180s)
-  (press, has_played) = (each(Press.all), each(false, true))
+  has_written_last = each(false, true)
   tab = still_visit()
-  if has_played { tab.click("Next week") }
-  (written, before) = (local_texts(tab), garden_shown(tab))
-  make(tab, press)
-  shown = garden_shown(tab)
-  expect shown != before
-  kill_and_reopen(tab, written)
-  expect garden_shown(tab) == shown
+  for press in Press.all {
+    written = if has_written_last { local_texts(tab) } else { Map<Text, Text?>() }
+    before = garden_shown(tab)
+    make(tab, press)
+    shown = garden_shown(tab)
+    expect shown != before
+    kill_and_reopen(tab, written)
+    expect garden_shown(tab) == shown and tab.count(css(".alert, .toast[data-kind=error]")) == 0
+  }
+}
+
+const old_save: [u8] = embed "golden/two_leaves_pinched.json"
+
+test "what an older version of the page has saved since the last copy isn't undone" {
+  tab = still_visit()
+  tab.click("Next week")
+  tab.store(:local, "windowsill", old_save.utf8_lossy())
+  tab.reload()
+  tab.click("Next week")
+  kill_and_reopen(tab, Map())
+  expect names(tab) == "Juniper | Clover | Button | Ladder | Olive | Thimble"
+  expect text_of(tab, "#leaf-count") == "Week 23, 311 leaves so far"
+}
+
+test "a change comes back if a window overwrites it as it closes" {
+  tab = still_visit()
+  tab.click("Shade")
+  stale = local_texts(tab)
+  tab.click("Next week")
+  for key, text in stale { tab.store(:local, key, text) }
+  expect text_of(tab, "#leaf-count").starts_with("Week 23,")
+}
+
+test "with storage full, the page says so and plays on, and saves it all once there's room" {
+  tab = still_visit()
+  tab.click("Shade")
+  tab.set_storage_full(true)
+  for _ in 0..2 { tab.click("Next week") }
+  expect tab.screen().contains("Your changes couldn't be saved on this device.")
+  expect text_of(tab, "#leaf-count").starts_with("Week 24,")
+  tab.set_storage_full(false)
+  tab.click("Next week")
+  tab.reload()
+  expect text_of(tab, "#leaf-count").starts_with("Week 25,")
 }

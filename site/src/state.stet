@@ -1,17 +1,14 @@
 // What the page knows: the saved garden, and which plant is being looked at.
-import storage
 import widgets/toasts
 import ./care { Care }
 import ./family { Parents }
 import ./garden { Garden, Pot }
 import ./genes { Genes }
 import ./pattern { Pattern }
-import ./starters
+import ./saving
 import ./words
 
-live saved = storage.slot("windowsill", starters.first_garden())
-pub live garden: Garden = @saved.value
-pub live is_save_unreadable = @saved.is_unreadable
+pub live garden: Garden = saving.garden
 
 var chosen_id = 0
 
@@ -21,7 +18,7 @@ pub live chosen: Pot? = @garden.pot(@chosen_id) else @garden.pots().first()
 pub fn choose(id: Int) { @chosen_id = id }
 
 pub fn pass_week() {
-  for specimen in @saved.change(it => it.pass_week()) {
+  for specimen in await saving.change(it => it.pass_week()) {
     toasts.show(
       "New in the almanac: {words.label(specimen.pattern)}, grown by {specimen.name}.",
       kind: :success,
@@ -29,32 +26,40 @@ pub fn pass_week() {
   }
 }
 
-pub fn set_care(id: Int, care: Care) { @saved.change(it => it.set_care(id, care)) }
+pub action set_care(id: Int, care: Care) {
+  overlap if running
 
-pub fn rename(id: Int, name: Str) { @saved.change(it => it.rename(id, name)) }
+  await saving.change(it => it.set_care(id, care))
+}
+
+pub action rename(id: Int, name: Text) {
+  overlap if running
+
+  await saving.change(it => it.rename(id, name))
+}
 
 // Returns false if nothing was sown. Otherwise the new plant becomes the chosen one.
 pub fn sow(genes: Genes, origin: Str, parents: Parents, wanted: Size) -> Bool {
-  @chosen_id = @saved.change(it => it.sow(genes, origin, parents, wanted)) else return false
+  @chosen_id = await saving.change(it => it.sow(genes, origin, parents, wanted)) else return false
   true
 }
 
 // Returns false if nothing was rooted. Otherwise the cutting becomes the chosen plant.
 pub fn root_leaf(id: Int, leaf: Size) -> Bool {
-  @chosen_id = @saved.change(it => it.root_leaf(id, leaf)) else return false
+  @chosen_id = await saving.change(it => it.root_leaf(id, leaf)) else return false
   true
 }
 
 // Returns false if nothing was pinched off. Otherwise the cutting becomes the chosen plant.
 pub fn pinch_leaf(id: Int, leaf: Size) -> Bool {
-  @chosen_id = @saved.change(it => it.pinch_leaf(id, leaf)) else return false
+  @chosen_id = await saving.change(it => it.pinch_leaf(id, leaf)) else return false
   true
 }
 
 // Returns false if nothing was potted. Otherwise the new plant becomes the chosen one.
 pub fn grow_again(pattern: Pattern) -> Bool {
-  @chosen_id = @saved.change(it => it.grow_again(pattern)) else return false
+  @chosen_id = await saving.change(it => it.grow_again(pattern)) else return false
   true
 }
 
-pub fn give_away(id: Int) { @saved.change(it => it.give_away(id)) }
+pub fn give_away(id: Int) { await saving.change(it => it.give_away(id)) }

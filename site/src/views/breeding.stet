@@ -52,5 +52,5 @@ action ask_to_give_away(id: Int, name: Text) {
     decline: "Keep it",
     is_destructive: true,
   )
-  if is_sure { state.give_away(id) }
+  if is_sure { await state.give_away(id) }
 }

@@ -114,7 +114,7 @@ view Chooser(parent: Pot, first_choice: Size) {
     <button
       class="primary"
       disabled={@obstacle is not none}
-      on.click={if state.root_leaf(parent.id, @choice) { close() }}
+      on.click={if await state.root_leaf(parent.id, @choice) { close() }}
     >
       "Root this leaf"
     </button>

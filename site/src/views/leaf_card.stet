@@ -97,7 +97,7 @@ view PinchButton(pot: Pot, leaf: Size) {
       class="small"
       aria-describedby="pinch-hint"
       disabled={@obstacle is not none}
-      on.click={if state.pinch_leaf(pot.id, leaf) { sill.focus_chosen() }}
+      on.click={if await state.pinch_leaf(pot.id, leaf) { sill.focus_chosen() }}
     >
       <Icon name={icons.leaf}/>"Pinch it off and root it"
     </button>

@@ -37,7 +37,7 @@ pub view RecipeDialog(specimen: Specimen, recipe: Recipe, on.close, on.potted) {
       <button
         class="primary"
         disabled={not @has_room}
-        on.click={if state.grow_again(specimen.pattern) { on.potted() }}
+        on.click={if await state.grow_again(specimen.pattern) { await on.potted() }}
       >
         "Grow it again"
       </button>

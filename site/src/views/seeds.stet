@@ -30,7 +30,7 @@ fn close() { @source = none }
 fn sow(genes: Genes, origin: Str, parents: Parents) {
   from = @source else return
   close()
-  if not state.sow(genes, origin, parents, if from is :packet(place) { place } else { 0 }) {
+  if not await state.sow(genes, origin, parents, if from is :packet(place) { place } else { 0 }) {
     reason = if state.garden.has_room() { words.plant_has_gone } else { words.sill_is_full }
     toasts.show(reason, kind: :warning)
   }
@@ -101,7 +101,9 @@ view Seeds(seeds: [Genes], origin: Str, parents: Parents) {
           on.mount={paint_sprig(element, genes)}
         ></canvas>
         <GeneBars genes={genes}/>
-        <button class="primary" on.click={sow(genes, origin, parents)}>"Sow seed {i + 1}"</button>
+        <button class="primary" on.click={await sow(genes, origin, parents)}>
+          "Sow seed {i + 1}"
+        </button>
       </li>
     }
   </ul>
