@@ -86,10 +86,11 @@ async function expectBothKept(...names) {
   }
 }
 
+const warnings = () => Promise.all(windows.map(it => it.text(".toast[data-kind=warning]")))
+
 // The same leaf can't give two cuttings.
 async function expectOneRefused(name) {
   await pressTogether([changes[name], changes[name]])
-  const warnings = () => Promise.all(windows.map(it => it.text(".toast[data-kind=warning]")))
   await becomes("Windows that warn", async () => (await warnings()).filter(Boolean).length, 1)
   for (const window of windows) {
     await window.shows(".pot strong", "Juniper | Clover | Button | Ladder | Olive")

@@ -1,4 +1,8 @@
+import json
 import test_tabs { BrowserTab, css }
+import ./garden { Garden }
+import ./starters
+import ./words
 import ./visits {
   choose, give_away, grow_again, names, root_youngest, sow_from_packet, text_of, visit,
 }
@@ -16,7 +20,7 @@ fn make(tab: BrowserTab, press: Press) {
     :light => tab.click("Shade")
     :rename => {
       choose(tab, "Button")
-      tab.type("Name", "Toggle")
+      tab.press_in("Name", "x")
     }
     :sow => sow_from_packet(tab, 8)
     :cross => {
@@ -108,4 +112,29 @@ test "with storage full, the page says so and plays on, and saves it all once th
   tab.click("Next week")
   tab.reload()
   expect text_of(tab, "#leaf-count").starts_with("Week 25,")
+}
+
+// The other window's change is in the save, but this one hasn't heard of it yet.
+test "a press that another window's change has just ruled out is refused, with the reason" {
+  set_time_limit(120s)
+  (press, reason) = each(
+    (Press.water, words.plant_has_gone),
+    (Press.rename, words.plant_has_gone),
+    (Press.cross, words.plant_has_gone),
+    (Press.root, words.plant_has_gone),
+    (Press.pinch, "Leaf 218 has just fallen or been rooted."),
+    (Press.regrow, words.sill_is_full),
+  )
+  tab = still_visit()
+  var other = starters.first_garden()
+  match press {
+    :pinch => for _ in 0..12 { other.pass_week() }
+    :regrow => for _ in 0..4 { _ = other.grow_again(:spirals(2, 2)) }
+    else => for id in [2, 3] { other.give_away(id) }
+  }
+
+  tab.store(:local, "windowsill", json.encode(other), is_heard: false)
+  make(tab, press)
+  expect text_of(tab, ".toast[data-kind=warning]").starts_with("That couldn't be done. {reason}")
+  expect json.decode<Garden>(tab.stored(:local, "windowsill") else "") == other
 }

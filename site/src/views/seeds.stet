@@ -1,7 +1,6 @@
 // The dialog in which a seed is chosen, from a shop's packet or from a cross.
 import browser
 import widgets/dialog
-import widgets/toasts
 import ../clock
 import ../family { Parents }
 import ../garden { Pot }
@@ -30,10 +29,7 @@ fn close() { @source = none }
 fn sow(genes: Genes, origin: Str, parents: Parents) {
   from = @source else return
   close()
-  if not await state.sow(genes, origin, parents, if from is :packet(place) { place } else { 0 }) {
-    reason = if state.garden.has_room() { words.plant_has_gone } else { words.sill_is_full }
-    toasts.show(reason, kind: :warning)
-  }
+  await state.sow(genes, origin, parents, if from is :packet(place) { place } else { 0 })
 }
 
 pub view SeedDialog() {

@@ -67,7 +67,7 @@ view CareControls(id: Int, care: Care) {
       for water in Water.all {
         <button
           aria-pressed={care.water == water}
-          on.click={state.set_care(id, Care { ..care, water })}
+          on.click={state.set_care(id, water: water)}
         >
           {water.label}
         </button>
@@ -80,7 +80,7 @@ view CareControls(id: Int, care: Care) {
       for light in Light.all {
         <button
           aria-pressed={care.light == light}
-          on.click={state.set_care(id, Care { ..care, light })}
+          on.click={state.set_care(id, light: light)}
         >
           {light.label}
         </button>
