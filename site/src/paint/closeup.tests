@@ -1,0 +1,49 @@
+import ../care { Care }
+import ../plant { Plant }
+import ../starters
+import ../tracing { tracing_of }
+
+fn picture_of(plant: Plant, hand: Hand) -> Picture {
+  rosette = Rosette.of(plant, F64(plant.age()))
+  Picture {
+    rosette,
+    look: Look(plant.genes, :bright),
+    tracing: tracing_of(plant.stem.leaves, plant.pattern(), rosette.fallen_count()),
+    showing: :one(hand),
+    flower: none,
+  }
+}
+
+fn numbers_on(picture: Picture) -> List<Badge> { spiral_numbers(picture.rosette, picture) }
+
+// A badge has a dark edge that's 0.006 wide.
+fn overlap(a: Badge, b: Badge) -> Bool { (a.at - b.at).distance() < a.radius + b.radius + 0.012 }
+
+fn expect_readable(badges: [Badge]) {
+  for i, badge in badges {
+    expect not badges[..i].any(other => overlap(badge, other))
+    expect max(badge.at.x.abs(), badge.at.y.abs()) + badge.radius < half_width
+  }
+}
+
+fn outer_ends(picture: Picture, hand: Hand) -> List<Point> {
+  picture.tracing.family(hand).map(spiral => {
+    spiral.links.filter_map(link => picture.rosette.blade(link.from))[0].middle()
+  })
+}
+
+test "a count that holds only at the heart has each of its numbers once, and clear of the others" {
+  var plant = Plant.from_seed(Genes { bud: 1, speed: 2 })
+  for _ in 0..41 { plant.grow_week(Care { light: :full_sun }) }
+  expect plant.stem.leaves.size == 194 and plant.pattern() == :spirals(10, 15)
+  (hand, count) = each((Hand.counterclockwise, 10), (Hand.clockwise, 15))
+  badges = numbers_on(picture_of(plant, hand))
+  expect badges.map(badge => badge.number) == List.filled_by(count, i => i + 1)
+  expect_readable(badges)
+}
+
+test "Juniper's numbers are on the outer ends of its spirals" {
+  hand = each(Hand.all)
+  picture = picture_of(starters.first_garden().pots()[0].plant, hand)
+  expect numbers_on(picture).map(badge => badge.at) == outer_ends(picture, hand)
+}
