@@ -47,3 +47,23 @@ test "Juniper's numbers are on the outer ends of its spirals" {
   picture = picture_of(starters.first_garden().pots()[0].plant, hand)
   expect numbers_on(picture).map(badge => badge.at) == outer_ends(picture, hand)
 }
+
+test "in any week of any life, the numbers can be read, and those that stand clear aren't moved" (
+  genes: Genes,
+  first: Care,
+  then: Care,
+) {
+  var plant = Plant.from_seed(genes)
+  for week in 1..=24 {
+    plant.grow_week(if week < 12 { first } else { then })
+    for hand in Hand.all {
+      picture = picture_of(plant, hand)
+      (badges, ends) = (numbers_on(picture), outer_ends(picture, hand))
+      expect badges.map(badge => badge.number) == List.filled_by(ends.size, i => i + 1)
+      expect_readable(badges)
+      for i, end in ends {
+        if ends.count(other => (other - end).distance() < 0.104) == 1 { expect badges[i].at == end }
+      }
+    }
+  }
+}
