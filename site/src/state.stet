@@ -34,6 +34,7 @@ pub action set_care(id: Int, water: Water? = none, light: Light? = none) {
     care = it.pot(id)?.care else return
     it.set_care(id, Care { water: water else care.water, light: light else care.light })
   })
+
   if @garden.pot(id) is none { refuse(words.plant_has_gone) }
 }
 
@@ -82,6 +83,8 @@ fn pot_plant(needed: Parents, pot_up: pure fn(edit Garden) -> Int?) -> Bool {
 }
 
 // A button is only there while its change can be made, but another window's may come first.
-fn refuse(reason: Str) { toasts.show("That couldn't be done. {reason}", kind: :warning) }
+fn refuse(reason: Str) {
+  toasts.show("That couldn't be done. {reason}", kind: :warning)
+}
 
 pub fn give_away(id: Int) { await saving.change(it => it.give_away(id)) }

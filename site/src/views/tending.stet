@@ -65,10 +65,7 @@ view CareControls(id: Int, care: Care) {
     <h3>"Water"</h3>
     <div class="segmented" role="group" aria-label="Water">
       for water in Water.all {
-        <button
-          aria-pressed={care.water == water}
-          on.click={state.set_care(id, water: water)}
-        >
+        <button aria-pressed={care.water == water} on.click={state.set_care(id, water: water)}>
           {water.label}
         </button>
       }
@@ -78,10 +75,7 @@ view CareControls(id: Int, care: Care) {
     <h3>"Light"</h3>
     <div class="segmented" role="group" aria-label="Light">
       for light in Light.all {
-        <button
-          aria-pressed={care.light == light}
-          on.click={state.set_care(id, light: light)}
-        >
+        <button aria-pressed={care.light == light} on.click={state.set_care(id, light: light)}>
           {light.label}
         </button>
       }
