@@ -1,13 +1,14 @@
 // Paints one plant from above, in three layers: the soil, the leaves, and the lines over them.
 import browser
 import random
+import ../badges { Badge, add_badges }
 import ../genes { Genes }
 import ../neighbors { Hand, Link }
 import ../rosette { Blade, Point, Rosette, polar }
 import ../tracing { Spiral, Tangle, Tracing }
 import ./flowers
 import ./leaves { Look, Pen, paint_blade, stub_length, trace_blade }
-import ./marks { Badge, chalk, disc, ink, paint_badge, paint_pinch_mark, stroke_edged }
+import ./marks { chalk, disc, ink, paint_badges, paint_pinch_mark, stroke_edged }
 
 // The canvas runs this far from the middle to each edge, where the longest leaf is 1.
 pub const half_width = 1.1
@@ -34,6 +35,8 @@ pub fn rank_color(look: Look) -> Literal {
   if look.is_purple() { "#4be05a" } else { "#8a4dff" }
 }
 
+fn spiral_hue(number: Size, count: Size) -> F64 { 20.0 + 360.0 * F64(number) / F64(count) }
+
 // When one family is shown, each of its spirals has leaves of its own color.
 pub fn paint_leaves(pen: Pen, picture: Picture) {
   if picture.flower is some(genes) { flowers.paint_in_corner(pen, genes) }
@@ -42,8 +45,7 @@ pub fn paint_leaves(pen: Pen, picture: Picture) {
     owner = spirals.find_where(spiral => spiral.links.any(link => link.from == blade.index))
     var look = picture.look
     if owner is some(number) {
-      hue = 20.0 + 360.0 * F64(number) / F64(spirals.size)
-      look = Look { ..look, hue, saturation: 56.0, blush: 0.0 }
+      look = Look { ..look, hue: spiral_hue(number, spirals.size), saturation: 56.0, blush: 0.0 }
     }
 
     paint_blade(pen, blade, look)
@@ -55,8 +57,11 @@ pub fn paint_lines(pen: Pen, picture: Picture, extent: F64, picked: Size?) {
   shown = Rosette { blades: picture.rosette.blades.filter(blade => blade.length <= extent) }
   links = paint_tracing(pen, shown, picture)
   var badges = spiral_numbers(shown, picture)
-  if picked is some(leaf) { badges.extend(paint_picked(pen, picture, leaf)) }
-  for badge in badges { paint_badge(pen, badge) }
+  if picked is some(leaf) {
+    badges = add_badges(badges, paint_picked(pen, picture, leaf), half_width)
+  }
+
+  paint_badges(pen, badges)
 
   met = links.filter(
     link => shown.blade(link.from) is not none and shown.blade(link.to) is not none
@@ -100,7 +105,7 @@ fn paint_picked(pen: Pen, picture: Picture, leaf: Size) -> List<Badge> {
   var badges = List<Badge>()
   for neighbor in picture.tracing.neighbors_of(leaf) {
     older = picture.rosette.blade(neighbor) else continue
-    badges.push(Badge { at: label_place(older), number: neighbor + 1, color: neighbor_color })
+    badges.push(Badge(label_place(older), neighbor + 1, neighbor_color))
 
     // Younger leaves may cover a stub, and its number would then seem to be theirs.
     if older.is_pinched {
@@ -109,7 +114,7 @@ fn paint_picked(pen: Pen, picture: Picture, leaf: Size) -> List<Badge> {
     }
   }
 
-  badges + [Badge { at: label_place(blade), number: leaf + 1, radius: 0.056 }]
+  badges + [Badge(label_place(blade), leaf + 1, chalk, radius: 0.056)]
 }
 
 const neighbor_color = "#c5d3c8"
@@ -145,12 +150,14 @@ pub fn paint_soil(pen: Pen) {
 fn spiral_numbers(rosette: Rosette, picture: Picture) -> List<Badge> {
   :one(hand) = picture.showing else return []
   var badges = List<Badge>()
-  for number, spiral in picture.tracing.family(hand) {
+  spirals = picture.tracing.family(hand)
+  for number, spiral in spirals {
     outermost = spiral.links.filter_map(link => rosette.blade(link.from)).first() else continue
-    badges.push(Badge { at: outermost.middle(), number: number + 1 })
+    pointer_color = "hsl({spiral_hue(number, spirals.size)} 85% 60%)"
+    badges.push(Badge { ..Badge(outermost.middle(), number + 1, chalk), pointer_color })
   }
 
-  badges
+  add_badges([], badges, half_width)
 }
 
 // An irregular plant's links run from dot to dot, so that its forks and dead ends show.

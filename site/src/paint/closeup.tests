@@ -26,6 +26,18 @@ fn expect_readable(badges: [Badge]) {
   }
 }
 
+// The lines run inward from the targets.
+fn expect_off_lines_and_pointers(moved: Badge, badges: [Badge]) {
+  for other in badges {
+    expect moved.at.distance() - moved.radius > other.target.distance()
+    if other == moved { continue }
+    for step in 0..=20 {
+      on_pointer = moved.target + (moved.at - moved.target) * (F64(step) / 20.0)
+      expect (on_pointer - other.at).distance() > other.radius
+    }
+  }
+}
+
 fn outer_ends(picture: Picture, hand: Hand) -> List<Point> {
   picture.tracing.family(hand).map(spiral => {
     spiral.links.filter_map(link => picture.rosette.blade(link.from))[0].middle()
@@ -40,6 +52,7 @@ test "a count that holds only at the heart has each of its numbers once, and cle
   badges = numbers_on(picture_of(plant, hand))
   expect badges.map(badge => badge.number) == List.filled_by(count, i => i + 1)
   expect_readable(badges)
+  for badge in badges { expect_off_lines_and_pointers(badge, badges) }
 }
 
 test "Juniper's numbers are on the outer ends of its spirals" {
@@ -61,8 +74,13 @@ test "in any week of any life, the numbers can be read, and those that stand cle
       (badges, ends) = (numbers_on(picture), outer_ends(picture, hand))
       expect badges.map(badge => badge.number) == List.filled_by(ends.size, i => i + 1)
       expect_readable(badges)
+      expect badges.map(badge => badge.target) == ends
       for i, end in ends {
-        if ends.count(other => (other - end).distance() < 0.104) == 1 { expect badges[i].at == end }
+        if ends.count(other => (other - end).distance() < 0.104) == 1 {
+          expect badges[i].at == end
+        } else {
+          expect_off_lines_and_pointers(badges[i], badges)
+        }
       }
     }
   }

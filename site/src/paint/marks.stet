@@ -1,6 +1,7 @@
 // Small marks that are drawn over a rosette.
 import browser
 import math { tau }
+import ../badges { Badge, edge }
 import ../rosette { Point, polar }
 import ./leaves { Pen }
 
@@ -24,11 +25,31 @@ pub fn stroke_edged(pen: Pen, width: F64, color: Str) {
   pen.stroke()
 }
 
-// A number in a colored disc.
-pub data Badge { at: Point, number: Int, color: Text = chalk, radius: F64 = 0.046 }
+pub fn paint_badges(pen: Pen, badges: [Badge]) {
+  for badge in badges {
+    if badge.at != badge.target { paint_pointer(pen, badge) }
+  }
 
-pub fn paint_badge(pen: Pen, badge: Badge) {
-  disc(pen, badge.at, badge.radius + 0.006, ink)
+  for badge in badges { paint_badge(pen, badge) }
+}
+
+// It ends in a dot, which shows where it stops and a spiral's line begins.
+fn paint_pointer(pen: Pen, badge: Badge) {
+  pen.begin_path()
+  pen.move_to(badge.at.x, badge.at.y)
+  pen.line_to(badge.target.x, badge.target.y)
+  for (width, color) in [(0.013, ink), (0.006, badge.pointer_color[..])] {
+    pen.line_width = width
+    pen.stroke_style = color
+    pen.stroke()
+  }
+
+  disc(pen, badge.target, 0.011, ink)
+  disc(pen, badge.target, 0.008, badge.pointer_color)
+}
+
+fn paint_badge(pen: Pen, badge: Badge) {
+  disc(pen, badge.at, badge.radius + edge, ink)
   disc(pen, badge.at, badge.radius, badge.color)
 
   // Browsers won't set type at a fraction of a pixel, so it's set large and scaled down.

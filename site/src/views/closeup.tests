@@ -239,6 +239,31 @@ test "with every leaf pinched off, stubs are drawn, and the lines are as they we
   expect tab.color_at(pot, 0.28 * size, 0.32 * size).a == 0
 }
 
+// How many separate white discs as large as a number's there are, going round the heart.
+fn discs_round(tab: BrowserTab, radius: F64) -> Int {
+  hits = hits_round(tab, radius, color => color == TestColor { r: 255, g: 250, b: 240, a: 255 })
+  List.filled_by(360, i => hits[i] and not hits[(i + 1) % 360]).count(is_edge => is_edge)
+}
+
+test "a count that holds only at the heart has its numbers in a ring round it, on any screen" {
+  set_time_limit(120s)
+  var garden = Garden()
+  _ = garden.pot_up(Plant.from_seed(Genes { bud: 1, speed: 2 }), "")
+  garden.set_care(1, Care { light: :full_sun })
+  for _ in 0..41 { garden.pass_week() }
+  tab = visit()
+  tab.resize(each(1366, 390), 900)
+  tab.store(:local, "windowsill", json.encode(garden))
+  expect text_of(tab, "#pattern, #leaf-count") == "10 + 15 spirals | Week 41, 194 leaves so far"
+
+  // These circles pass through the discs, just outside their digits.
+  for (button, count, radius) in [("10 counterclockwise", 10, 0.337), ("15 clockwise", 15, 0.487)] {
+    tab.click(button)
+    wait(2s)
+    expect discs_round(tab, radius / half_width) == count
+  }
+}
+
 const bloom = Point { x: 0.87, y: -0.87 }
 
 // Goes round the close-up's largest flower, near the tips of its petals.
