@@ -25,13 +25,20 @@ var has_copy_failed = false
 // A slot that fails has a notice of its own.
 pub live is_at_risk = @has_copy_failed and not @slot.has_failed
 
-// Makes a change to the newest garden, once it's this window's turn. A page that's closing can't
-// wait for that, so its change goes in the slot alone.
+// A turn ends by itself, as soon as the page has nothing more to do in it.
+data Turn { transaction: IDBTransaction, copies: IDBObjectStore, copy_number: Int }
+
+var turn: Turn? = none
+
+// Makes a change to the newest garden, once it's this window's turn. All the changes that are
+// waiting then are made in that turn, in order, so quick presses don't fall behind on a slow
+// device.
 pub fn change<R: Owned>(make_change: pure fn(edit Garden) -> R) -> R {
-  turn = await runs.race(() => await take_turn(), () => await page_closes())
+  take_turn()
+  await until not take_turn.running
   result = @slot.change(make_change)
-  if turn is some(held) {
-    write_copy(held)
+  if @turn is some(turn) {
+    write_copy(turn)
   } else {
     // If that overwrote another window's change, this puts the number back to match.
     set_slot_number(slot_number())
@@ -40,38 +47,30 @@ pub fn change<R: Owned>(make_change: pure fn(edit Garden) -> R) -> R {
   result
 }
 
+// The slot can be behind the copy after a crash, and when another window puts its number back.
+task catch_up { take_turn() }
+
+live other_windows =
+  storage.watch(number_key, on.outside_change: if slot_number() < @last_number { take_turn() })
+
+// A page that's closing can't wait, so it goes without a turn, and its changes go in the slot
+// alone.
+action take_turn() {
+  skip if running
+
+  @turn = await runs.race(() => await begin_turn(), () => await page_closes()) catch _ {
+    @has_copy_failed = true
+    none
+  }
+}
+
 fn page_closes() -> Turn? {
   await Window.wait_for(["pagehide"])
   none
 }
 
-// The slot can be behind the copy after a crash, and when another window puts its number back.
-task open_garden { catch_up() }
-
-live other_windows =
-  storage.watch(number_key, on.outside_change: if slot_number() < @last_number { catch_up() })
-
-action catch_up() {
-  overlap if running
-
-  _ = await take_turn()
-}
-
-// A turn ends by itself, as soon as its holder waits for anything else.
-data Turn { transaction: IDBTransaction, copies: IDBObjectStore, copy_number: Int }
-
-// Waits for the turns that were asked for earlier, in any window, and catches the slot up with
-// them.
-fn take_turn() -> Turn? {
-  turn = await begin_turn() catch _ {
-    @has_copy_failed = true
-    return none
-  }
-
-  turn
-}
-
-fn begin_turn() -> Turn {
+// Waits for the turns that any window asked for earlier, and catches the slot up with them.
+fn begin_turn() -> Turn? {
   opening = window.indexed_db.open("windowsill")
   opening.on_upgradeneeded(_ => _ = opening.result?.as<IDBDatabase>()?.create_object_store("copy"))
   database = (await opening.finished())?.as<IDBDatabase>() else panic("opening gives a database")
@@ -93,21 +92,21 @@ fn begin_turn() -> Turn {
   Turn { transaction, copies, copy_number }
 }
 
-action write_copy(turn: Turn) {
+action write_copy(held: Turn) {
   overlap if running
 
-  number = max(turn.copy_number, slot_number()) + 1
+  number = max(held.copy_number, slot_number()) + 1
   set_slot_number(number)
-  @has_copy_failed = not await commit(turn, number)
+  @has_copy_failed = not await commit(held, number)
 }
 
 // Returns true once the copy is on disk.
-fn commit(turn: Turn, number: Int) -> Bool {
+fn commit(held: Turn, number: Int) -> Bool {
   for (key, text) in [("garden", json.encode(@garden)), ("number", "{number}")] {
-    _ = turn.copies.put(text, key) catch _ { return false }
+    _ = held.copies.put(text, key) catch _ { return false }
   }
 
-  await turn.transaction.finished() catch _ { return false }
+  await held.transaction.finished() catch _ { return false }
   true
 }
 
