@@ -23,7 +23,7 @@ const pictures = () => window.run(() => [...document.querySelectorAll("canvas")]
 }))
 
 async function expectPicturesBack(screen) {
-  await becomes(`In ${screen}, "all are painted"`, async () => !(await pictures()).includes(0), true)
+  await becomes(`After "${screen}", all being painted`, async () => !(await pictures()).includes(0), true)
   await sleep(300)
   const before = await pictures()
   await window.run(() => {
@@ -32,7 +32,7 @@ async function expectPicturesBack(screen) {
   })
   await browser.send("Browser.crashGpuProcess")
   await becomes("Canvases lost", () => window.run(() => lost.size), before.length)
-  await becomes(`In ${screen}, the count of pictures that aren't back`, async () => {
+  await becomes(`After "${screen}", the count of pictures that aren't back`, async () => {
     const after = await pictures()
     return before.filter((sum, i) => !(Math.abs(after[i] - sum) < 0.02 * sum)).length
   }, 0)
@@ -40,6 +40,18 @@ async function expectPicturesBack(screen) {
 
 await window.press("Next week", { times: 30 })
 await window.shows("#leaf-count", "Week 52, 717 leaves so far")
-await window.press("Almanac")
-await expectPicturesBack("the almanac")
+
+// Each of these has the whole page behind it.
+for (const { open, close } of [
+  { open: "Almanac", close: [] },
+  { open: "Recipe for Pairs", close: ["Back", "Close"] },
+  { open: "Family", close: ["Close"] },
+  { open: "Root a fallen leaf", close: ["Cancel"] },
+  { open: "Sow a seed in pot 5", close: ["Cancel"] },
+]) {
+  await window.press(open)
+  await expectPicturesBack(open)
+  for (const label of close) await window.press(label)
+}
+
 await browser.kill()
