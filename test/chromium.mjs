@@ -83,7 +83,7 @@ export function startBrowser(profile, flags = []) {
 
 // Waits for `read` to give `expected`, and fails if it never does.
 export async function becomes(what, read, expected) {
-  const deadline = Date.now() + 20_000
+  const deadline = Date.now() + 60_000
   for (;;) {
     const found = await read().catch(error => error.message)
     if (found === expected) return

@@ -26,7 +26,7 @@ figcaption {
 figcaption strong { color: #fffaf0; font: 600 1.5rem var(--font-heading) }
 
 .layers { display: grid; cursor: pointer; width: min(100%, max(22rem, 100dvh - 27.5rem)) }
-.layers canvas { grid-area: 1 / 1; width: 100% }
+.layer { grid-area: 1 / 1; width: 100% }
 
 .legend { display: flex; flex-wrap: wrap; justify-content: center; gap: 0.35rem }
 

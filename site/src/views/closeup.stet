@@ -8,6 +8,7 @@ import ../plant { lifespan }
 import ../rosette { Point, Rosette }
 import ../tracing { Tracing, tracing_of }
 import ../words
+import ./canvas { Canvas }
 
 const tracing_ms = 800.0
 
@@ -53,30 +54,26 @@ pub view Closeup(pot: Pot, number: Size, picked: Size?, on.pick: Size?) {
 }
 
 view Soil() {
-  <canvas
+  <Canvas
+    class="layer"
     width="900"
     height="900"
-    on.mount={closeup.paint_soil(fresh_pen(element, half_width) else return)}
-  ></canvas>
+    shows={true}
+    on.paint={closeup.paint_soil(fresh_pen(value, half_width) else return)}
+  />
 }
 
 view Leaves(picture: Picture, label: Str) {
-  var canvas: HTMLCanvasElement? = none
-
-  task paint {
-    restart on @canvas, picture
-
-    closeup.paint_leaves(fresh_pen(@canvas else return, half_width) else return, picture)
-  }
-
-  <canvas
+  <Canvas
     id="leaves"
+    class="layer"
     role="img"
     aria-label={label}
     width="900"
     height="900"
-    on.mount={@canvas = element}
-  ></canvas>
+    shows={picture}
+    on.paint={closeup.paint_leaves(fresh_pen(value, half_width) else return, picture)}
+  />
 }
 
 // The lines have a canvas of their own, so they can run outward without the leaves being repainted.
@@ -95,10 +92,9 @@ view Lines(picture: Picture, picked: Size?, on.pick: Size?) {
     }
   }
 
-  task paint {
-    restart on @canvas, picture, picked, @extent
-
-    pen = fresh_pen(@canvas else return, half_width) else return
+  fn paint(surface: HTMLCanvasElement) {
+    @canvas = surface
+    pen = fresh_pen(surface, half_width) else return
     closeup.paint_lines(pen, picture, @extent, picked)
   }
 
@@ -110,14 +106,16 @@ view Lines(picture: Picture, picked: Size?, on.pick: Size?) {
   }
 
   // The leaf card's buttons pick leaves from the keyboard.
-  <canvas
+  <Canvas
     id="lines"
+    class="layer"
     role="presentation"
     width="900"
     height="900"
-    on.mount={@canvas = element}
+    shows={(copy picture, picked, @extent)}
+    on.paint={paint(value)}
     on.click={tap(@canvas else return, event)}
-  ></canvas>
+  />
 }
 
 view Legend(tracing: Tracing, look: Look, edit showing: Showing) {

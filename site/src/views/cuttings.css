@@ -30,7 +30,7 @@ h2 { overflow-wrap: anywhere }
 }
 
 .week small { align-self: center; font-size: 0.7rem; white-space: nowrap }
-.week canvas { grid-area: 1 / 2; width: 100% }
+.week .leaves { grid-area: 1 / 2; width: 100% }
 
 .places { display: grid; grid-area: 1 / 2; grid-template-columns: repeat(var(--columns), minmax(0, 1fr)) }
 .places input { all: unset; display: grid; place-content: center; border-radius: 6px; cursor: pointer }

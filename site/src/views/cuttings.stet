@@ -10,6 +10,7 @@ import ../paint/tray
 import ../state
 import ../stem { beats_in_week }
 import ../words
+import ./canvas { Canvas }
 
 data Opening { parent_id: Int, first_choice: Size }
 
@@ -127,13 +128,15 @@ view WeekRow(parent: Pot, row: Row, edit choice: Size) {
 
   <div class="week">
     <small class="muted" aria-hidden="true">"Week {row.week}"</small>
-    <canvas
+    <Canvas
+      class="leaves"
       key={row.end}
       width={tray.row_width}
       height={tray.row_height(@leaves)}
       aria-hidden="true"
-      on.mount={tray.paint_row(element, @leaves, Look(parent.plant.genes, :bright))}
-    ></canvas>
+      shows={row}
+      on.paint={tray.paint_row(value, @leaves, Look(parent.plant.genes, :bright))}
+    />
     <div class="places" style.--columns={beats_in_week}>
       for leaf in row.first..row.end {
         is_rooted = parent.rooted.has(Size(leaf))

@@ -7,7 +7,7 @@
   border-top: 1px solid var(--border);
 }
 
-canvas { width: 100% }
+.tip { width: 100% }
 header { display: flex; align-items: center }
 h3 { flex: 1; margin: 0; font-size: 1rem }
 p { margin: 0 0 0.2rem; font-size: 0.88rem; line-height: 1.4 }

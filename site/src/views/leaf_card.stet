@@ -8,34 +8,33 @@ import ../paint/tip { paint_tip }
 import ../plant { weeks_to_grow_up }
 import ../state
 import ../words
+import ./canvas { Canvas }
 import ./sill
 
 // `number` is the week that's shown. With no leaf picked, the card has that week's newest.
 pub view LeafCard(pot: Pot, number: Size, picked: Size?, on.pick: Size?) {
-  var canvas: HTMLCanvasElement? = none
-
   live born = pot.plant.weeks[number].leaf_count
   live index: Size = picked else (@born - 1)
   live leaves = pot.plant.stem.leaves
   live leaf = @leaves[@index]
 
-  task paint {
-    restart on @canvas, @index
-
-    pen = fresh_pen(@canvas else return, 1.0) else return
+  fn paint(surface: HTMLCanvasElement) {
+    pen = fresh_pen(surface, 1.0) else return
     paint_tip(pen, ring(@leaves[..@index], @leaf.tip()), @leaf.angle)
   }
 
   // The tabindex lets the card take the focus when the button that had it goes.
   <section class="leaf-card" aria-label="One leaf" tabindex="-1">
-    <canvas
+    <Canvas
+      class="tip"
       id="tip"
       width="240"
       height="240"
       role="img"
       aria-label="The crowding round the tip when this leaf was born"
-      on.mount={@canvas = element}
-    ></canvas>
+      shows={@index}
+      on.paint={paint(value)}
+    />
     <div>
       <header>
         <h3>{words.leaf_name(@index, pot.plant.birth_week(@index))}</h3>

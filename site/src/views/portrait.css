@@ -1,1 +1,1 @@
-canvas { flex: none; width: var(--portrait-size, 7rem); height: var(--portrait-size, 7rem) }
+.portrait { flex: none; width: var(--portrait-size, 7rem); height: var(--portrait-size, 7rem) }

@@ -6,18 +6,22 @@ import ../genes { Genes }
 import ../paint/flowers
 import ../paint/leaves { Look, fresh_pen, paint_rosette }
 import ../rosette { Rosette }
+import ./canvas { Canvas }
 
 pub view Portrait(leaves: [Leaf], genes: Genes, light: Light, is_in_flower: Bool = false) {
-  var canvas: HTMLCanvasElement? = none
-
-  task paint {
-    restart on @canvas, leaves, genes, light, is_in_flower
-
-    pen = fresh_pen(@canvas else return, if is_in_flower { 1.1 } else { 1.05 }) else return
+  fn paint(surface: HTMLCanvasElement) {
+    pen = fresh_pen(surface, if is_in_flower { 1.1 } else { 1.05 }) else return
     newest = leaves.last() else return
     if is_in_flower { flowers.paint_in_corner(pen, genes) }
     paint_rosette(pen, Rosette(leaves, F64(newest.height)), Look(genes, light))
   }
 
-  <canvas width="300" height="300" aria-hidden="true" on.mount={@canvas = element}></canvas>
+  <Canvas
+    class="portrait"
+    width="300"
+    height="300"
+    aria-hidden="true"
+    shows={(leaves.list(), genes, light, is_in_flower)}
+    on.paint={paint(value)}
+  />
 }

@@ -22,10 +22,10 @@
   background: var(--card);
 }
 
-.seeds canvas { width: 6.5rem }
+.seeds .sprig { width: 6.5rem }
 
 @media (width < 46rem) {
   .seeds { grid-template-columns: 1fr }
   .seeds li { grid-template-columns: 4rem 1fr; justify-items: stretch }
-  .seeds canvas { grid-row: span 2; align-self: center; width: 100% }
+  .seeds .sprig { grid-row: span 2; align-self: center; width: 100% }
 }

@@ -8,6 +8,7 @@ import ../genes { Genes }
 import ../paint/pots { paint_sprig }
 import ../state
 import ../words
+import ./canvas { Canvas }
 import ./gene_bars { GeneBars }
 
 type Source = packet(place: Size) | cross(parent_id: Int)
@@ -90,12 +91,14 @@ view Seeds(seeds: [Genes], origin: Str, parents: Parents) {
   <ul class="seeds">
     for i, genes in seeds key (i, genes) {
       <li>
-        <canvas
+        <Canvas
+          class="sprig"
           width="200"
           height="200"
           aria-hidden="true"
-          on.mount={paint_sprig(element, genes)}
-        ></canvas>
+          shows={genes}
+          on.paint={paint_sprig(value, genes)}
+        />
         <GeneBars genes={genes}/>
         <button class="primary" on.click={await sow(genes, origin, parents)}>
           "Sow seed {i + 1}"

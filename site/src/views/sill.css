@@ -47,8 +47,8 @@
   cursor: pointer;
 }
 
-.pot canvas { width: 100%; transition: transform 0.2s; transform-origin: bottom }
-.pot:hover canvas { transform: scale(1.04) }
+.pot .picture { width: 100%; transition: transform 0.2s; transform-origin: bottom }
+.pot:hover .picture { transform: scale(1.04) }
 
 .tag {
   display: grid;

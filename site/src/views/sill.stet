@@ -6,6 +6,7 @@ import ../paint/pots
 import ../clock
 import ../state
 import ../words
+import ./canvas { Canvas }
 import ./seeds
 
 const steps_in_week = 12.0
@@ -29,34 +30,19 @@ pub view Sill() {
 }
 
 view Outdoors() {
-  var canvas: HTMLCanvasElement? = none
-
-  task paint {
-    restart on @canvas, state.garden.week
-
-    outdoors.paint(@canvas else return, state.garden.week)
-  }
-
-  <canvas
+  <Canvas
     class="outdoors"
     width="1600"
     height="190"
     aria-hidden="true"
-    on.mount={@canvas = element}
-  ></canvas>
+    shows={state.garden.week}
+    on.paint={outdoors.paint(value, state.garden.week)}
+  />
 }
 
 view Potted(pot: Pot) {
-  var canvas: HTMLCanvasElement? = none
-
   // These pictures are small, so a few steps a week look smooth, and leave time for the large one.
   live age = (clock.shown_age(pot) * steps_in_week).round() / steps_in_week
-
-  task paint {
-    restart on @canvas, pot, @age
-
-    pots.paint_potted(@canvas else return, pot, @age)
-  }
 
   <button
     id="pot-{pot.id}"
@@ -64,7 +50,14 @@ view Potted(pot: Pot) {
     aria-pressed={state.chosen?.id == pot.id}
     on.click={state.choose(pot.id)}
   >
-    <canvas width="320" height="320" aria-hidden="true" on.mount={@canvas = element}></canvas>
+    <Canvas
+      class="picture"
+      width="320"
+      height="320"
+      aria-hidden="true"
+      shows={(copy pot, @age)}
+      on.paint={pots.paint_potted(value, pot, @age)}
+    />
     <span class="tag">
       <strong>{pot.name}</strong>
       <small>{words.label(pot.plant.pattern())}</small>
@@ -78,12 +71,14 @@ view EmptyPot(place: Size) {
     aria-label="Sow a seed in pot {place + 1}"
     on.click={seeds.open_packet(place)}
   >
-    <canvas
+    <Canvas
+      class="picture"
       width="320"
       height="320"
       aria-hidden="true"
-      on.mount={pots.paint_empty_pot(element)}
-    ></canvas>
+      shows={place}
+      on.paint={pots.paint_empty_pot(value)}
+    />
     <span class="tag"><small>"+ Sow a seed"</small></span>
   </button>
 }
