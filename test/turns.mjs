@@ -45,6 +45,21 @@ await release()
 await window.press("Next week")
 await window.shows(chosen, "July | Week 27, 367 leaves so far")
 
+// A copy that's newer but can't be read leaves the slot's garden, with a warning.
+await other.run(() => new Promise(resolve => {
+  indexedDB.open("windowsill").onsuccess = ({ target }) => {
+    const transaction = target.result.transaction("copy", "readwrite")
+    transaction.objectStore("copy").put("{", "garden")
+    transaction.objectStore("copy").put("99", "number")
+    transaction.oncomplete = () => resolve()
+  }
+}))
+await window.reload()
+const error = () => window.text(".toast[data-kind=error]")
+await becomes("The error", async () => (await error()).includes("couldn't be read"), true)
+await window.press("Next week")
+await window.shows(chosen, "July | Week 28, 381 leaves so far")
+
 for (const breakStorage of [
   () => Object.defineProperty(globalThis, "indexedDB", { value: undefined }),
   () => { IDBObjectStore.prototype.put = () => { throw new DOMException("", "QuotaExceededError") } },

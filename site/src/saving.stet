@@ -74,7 +74,11 @@ fn begin_turn() -> Turn? {
   opening = window.indexed_db.open("windowsill")
   opening.on_upgradeneeded(_ => _ = opening.result?.as<IDBDatabase>()?.create_object_store("copy"))
   database = (await opening.finished())?.as<IDBDatabase>() else panic("opening gives a database")
+
+  // Without a catch of its own, the browser's refusal would be a panic.
   transaction = database.transaction("copy", :readwrite, durability: :strict) catch e { fail e }
+
+  // This takes effect once the transaction has ended.
   database.close()
   copies = transaction.object_store("copy")
   copy_number = (await copies.get("number").finished())?.as_text()?.to_int() else 0

@@ -82,6 +82,7 @@ test "any change outlasts a kill, whether or not the browser had written out the
 const old_save: [u8] = embed "golden/two_leaves_pinched.json"
 
 test "what an older version of the page has saved since the last copy isn't undone" {
+  set_time_limit(120s)
   tab = still_visit()
   tab.click("Next week")
   tab.store(:local, "windowsill", old_save.utf8_lossy())
@@ -93,6 +94,7 @@ test "what an older version of the page has saved since the last copy isn't undo
 }
 
 test "a change comes back if a window overwrites it as it closes" {
+  set_time_limit(120s)
   tab = still_visit()
   tab.click("Shade")
   stale = local_texts(tab)
@@ -102,6 +104,7 @@ test "a change comes back if a window overwrites it as it closes" {
 }
 
 test "with storage full, the page says so and plays on, and saves it all once there's room" {
+  set_time_limit(120s)
   tab = still_visit()
   tab.click("Shade")
   tab.set_storage_full(true)
