@@ -1,5 +1,8 @@
 # Reviews
 
+The three bugs below have since been fixed, and the owner's questions settled. README.md says what holds
+today.
+
 ## 2027-01-09, at ff65a36
 
 One bug was found. The program wasn't changed.
