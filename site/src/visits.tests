@@ -2,7 +2,10 @@
 import json
 import test_tabs { BrowserTab, TestColor, css, open_blank_tab, wait }
 import ./garden { Garden }
+import ./paint/closeup { half_width }
 import ./plant { Plant }
+import ./rosette { Blade, Point, Rosette }
+import ./starters
 
 // Few frames keep the tests quick, since each one paints the canvases.
 pub fn visit() -> BrowserTab {
@@ -10,6 +13,12 @@ pub fn visit() -> BrowserTab {
   tab.resize(1366, 900)
   tab.set_frame_rate(4)
   tab.visit("/")
+  tab
+}
+
+pub fn still_visit() -> BrowserTab {
+  tab = visit()
+  tab.set_reduced_motion(true)
   tab
 }
 
@@ -88,6 +97,36 @@ pub fn tap_picture(tab: BrowserTab, x: F64, y: F64) {
   tab.point_at(css(".layers"), x * size, y * size)
   tab.pointer_down()
   tab.pointer_up()
+}
+
+// A leaf's number counts from 1 here, as it does on the page.
+pub fn card_number(tab: BrowserTab) -> Int {
+  text_of(tab, ".leaf-card h3").cut(',').0.strip_prefix("Leaf ")?.to_int() else panic("no number")
+}
+
+// Where a leaf of the chosen plant would be in the week that's shown, if it had never been pinched.
+pub fn blade_of(tab: BrowserTab, number: Int) -> Blade {
+  garden = tab.stored(:local, "windowsill")
+      .map(save => json.try_decode<Garden>(save) else panic("unread"))
+    else starters.first_garden()
+  name = tab.value("Name")
+  pot = garden.pots().first_where(pot => pot.name == name) else panic("no plant is chosen")
+  week = tab.value("Week to look at").to_float() else panic("no week is shown")
+  Rosette.of(pot.plant, week).blade(number - 1) else panic("the leaf has fallen")
+}
+
+pub fn step_to(tab: BrowserTab, number: Int) {
+  steps = number - card_number(tab)
+  for _ in 0..steps.abs() {
+    tab.click(if steps < 0 { "Older leaf" } else { "Younger leaf" })
+  }
+
+  expect card_number(tab) == number
+}
+
+pub fn color_on(tab: BrowserTab, layer: Str, at: Point) -> TestColor {
+  half = tab.bounding_box(css(layer)).width / 2.0
+  tab.color_at(css(layer), half * (1.0 + at.x / half_width), half * (1.0 + at.y / half_width))
 }
 
 pub fn is_pinch_mark(color: TestColor) -> Bool { color.r > 190 and color.g < 90 and color.b < 80 }

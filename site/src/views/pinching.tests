@@ -1,13 +1,11 @@
 // Pinching off a leaf, from its card to the sill, the close-up and the fallen leaves.
-import json
 import test_tabs { BrowserTab, TestColor, css }
-import ../garden { Garden }
 import ../paint/closeup { half_width }
-import ../rosette { Blade, Point, Rosette, polar }
-import ../starters
+import ../rosette { Blade, Point, polar }
 import ../visits {
-  choose, fallen_leaf, generation, give_away, is_pinch_mark, names, open_almanac, open_recipe,
-  pass_weeks, recipe_lines, sow_from_packet, tap_picture, text_of, visit, visit_by_phone,
+  blade_of, card_number, choose, color_on, fallen_leaf, generation, give_away, is_pinch_mark, names,
+  open_almanac, open_recipe, pass_weeks, recipe_lines, sow_from_packet, step_to, still_visit,
+  tap_picture, text_of, visit, visit_by_phone,
 }
 
 with test_tabs
@@ -17,45 +15,15 @@ const pinch_button = "Pinch it off and root it"
 // A first visit's garden, saved after Juniper's leaf 205 was rooted and before there was pinching.
 const save_before_pinching: [u8] = embed "../golden/one_leaf_rooted.json"
 
-fn still_visit() -> BrowserTab {
-  tab = visit()
-  tab.set_reduced_motion(true)
-  tab
-}
-
-// A leaf's number counts from 1 here, as it does on the page.
-fn card_number(tab: BrowserTab) -> Int {
-  text_of(tab, ".leaf-card h3").cut(',').0.strip_prefix("Leaf ")?.to_int() else panic("no number")
-}
-
-// Where a leaf of the chosen plant would be in the week that's shown, if it had never been pinched.
-fn blade_of(tab: BrowserTab, number: Int) -> Blade {
-  garden = tab.stored(:local, "windowsill")
-      .map(save => json.try_decode<Garden>(save) else panic("unread"))
-    else starters.first_garden()
-  name = tab.value("Name")
-  pot = garden.pots().first_where(pot => pot.name == name) else panic("no plant is chosen")
-  week = tab.value("Week to look at").to_float() else panic("no week is shown")
-  Rosette.of(pot.plant, week).blade(number - 1) else panic("the leaf has fallen")
-}
-
 // Returns the number on the card afterward.
 fn tap_at(tab: BrowserTab, at: Point) -> Int {
   tap_picture(tab, 0.5 + at.x / half_width / 2.0, 0.5 + at.y / half_width / 2.0)
   card_number(tab)
 }
 
+// A leaf's number counts from 1 here, as it does on the page.
 fn pick(tab: BrowserTab, number: Int) {
   expect tap_at(tab, blade_of(tab, number).middle()) == number
-}
-
-fn step_to(tab: BrowserTab, number: Int) {
-  steps = number - card_number(tab)
-  for _ in 0..steps.abs() {
-    tab.click(if steps < 0 { "Older leaf" } else { "Younger leaf" })
-  }
-
-  expect card_number(tab) == number
 }
 
 fn pinch(tab: BrowserTab, number: Int) {
@@ -146,11 +114,6 @@ test "on a phone the button fits, and pressing it brings the cutting into view" 
   cutting = tab.bounding_box(css(".pot[aria-pressed=true]"))
   expect text_of(tab, "#origin") == "Rooted from leaf 296 of Juniper"
   expect cutting.y >= 0.0 and cutting.y + cutting.height <= tab.bounding_box(css(".controls")).y
-}
-
-fn color_on(tab: BrowserTab, layer: Str, at: Point) -> TestColor {
-  half = tab.bounding_box(css(layer)).width / 2.0
-  tab.color_at(css(layer), half * (1.0 + at.x / half_width), half * (1.0 + at.y / half_width))
 }
 
 // The close-up's color at a leaf's middle, in the week that's shown.
