@@ -56,11 +56,8 @@ pub fn paint_leaves(pen: Pen, picture: Picture) {
 pub fn paint_lines(pen: Pen, picture: Picture, extent: F64, picked: Size?) {
   shown = Rosette { blades: picture.rosette.blades.filter(blade => blade.length <= extent) }
   links = paint_tracing(pen, shown, picture)
-  var badges = spiral_numbers(shown, picture)
-  if picked is some(leaf) {
-    badges = add_badges(badges, paint_picked(pen, picture, leaf), half_width)
-  }
-
+  if picked is some(leaf) { paint_picked(pen, picture, leaf) }
+  badges = all_numbers(shown, picture, picked)
   paint_badges(pen, badges)
 
   met = links.filter(
@@ -94,24 +91,37 @@ fn paint_tracing(pen: Pen, rosette: Rosette, picture: Picture) -> List<Link> {
   }
 }
 
-// Outlines a leaf, and returns badges for it and its older neighbors, with their numbers in the
-// birth order.
-fn paint_picked(pen: Pen, picture: Picture, leaf: Size) -> List<Badge> {
-  blade = picture.rosette.blade(leaf) else return []
+fn paint_picked(pen: Pen, picture: Picture, leaf: Size) {
+  blade = picture.rosette.blade(leaf) else return
   trace_blade(pen, blade, picture.look)
   pen.fill_style = "rgb(255 250 240 / 0.3)"
   pen.fill()
   stroke_edged(pen, 0.008, chalk)
-  var badges = List<Badge>()
   for neighbor in picture.tracing.neighbors_of(leaf) {
     older = picture.rosette.blade(neighbor) else continue
-    badges.push(Badge(label_place(older), neighbor + 1, neighbor_color))
 
     // Younger leaves may cover a stub, and its number would then seem to be theirs.
     if older.is_pinched {
       trace_blade(pen, older, picture.look)
       stroke_edged(pen, 0.004, neighbor_color)
     }
+  }
+}
+
+// Every number in the picture, in its place. `shown` has the leaves that the lines have reached.
+fn all_numbers(shown: Rosette, picture: Picture, picked: Size?) -> List<Badge> {
+  spirals = spiral_numbers(shown, picture)
+  leaf = picked else return spirals
+  add_badges(spirals, leaf_numbers(picture, leaf), half_width)
+}
+
+// Badges for a leaf's older neighbors and then the leaf, with their numbers in the birth order.
+fn leaf_numbers(picture: Picture, leaf: Size) -> List<Badge> {
+  blade = picture.rosette.blade(leaf) else return []
+  var badges = List<Badge>()
+  for neighbor in picture.tracing.neighbors_of(leaf) {
+    older = picture.rosette.blade(neighbor) else continue
+    badges.push(Badge(label_place(older), neighbor + 1, neighbor_color))
   }
 
   badges + [Badge(label_place(blade), leaf + 1, chalk, radius: 0.056)]

@@ -1,4 +1,5 @@
 import ../care { Care }
+import ../garden { Pot }
 import ../plant { Plant }
 import ../starters
 import ../tracing { tracing_of }
@@ -84,4 +85,39 @@ test "in any week of any life, the numbers can be read, and those that stand cle
       }
     }
   }
+}
+
+// As the close-up has it in one week of a plant's life.
+fn picture_in(pot: Pot, number: Size, showing: Showing = :everything) -> Picture {
+  (week, rosette) = (pot.plant.weeks[number], pot.rosette(number, F64(number)))
+  leaves = pot.plant.stem.leaves[..week.leaf_count]
+  tracing = tracing_of(leaves, week.pattern, rosette.fallen_count())
+  Picture { rosette, look: Look(pot.plant.genes, :bright), tracing, showing, flower: none }
+}
+
+fn starter(name: Str) -> Pot {
+  starters.first_garden().pots().first_where(pot => pot.name == name) else panic("no such plant")
+}
+
+// Says where each number is when a leaf is picked. Leaves count from 1 here, as on the page.
+fn read_numbers(picture: Picture, picked: Size) -> List<Text> {
+  all_numbers(picture.rosette, picture, picked - 1).map(badge => {
+    blade = picture.rosette.blades.first_where(blade => blade.middle() == badge.target)
+      else panic("a number is on no leaf")
+    moved =
+      "at {badge.at.degrees().to_fixed(0)}°, {badge.at.distance().to_fixed(3)} out, pointing to"
+    "{badge.number} {if badge.at == badge.target { "on" } else { moved }} {blade.index + 1}"
+  })
+}
+
+test "a leaf with two neighbors has three numbers, which only move out at a crowded heart" {
+  juniper = starter("Juniper")
+  expect read_numbers(picture_in(juniper, 2), 15).sorted() == ["13 on 13", "14 on 14", "15 on 15"]
+  expect read_numbers(picture_in(starter("Button"), 22), 104).sorted()
+    == ["101 on 101", "102 on 102", "104 on 104"]
+  expect read_numbers(picture_in(juniper, 22), 297).sorted() == [
+    "284 at 15°, 0.206 out, pointing to 284",
+    "289 at 90°, 0.206 out, pointing to 289",
+    "297 at 51°, 0.206 out, pointing to 297",
+  ]
 }
