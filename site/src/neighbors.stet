@@ -17,7 +17,7 @@ pub table Gauge | height_weight: Int {
 }
 
 // The step from a leaf to an older one. Leaves are named by their place in the birth order.
-pub data Link { from: Size, to: Size, degrees: Int, drop: Int }
+pub data Link { from: Size, to: Size, degrees: Int, drop: Int } where to < from
 
 // How far it is from one leaf round to another, going one way only. A leaf that's straight below is
 // on neither side, so it's a whole turn away.

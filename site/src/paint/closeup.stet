@@ -117,6 +117,19 @@ fn all_numbers(shown: Rosette, picture: Picture, picked: Size?) -> List<Badge> {
 
 // Badges for a leaf's older neighbors and then the leaf, with their numbers in the birth order.
 fn leaf_numbers(picture: Picture, leaf: Size) -> List<Badge> {
+  // No number is there twice, and none is missing or wrong.
+  claim every i in 0..result.size {
+    every j in 0..i { result[i].number != result[j].number }
+  }
+
+  claim if picture.rosette.blade(leaf) is not none {
+    every other: Size {
+      result.any(badge => badge.number == other + 1)
+        == (picture.rosette.blade(other) is not none
+          and (other == leaf or picture.tracing.neighbors_of(leaf).has(other)))
+    }
+  }
+
   blade = picture.rosette.blade(leaf) else return []
   var badges = List<Badge>()
   for neighbor in picture.tracing.neighbors_of(leaf) {

@@ -1,5 +1,5 @@
 import ../care { Care }
-import ../garden { Pot }
+import ../garden { Pinch, Pot }
 import ../plant { Plant }
 import ../starters
 import ../tracing { tracing_of }
@@ -120,4 +120,61 @@ test "a leaf with two neighbors has three numbers, which only move out at a crow
     "289 at 90°, 0.206 out, pointing to 289",
     "297 at 51°, 0.206 out, pointing to 297",
   ]
+}
+
+type Age = Int where 0 <= it <= 52
+type Every = Int where 1 <= it <= 5
+
+// The leaves in the picture that a link of the tracing leads to from this one, and this one itself.
+fn leaf_and_neighbors(picture: Picture, leaf: Size) -> List<Blade> {
+  links = Hand.all.flat_map(hand => match picture.tracing {
+    :tangle(tangle) => tangle.net.family(hand).links
+    else => picture.tracing.family(hand).flat_map(spiral => spiral.links)
+  })
+
+  picture.rosette.blades.filter(blade => {
+    blade.index == leaf or links.any(link => link.from == leaf and link.to == blade.index)
+  })
+}
+
+fn expect_each_numbered_once(picture: Picture, picked: Size, spirals: [Badge]) {
+  badges = all_numbers(picture.rosette, picture, picked)
+  expect badges[..spirals.size] == spirals
+  expect_readable(badges)
+  (numbers, blades) = (badges[spirals.size..], leaf_and_neighbors(picture, picked))
+  expect numbers.map(badge => badge.number).sorted() == blades.map(blade => blade.index + 1)
+  for badge in numbers {
+    blade = picture.rosette.blade(badge.number - 1) else panic("the leaf has fallen")
+    expect badge.target == blade.middle() * if blade.is_pinched { 0.5 } else { 1.0 }
+    others = numbers.filter(other => other.number != badge.number)
+    obstacles = spirals + others.map(other => Badge { ..other, at: other.target })
+    is_clear = not obstacles.any(other => overlap(Badge { ..badge, at: badge.target }, other))
+    expect (badge.at == badge.target) == is_clear
+  }
+}
+
+test "whatever is picked and traced, each leaf has one number, which only moves to make way" (
+  genes: Genes,
+  is_cutting: Bool,
+  first: Care,
+  then: Care,
+  age: Age,
+  pinch_every: Every?,
+) {
+  set_time_limit(120s)
+  var plant = if is_cutting { Plant.from_leaf(genes, 900) } else { Plant.from_seed(genes) }
+  for week in 1..=age {
+    plant.grow_week(if week < 12 { first } else { then })
+  }
+
+  var pot = Pot { id: 1, name: "", origin: "", since: 0, plant }
+  if pinch_every is some(step) {
+    for leaf in 0..pot.plant.stem.leaves.size by step { pot.pinched.push(Pinch { leaf, week: 0 }) }
+  }
+
+  for showing in [Showing.everything, :one(:clockwise), :one(:counterclockwise), :leaves_only] {
+    picture = picture_in(pot, age, showing: showing)
+    spirals = numbers_on(picture)
+    for blade in picture.rosette.blades { expect_each_numbered_once(picture, blade.index, spirals) }
+  }
 }
