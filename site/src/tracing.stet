@@ -125,9 +125,10 @@ pub fn Tracing.hands(self) -> List<Hand> {
   Hand.all.sorted_by(hand => @family(hand).size)
 }
 
-// The older leaves that this one is linked to in the tracing.
-pub fn Tracing.neighbors_of(self, leaf: Size) -> List<Size> {
-  Hand.all.filter_map(hand => {
+// The older leaves that this one is linked to in the tracing. One leaf can be the nearest on both
+// sides, as it is in two ranks.
+pub fn Tracing.neighbors_of(self, leaf: Size) -> Set<Size> {
+  Set.of(Hand.all.filter_map(hand => {
     links = if self is :tangle(tangle) {
       tangle.net.family(hand).links
     } else {
@@ -135,5 +136,5 @@ pub fn Tracing.neighbors_of(self, leaf: Size) -> List<Size> {
     }
 
     links.first_where(link => link.from == leaf)?.to
-  })
+  }))
 }

@@ -10,7 +10,7 @@ test "a golden lattice has five spirals one way and eight the other, out to the 
   expect ends == [42, 45, 40, 43, 46, 41, 44, 47].sorted_by(leaf => F64(leaf * 275 % 720))
   expect tracing.family(:clockwise).map(spiral => Int(spiral.links.size)) == [16, 16, 16, 16, 16]
   expect tracing.hands() == [:clockwise, :counterclockwise]
-  expect tracing.neighbors_of(100) == [95, 92]
+  expect tracing.neighbors_of(100).keys() == [95, 92]
 }
 
 test "the spirals stop where older leaves break the pattern" {

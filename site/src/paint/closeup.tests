@@ -122,8 +122,31 @@ test "a leaf with two neighbors has three numbers, which only move out at a crow
   ]
 }
 
+test "in two ranks, a leaf shows its own number and the one before, unless that leaf has fallen" {
+  picture = picture_in(starter("Ladder"), 22)
+  expect read_numbers(picture, 111) == ["111 on 111"]
+  for number in 112..=124 {
+    expect read_numbers(picture, number) == [number - 1, number].map(leaf => "{leaf} on {leaf}")
+  }
+}
+
+test "a seedling's leaf has one number for the leaf opposite, even in an irregular week" {
+  juniper = starter("Juniper")
+  expect juniper.plant.weeks[1..3].map(week => week.pattern) == [:spirals(1, 1), :irregular]
+  expect read_numbers(picture_in(juniper, 1), 12) == ["11 on 11", "12 on 12"]
+  expect read_numbers(picture_in(juniper, 2), 14) == ["13 on 13", "14 on 14"]
+}
+
+test "a spiral's number keeps its leaf, and that leaf's own number points to it" {
+  picture = picture_in(starter("Ladder"), 22, showing: :one(:clockwise))
+  [spiral, older, picked] = read_numbers(picture, 112) else panic("there aren't three numbers")
+  expect (spiral, picked) == ("1 on 111", "112 on 112")
+  expect older.starts_with("111 at ") and older.ends_with("pointing to 111")
+  expect_readable(all_numbers(picture.rosette, picture, 111))
+}
+
 type Age = Int where 0 <= it <= 52
-type Every = Int where 1 <= it <= 5
+type Step = Int where 1 <= it <= 5
 
 // The leaves in the picture that a link of the tracing leads to from this one, and this one itself.
 fn leaf_and_neighbors(picture: Picture, leaf: Size) -> List<Blade> {
@@ -153,13 +176,21 @@ fn expect_each_numbered_once(picture: Picture, picked: Size, spirals: [Badge]) {
   }
 }
 
+fn expect_every_pick_right(pot: Pot, age: Size) {
+  for showing in [Showing.everything, :one(:clockwise), :one(:counterclockwise), :leaves_only] {
+    picture = picture_in(pot, age, showing: showing)
+    spirals = numbers_on(picture)
+    for blade in picture.rosette.blades { expect_each_numbered_once(picture, blade.index, spirals) }
+  }
+}
+
 test "whatever is picked and traced, each leaf has one number, which only moves to make way" (
   genes: Genes,
   is_cutting: Bool,
   first: Care,
   then: Care,
   age: Age,
-  pinch_every: Every?,
+  pinch_every: Step?,
 ) {
   set_time_limit(120s)
   var plant = if is_cutting { Plant.from_leaf(genes, 900) } else { Plant.from_seed(genes) }
@@ -172,9 +203,11 @@ test "whatever is picked and traced, each leaf has one number, which only moves 
     for leaf in 0..pot.plant.stem.leaves.size by step { pot.pinched.push(Pinch { leaf, week: 0 }) }
   }
 
-  for showing in [Showing.everything, :one(:clockwise), :one(:counterclockwise), :leaves_only] {
-    picture = picture_in(pot, age, showing: showing)
-    spirals = numbers_on(picture)
-    for blade in picture.rosette.blades { expect_each_numbered_once(picture, blade.index, spirals) }
-  }
+  expect_every_pick_right(pot, age)
+}
+
+test "a seedling's first leaf has one number, though it's on both sides of the second" {
+  var plant = Plant.from_seed(Genes { bud: 1, speed: 2 })
+  for _ in 0..2 { plant.grow_week(Care { light: :shade }) }
+  expect_every_pick_right(Pot { id: 1, name: "", origin: "", since: 0, plant }, 2)
 }
