@@ -1,4 +1,5 @@
 import ./care { Care }
+import ./growing { grown_from_seed, weeks_of }
 
 // This plant is irregular in week 6, and has 5 + 8 spirals from week 7.
 test "a pattern goes in once it has held for three weeks, and the longest run is kept" {
@@ -10,23 +11,19 @@ test "a pattern goes in once it has held for three weeks, and the longest run is
       == if week < 9 { [] } else { [:spirals(5, 8)] }
   }
 
-  var younger = Plant.from_seed(plant.genes)
-  for _ in 0..10 { younger.grow_week(Care {}) }
-  almanac.record(younger, 2, "Younger")
+  almanac.record(grown_from_seed(plant.genes, weeks_of(10)), 2, "Younger")
   expect almanac.specimens.map(specimen => (specimen.name, specimen.weeks_held)) == [("Elder", 6)]
 }
 
 test "a count that isn't in the catalog is an oddity" {
-  var almanac = Almanac(), plant = Plant.from_seed(Genes { bud: 3, speed: 6 })
-  for _ in 0..20 { plant.grow_week(Care {}) }
-  almanac.record(plant, 1, "Odd")
+  var almanac = Almanac()
+  almanac.record(grown_from_seed(Genes { bud: 3, speed: 6 }, weeks_of(20)), 1, "Odd")
   expect almanac.oddities().map(specimen => specimen.pattern) == [:spirals(5, 6)]
   expect almanac.found_count() == 0
 }
 
 test "a plant that only matches the longest run doesn't take the portrait, and one that beats it does" {
-  var almanac = Almanac(), plant = Plant.from_seed(Genes { bud: 2, speed: 9 })
-  for _ in 0..10 { plant.grow_week(Care {}) }
+  var almanac = Almanac(), plant = grown_from_seed(Genes { bud: 2, speed: 9 }, weeks_of(10))
   almanac.record(plant, 1, "First")
   almanac.record(plant, 2, "Second")
   expect almanac.specimens.map(specimen => specimen.name) == ["First"]
@@ -41,8 +38,7 @@ test "a plant that only matches the longest run doesn't take the portrait, and o
 
 test "an entry with no recipe goes to a hold of three weeks, even in flower, but not to one of two" {
   age = each(8, 9, 52)
-  var plant = Plant.from_seed(Genes { bud: 2, speed: 9 })
-  for _ in 0..age { plant.grow_week(Care {}) }
+  plant = grown_from_seed(Genes { bud: 2, speed: 9 }, weeks_of(age))
   var almanac = Almanac { specimens: [Specimen { ..portrait(plant, 1, "Old", 50), recipe: none }] }
   almanac.record(plant, 2, "New")
   expect almanac.specimens.map(

@@ -1,10 +1,9 @@
 import ./care { Care }
 import ./genes { Genes }
-import ./plant { Plant }
+import ./growing { grown_from_seed, weeks_of }
 
 test "each fallen leaf is in its birth week's row, once and in order" (genes: Genes, care: Care) {
-  var plant = Plant.from_seed(genes)
-  for _ in 0..6 { plant.grow_week(care) }
+  plant = grown_from_seed(genes, weeks_of(6, care: care))
   count = plant.stem.leaves.size - 3
   laid_out = rows(plant.weeks, count)
   expect laid_out.flat_map(

@@ -1,6 +1,7 @@
 import json
 import random
 import ./garden { Garden }
+import ./growing { garden_with }
 import ./plant { Plant }
 
 // What a family tree should say of a plant, in a record that forgets nobody.
@@ -75,8 +76,7 @@ test "through years of breeding, renaming and giving away, trees stay whole and 
 
 // Each is given away at the same age, so the first keeps the almanac's entries.
 test "a long line is remembered as far as a tree can show, and so is a recipe's plant" {
-  var garden = Garden()
-  _ = garden.pot_up(Plant.from_leaf(Genes { bud: 9, speed: 5 }, 4000), "")
+  var garden = garden_with(Plant.from_leaf(Genes { bud: 9, speed: 5 }, 4000))
   for id in 1..=9 {
     for _ in 0..8 { garden.pass_week() }
     expect garden.root_leaf(id, 0) == id + 1

@@ -1,4 +1,5 @@
 import ./crowding { ring }
+import ./growing { garden_with, weeks_of }
 import ./neighbors { Hand }
 import ./pattern { band_start, net }
 
@@ -26,8 +27,7 @@ test "a plant goes in the pot that's wanted, unless that's taken" {
 }
 
 test "a new plant doesn't take a name that's on the sill" {
-  var garden = Garden()
-  _ = garden.pot_up(seedling(), "")
+  var garden = garden_with(seedling())
   garden.rename(1, "Sorrel")
   _ = garden.pot_up(seedling(), "")
   expect garden.pots().map(pot => pot.name) == ["Sorrel", "Wren"]
@@ -47,9 +47,7 @@ fn root_youngest(edit garden: Garden) -> Int? {
 }
 
 test "any leaf that has fallen roots once, even after its cutting has gone, and no other does" {
-  var garden = Garden()
-  _ = garden.pot_up(seedling(), "")
-  for _ in 0..12 { garden.pass_week() }
+  var garden = garden_with(seedling(), weeks_of(12))
   parent = garden.pots()[0]
   for leaf, born in parent.plant.stem.leaves {
     cutting = garden.root_leaf(1, leaf)
@@ -62,9 +60,7 @@ test "any leaf that has fallen roots once, even after its cutting has gone, and 
 }
 
 test "each fallen leaf roots once, newest first, and isn't used up when there's no room" {
-  var garden = Garden()
-  _ = garden.pot_up(seedling(), "")
-  for _ in 0..5 { garden.pass_week() }
+  var garden = garden_with(seedling(), weeks_of(5))
   expect garden.root_leaf(1, 0) is none
   for _ in 0..7 { garden.pass_week() }
   fallen = garden.pots()[0].fallen_count()
@@ -74,15 +70,9 @@ test "each fallen leaf roots once, newest first, and isn't used up when there's 
   expect garden.pots().all(pot => pot.plant.genes == seedling().genes)
 }
 
-fn grown_garden(weeks: Int) -> Garden {
-  var garden = Garden()
-  _ = garden.pot_up(seedling(), "")
-  for _ in 0..weeks { garden.pass_week() }
-  garden
-}
-
 test "any leaf on the plant can be pinched, and gives the cutting that it would have once fallen" {
-  var garden = grown_garden(12), patient = grown_garden(30)
+  var garden = garden_with(seedling(), weeks_of(12))
+  var patient = garden_with(seedling(), weeks_of(30))
   parent = garden.pots()[0]
   for leaf in 0..=parent.plant.stem.leaves.size {
     cutting = garden.pinch_leaf(1, leaf)
@@ -104,9 +94,9 @@ test "any leaf on the plant can be pinched, and gives the cutting that it would 
 }
 
 test "a leaf stays on a plant that's under six weeks old, or when there's no room" {
-  var garden = grown_garden(5)
+  var garden = garden_with(seedling(), weeks_of(5))
   leaf: Size = garden.pots()[0].plant.stem.leaves.size - 1
-  expect garden.pinch_leaf(1, leaf) is none and garden == grown_garden(5)
+  expect garden.pinch_leaf(1, leaf) is none and garden == garden_with(seedling(), weeks_of(5))
   garden.pass_week()
   for _ in 0..7 { _ = garden.pot_up(seedling(), "") }
   full = copy garden
@@ -117,7 +107,7 @@ test "a leaf stays on a plant that's under six weeks old, or when there's no roo
 }
 
 test "a pinch is dated by its plant's age, even long after it flowered, and is saved" {
-  var garden = grown_garden(60)
+  var garden = garden_with(seedling(), weeks_of(60))
   leaf: Size = garden.pots()[0].plant.stem.leaves.size - 1
   expect garden.pinch_leaf(1, leaf) == 2
   expect garden.pots()[0].pinched == [Pinch { leaf, week: 52 }]
@@ -125,7 +115,7 @@ test "a pinch is dated by its plant's age, even long after it flowered, and is s
 }
 
 test "a leaf is a stub from its pinch's week on, even while the picture is still catching up" {
-  var garden = grown_garden(12)
+  var garden = garden_with(seedling(), weeks_of(12))
   leaf = garden.pots()[0].fallen_count() + 20
   expect garden.pinch_leaf(1, leaf) == 2
   (week, drawn_age, is_whole) = each((11, 11.0, true), (12, 11.5, false), (12, 12.0, false))
@@ -138,8 +128,7 @@ test "whatever is pinched off, every leaf that crowds or counts is in that week'
   care: Care,
   seed: Int,
 ) {
-  var garden = Garden(), rng = random.new(seed)
-  _ = garden.pot_up(Plant.from_seed(genes), "")
+  var garden = garden_with(Plant.from_seed(genes)), rng = random.new(seed)
   garden.set_care(1, care)
   for _ in 0..10 {
     garden.pass_week()
@@ -164,7 +153,7 @@ test "whatever is pinched off, every leaf that crowds or counts is in that week'
 
 // A tab that still runs the old page drops the pinches when it saves.
 test "a leaf whose pinch was lost from the save still gives no second cutting" {
-  var garden = grown_garden(12)
+  var garden = garden_with(seedling(), weeks_of(12))
   leaf = garden.pots()[0].fallen_count()
   expect garden.pinch_leaf(1, leaf) == 2
   garden = json.decode<Garden>(json.encode(garden).replace(`"pinched"`, `"unknown"`))
@@ -208,9 +197,7 @@ test "over the weeks, packets have every seed that needn't be bred, and no other
 }
 
 test "a cutting starts from the bud of the leaf that fell, and not from today's" {
-  var garden = Garden()
-  _ = garden.pot_up(Plant.from_seed(Genes { bud: 3, speed: 8 }), "")
-  for _ in 0..12 { garden.pass_week() }
+  var garden = garden_with(Plant.from_seed(Genes { bud: 3, speed: 8 }), weeks_of(12))
   garden.set_care(1, Care { light: :shade })
   for _ in 0..2 { garden.pass_week() }
   expect root_youngest(edit garden) == 2
@@ -220,9 +207,7 @@ test "a cutting starts from the bud of the leaf that fell, and not from today's"
 }
 
 test "rooting stops when the fallen leaves run out" {
-  var garden = Garden()
-  _ = garden.pot_up(Plant.from_seed(Genes { bud: 5, speed: 2 }), "")
-  for _ in 0..12 { garden.pass_week() }
+  var garden = garden_with(Plant.from_seed(Genes { bud: 5, speed: 2 }), weeks_of(12))
   fallen = garden.pots()[0].fallen_count()
   expect fallen > 0
   for _ in 0..fallen {
@@ -234,8 +219,7 @@ test "rooting stops when the fallen leaves run out" {
 
 // Another tab can give a plant away while this one still shows it.
 test "nothing that's meant for a plant that has gone is done to the next in its pot" {
-  var garden = Garden()
-  _ = garden.pot_up(seedling(), "")
+  var garden = garden_with(seedling())
   garden.give_away(1)
   _ = garden.pot_up(seedling(), "")
   for _ in 0..12 { garden.pass_week() }

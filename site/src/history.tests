@@ -1,42 +1,34 @@
 import random
 import ./care { Light, Water }
+import ./growing { grown, grown_from_seed, weeks_of }
 import ./plant { Plant }
 
 const usual = Care {}
 const wet = Care { water: :generous }
 
-// `routine` has the care for each week from the first.
-fn grown(start: Plant, routine: [Care]) -> Plant {
-  var plant = start
-  for care in routine { plant.grow_week(care) }
-
-  plant
-}
-
-fn raised(genes: Genes, routine: [Care]) -> Plant { grown(Plant.from_seed(genes), routine) }
-
 test "the fourth change back can be the cause" {
-  routine = List.filled(8, usual) + [wet, usual, wet, Care { water: :generous, light: :shade }]
-  plant = raised(Genes { bud: 3, speed: 5 }, routine)
+  routine = weeks_of(8) + [wet, usual, wet, Care { water: :generous, light: :shade }]
+  plant = grown_from_seed(Genes { bud: 3, speed: 5 }, routine)
   expect plant.pattern() == :irregular
   expect plant.weeks[12].cause == Cause { week: 9, otherwise: :spirals(5, 8) }
 }
 
 test "potting day counts among the last four changes, until it's the fifth" {
   (sunny, dry) = (Care { light: :full_sun }, Care { water: :sparse, light: :full_sun })
-  weeks = raised(Genes { bud: 9, speed: 5 }, [sunny, dry, sunny, dry, sunny]).weeks
+  weeks = grown_from_seed(Genes { bud: 9, speed: 5 }, [sunny, dry, sunny, dry, sunny]).weeks
   expect weeks[2].pattern == :irregular
   expect weeks[2].cause == Cause { week: 2, otherwise: :spirals(2, 2) }
   expect weeks[4].pattern != :spirals(2, 2) and weeks[5].pattern == :spirals(2, 2)
   expect weeks[5].cause is none
 
   // Potting day's twin would have shown a difference, had it been tried.
-  expect raised(Genes { bud: 9, speed: 5 }, List.filled(5, usual)).pattern() == :spirals(1, 1)
+  expect grown_from_seed(Genes { bud: 9, speed: 5 }, weeks_of(5)).pattern() == :spirals(1, 1)
 }
 
 test "water that only brings on the twelfth leaf sooner hasn't changed the pattern" {
   genes = Genes { bud: 9, speed: 2 }
-  (watered, twin) = (raised(genes, [usual, wet, wet]), raised(genes, [usual, usual, usual]))
+  (watered, twin) =
+    (grown_from_seed(genes, [usual, wet, wet]), grown_from_seed(genes, [usual, usual, usual]))
   expect watered.weeks[2].pattern == :spirals(1, 1) and twin.weeks[2].pattern == :too_young
   expect watered.pattern() == :spirals(1, 1) and twin.pattern() == :spirals(1, 1)
   expect watered.weeks.all(week => week.cause is none)

@@ -3,10 +3,10 @@ import json
 import random
 import ./care { Care, Light, Water }
 import ./counting_by_hand { count_by_hand }
-import ./crowding { Leaf, degrees_apart }
 import ./diary { chapters }
 import ./garden { Garden }
 import ./genes { Genes }
+import ./growing { garden_with, grown, latest_angles }
 import ./neighbors { Gauge, Hand }
 import ./pattern { band_start, net, pattern_by, pattern_of }
 import ./plant { Plant, lifespan }
@@ -16,29 +16,21 @@ import ./tracing { tracing_of }
 fn restless_life(seed: Int) -> Plant {
   var rng = random.new(seed), care = Care {}
   genes = Genes { bud: rng.between(1, 9), speed: rng.between(1, 9) }
-  var plant = if seed % 3 == 0 {
+  start = if seed % 3 == 0 {
     Plant.from_leaf(genes, rng.between(350, 4500))
   } else {
     Plant.from_seed(genes)
   }
 
-  for _ in 0..lifespan {
+  routine = List.filled_by(lifespan, _ => {
     if rng.chance(0.15) {
       care = Care { water: Water.all[rng.below(3)], light: Light.all[rng.below(3)] }
     }
 
-    plant.grow_week(care)
-  }
+    care
+  })
 
-  plant
-}
-
-// How far round from the newest leaves the ones just before them are.
-fn latest_turns(leaves: [Leaf]) -> List<Int> {
-  List.filled_by(
-    4,
-    i => degrees_apart(leaves[leaves.size - 1 - i].angle, leaves[leaves.size - 2 - i].angle),
-  )
+  grown(start, routine)
 }
 
 test "a label always matches the picture, and ranks and pairs really are opposite leaves" {
@@ -55,9 +47,9 @@ test "a label always matches the picture, and ranks and pairs really are opposit
     }
 
     // Pairs can be staggered, but their leaves are nearer to opposite than to a right angle.
-    turns = latest_turns(leaves)
-    if (few, many) == (1, 1) { expect turns.all(turn => turn >= 150) }
-    if (few, many) == (2, 2) { expect turns.count(turn => turn > 135) == 2 }
+    angles = latest_angles(leaves, 4)
+    if (few, many) == (1, 1) { expect angles.all(angle => angle >= 150) }
+    if (few, many) == (2, 2) { expect angles.count(angle => angle > 135) == 2 }
   }
 }
 
@@ -118,13 +110,8 @@ test "every week's leaves are counted as they would be by hand" {
 test "a life's longest recipe grows the same leaves, patterns and credits again, from a save" {
   set_time_limit(120s)
   life = restless_life(each(0..24))
-  var garden = Garden()
-  _ = garden.pot_up(Plant.from_start(life.genes, life.start()), "")
-  for week in life.weeks[1..] {
-    garden.set_care(1, week.care)
-    garden.pass_week()
-  }
-
+  routine = life.weeks[1..].map(week => week.care)
+  var garden = garden_with(Plant.from_start(life.genes, life.start()), routine)
   garden.give_away(1)
   entry = garden.almanac.specimens.max_by(entry => entry.recipe?.care.size else 0) else {
     // Some lives never hold a count for three weeks.

@@ -1,29 +1,21 @@
+import ./growing { grown_from_seed, weeks_of }
 import ./history { Cause }
 
 const sunny = Care { light: :full_sun }
 
-fn raised(genes: Genes, routine: [(Int, Care)]) -> Plant {
-  var plant = Plant.from_seed(genes)
-  for (weeks, care) in routine {
-    for _ in 0..weeks { plant.grow_week(care) }
-  }
-
-  plant
-}
-
 test "genes alone give ranks, pairs or spirals" {
-  expect raised(Genes { bud: 9, speed: 5 }, [(12, Care {})]).pattern() == :spirals(1, 1)
-  expect raised(Genes { bud: 7, speed: 2 }, [(12, Care {})]).pattern() == :spirals(2, 2)
-  expect raised(Genes { bud: 5, speed: 7 }, [(12, Care {})]).pattern() == :spirals(3, 5)
+  expect grown_from_seed(Genes { bud: 9, speed: 5 }, weeks_of(12)).pattern() == :spirals(1, 1)
+  expect grown_from_seed(Genes { bud: 7, speed: 2 }, weeks_of(12)).pattern() == :spirals(2, 2)
+  expect grown_from_seed(Genes { bud: 5, speed: 7 }, weeks_of(12)).pattern() == :spirals(3, 5)
 }
 
 test "a plant whose care never changed has nothing to blame" {
-  plant = raised(Genes { bud: 2, speed: 9 }, [(20, Care {})])
+  plant = grown_from_seed(Genes { bud: 2, speed: 9 }, weeks_of(20))
   expect plant.weeks.all(week => week.cause is none)
 }
 
 test "a new pattern is traced to the week that the care changed" {
-  plant = raised(Genes { bud: 2, speed: 9 }, [(10, Care {}), (8, sunny)])
+  plant = grown_from_seed(Genes { bud: 2, speed: 9 }, weeks_of(10) + weeks_of(8, care: sunny))
   expect plant.weeks[10].pattern == :spirals(5, 8) and plant.pattern() == :spirals(8, 13)
   turn = plant.weeks.first_where(week => week.pattern == :spirals(8, 13)) else panic("no turn")
   expect turn.cause == Cause { week: 11, otherwise: :spirals(5, 8) }
@@ -31,7 +23,10 @@ test "a new pattern is traced to the week that the care changed" {
 
 test "a later change that made no difference isn't blamed" {
   wet = Care { water: :generous, light: :full_sun }
-  plant = raised(Genes { bud: 9, speed: 3 }, [(8, Care {}), (1, sunny), (6, wet)])
+  plant = grown_from_seed(
+    Genes { bud: 9, speed: 3 },
+    weeks_of(8) + weeks_of(1, care: sunny) + weeks_of(6, care: wet),
+  )
   expect plant.weeks[9].pattern == :irregular and plant.weeks[10].pattern == :spirals(2, 2)
   expect plant.weeks[10].cause == Cause { week: 9, otherwise: :spirals(1, 1) }
 }
@@ -42,8 +37,9 @@ test "a cause's other pattern is what a twin on the old care really grows" (
   first: Care,
   second: Care,
 ) {
-  plant = raised(genes, [(5, first), (5, second)])
-  (twin, untended) = (raised(genes, [(10, first)]), raised(genes, [(10, Care {})]))
+  plant = grown_from_seed(genes, weeks_of(5, care: first) + weeks_of(5, care: second))
+  (twin, untended) =
+    (grown_from_seed(genes, weeks_of(10, care: first)), grown_from_seed(genes, weeks_of(10)))
   for week in 1..=10 {
     (now, other) = (plant.weeks[week].pattern, twin.weeks[week].pattern)
     (is_new, usual) = (now != plant.weeks[week - 1].pattern, untended.weeks[week].pattern)
@@ -59,7 +55,7 @@ test "a cause's other pattern is what a twin on the old care really grows" (
 
 test "a plant flowers after a year, even at the fastest pace, and then stays as it is" {
   care = Care { water: :generous, light: :shade }
-  var plant = raised(Genes { bud: 9, speed: 9 }, [(51, care)])
+  var plant = grown_from_seed(Genes { bud: 9, speed: 9 }, weeks_of(51, care: care))
   expect not plant.is_in_flower()
   plant.grow_week(care)
   expect plant.is_in_flower()

@@ -1,8 +1,9 @@
+import ./growing { grown }
+
 const shade = Care { light: :shade }
 
 test "a recipe starts at week 1, and care that comes back has a run of its own" {
-  var plant = Plant.from_leaf(Genes { bud: 5, speed: 5 }, 900)
-  for care in [shade, Care {}, Care {}, shade] { plant.grow_week(care) }
+  plant = grown(Plant.from_leaf(Genes { bud: 5, speed: 5 }, 900), [shade, Care {}, Care {}, shade])
   recipe = Recipe.of(plant, 1)
   expect recipe.start == :cutting(1800)
   expect recipe.runs().map(run => (run.first_week, run.last_week, run.care))

@@ -1,5 +1,6 @@
 import ./care { Care }
 import ./genes { Genes }
+import ./growing { grown_from_seed, weeks_of }
 import ./lattices { lattice }
 
 // These leaves have buds of 900, so they fall when they're 6,300 below the tip.
@@ -22,8 +23,7 @@ test "a rosette shows a week's own leaves, and no fallen leaf comes back" (
   genes: Genes,
   care: Care,
 ) {
-  var plant = Plant.from_seed(genes)
-  for _ in 0..6 { plant.grow_week(care) }
+  plant = grown_from_seed(genes, weeks_of(6, care: care))
   var fallen = 0
   for number, week in plant.weeks {
     rosette = Rosette.of(plant, F64(number))

@@ -1,38 +1,34 @@
-import ./crowding { degrees_apart }
+import ./growing { latest_angles }
 
-fn grown(bud: Bud, speed: Speed, weeks: Int) -> Stem {
+fn stem_at_pace(bud: Bud, speed: Speed, weeks: Int) -> Stem {
   var stem = Stem.sprout(4000, 2)
   for _ in 0..weeks { stem.grow_week(Pace { bud, speed }) }
 
   stem
 }
 
-// The angle between each of the newest leaves and the one before it.
-fn latest_turns(stem: Stem) -> List<Int> {
-  newest = stem.leaves[stem.leaves.size - 13..]
-  List.filled_by(12, i => degrees_apart(newest[i].angle, newest[i + 1].angle))
-}
-
 expect Stem.sprout(4000, 2).leaves.map(leaf => leaf.angle) == [0, 180]
 
 test "large buds fall into two ranks" {
-  expect latest_turns(grown(3300, 60, weeks: 8)).all(turn => turn >= 175)
+  expect latest_angles(stem_at_pace(3300, 60, weeks: 8).leaves, 12).all(angle => angle >= 175)
 }
 
 test "middling buds on a slow tip come in opposite pairs, each across the last" {
-  turns = latest_turns(grown(2300, 35, weeks: 12))
+  angles = latest_angles(stem_at_pace(2300, 35, weeks: 12).leaves, 12)
 
   // The second leaf of a pair comes a beat after the first, so it's a little off true.
-  expect turns.count(turn => 168 <= turn <= 180) == 6
-  expect turns.count(turn => 90 <= turn <= 102) == 6
+  expect angles.count(angle => 168 <= angle <= 180) == 6
+  expect angles.count(angle => 90 <= angle <= 102) == 6
 }
 
 test "small buds on a fast tip find the golden angle of 137.5°, though no rule names it" {
-  expect latest_turns(grown(600, 100, weeks: 16)).all(turn => 134 <= turn <= 141)
+  expect latest_angles(stem_at_pace(600, 100, weeks: 16).leaves, 12)
+    .all(angle => 134 <= angle <= 141)
 }
 
 test "a faster tip makes more leaves" {
-  expect grown(1200, 90, weeks: 6).leaves.size > 2 * grown(1200, 30, weeks: 6).leaves.size
+  expect stem_at_pace(1200, 90, weeks: 6).leaves.size
+    > 2 * stem_at_pace(1200, 30, weeks: 6).leaves.size
 }
 
 test "whatever the pace, earlier leaves stay put and later ones are higher" (a: Pace, b: Pace) {

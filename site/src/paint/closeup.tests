@@ -1,5 +1,6 @@
 import ../care { Care }
 import ../garden { Pinch, Pot }
+import ../growing { grown, grown_from_seed, weeks_of }
 import ../plant { Plant }
 import ../starters
 import ../tracing { tracing_of }
@@ -46,8 +47,7 @@ fn outer_ends(picture: Picture, hand: Hand) -> List<Point> {
 }
 
 test "a count that holds only at the heart has each of its numbers once, and clear of the others" {
-  var plant = Plant.from_seed(Genes { bud: 1, speed: 2 })
-  for _ in 0..41 { plant.grow_week(Care { light: :full_sun }) }
+  plant = grown_from_seed(Genes { bud: 1, speed: 2 }, weeks_of(41, care: Care { light: :full_sun }))
   expect plant.stem.leaves.size == 194 and plant.pattern() == :spirals(10, 15)
   (hand, count) = each((Hand.counterclockwise, 10), (Hand.clockwise, 15))
   badges = numbers_on(picture_of(plant, hand))
@@ -193,11 +193,8 @@ test "whatever is picked and traced, each leaf has one number, which only moves 
   pinch_every: Step?,
 ) {
   set_time_limit(120s)
-  var plant = if is_cutting { Plant.from_leaf(genes, 900) } else { Plant.from_seed(genes) }
-  for week in 1..=age {
-    plant.grow_week(if week < 12 { first } else { then })
-  }
-
+  start = if is_cutting { Plant.from_leaf(genes, 900) } else { Plant.from_seed(genes) }
+  plant = grown(start, List.filled_by(age, i => if i < 11 { first } else { then }))
   var pot = Pot { id: 1, name: "", origin: "", since: 0, plant }
   if pinch_every is some(step) {
     for leaf in 0..pot.plant.stem.leaves.size by step { pot.pinched.push(Pinch { leaf, week: 0 }) }
@@ -207,7 +204,6 @@ test "whatever is picked and traced, each leaf has one number, which only moves 
 }
 
 test "a seedling's first leaf has one number, though it's on both sides of the second" {
-  var plant = Plant.from_seed(Genes { bud: 1, speed: 2 })
-  for _ in 0..2 { plant.grow_week(Care { light: :shade }) }
+  plant = grown_from_seed(Genes { bud: 1, speed: 2 }, weeks_of(2, care: Care { light: :shade }))
   expect_every_pick_right(Pot { id: 1, name: "", origin: "", since: 0, plant }, 2)
 }
