@@ -1,5 +1,5 @@
 import test_tabs { css, wait }
-import ./visits { pass_weeks, root_youngest, text_of, visit }
+import ./visits { open_save, pass_weeks, root_youngest, still_visit, text_of, visit }
 
 with test_tabs
 
@@ -35,8 +35,7 @@ test "the weeks pass by themselves until they're paused, but not in a hidden tab
 
 test "growing stops when every plant has flowered" {
   set_time_limit(120s)
-  tab = visit()
-  tab.set_reduced_motion(true)
+  tab = still_visit()
   tab.click("Let it grow")
   wait(60s)
   expect shown_week(tab) == "Week 52" and text_of(tab, "#date") == "Spring, year 2"
@@ -66,8 +65,7 @@ test "the page fits a small phone, with Next week in reach" {
 
 test "a save that can't be read gives a fresh sill, and is kept" {
   tab = visit()
-  tab.store(:local, "windowsill", `{"week": 3, "sill": []}`)
-  tab.reload()
+  open_save(tab, `{"week": 3, "sill": []}`)
   expect text_of(tab, ".pot strong") == "Juniper | Clover | Button | Ladder"
   tab.click("Next week")
   expect tab.stored(:local, "windowsill.unread") == `{"week": 3, "sill": []}`
@@ -79,8 +77,7 @@ test "the page says when a save can't be read, until the fresh sill is played on
   tab.reload()
   expect tab.count(css(".alert")) == 0
   whole = tab.stored(:local, "windowsill") else panic("nothing was saved")
-  tab.store(:local, "windowsill", whole.first_bytes(whole.size / 2))
-  tab.reload()
+  open_save(tab, whole.first_bytes(whole.size / 2))
   expect text_of(tab, ".alert").starts_with("Your saved garden couldn't be read")
   tab.click("Next week")
   expect tab.count(css(".alert")) == 0
@@ -88,8 +85,7 @@ test "the page says when a save can't be read, until the fresh sill is played on
 
 test "nothing that's pressed at random breaks the page" {
   set_time_limit(120s)
-  tab = visit()
-  tab.set_reduced_motion(true)
+  tab = still_visit()
   tab.run_random_steps(120)
 }
 

@@ -1,6 +1,7 @@
 import ./crowding { ring }
 import ./growing { garden_with, weeks_of }
 import ./neighbors { Hand }
+import ./old_saves { save_before_pinching, save_before_potting_credit }
 import ./pattern { band_start, net }
 
 fn seedling() -> Plant { Plant.from_seed(Genes { bud: 5, speed: 5 }) }
@@ -277,20 +278,14 @@ test "the sill keeps growing until its youngest plant has flowered" {
   expect not garden.is_growing()
 }
 
-// This plant had five weeks of full sun, before there were recipes.
-const old_save: [u8] = embed "golden/sunny_seedling.json"
-
 test "a plant from an old save gets a recipe that covers its whole life" {
-  var garden = json.decode<Garden>(old_save)
+  var garden = json.decode<Garden>(save_before_potting_credit)
   for _ in 0..3 { garden.pass_week() }
   original = garden.pots()[0].plant
   expect garden.grow_again(:spirals(3, 5)) == 2
   for _ in 0..8 { garden.pass_week() }
   expect garden.pots()[1].plant == original
 }
-
-// A first visit's garden, saved after Juniper's leaf 205 was rooted and before there was pinching.
-const save_before_pinching: [u8] = embed "golden/one_leaf_rooted.json"
 
 test "an old save opens with nothing pinched, and keeps its rooted leaf" {
   var garden = json.decode<Garden>(save_before_pinching)

@@ -1,10 +1,10 @@
-import json
 import test_tabs { BrowserTab, css }
-import ./garden { Garden }
+import ./old_saves { save_before_stubs }
 import ./starters
 import ./words
 import ./visits {
-  choose, give_away, grow_again, names, root_youngest, sow_from_packet, text_of, visit,
+  choose, give_away, grow_again, names, open_save, root_youngest, saved_garden, sow_from_packet,
+  still_visit, store_garden, text_of,
 }
 
 with test_tabs
@@ -45,12 +45,6 @@ fn garden_shown(tab: BrowserTab) -> Text {
   text_of(tab, ".pot, #leaf-count, .segmented [aria-pressed=true]")
 }
 
-fn still_visit() -> BrowserTab {
-  tab = visit()
-  tab.set_reduced_motion(true)
-  tab
-}
-
 fn local_texts(tab: BrowserTab) -> Map<Text, Text?> {
   Map.of(tab.stored_keys(:local), key => (key, tab.stored(:local, key)))
 }
@@ -79,14 +73,11 @@ test "any change outlasts a kill, whether or not the browser had written out the
   }
 }
 
-const old_save: [u8] = embed "golden/two_leaves_pinched.json"
-
 test "what an older version of the page has saved since the last copy isn't undone" {
   set_time_limit(120s)
   tab = still_visit()
   tab.click("Next week")
-  tab.store(:local, "windowsill", old_save.utf8_lossy())
-  tab.reload()
+  open_save(tab, save_before_stubs)
   tab.click("Next week")
   kill_and_reopen(tab, Map())
   expect names(tab) == "Juniper | Clover | Button | Ladder | Olive | Thimble"
@@ -136,8 +127,8 @@ test "a press that another window's change has just ruled out is refused, with t
     else => for id in [2, 3] { other.give_away(id) }
   }
 
-  tab.store(:local, "windowsill", json.encode(other), is_heard: false)
+  store_garden(tab, other, is_heard: false)
   make(tab, press)
   expect text_of(tab, ".toast[data-kind=warning]").starts_with("That couldn't be done. {reason}")
-  expect json.decode<Garden>(tab.stored(:local, "windowsill") else "") == other
+  expect saved_garden(tab) == other
 }

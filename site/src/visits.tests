@@ -1,7 +1,9 @@
 // Steps that the page tests share.
 import json
 import test_tabs { BrowserTab, TestColor, css, open_blank_tab, wait }
+import ./care { Care }
 import ./garden { Garden }
+import ./growing { garden_with }
 import ./paint/closeup { half_width }
 import ./plant { Plant }
 import ./rosette { Blade, Point, Rosette }
@@ -16,6 +18,7 @@ pub fn visit() -> BrowserTab {
   tab
 }
 
+// Nothing is animated, so each picture is whole as soon as it's drawn.
 pub fn still_visit() -> BrowserTab {
   tab = visit()
   tab.set_reduced_motion(true)
@@ -32,24 +35,28 @@ pub fn visit_by_phone() -> BrowserTab {
   tab
 }
 
-// A visit to a sill that has just this plant, some weeks after it was potted.
-pub fn visit_with(take plant: Plant, weeks: Int = 0) -> BrowserTab {
-  var garden = Garden()
-  _ = garden.pot_up(plant, "")
-  for _ in 0..weeks { garden.pass_week() }
+// A visit to a sill that has just this plant, once it has had this routine.
+pub fn visit_with(take plant: Plant, routine: [Care] = []) -> BrowserTab {
   tab = visit()
-  tab.store(:local, "windowsill", json.encode(garden))
+  store_garden(tab, garden_with(plant, routine: routine))
   tab
 }
 
-// The page saved this garden before there were recipes or family trees.
-const old_first_visit: [u8] = embed "golden/first_visit.json"
+// The page takes this for another window's change, unless it isn't heard.
+pub fn store_garden(tab: BrowserTab, garden: Garden, is_heard: Bool = true) {
+  tab.store(:local, "windowsill", json.encode(garden), is_heard: is_heard)
+}
 
-pub fn visit_old_garden() -> BrowserTab {
-  tab = visit()
-  tab.store(:local, "windowsill", old_first_visit.utf8_lossy())
+// Opens the page afresh, with this text as its save.
+pub fn open_save(tab: BrowserTab, save: Str) {
+  tab.store(:local, "windowsill", save)
   tab.reload()
-  tab
+}
+
+// There's none until the first change.
+pub fn saved_garden(tab: BrowserTab) -> Garden? {
+  save = try tab.stored(:local, "windowsill")
+  json.try_decode<Garden>(save) else panic("the save can't be read")
 }
 
 pub fn open_almanac(tab: BrowserTab) { tab.click(css(".controls button:first-of-type")) }
@@ -106,9 +113,7 @@ pub fn card_number(tab: BrowserTab) -> Int {
 
 // Where a leaf of the chosen plant would be in the week that's shown, if it had never been pinched.
 pub fn blade_of(tab: BrowserTab, number: Int) -> Blade {
-  garden = tab.stored(:local, "windowsill")
-      .map(save => json.try_decode<Garden>(save) else panic("unread"))
-    else starters.first_garden()
+  garden = saved_garden(tab) else starters.first_garden()
   name = tab.value("Name")
   pot = garden.pots().first_where(pot => pot.name == name) else panic("no plant is chosen")
   week = tab.value("Week to look at").to_float() else panic("no week is shown")

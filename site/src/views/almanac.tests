@@ -1,7 +1,8 @@
 import test_tabs { css }
+import ../old_saves { save_before_recipes }
 import ../visits {
-  choose, generation, open_almanac, open_recipe, pass_weeks, recipe_lines, root_leaf, text_of,
-  visit, visit_by_phone, visit_old_garden,
+  choose, generation, give_away, open_almanac, open_recipe, open_save, pass_weeks, recipe_lines,
+  root_leaf, still_visit, text_of, visit, visit_by_phone,
 }
 
 with test_tabs
@@ -23,15 +24,13 @@ test "the almanac starts with what the first plants have held, and hints at the 
 }
 
 test "a new pattern is announced once, and stays when its plant has gone" {
-  tab = visit()
-  tab.set_reduced_motion(true)
+  tab = still_visit()
   choose(tab, "Button")
   tab.click("Full sun")
   pass_weeks(tab, 7)
   expect tab.count(css(".toast")) == 1
   expect tab.has_text(css(".toast"), "New in the almanac: 2 + 3 spirals, grown by Button.")
-  tab.click("Give away")
-  tab.click("Give it away")
+  give_away(tab)
   tab.reload()
   tab.click("Almanac: 6 of 19")
   expect tab.texts(css(".found strong")).has("2 + 3 spirals")
@@ -70,8 +69,8 @@ test "on a phone, a tap on an entry's portrait opens a recipe that fits" {
 
 test "an old save's entries have no recipes, until a plant that holds their count takes them over" {
   set_time_limit(120s)
-  tab = visit_old_garden()
-  tab.set_reduced_motion(true)
+  tab = still_visit()
+  open_save(tab, save_before_recipes)
   open_almanac(tab)
   expect tab.texts(css(".no-recipe")) == List.filled(5, "No recipe was kept")
   expect tab.count(css(".found button")) == 0

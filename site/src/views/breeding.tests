@@ -1,8 +1,8 @@
-import test_tabs { BrowserTab, css }
+import test_tabs { css }
 import ../genes { Genes }
 import ../starters { first_garden }
 import ../visits {
-  choose, give_away, names, pass_weeks, root_youngest, sow_from_packet, text_of, visit,
+  choose, give_away, names, pass_weeks, root_youngest, sow_from_packet, still_visit, text_of, visit,
 }
 
 with test_tabs
@@ -76,8 +76,7 @@ test "canceling sows nothing, and the same seeds are there until the next week" 
 }
 
 test "a seedling grows in the pot that was tapped, and can be crossed at six weeks" {
-  tab = visit()
-  tab.set_reduced_motion(true)
+  tab = still_visit()
   sow_from_packet(tab, 7)
   expect text_of(tab, ".sill li:nth-child(7) strong") == "Olive"
   pass_weeks(tab, 5)

@@ -1,13 +1,15 @@
-import json
 import test_tabs { BrowserTab, TestColor, css, wait }
 import ../care { Care }
-import ../garden { Garden }
 import ../genes { Genes }
+import ../growing { garden_with, weeks_of }
 import ../neighbors { Hand }
 import ../pattern { band_start, net }
 import ../plant { Plant }
 import ../rosette { polar }
-import ../visits { choose, is_pinch_mark, pass_weeks, root_youngest, text_of, visit, visit_with }
+import ../visits {
+  choose, is_pinch_mark, pass_weeks, root_youngest, still_visit, store_garden, text_of, visit,
+  visit_with,
+}
 
 with test_tabs
 
@@ -90,7 +92,7 @@ fn lines_like_button(tab: BrowserTab, number: Int) -> Int {
 test "on leaves of any color, a button's dot has the color of its own lines and no others" {
   set_time_limit(120s)
   (bud, speed, ranks) = each((9, 3, 2), (7, 2, 4), (5, 7, 0))
-  tab = visit_with(Plant.from_seed(Genes { bud, speed, color: each(4, 8) }), weeks: 22)
+  tab = visit_with(Plant.from_seed(Genes { bud, speed, color: each(4, 8) }), routine: weeks_of(22))
   wait(2s)
   expect tab.count(css(".legend i")) == if ranks > 0 { 3 } else { 2 }
   if ranks > 0 { expect lines_like_button(tab, 1) == ranks }
@@ -100,11 +102,9 @@ test "on leaves of any color, a button's dot has the color of its own lines and 
 
 // These pairs keep to their ranks for just six leaves, so two of the four have only one leaf.
 test "a rank with only one leaf still has a line" {
-  var garden = Garden()
-  _ = garden.pot_up(Plant.from_seed(Genes { bud: 8, speed: 7 }), "")
-  for _ in 0..12 { garden.pass_week() }
+  garden = garden_with(Plant.from_seed(Genes { bud: 8, speed: 7 }), routine: weeks_of(12))
   tab = visit()
-  tab.store(:local, "windowsill", json.encode(garden))
+  store_garden(tab, garden)
   wait(2s)
   expect text_of(tab, ".legend [aria-pressed=true]") == "4 ranks"
   half = tab.bounding_box(css("#lines")).width / 2.0
@@ -158,7 +158,7 @@ test "an irregular plant shows through its links, which run straight from leaf t
   (bud, speed) = each((2, 9), (3, 2), (4, 7), (5, 4), (6, 5), (1, 6))
   var plant = Plant.from_seed(Genes { bud, speed })
   while plant.pattern() != :irregular and not plant.is_in_flower() { plant.grow_week(Care {}) }
-  tab = visit_with(Plant.from_seed(plant.genes), weeks: plant.age())
+  tab = visit_with(Plant.from_seed(plant.genes), routine: weeks_of(plant.age()))
   wait(2s)
   expect text_of(tab, "#pattern") == "Irregular"
   half = tab.bounding_box(css("#lines")).width / 2.0
@@ -196,11 +196,9 @@ fn spot(i: Int) -> Point { polar(137.5 * F64(i), F64(i) / 300.0) }
 test "with every leaf pinched off, stubs are drawn, and the lines are as they were but for marks" {
   set_time_limit(120s)
   (weeks, lines) = each((12, "Both"), (12, "5 counterclockwise"), (6, "Neighbors"))
-  var garden = Garden()
-  _ = garden.pot_up(Plant.from_seed(Genes { bud: 2, speed: 9 }), "")
-  for _ in 0..weeks { garden.pass_week() }
+  var garden = garden_with(Plant.from_seed(Genes { bud: 2, speed: 9 }), routine: weeks_of(weeks))
   tab = visit()
-  tab.store(:local, "windowsill", json.encode(garden))
+  store_garden(tab, garden)
   tab.click(lines)
   wait(2s)
   traced = sampled(tab, "#lines")
@@ -219,7 +217,7 @@ test "with every leaf pinched off, stubs are drawn, and the lines are as they we
     garden.give_away(garden.pinch_leaf(1, leaf) else continue)
   }
 
-  tab.store(:local, "windowsill", json.encode(garden))
+  store_garden(tab, garden)
 
   // Each leaf that a line met has a mark. One that has a spiral's number has the mark below that.
   var marks = List<Point>()
@@ -247,13 +245,11 @@ fn discs_round(tab: BrowserTab, radius: F64) -> Int {
 
 test "a count that holds only at the heart has its numbers in a ring round it, on any screen" {
   set_time_limit(120s)
-  var garden = Garden()
-  _ = garden.pot_up(Plant.from_seed(Genes { bud: 1, speed: 2 }), "")
-  garden.set_care(1, Care { light: :full_sun })
-  for _ in 0..41 { garden.pass_week() }
+  sunny = weeks_of(41, care: Care { light: :full_sun })
+  garden = garden_with(Plant.from_seed(Genes { bud: 1, speed: 2 }), routine: sunny)
   tab = visit()
   tab.resize(each(1366, 390), 900)
-  tab.store(:local, "windowsill", json.encode(garden))
+  store_garden(tab, garden)
   expect text_of(tab, "#pattern, #leaf-count") == "10 + 15 spirals | Week 41, 194 leaves so far"
 
   // These circles pass through the discs, just outside their digits.
@@ -281,8 +277,7 @@ fn petals_crossed(tab: BrowserTab, half: F64) -> Int {
 
 test "each plant has its own flower in week 52, and its spirals can still be counted" {
   set_time_limit(180s)
-  tab = visit()
-  tab.set_reduced_motion(true)
+  tab = still_visit()
   half = tab.bounding_box(css("#lines")).width / 2.0
   pass_weeks(tab, 29)
   expect petals_crossed(tab, half) == 0

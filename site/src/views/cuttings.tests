@@ -1,7 +1,7 @@
 import test_tabs { BrowserTab, css, wait }
 import ../visits {
   choose, fallen_leaf, give_away, names, open_recipe, pass_weeks, recipe_lines, root_leaf,
-  sow_from_packet, text_of, visit, visit_by_phone,
+  sow_from_packet, still_visit, text_of, visit, visit_by_phone,
 }
 
 with test_tabs
@@ -10,8 +10,7 @@ fn obstacle(tab: BrowserTab) -> Text { text_of(tab, ".cutting-dialog [role=alert
 
 test "neighboring leaves grow different plants, and neither roots again" {
   set_time_limit(120s)
-  tab = visit()
-  tab.set_reduced_motion(true)
+  tab = still_visit()
   tab.click("Root a fallen leaf")
   expect text_of(tab, "#offer").starts_with("Leaves 1 to 205 have fallen.")
   expect tab.count(css(".tray input")) == 205

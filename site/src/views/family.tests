@@ -1,18 +1,17 @@
-import json
 import test_tabs { css, wait }
 import ../garden { Garden }
 import ../genes { Genes }
+import ../old_saves { save_before_recipes }
 import ../visits {
-  choose, generation, give_away, pass_weeks, root_leaf, root_youngest, sow_from_packet, text_of,
-  visit, visit_by_phone, visit_old_garden,
+  choose, generation, give_away, open_save, pass_weeks, root_leaf, root_youngest, sow_from_packet,
+  still_visit, store_garden, text_of, visit, visit_by_phone,
 }
 
 with test_tabs
 
 test "a tree keeps its parents through renaming, giving away and a reload" {
   set_time_limit(120s)
-  tab = visit()
-  tab.set_reduced_motion(true)
+  tab = still_visit()
   tab.click("Cross with another")
   tab.click(css(".partners strong", text: "Button"))
   tab.click("Sow seed 1")
@@ -67,13 +66,9 @@ test "an ancestor shows as it is today until it's given away, and then as it lef
 }
 
 test "a shop's seed and an old save's seedling say where they came from, and have no parents" {
-  tab = visit_old_garden()
-  save = tab.stored(:local, "windowsill") else panic("nothing was saved")
-  tab.store(
-    :local,
-    "windowsill",
-    save.replace("A gift from a neighbor", "A seedling of Clover and Button"),
-  )
+  tab = visit()
+  save = save_before_recipes.replace("A gift from a neighbor", "A seedling of Clover and Button")
+  open_save(tab, save)
   tab.click("Family")
   expect text_of(tab, ".tree .source") == "A seedling of Clover and Button"
   tab.click("Close")
@@ -100,7 +95,7 @@ fn inbred_garden() -> Garden {
 
 test "a full tree stops at the great-grandparents, has an ancestor on both sides, and fits" {
   tab = visit_by_phone()
-  tab.store(:local, "windowsill", json.encode(inbred_garden()))
+  store_garden(tab, inbred_garden())
   choose(tab, "{"W".repeat(16)}10")
   tab.tap("Family")
   expect tab.texts(css(".tree strong")).join(" ").replace("W", "")

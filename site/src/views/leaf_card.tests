@@ -1,6 +1,6 @@
 import random
 import test_tabs { BrowserTab, css }
-import ../visits { choose, pass_weeks, root_youngest, tap_picture, text_of, visit }
+import ../visits { choose, pass_weeks, root_youngest, still_visit, tap_picture, text_of, visit }
 
 with test_tabs
 
@@ -72,9 +72,8 @@ test "a cutting's only leaf can be unpicked, and the focus stays in a card with 
 }
 
 test "an old leaf's card shows the crowding at its birth, and not today's" {
-  tab = visit()
+  tab = still_visit()
   root_youngest(tab)
-  tab.set_reduced_motion(true)
   pass_weeks(tab, 4)
   tab.type("Week to look at", "1")
   while not text_of(tab, ".leaf-card h3").starts_with("Leaf 2,") { tab.click("Older leaf") }
@@ -138,8 +137,7 @@ fn spots_by_eye(tab: BrowserTab, count: Int) -> List<Spot> {
 
 test "a tap anywhere picks the leaf that's seen there, whatever the leaves' shape and pattern" {
   set_time_limit(180s)
-  tab = visit()
-  tab.set_reduced_motion(true)
+  tab = still_visit()
   (name, week) = each(("Ladder", "22"), ("Button", "22"), ("Juniper", "4"))
   choose(tab, name)
   tab.type("Week to look at", week)

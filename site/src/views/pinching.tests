@@ -1,19 +1,17 @@
 // Pinching off a leaf, from its card to the sill, the close-up and the fallen leaves.
 import test_tabs { BrowserTab, TestColor, css }
+import ../old_saves { save_before_pinching, save_before_stubs }
 import ../paint/closeup { half_width }
 import ../rosette { Blade, Point, polar }
 import ../visits {
   blade_of, card_number, choose, color_on, fallen_leaf, generation, give_away, is_pinch_mark, names,
-  open_almanac, open_recipe, pass_weeks, recipe_lines, sow_from_packet, step_to, still_visit,
-  tap_picture, text_of, visit, visit_by_phone,
+  open_almanac, open_recipe, open_save, pass_weeks, recipe_lines, sow_from_packet, step_to,
+  still_visit, tap_picture, text_of, visit_by_phone,
 }
 
 with test_tabs
 
 const pinch_button = "Pinch it off and root it"
-
-// A first visit's garden, saved after Juniper's leaf 205 was rooted and before there was pinching.
-const save_before_pinching: [u8] = embed "../golden/one_leaf_rooted.json"
 
 // Returns the number on the card afterward.
 fn tap_at(tab: BrowserTab, at: Point) -> Int {
@@ -234,8 +232,7 @@ test "an old save has every leaf, and its rooted one isn't said to be pinched" {
   set_time_limit(120s)
   tab = still_visit()
   (on_sill, oldest) = (sill_colors(tab), color_of(tab, 206))
-  tab.store(:local, "windowsill", save_before_pinching.utf8_lossy())
-  tab.reload()
+  open_save(tab, save_before_pinching)
   expect names(tab) == "Juniper | Clover | Button | Ladder | Olive"
   expect sill_colors(tab) == on_sill and color_of(tab, 206) == oldest
   tab.click("Root a fallen leaf")
@@ -330,17 +327,12 @@ test "a pinched leaf's base crowds and counts until the week when the leaf would
   expect tab.name_of(fallen_leaf(124)).ends_with(", rooted")
 }
 
-// The page saved this after Juniper's leaf 210 and Ladder's leaf 124 were pinched, before there
-// were stubs or a copy on disk.
-const save_before_stubs: [u8] = embed "../golden/two_leaves_pinched.json"
-
 test "an old save's pinches get stubs, and it grows on with nothing lost" {
   set_time_limit(120s)
   tab = still_visit()
   open_almanac(tab)
   almanac = text_of(tab, ".found")
-  tab.store(:local, "windowsill", save_before_stubs.utf8_lossy())
-  tab.reload()
+  open_save(tab, save_before_stubs)
   six_plants = "Juniper | Clover | Button | Ladder | Olive | Thimble"
   expect names(tab) == six_plants
   open_almanac(tab)

@@ -1,9 +1,7 @@
-import json
 import test_tabs { BrowserTab, css }
-import ../garden { Garden }
 import ../visits {
   choose, generation, give_away, grow_again, names, open_recipe, pass_weeks, recipe_lines,
-  root_youngest, sow_from_packet, text_of, visit,
+  root_youngest, saved_garden, sow_from_packet, still_visit, text_of,
 }
 
 with test_tabs
@@ -12,8 +10,7 @@ fn care(tab: BrowserTab) -> Text { text_of(tab, ".segmented [aria-pressed=true],
 
 test "a plant follows its own copy of a recipe through a reload, and then stays on the last care" {
   set_time_limit(120s)
-  tab = visit()
-  tab.set_reduced_motion(true)
+  tab = still_visit()
   tab.click("Sparse")
   grow_again(tab, "8 + 13 spirals")
   expect tab.count(css("dialog")) == 0 and tab.value("Name") == "Olive"
@@ -30,7 +27,7 @@ test "a plant follows its own copy of a recipe through a reload, and then stays 
     "Week 12 8 + 13 spirals, from the care begun in week 11",
     "Week 11 Changed to generous water and full sun",
   ]
-  pots = json.decode<Garden>(tab.stored(:local, "windowsill") else "").pots()
+  pots = saved_garden(tab)?.pots() else panic("nothing was saved")
   expect pots[4].plant.stem.leaves == pots[0].plant.stem.leaves[..297] and pots[0].rooted == []
   pass_weeks(tab, 1)
   expect text_of(tab, "#leaf-count") == "Week 23, 311 leaves so far"
@@ -42,8 +39,7 @@ test "a plant follows its own copy of a recipe through a reload, and then stays 
 
 test "different care ends the following for good, and the same care doesn't" {
   set_time_limit(120s)
-  tab = visit()
-  tab.set_reduced_motion(true)
+  tab = still_visit()
   grow_again(tab, "8 + 13 spirals")
   pass_weeks(tab, 10)
   expect care(tab) == "Generous | Full sun | Following a recipe to week 22."
@@ -63,8 +59,7 @@ test "different care ends the following for good, and the same care doesn't" {
 
 test "an oddity is grown again from a cutting that has gone, but not on a full sill" {
   set_time_limit(120s)
-  tab = visit()
-  tab.set_reduced_motion(true)
+  tab = still_visit()
   root_youngest(tab)
   tab.click("Shade")
   pass_weeks(tab, 7)

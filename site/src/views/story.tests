@@ -1,7 +1,11 @@
 import test_tabs { css, wait }
 import ../genes { Genes }
+import ../old_saves { save_before_potting_credit }
 import ../plant { Plant }
-import ../visits { choose, pass_weeks, root_youngest, text_of, visit, visit_with }
+import ../visits {
+  choose, open_save, pass_weeks, root_youngest, sow_from_packet, still_visit, text_of, visit,
+  visit_with,
+}
 
 with test_tabs
 
@@ -38,8 +42,7 @@ test "a change that the player makes goes in the diary, with what came of it" {
 
 test "full sun from potting day is a change in week 1, and gets the credit" {
   tab = visit()
-  tab.click("Sow a seed in pot 5")
-  tab.click("Sow seed 1")
+  sow_from_packet(tab, 5)
   expect text_of(tab, ".genes dd") == "8 of 9 | 5 of 9"
   tab.click("Full sun")
   pass_weeks(tab, 3)
@@ -61,8 +64,7 @@ test "full sun from potting day is a change in week 1, and gets the credit" {
 
 test "care that's put back before the first week is no change" {
   tab = visit()
-  tab.click("Sow a seed in pot 5")
-  tab.click("Sow seed 1")
+  sow_from_packet(tab, 5)
   tab.click("Full sun")
   tab.click("Bright")
   pass_weeks(tab, 3)
@@ -118,14 +120,9 @@ test "a turning point in week 1 looks back to the day that the plant was potted"
   expect text_of(tab, "#leaf-count").starts_with("Week 1,")
 }
 
-// The page saved this when potting-day care got no credit. It has bud 6, speed 5, after five weeks
-// of full sun.
-const old_save: [u8] = embed "../golden/sunny_seedling.json"
-
 test "an old save keeps the credits that it has, and its next week credits potting day" {
   tab = visit()
-  tab.store(:local, "windowsill", old_save.utf8_lossy())
-  tab.reload()
+  open_save(tab, save_before_potting_credit)
   expect text_of(tab, ".pot strong") == "Pebble" and tab.value("Week to look at") == "5"
   expect text_of(tab, ".turn h3") == "No turning point yet"
   pass_weeks(tab, 1)
@@ -146,8 +143,7 @@ test "an irregular week is labeled irregular, and has no families to trace" {
 }
 
 test "looking back pauses the weeks, and a new week or another plant returns to today" {
-  tab = visit()
-  tab.set_reduced_motion(true)
+  tab = still_visit()
   tab.click("Let it grow")
   tab.click("Week 7")
   wait(3s)
