@@ -1,12 +1,11 @@
 // Steps that the page tests share.
 import json
-import test_tabs { BrowserTab, TestColor, css, open_blank_tab, wait }
+import test_tabs { BrowserTab, css, open_blank_tab, wait }
 import ./care { Care }
 import ./garden { Garden }
 import ./growing { garden_with }
-import ./paint/closeup { half_width }
 import ./plant { Plant }
-import ./rosette { Blade, Point, Rosette }
+import ./rosette { Blade, Rosette }
 import ./starters
 
 // Few frames keep the tests quick, since each one paints the canvases.
@@ -128,13 +127,6 @@ pub fn step_to(tab: BrowserTab, number: Int) {
 
   expect card_number(tab) == number
 }
-
-pub fn color_on(tab: BrowserTab, layer: Str, at: Point) -> TestColor {
-  half = tab.bounding_box(css(layer)).width / 2.0
-  tab.color_at(css(layer), half * (1.0 + at.x / half_width), half * (1.0 + at.y / half_width))
-}
-
-pub fn is_pinch_mark(color: TestColor) -> Bool { color.r > 190 and color.g < 90 and color.b < 80 }
 
 pub fn sow_from_packet(tab: BrowserTab, pot: Int) {
   tab.click("Sow a seed in pot {pot}")

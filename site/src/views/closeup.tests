@@ -4,38 +4,23 @@ import ../genes { Genes }
 import ../growing { garden_with, weeks_of }
 import ../neighbors { Hand }
 import ../pattern { band_start, net }
+import ../pixels {
+  bloom, circle, color_on, colors_on, count_round, heart, is_painted, is_pinch_mark, white,
+}
 import ../plant { Plant }
 import ../rosette { polar }
 import ../visits {
-  choose, is_pinch_mark, pass_weeks, root_youngest, still_visit, store_garden, text_of, visit,
-  visit_with,
+  choose, pass_weeks, root_youngest, still_visit, store_garden, text_of, visit, visit_with,
 }
 
 with test_tabs
 
-// Goes clockwise round the middle of the picture, and says at which degrees it's on a line.
-fn hits_round(tab: BrowserTab, radius: F64, is_line: fn(TestColor) -> Bool) -> List<Bool> {
-  half = tab.bounding_box(css("#lines")).width / 2.0
-  List.filled_by(360, degrees => {
-    angle = F64(degrees).to_radians()
-    (x, y) = (1.0 + radius * angle.cos(), 1.0 + radius * angle.sin())
-    is_line(tab.color_at(css("#lines"), half * x, half * y))
-  })
-}
-
-fn lines_crossed(tab: BrowserTab, is_line: fn(TestColor) -> Bool, radius: F64 = 0.4) -> Int {
-  hits = hits_round(tab, radius, is_line)
-  var crossed = 0
-  for degrees, is_hit in hits {
-    if is_hit and not hits[(degrees + 1) % 360] { crossed += 1 }
-  }
-
-  crossed
+fn lines_crossed(tab: BrowserTab, is_line: fn(TestColor) -> Bool, radius: F64 = 0.44) -> Int {
+  count_round(tab, "#lines", circle(heart, radius), is_line)
 }
 
 fn is_gold(color: TestColor) -> Bool { color.r > 200 and color.g > 160 and color.b < 110 }
 fn is_pink(color: TestColor) -> Bool { color.r > 200 and color.g < 130 and color.b > 130 }
-fn is_painted(color: TestColor) -> Bool { color.a > 60 }
 
 test "the picture has as many spirals as the label says" {
   set_time_limit(120s)
@@ -86,7 +71,11 @@ test "Ladder's ranks aren't drawn in the colors of clockwise and counterclockwis
 // counted at a radius where none of the spirals below passes under another.
 fn lines_like_button(tab: BrowserTab, number: Int) -> Int {
   style = tab.attribute(css(".legend button:nth-child({number}) i"), "style") else ""
-  lines_crossed(tab, color => style.contains("rgb({color.r}, {color.g}, {color.b})"), radius: 0.445)
+  lines_crossed(
+    tab,
+    color => style.contains("rgb({color.r}, {color.g}, {color.b})"),
+    radius: 0.4895,
+  )
 }
 
 test "on leaves of any color, a button's dot has the color of its own lines and no others" {
@@ -107,10 +96,8 @@ test "a rank with only one leaf still has a line" {
   store_garden(tab, garden)
   wait(2s)
   expect text_of(tab, ".legend [aria-pressed=true]") == "4 ranks"
-  half = tab.bounding_box(css("#lines")).width / 2.0
   for blade in Rosette.of(garden.pots()[0].plant, 12.0).blades.reversed()[..6] {
-    (x, y) = (1.0 + blade.middle().x / half_width, 1.0 + blade.middle().y / half_width)
-    expect is_painted(tab.color_at(css("#lines"), half * x, half * y))
+    expect is_painted(color_on(tab, "#lines", blade.middle()))
   }
 }
 
@@ -121,8 +108,8 @@ test "the spirals that are called clockwise turn clockwise" {
   choose(tab, "Clover")
   tab.click("3 clockwise")
   wait(2s)
-  inner = hits_round(tab, 0.4, is_painted).find(true) else panic("no line")
-  outer = hits_round(tab, 0.43, is_painted)
+  inner = colors_on(tab, "#lines", circle(heart, 0.44)).find_where(is_painted) else panic("no line")
+  outer = colors_on(tab, "#lines", circle(heart, 0.473)).map(is_painted)
   expect any step in 10..45 { outer[(inner + step) % 360] }
   expect every step in 10..45 { not outer[(inner - step).floor_mod(360)] }
 }
@@ -144,13 +131,8 @@ test "an irregular seedling has no rings round it" {
   tab.click("Full sun")
   pass_weeks(tab, 1)
   expect text_of(tab, "#pattern") == "Irregular"
-  half = tab.bounding_box(css("#lines")).width / 2.0
-  beside = List.filled_by(100, i => half * (1.1 + 0.004 * F64(i)))
-  expect beside.count(x => is_painted(tab.color_at(css("#lines"), x, half))) == 0
-}
-
-fn color_over(tab: BrowserTab, layer: Str, half: F64, at: Point) -> TestColor {
-  tab.color_at(css(layer), half * (1.0 + at.x / half_width), half * (1.0 + at.y / half_width))
+  beside = List.filled_by(100, i => Point { x: 0.11 + 0.0044 * F64(i), y: 0.0 })
+  expect colors_on(tab, "#lines", beside).count(is_painted) == 0
 }
 
 test "an irregular plant shows through its links, which run straight from leaf to leaf" {
@@ -161,7 +143,6 @@ test "an irregular plant shows through its links, which run straight from leaf t
   tab = visit_with(Plant.from_seed(plant.genes), routine: weeks_of(plant.age()))
   wait(2s)
   expect text_of(tab, "#pattern") == "Irregular"
-  half = tab.bounding_box(css("#lines")).width / 2.0
   rosette = Rosette.of(plant, F64(plant.age()))
 
   // The spots are spread evenly over the circle that the leaves reach.
@@ -169,26 +150,25 @@ test "an irregular plant shows through its links, which run straight from leaf t
     polar(137.5 * F64(i), rosette.blades[0].length * (F64(i) / 400.0).sqrt())
   })
 
-  on_lines = spots.count(spot => is_painted(color_over(tab, "#lines", half, spot)))
-  on_leaves = spots.count(spot => color_over(tab, "#leaves", half, spot).a == 255)
+  on_lines = colors_on(tab, "#lines", spots).count(is_painted)
+  on_leaves = colors_on(tab, "#leaves", spots).count(color => color.a == 255)
   expect 3 * on_lines < on_leaves
 
   counted = net(plant.stem.leaves, band_start(plant.stem.leaves, :plain), :plain)
   for link in Hand.all.flat_map(hand => counted.family(hand).links) {
     [from, to] = [link.from, link.to].filter_map(leaf => rosette.blade(leaf)?.middle())
       else panic("a counted leaf has fallen")
-    for end in [from, to] { expect color_over(tab, "#lines", half, end).a == 255 }
+    for end in [from, to] { expect color_on(tab, "#lines", end).a == 255 }
 
     // A link that has the heart in its way may bow round it.
     midway = Point { x: (from.x + to.x) / 2.0, y: (from.y + to.y) / 2.0 }
-    if link.degrees <= 90 { expect is_painted(color_over(tab, "#lines", half, midway)) }
+    if link.degrees <= 90 { expect is_painted(color_on(tab, "#lines", midway)) }
   }
 }
 
 // What's painted on a layer, at spots that are spread evenly over it.
 fn sampled(tab: BrowserTab, layer: Str) -> List<TestColor> {
-  half = tab.bounding_box(css(layer)).width / 2.0
-  List.filled_by(300, i => color_over(tab, layer, half, spot(i)))
+  colors_on(tab, layer, List.filled_by(300, spot))
 }
 
 fn spot(i: Int) -> Point { polar(137.5 * F64(i), F64(i) / 300.0) }
@@ -206,11 +186,8 @@ test "with every leaf pinched off, stubs are drawn, and the lines are as they we
   size = tab.bounding_box(pot).width
   expect traced.any(is_painted) and sampled(tab, "#leaves").any(is_painted)
   expect tab.color_at(pot, 0.28 * size, 0.32 * size).a == 255
-  half = tab.bounding_box(css("#lines")).width / 2.0
   blades = Rosette.of(garden.pots()[0].plant, F64(weeks)).blades
-  met = blades
-    .map(blade => blade.middle())
-    .filter(at => color_over(tab, "#lines", half, at).a == 255)
+  met = blades.map(blade => blade.middle()).filter(at => color_on(tab, "#lines", at).a == 255)
   expect met.size >= 12
 
   for leaf in 0..garden.pots()[0].plant.stem.leaves.size {
@@ -223,7 +200,7 @@ test "with every leaf pinched off, stubs are drawn, and the lines are as they we
   var marks = List<Point>()
   for at in met {
     places = [at, at + polar(180.0, 0.065)]
-    mark = places.first_where(place => is_pinch_mark(color_over(tab, "#lines", half, place)))
+    mark = places.first_where(place => is_pinch_mark(color_on(tab, "#lines", place)))
     marks.push(mark else panic("a leaf has no mark"))
   }
 
@@ -235,12 +212,6 @@ test "with every leaf pinched off, stubs are drawn, and the lines are as they we
   expect stubs[..100].all(is_painted) and not stubs[170..].any(is_painted)
   expect tab.color_at(pot, 0.5 * size, 0.4 * size).a == 255
   expect tab.color_at(pot, 0.28 * size, 0.32 * size).a == 0
-}
-
-// How many separate white discs as large as a number's there are, going round the heart.
-fn discs_round(tab: BrowserTab, radius: F64) -> Int {
-  hits = hits_round(tab, radius, color => color == TestColor { r: 255, g: 250, b: 240, a: 255 })
-  List.filled_by(360, i => hits[i] and not hits[(i + 1) % 360]).count(is_edge => is_edge)
 }
 
 test "a count that holds only at the heart has its numbers in a ring round it, on any screen" {
@@ -256,31 +227,25 @@ test "a count that holds only at the heart has its numbers in a ring round it, o
   for (button, count, radius) in [("10 counterclockwise", 10, 0.337), ("15 clockwise", 15, 0.487)] {
     tab.click(button)
     wait(2s)
-    expect discs_round(tab, radius / half_width) == count
+    expect count_round(tab, "#lines", circle(heart, radius), color => color == white) == count
   }
 }
 
-const bloom = Point { x: 0.87, y: -0.87 }
+fn is_petal(color: TestColor) -> Bool {
+  is_stalk = [Int(color.r) - 217, Int(color.g) - 129, Int(color.b) - 138].all(off => off.abs() < 6)
+  is_painted(color) and not is_stalk
+}
 
 // Goes round the close-up's largest flower, near the tips of its petals.
-fn petals_crossed(tab: BrowserTab, half: F64) -> Int {
-  hits = List.filled_by(120, step => {
-    out = polar(3.0 * F64(step), 0.19)
-    color = color_over(tab, "#leaves", half, Point { x: bloom.x + out.x, y: bloom.y + out.y })
-    is_stalk =
-      [Int(color.r) - 217, Int(color.g) - 129, Int(color.b) - 138].all(off => off.abs() < 6)
-    is_painted(color) and not is_stalk
-  })
-
-  List.filled_by(120, step => hits[step] and not hits[(step + 1) % 120]).count(is_edge => is_edge)
+fn petals_crossed(tab: BrowserTab) -> Int {
+  count_round(tab, "#leaves", circle(bloom, 0.19, steps: 120), is_petal)
 }
 
 test "each plant has its own flower in week 52, and its spirals can still be counted" {
   set_time_limit(180s)
   tab = still_visit()
-  half = tab.bounding_box(css("#lines")).width / 2.0
   pass_weeks(tab, 29)
-  expect petals_crossed(tab, half) == 0
+  expect petals_crossed(tab) == 0
   pass_weeks(tab, 1)
   expect tab.name_of(css("#leaves")) == "Juniper from above: 8 + 13 spirals, in flower"
   expect lines_crossed(tab, is_gold) == 8
@@ -288,14 +253,14 @@ test "each plant has its own flower in week 52, and its spirals can still be cou
   wait(2s)
   expect lines_crossed(tab, is_painted) == 13
   tab.type("Week to look at", "51")
-  expect petals_crossed(tab, half) == 0
+  expect petals_crossed(tab) == 0
   tab.click("Back to today")
 
   var close_up = List<TestColor>(), on_sill = List<TestColor>()
   for (name, petals) in [("Juniper", 11), ("Clover", 8), ("Button", 6), ("Ladder", 4)] {
     choose(tab, name)
-    expect petals_crossed(tab, half) == petals
-    close_up.push(color_over(tab, "#leaves", half, Point { ..bloom, y: bloom.y - 0.12 }))
+    expect petals_crossed(tab) == petals
+    close_up.push(color_on(tab, "#leaves", Point { ..bloom, y: bloom.y - 0.12 }))
     pot = css(".pot[aria-pressed=true] canvas")
     size = tab.bounding_box(pot).width
     on_sill.push(tab.color_at(pot, 0.83 * size, 0.05 * size))

@@ -1,5 +1,6 @@
 import random
 import test_tabs { BrowserTab, css }
+import ../pixels { color_on, heart }
 import ../visits { choose, pass_weeks, root_youngest, still_visit, tap_picture, text_of, visit }
 
 with test_tabs
@@ -39,12 +40,9 @@ test "a leaf keeps its number as the weeks go by, and can't be picked before its
   expect text_of(tab, "#birth").contains("180° round")
 }
 
-// With no spirals traced, all that's drawn over the leaves is the mark on a picked one. The newest
-// leaves are at the heart, where their badges cover the very middle.
-fn is_heart_marked(tab: BrowserTab) -> Bool {
-  half = tab.bounding_box(css("#lines")).width / 2.0
-  tab.color_at(css("#lines"), half, half).a > 0
-}
+// With no spirals traced, all that's drawn over the leaves is for a picked one. Its number may move
+// out to make way, but its outline starts at the very middle, as every leaf's does.
+fn is_heart_marked(tab: BrowserTab) -> Bool { color_on(tab, "#lines", heart).a > 0 }
 
 test "the keyboard can unpick a leaf, and the card then follows the newest again" {
   tab = visit()

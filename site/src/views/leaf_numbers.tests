@@ -1,13 +1,13 @@
 // The numbers of a picked leaf and its neighbors, read back from the close-up's pixels.
 import test_tabs { BrowserTab, TestColor }
+import ../pixels { color_on, is_pinch_mark, white }
 import ../rosette { Point }
-import ../visits { blade_of, choose, color_on, is_pinch_mark, step_to, still_visit }
+import ../visits { blade_of, choose, step_to, still_visit }
 
 with test_tabs
 
-// A neighbor's disc and its pointer are gray. A picked leaf's disc and a spiral's are white.
+// A neighbor's disc and its pointer.
 const gray = TestColor { r: 197, g: 211, b: 200, a: 255 }
-const white = TestColor { r: 255, g: 250, b: 240, a: 255 }
 
 // Looks just above and below the digits.
 fn has_disc(tab: BrowserTab, at: Point, color: TestColor) -> Bool {

@@ -2,11 +2,12 @@
 import test_tabs { BrowserTab, TestColor, css }
 import ../old_saves { save_before_pinching, save_before_stubs }
 import ../paint/closeup { half_width }
+import ../pixels { bloom, color_on, is_pinch_mark }
 import ../rosette { Blade, Point, polar }
 import ../visits {
-  blade_of, card_number, choose, color_on, fallen_leaf, generation, give_away, is_pinch_mark, names,
-  open_almanac, open_recipe, open_save, pass_weeks, recipe_lines, sow_from_packet, step_to,
-  still_visit, tap_picture, text_of, visit_by_phone,
+  blade_of, card_number, choose, fallen_leaf, generation, give_away, names, open_almanac,
+  open_recipe, open_save, pass_weeks, recipe_lines, sow_from_packet, step_to, still_visit,
+  tap_picture, text_of, visit_by_phone,
 }
 
 with test_tabs
@@ -209,7 +210,6 @@ test "a plant in flower gives a leaf in week 52, and keeps its flower" {
   set_time_limit(120s)
   tab = still_visit()
   pass_weeks(tab, 30)
-  bloom = Point { x: 0.87, y: -0.87 }
   (flower, today) = (color_on(tab, "#leaves", bloom), color_of(tab, 630))
   tab.type("Week to look at", "51")
   week_before = color_of(tab, 630)
