@@ -6,9 +6,9 @@ import ./counting_by_hand { count_by_hand }
 import ./diary { chapters }
 import ./garden { Garden }
 import ./genes { Genes }
-import ./growing { garden_with, grown, latest_angles }
+import ./growing { garden_with, grown, latest_angles, weeks_of }
 import ./neighbors { Gauge, Hand }
-import ./pattern { band_start, net, pattern_by, pattern_of }
+import ./pattern { Pattern, band_start, net, pattern_by, pattern_of }
 import ./plant { Plant, lifespan }
 import ./rosette { Rosette }
 import ./tracing { tracing_of }
@@ -127,4 +127,31 @@ test "a life's longest recipe grows the same leaves, patterns and credits again,
   expect again.recipe is none and again.plant.pattern() == entry.pattern
   expect again.plant.weeks == life.weeks[..age + 1]
   expect again.plant.stem.leaves == life.stem.leaves[..life.weeks[age].leaf_count]
+}
+
+// The plant in flower after a life from seed on one care, and all that it gave the almanac.
+fn unchanging_life(genes: Genes, care: Care) -> (Plant, List<Pattern>) {
+  garden = garden_with(Plant.from_seed(genes), weeks_of(lifespan, care: care))
+  (garden.pots()[0].plant, garden.almanac.specimens.map(specimen => specimen.pattern))
+}
+
+test "a label can flicker on unchanged care, and a count that only flickers isn't entered" {
+  (plant, entered) = unchanging_life(Genes { bud: 5, speed: 5 }, Care { water: :sparse })
+  expect plant.weeks[24..28].map(week => week.pattern)
+    == [:spirals(3, 4), :irregular, :spirals(3, 4), :irregular]
+  expect plant.stem.leaves.size == 299 and plant.pattern() == :spirals(3, 4)
+  expect entered == [:spirals(4, 6)]
+}
+
+test "a plant with middling buds can stay irregular for life" {
+  (plant, entered) = unchanging_life(Genes { bud: 5, speed: 4 }, Care {})
+  expect plant.weeks[6..].map(week => week.pattern)
+    == List.filled(2, Pattern.spirals(3, 5)) + List.filled(45, Pattern.irregular)
+  expect plant.stem.leaves.size == 362 and entered.is_empty()
+}
+
+test "a count that a plant first has as it flowers isn't entered" {
+  (plant, entered) = unchanging_life(Genes { bud: 4, speed: 1 }, Care {})
+  expect plant.weeks[51..].map(week => week.pattern) == [:irregular, :spirals(4, 4)]
+  expect plant.stem.leaves.size == 215 and entered == [:spirals(4, 6)]
 }

@@ -37,7 +37,7 @@ pub fn visit_by_phone() -> BrowserTab {
 // A visit to a sill that has just this plant, once it has had this routine.
 pub fn visit_with(take plant: Plant, routine: [Care] = []) -> BrowserTab {
   tab = visit()
-  store_garden(tab, garden_with(plant, routine: routine))
+  store_garden(tab, garden_with(plant, routine))
   tab
 }
 

@@ -2,7 +2,8 @@ import test_tabs { css }
 import ../genes { Genes }
 import ../starters { first_garden }
 import ../visits {
-  choose, give_away, names, pass_weeks, root_youngest, sow_from_packet, still_visit, text_of, visit,
+  choose, give_away, names, pass_weeks, root_youngest, sow_from_packet, step_to, still_visit,
+  text_of, visit,
 }
 
 with test_tabs
@@ -94,6 +95,18 @@ test "a full sill says so, even if another tab filled it while a seed was being 
   tab.click("Sow seed 1")
   expect names(tab) == full and tab.is_disabled("Cross with another")
   expect tab.has_text(css(".toast"), "The sill is full.")
+}
+
+test "on a full sill, the hints give a seedling's age as the reason, and the sill for a grown plant" {
+  tab = still_visit()
+  for pot in 5..=8 { sow_from_packet(tab, pot) }
+  tab.click("Older leaf")
+  expect tab.texts(css("#breeding-hint, #pinch-hint"))
+    == ["It can be bred when it's 6 weeks old.", "The plant must be 6 weeks old."]
+  choose(tab, "Juniper")
+  step_to(tab, 296)
+  expect tab.texts(css("#breeding-hint, #pinch-hint"))
+    == List.filled(2, "The sill is full. Give a plant away to make room.")
 }
 
 test "the cross dialog says so when another tab gives the parent away" {

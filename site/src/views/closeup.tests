@@ -81,7 +81,7 @@ fn lines_like_button(tab: BrowserTab, number: Int) -> Int {
 test "on leaves of any color, a button's dot has the color of its own lines and no others" {
   set_time_limit(120s)
   (bud, speed, ranks) = each((9, 3, 2), (7, 2, 4), (5, 7, 0))
-  tab = visit_with(Plant.from_seed(Genes { bud, speed, color: each(4, 8) }), routine: weeks_of(22))
+  tab = visit_with(Plant.from_seed(Genes { bud, speed, color: each(4, 8) }), weeks_of(22))
   wait(2s)
   expect tab.count(css(".legend i")) == if ranks > 0 { 3 } else { 2 }
   if ranks > 0 { expect lines_like_button(tab, 1) == ranks }
@@ -91,7 +91,7 @@ test "on leaves of any color, a button's dot has the color of its own lines and 
 
 // These pairs keep to their ranks for just six leaves, so two of the four have only one leaf.
 test "a rank with only one leaf still has a line" {
-  garden = garden_with(Plant.from_seed(Genes { bud: 8, speed: 7 }), routine: weeks_of(12))
+  garden = garden_with(Plant.from_seed(Genes { bud: 8, speed: 7 }), weeks_of(12))
   tab = visit()
   store_garden(tab, garden)
   wait(2s)
@@ -140,7 +140,7 @@ test "an irregular plant shows through its links, which run straight from leaf t
   (bud, speed) = each((2, 9), (3, 2), (4, 7), (5, 4), (6, 5), (1, 6))
   var plant = Plant.from_seed(Genes { bud, speed })
   while plant.pattern() != :irregular and not plant.is_in_flower() { plant.grow_week(Care {}) }
-  tab = visit_with(Plant.from_seed(plant.genes), routine: weeks_of(plant.age()))
+  tab = visit_with(Plant.from_seed(plant.genes), weeks_of(plant.age()))
   wait(2s)
   expect text_of(tab, "#pattern") == "Irregular"
   rosette = Rosette.of(plant, F64(plant.age()))
@@ -176,7 +176,7 @@ fn spot(i: Int) -> Point { polar(137.5 * F64(i), F64(i) / 300.0) }
 test "with every leaf pinched off, stubs are drawn, and the lines are as they were but for marks" {
   set_time_limit(120s)
   (weeks, lines) = each((12, "Both"), (12, "5 counterclockwise"), (6, "Neighbors"))
-  var garden = garden_with(Plant.from_seed(Genes { bud: 2, speed: 9 }), routine: weeks_of(weeks))
+  var garden = garden_with(Plant.from_seed(Genes { bud: 2, speed: 9 }), weeks_of(weeks))
   tab = visit()
   store_garden(tab, garden)
   tab.click(lines)
@@ -217,7 +217,7 @@ test "with every leaf pinched off, stubs are drawn, and the lines are as they we
 test "a count that holds only at the heart has its numbers in a ring round it, on any screen" {
   set_time_limit(120s)
   sunny = weeks_of(41, care: Care { light: :full_sun })
-  garden = garden_with(Plant.from_seed(Genes { bud: 1, speed: 2 }), routine: sunny)
+  garden = garden_with(Plant.from_seed(Genes { bud: 1, speed: 2 }), sunny)
   tab = visit()
   tab.resize(each(1366, 390), 900)
   store_garden(tab, garden)

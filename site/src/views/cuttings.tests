@@ -118,6 +118,18 @@ test "when another tab roots the chosen leaf, the dialog says so and stays on it
   expect names(tab) == "Juniper | Clover | Button | Ladder | Olive"
 }
 
+test "a rooted leaf is the reason that's given, even once its cutting has filled the sill" {
+  set_time_limit(120s)
+  (tab, other) = (visit(), visit())
+  tab.click("Root a fallen leaf")
+  for pot in 5..=7 { sow_from_packet(other, pot) }
+  choose(other, "Juniper")
+  root_leaf(other, 205)
+  expect obstacle(tab) == "Leaf 205 has been rooted."
+  tab.click("Leaf before")
+  expect obstacle(tab) == "The sill is full. Give a plant away to make room."
+}
+
 test "the dialog says when another tab takes the last pot, or the plant" {
   set_time_limit(120s)
   (tab, other) = (visit(), visit())
