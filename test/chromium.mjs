@@ -11,7 +11,8 @@ export { sleep }
 
 const title = "Spirals on the Windowsill"
 const types = { ".html": "text/html", ".js": "text/javascript", ".css": "text/css" }
-const server = createServer((request, response) => {
+
+function sendFile(request, response) {
   const path = request.url === "/" ? "/index.html" : request.url
   try {
     const body = readFileSync(join(process.env.SITE, path))
@@ -19,9 +20,15 @@ const server = createServer((request, response) => {
   } catch {
     response.writeHead(404).end()
   }
-})
-await once(server.listen(0, "127.0.0.1").unref(), "listening")
-const address = `http://127.0.0.1:${server.address().port}`
+}
+
+// Serves the page on a port of its own. A browser keeps each port's storage apart, so this is how
+// to get a first visit. Clearing the storage won't do, since an open page can put its garden back.
+export async function newAddress() {
+  const server = createServer(sendFile).listen(0, "127.0.0.1").unref()
+  await once(server, "listening")
+  return `http://127.0.0.1:${server.address().port}`
+}
 
 const profiles = mkdtempSync(join(tmpdir(), "windowsill-"))
 const running = new Set()
@@ -64,12 +71,10 @@ export function startBrowser(profile, flags = []) {
   }
 
   async function openWindow() {
-    const place = { url: address, newWindow: true, width: 1366, height: 1000 }
+    const place = { url: "about:blank", newWindow: true, width: 1366, height: 1000 }
     const { targetId } = await send("Target.createTarget", place)
     const { sessionId } = await send("Target.attachToTarget", { targetId, flatten: true })
-    const window = new Window((method, params) => send(method, params, sessionId))
-    await window.shows("h1", title)
-    return window
+    return new Window((method, params) => send(method, params, sessionId))
   }
 
   async function kill() {
@@ -113,6 +118,12 @@ class Window {
 
   shows(selector, text) { return becomes(selector, () => this.text(selector), text) }
 
+  async visit(address) {
+    await this.send("Page.navigate", { url: address })
+    await becomes("The address", () => this.run(() => location.origin), address)
+    await this.shows("h1", title)
+  }
+
   async reload() {
     await this.run(() => document.querySelector("h1").remove())
     await this.send("Page.reload")
@@ -123,10 +134,6 @@ class Window {
   async prepare(code) {
     await this.send("Page.enable")
     await this.send("Page.addScriptToEvaluateOnNewDocument", { source: `(${code})()` })
-  }
-
-  forgetGarden() {
-    return this.send("Storage.clearDataForOrigin", { origin: address, storageTypes: "all" })
   }
 
   // Presses the button whose label starts with this, once it's there and the clock has reached `at`.

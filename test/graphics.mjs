@@ -1,6 +1,6 @@
 #!/usr/bin/env node
 // Every picture comes back by itself after the browser's graphics restart.
-import { becomes, sleep, startBrowser } from "./chromium.mjs"
+import { becomes, newAddress, sleep, startBrowser } from "./chromium.mjs"
 
 // These put the canvases on a GPU that's drawn in software, and let it crash again and again.
 const browser = startBrowser("graphics", [
@@ -13,6 +13,7 @@ const browser = startBrowser("graphics", [
   "--disable-domain-blocking-for-3d-apis",
 ])
 const window = await browser.openWindow()
+await window.visit(await newAddress())
 
 // How much of each canvas is painted, and how brightly. Reading a canvas itself would take it off
 // the GPU, so this reads a small copy.

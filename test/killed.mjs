@@ -1,9 +1,11 @@
 #!/usr/bin/env node
 // All that was on the screen two seconds before the browser was killed comes back.
-import { sleep, startBrowser } from "./chromium.mjs"
+import { newAddress, sleep, startBrowser } from "./chromium.mjs"
 
+const address = await newAddress()
 let browser = startBrowser("killed")
 let window = await browser.openWindow()
+await window.visit(address)
 for (let week = 23; week <= 44; week++) {
   await window.press("Next week")
   await sleep(900)
@@ -18,6 +20,7 @@ await browser.kill()
 
 browser = startBrowser("killed")
 window = await browser.openWindow()
+await window.visit(address)
 await window.shows("#leaf-count", "Week 44, 605 leaves so far")
 await window.shows(".sill li:nth-child(5) strong", "Olive")
 await window.press("Older leaf")

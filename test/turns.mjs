@@ -1,11 +1,14 @@
 #!/usr/bin/env node
 // Changes are saved when they have to wait for their turn, when they can't wait, and when there are
 // no turns to be had.
-import { becomes, sleep, startBrowser } from "./chromium.mjs"
+import { becomes, newAddress, sleep, startBrowser } from "./chromium.mjs"
 
 const browser = startBrowser("turns")
 const other = await browser.openWindow()
 let window = await browser.openWindow()
+const address = await newAddress()
+await other.visit(address)
+await window.visit(address)
 const chosen = ".alert, .pot[aria-pressed=true] strong, #leaf-count"
 
 // Makes two weeks pass and types a name, while the other window holds its turn.
@@ -66,9 +69,8 @@ for (const breakStorage of [
   () => { IDBObjectStore.prototype.put = function () { this.transaction.abort() } },
 ]) {
   window = await browser.openWindow()
-  await window.forgetGarden()
   await window.prepare(breakStorage)
-  await window.reload()
+  await window.visit(await newAddress())
   await window.press("Next week", { times: 2 })
   await window.shows("#leaf-count", "Week 24, 325 leaves so far")
   await becomes("The warning", async () => (await window.text(".alert")).includes("may be lost"), true)

@@ -1,7 +1,7 @@
 #!/usr/bin/env node
 // Two windows are pressed at the same instant. Both changes are kept, unless one makes the other
 // impossible, and that window then says so. With --thorough, it tries every pair of changes.
-import { becomes, startBrowser } from "./chromium.mjs"
+import { becomes, newAddress, startBrowser } from "./chromium.mjs"
 
 const isThorough = process.argv.includes("--thorough")
 const browser = startBrowser("two windows")
@@ -54,9 +54,9 @@ const changes = {
 }
 
 async function pressTogether(pair) {
-  await windows[0].forgetGarden()
+  const address = await newAddress()
   await Promise.all(windows.map(async (window, i) => {
-    await window.reload()
+    await window.visit(address)
     for (const step of pair[i].lead ?? []) await window.press(...[step].flat())
   }))
   const at = Date.now() + 150
