@@ -1,6 +1,8 @@
 #!/usr/bin/env node
 // Two windows are pressed at the same instant. Both changes are kept, unless one makes the other
-// impossible, and that window then says so. With --thorough, it tries every pair of changes.
+// impossible, and that window then says so. With --thorough, it tries every pair of changes. It
+// also tries three windows at once, and a double press in one.
+import assert from "node:assert/strict"
 import { becomes, newAddress, startBrowser } from "./chromium.mjs"
 
 const isThorough = process.argv.includes("--thorough")
@@ -53,12 +55,17 @@ const changes = {
   rename: { lead: ["Button"], type: "Toggle", shows: [".pot strong", "Toggle"] },
 }
 
-async function pressTogether(pair) {
+async function firstVisit(visitors) {
   const address = await newAddress()
-  await Promise.all(windows.map(async (window, i) => {
-    await window.visit(address)
-    for (const step of pair[i].lead ?? []) await window.press(...[step].flat())
-  }))
+  await Promise.all(visitors.map(window => window.visit(address)))
+}
+
+async function leadUpTo(window, change) {
+  for (const step of change.lead ?? []) await window.press(...[step].flat())
+}
+
+async function pressTogether(pair) {
+  await Promise.all(windows.map((window, i) => leadUpTo(window, pair[i])))
   const at = Date.now() + 150
   await Promise.all(pair.map(({ make, type }, i) => {
     return type ? windows[i].type("Name", type, { at }) : windows[i].press(make, { at })
@@ -78,6 +85,7 @@ function isKept(window, change) {
 }
 
 async function expectBothKept(...names) {
+  await firstVisit(windows)
   await pressTogether(names.map(name => changes[name]))
   for (const window of windows) {
     for (const name of names) {
@@ -86,15 +94,55 @@ async function expectBothKept(...names) {
   }
 }
 
-const warnings = () => Promise.all(windows.map(it => it.text(".toast[data-kind=warning]")))
+const warnings = () => Promise.all(windows.map(it => it.text(".toast[data-kind=warning] > span")))
+const plantCount = window => window.run(() => document.querySelectorAll(".pot strong").length)
 
 // The same leaf can't give two cuttings.
 async function expectOneRefused(name) {
+  await firstVisit(windows)
   await pressTogether([changes[name], changes[name]])
   await becomes("Windows that warn", async () => (await warnings()).filter(Boolean).length, 1)
   for (const window of windows) {
     await window.shows(".pot strong", "Juniper | Clover | Button | Ladder | Olive")
   }
+}
+
+// If a pinch takes both the leaf and the last pot, it's the full sill that the other window gives.
+async function expectLastPotTakenOnce() {
+  await firstVisit(windows)
+  for (const pot of [5, 6, 7]) {
+    await windows[0].press(`Sow a seed in pot ${pot}`)
+    await windows[0].press("Sow seed 1")
+    await becomes("Plants", () => plantCount(windows[0]), pot)
+  }
+
+  await windows[0].press("Juniper")
+  await pressTogether(Array(2).fill({ lead: ["Older leaf"], make: "Pinch it off" }))
+  const warning = "That couldn't be done. The sill is full. Give a plant away to make room."
+  await becomes("The warnings", async () => (await warnings()).filter(Boolean).join(), warning)
+  for (const window of windows) await becomes("Plants", () => plantCount(window), 8)
+}
+
+async function expectEveryWeekKept() {
+  const all = [...windows, await browser.openWindow()]
+  await firstVisit(all)
+  const at = Date.now() + 150
+  await Promise.all(all.map(window => window.press("Next week", { times: 9, at })))
+  for (const window of all) await window.shows("#leaf-count", "Week 49, 675 leaves so far")
+}
+
+// The second press comes before the page has answered the first. A week then shows that it has
+// answered both.
+async function expectPottedOnce(name) {
+  const [window] = windows
+  await firstVisit([window])
+  await leadUpTo(window, changes[name])
+  await window.press(changes[name].make, { times: 2 })
+  await window.press("Next week")
+  const age = async () => (await window.text("#leaf-count")).split(",")[0]
+  await becomes("The new plant's age", age, "Week 1")
+  await window.shows(".pot strong", "Juniper | Clover | Button | Ladder | Olive")
+  assert.equal(await window.text(".toast[data-kind=warning]"), "")
 }
 
 const names = Object.keys(changes)
@@ -111,4 +159,7 @@ for (let attempt = 0; attempt < (isThorough ? 20 : 1); attempt++) {
 
 await expectOneRefused("pinch")
 await expectOneRefused("root")
+await expectLastPotTakenOnce()
+await expectEveryWeekKept()
+for (const name of ["sow", "root", "pinch", "growAgain"]) await expectPottedOnce(name)
 await browser.kill()
