@@ -8,7 +8,6 @@ import ./genes { Genes }
 import ./pattern { Pattern }
 import ./plant { Plant }
 import ./recipe { Recipe }
-import ./rosette { Rosette }
 
 // A count that a plant only passes through doesn't go in.
 pub const weeks_to_hold = 3
@@ -109,7 +108,7 @@ fn portrait(plant: Plant, id: Int, name: Str, weeks_held: Int) -> Specimen {
     genes: plant.genes,
     light: plant.weeks[plant.age()].care.light,
     weeks_held,
-    leaves: plant.stem.leaves[Rosette.of(plant, F64(plant.age())).fallen_count()..],
+    leaves: plant.held_leaves(),
     recipe: Recipe.of(plant, id),
   }
 }

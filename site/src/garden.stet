@@ -39,7 +39,7 @@ pub data Pot {
 
 pub Pot is Json
 
-pub fn Pot.fallen_count(self) -> Size { Rosette.of(@plant, F64(@plant.age())).fallen_count() }
+pub fn Pot.fallen_count(self) -> Size { @plant.fallen_by(@plant.age()) }
 
 // The plant as it's drawn in this week of its life. `drawn_age` is behind that while the picture
 // catches up, but a leaf that's pinched off loses its blade at once.
@@ -72,7 +72,7 @@ pub fn Pot.as_relative(self) -> Relative {
     pattern: @plant.pattern(),
     light: @care.light,
     is_in_flower: @plant.is_in_flower(),
-    leaves: @plant.stem.leaves[@fallen_count()..],
+    leaves: @plant.held_leaves(),
   }
 }
 

@@ -10,7 +10,6 @@ import ./growing { garden_with, grown, latest_angles, weeks_of }
 import ./neighbors { Gauge, Hand }
 import ./pattern { Pattern, band_start, net, pattern_by, pattern_of }
 import ./plant { Plant, lifespan }
-import ./rosette { Rosette }
 import ./tracing { tracing_of }
 
 fn restless_life(seed: Int) -> Plant {
@@ -39,7 +38,7 @@ test "a label always matches the picture, and ranks and pairs really are opposit
   for number, week in plant.weeks {
     :spirals(few, many) = week.pattern else continue
     leaves = plant.stem.leaves[..week.leaf_count]
-    fallen = Rosette.of(plant, F64(number)).fallen_count()
+    fallen = plant.fallen_by(number)
     tracing = tracing_of(leaves, week.pattern, fallen)
     expect tracing.hands().map(hand => tracing.family(hand).size) == [few, many]
     for hand in Hand.all {
@@ -57,7 +56,7 @@ test "every spiral and rank has a line between leaves that can be seen, and no t
   set_time_limit(120s)
   plant = restless_life(each(0..24))
   for number, week in plant.weeks {
-    fallen = Rosette.of(plant, F64(number)).fallen_count()
+    fallen = plant.fallen_by(number)
     tracing = tracing_of(plant.stem.leaves[..week.leaf_count], week.pattern, fallen)
     for family in [tracing.family(:clockwise), tracing.family(:counterclockwise), tracing.ranks()] {
       expect family.all(spiral => spiral.line().any(link => link.to >= fallen))

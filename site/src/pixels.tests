@@ -39,5 +39,7 @@ pub fn count_round(
   is_wanted: fn(TestColor) -> Bool,
 ) -> Int {
   hits = colors_on(tab, layer, points).map(color => is_wanted(color))
-  List.filled_by(hits.size, i => hits[i] and not hits[(i + 1) % hits.size]).count(is_edge => is_edge)
+  List
+    .filled_by(hits.size, i => hits[i] and not hits[(i + 1) % hits.size])
+    .count(is_edge => is_edge)
 }

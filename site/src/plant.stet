@@ -1,10 +1,11 @@
 // A plant: its genes, its stem, and a record of each week of its life.
 import json { Json }
 import ./care { Care, pace }
-import ./crowding { Bud }
+import ./crowding { Bud, Leaf }
 import ./genes { Genes }
 import ./history { Week, find_cause, is_care_change, is_verdict }
 import ./pattern { Pattern, pattern_of }
+import ./shedding
 import ./stem { Stem, has_grown_from, is_week_on }
 
 // After a year a plant flowers, and then it stays as it is.
@@ -113,6 +114,14 @@ pub fn Plant.start(self) -> Start {
 pub fn Plant.birth_week(self, leaf: Size) -> Size {
   @weeks.partition_point(week => week.leaf_count <= leaf)
 }
+
+// How many leaves had fallen by this week of its life.
+pub fn Plant.fallen_by(self, week: Size) -> Size {
+  shedding.fallen_count(@stem.leaves, F64(@weeks[week].tip.height))
+}
+
+// The leaves that haven't fallen, oldest first.
+pub fn Plant.held_leaves(self) -> [Leaf] { @stem.leaves[@fallen_by(@age())..] }
 
 pub fn Plant.grow_week(edit self, care: Care) {
   claim has_grown_from(@stem.leaves, old @stem.leaves) and @genes == old @genes

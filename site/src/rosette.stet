@@ -1,9 +1,7 @@
 // A stem as it's seen from above. Each leaf keeps its angle, and moves outward as it ages.
 import ./crowding { Leaf }
 import ./plant { Plant }
-
-// A leaf falls once the tip is this many buds' widths above it.
-const rows_held = 7.0
+import ./shedding { depths_below, fallen_count, rows_held }
 
 // Positions are in a circle of radius 1. `depth` runs from 0 at birth to 1 when the leaf falls.
 pub data Blade {
@@ -50,7 +48,7 @@ pub fn Rosette.of(plant: Plant, week: F64) -> Rosette {
 
   // A young plant is small, and the leaves that fall this week fade away as they go.
   size = 1.0 - 0.68 * (-week / 3.5).exp()
-  falling = Rosette(plant.stem.leaves, to).fallen_count()
+  falling = fallen_count(plant.stem.leaves, to)
   for edit blade in rosette.blades {
     blade.length *= size
     blade.half_width *= size
@@ -61,24 +59,9 @@ pub fn Rosette.of(plant: Plant, week: F64) -> Rosette {
   rosette
 }
 
-// The depth of each leaf that has been born and hasn't fallen, newest first.
-fn depths_below(leaves: [Leaf], height: F64) -> List<(Size, F64)> {
-  var depths = List<(Size, F64)>(), depth = 0.0, above = height
-  for index, leaf in reverse leaves {
-    if F64(leaf.height) > height { continue }
-    depth += (above - F64(leaf.height)) / F64(leaf.bud) / rows_held
-    if depth > 1.0 { break }
-    above = F64(leaf.height)
-    depths.push((index, depth))
-  }
-
-  depths
+pub fn Rosette.blade(self, index: Int) -> Blade? {
+  @blades.get(index - (@blades.first()?.index else 0))
 }
-
-// Leaves fall oldest first, so these are the leaves before this one in the birth order.
-pub fn Rosette.fallen_count(self) -> Size { @blades.first()?.index else 0 }
-
-pub fn Rosette.blade(self, index: Int) -> Blade? { @blades.get(index - @fallen_count()) }
 
 pub data Point { x: F64, y: F64 }
 pub Point is vector

@@ -9,8 +9,8 @@ const leaves = lattice(137.5, rise: 100)
 test "only the leaves that are born and haven't fallen are shown, in their birth order" {
   rosette = Rosette(leaves, 10_050.0)
   expect rosette.blades.map(blade => Int(blade.index)) == List.filled_by(63, i => 38 + i)
-  expect rosette.fallen_count() == 38
-  expect Rosette(leaves, 6250.0).fallen_count() == 0
+  expect fallen_count(leaves, 10_050.0) == 38
+  expect fallen_count(leaves, 6250.0) == 0 and Rosette(leaves, 6250.0).blades[0].index == 0
 }
 
 test "each leaf is at its own angle, and older leaves are further out" {
@@ -28,7 +28,8 @@ test "a rosette shows a week's own leaves, and no fallen leaf comes back" (
   for number, week in plant.weeks {
     rosette = Rosette.of(plant, F64(number))
     expect rosette.blades.last()?.index == week.leaf_count - 1
-    expect rosette.fallen_count() >= fallen
-    fallen = rosette.fallen_count()
+    expect rosette.blades.first()?.index == plant.fallen_by(number)
+    expect plant.fallen_by(number) >= fallen
+    fallen = plant.fallen_by(number)
   }
 }

@@ -10,7 +10,7 @@ fn picture_of(plant: Plant, hand: Hand) -> Picture {
   Picture {
     rosette,
     look: Look(plant.genes, :bright),
-    tracing: tracing_of(plant.stem.leaves, plant.pattern(), rosette.fallen_count()),
+    tracing: tracing_of(plant.stem.leaves, plant.pattern(), plant.fallen_by(plant.age())),
     showing: :one(hand),
     flower: none,
   }
@@ -91,7 +91,7 @@ test "in any week of any life, the numbers can be read, and those that stand cle
 fn picture_in(pot: Pot, number: Size, showing: Showing = :everything) -> Picture {
   (week, rosette) = (pot.plant.weeks[number], pot.rosette(number, F64(number)))
   leaves = pot.plant.stem.leaves[..week.leaf_count]
-  tracing = tracing_of(leaves, week.pattern, rosette.fallen_count())
+  tracing = tracing_of(leaves, week.pattern, pot.plant.fallen_by(number))
   Picture { rosette, look: Look(pot.plant.genes, :bright), tracing, showing, flower: none }
 }
 

@@ -5,7 +5,7 @@ import ../garden { Pot }
 import ../paint/closeup { Picture, Showing, family_color, half_width, rank_color }
 import ../paint/leaves { Look, fresh_pen }
 import ../plant { lifespan }
-import ../rosette { Point, Rosette }
+import ../rosette { Point }
 import ../tracing { Tracing, tracing_of }
 import ../words
 import ./canvas { Canvas }
@@ -18,7 +18,7 @@ pub view Closeup(pot: Pot, number: Size, picked: Size?, on.pick: Size?) {
 
   live is_today = number == pot.plant.age()
   live week = pot.plant.weeks[number]
-  live fallen = Rosette.of(pot.plant, F64(number)).fallen_count()
+  live fallen = pot.plant.fallen_by(number)
   live tracing = tracing_of(pot.plant.stem.leaves[..@week.leaf_count], @week.pattern, @fallen)
   live drawn_age = if @is_today { clock.shown_age(pot) } else { F64(number) }
   live picture = Picture {
