@@ -1,6 +1,6 @@
 // Lets the weeks pass. The garden moves on a whole week at once, and the pictures catch up.
 import browser
-import ./garden { Pot }
+import ./pot { Pot }
 import ./state
 
 const week_ms = 900

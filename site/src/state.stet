@@ -2,9 +2,10 @@
 import widgets/toasts
 import ./care { Care, Light, Water }
 import ./family { Parents }
-import ./garden { Garden, Pot }
+import ./garden { Garden }
 import ./genes { Genes }
 import ./pattern { Pattern }
+import ./pot { Pot }
 import ./saving
 import ./words
 

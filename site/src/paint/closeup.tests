@@ -1,7 +1,7 @@
 import ../care { Care }
-import ../garden { Pinch, Pot }
 import ../growing { grown, grown_from_seed, weeks_of }
 import ../plant { Plant }
+import ../pot { Pinch, Pot }
 import ../starters
 import ../tracing { tracing_of }
 

@@ -1,9 +1,9 @@
 // Paints a pot as it stands on the sill, in a canvas that's 2 units wide.
 import browser
 import math { tau }
-import ../garden { Pot }
 import ../genes { Genes }
 import ../plant { lifespan }
+import ../pot { Pot }
 import ../rosette { Blade }
 import ./flowers
 import ./leaves { Look, Pen, fresh_pen, paint_blade, paint_rosette }

@@ -1,6 +1,6 @@
 // The chosen plant, lifted down from the sill for a closer look.
 import ../clock
-import ../garden { Pot }
+import ../pot { Pot }
 import ../state
 import ./closeup { Closeup }
 import ./leaf_card { LeafCard }

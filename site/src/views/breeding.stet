@@ -2,8 +2,8 @@
 import icons { Icon }
 import widgets/dialog
 import ../clock
-import ../garden { Pot }
 import ../plant { weeks_to_grow_up }
+import ../pot { Pot }
 import ../state
 import ../words
 import ./cuttings

@@ -1,10 +1,10 @@
 // The chosen plant from above, with buttons that choose which spirals are traced.
 import browser
 import ../clock
-import ../garden { Pot }
 import ../paint/closeup { Picture, Showing, family_color, half_width, rank_color }
 import ../paint/leaves { Look, fresh_pen }
 import ../plant { lifespan }
+import ../pot { Pot }
 import ../rosette { Point }
 import ../tracing { Tracing, tracing_of }
 import ../words

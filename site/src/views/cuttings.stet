@@ -4,9 +4,9 @@ import icons { Icon }
 import widgets/dialog
 import ../clock
 import ../fallen { Row, leaf_below }
-import ../garden { Pot }
 import ../paint/leaves { Look }
 import ../paint/tray
+import ../pot { Pot }
 import ../state
 import ../stem { beats_in_week }
 import ../words

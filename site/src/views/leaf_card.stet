@@ -2,10 +2,10 @@
 import browser
 import icons { Icon }
 import ../crowding { degrees_apart, ring }
-import ../garden { Pot }
 import ../paint/leaves { fresh_pen }
 import ../paint/tip { paint_tip }
 import ../plant { weeks_to_grow_up }
+import ../pot { Pot }
 import ../state
 import ../words
 import ./canvas { Canvas }

@@ -3,9 +3,9 @@ import browser
 import widgets/dialog
 import ../clock
 import ../family { Parents }
-import ../garden { Pot }
 import ../genes { Genes }
 import ../paint/pots { paint_sprig }
+import ../pot { Pot }
 import ../state
 import ../words
 import ./canvas { Canvas }

@@ -1,9 +1,9 @@
 // The window, and the row of pots in front of it.
 import browser
-import ../garden { Pot }
 import ../paint/outdoors
 import ../paint/pots
 import ../clock
+import ../pot { Pot }
 import ../state
 import ../words
 import ./canvas { Canvas }

@@ -2,7 +2,7 @@
 import icons { Icon }
 import unicode
 import ../care { Care, Light, Water }
-import ../garden { Pot }
+import ../pot { Pot }
 import ../state
 import ../words
 import ./breeding { Breeding }
