@@ -40,10 +40,3 @@ pub data Relative {
 }
 
 pub Relative is Json
-
-// These plants' ids, and their parents'.
-pub fn with_parents(ids: [Int], relatives: [Relative]) -> List<Int> {
-  claim every id in ids { result.has(id) }
-
-  ids + relatives.flat_map(child => if ids.has(child.id) { child.parents.ids() } else { [] })
-}

@@ -2,6 +2,7 @@ import json
 import random
 import ./garden { Garden }
 import ./growing { garden_with }
+import ./offers
 import ./plant { Plant }
 
 // What a family tree should say of a plant, in a record that forgets nobody.
@@ -30,7 +31,7 @@ test "through years of breeding, renaming and giving away, trees stay whole and 
   for _ in 0..400 {
     pots = garden.pots()
     if pots.size < 2 {
-      id = garden.sow(garden.packet()[0], "", :nobody, 0) else panic("there's room")
+      id = garden.sow(offers.packet(garden)[0], "", :nobody, 0) else panic("there's room")
       notes[id] = Noted { parents: [] }
       continue
     }
@@ -38,8 +39,8 @@ test "through years of breeding, renaming and giving away, trees stay whole and 
     (one, other) = (pots[rng.below(pots.size)], pots[rng.below(pots.size)])
     entries = garden.almanac.specimens
     match rng.below(8) {
-      0 | 1 => if garden.partners(one).has(other)
-          and garden.sow(garden.seed_pod(one, other)[0], "", :cross(one.id, other.id), 0)
+      0 | 1 => if offers.partners(garden, one).has(other)
+          and garden.sow(offers.seed_pod(garden, one, other)[0], "", :cross(one.id, other.id), 0)
             is some(id) {
         notes[id] = Noted { parents: [one.id, other.id] }
       }

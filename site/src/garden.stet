@@ -1,24 +1,24 @@
-// The whole windowsill, which is the one value that the page saves.
+// The whole windowsill, which is the one value that the page saves, and every change that's made
+// to it.
 import json { Json }
-import random
 import unicode
 import ./almanac { Almanac, Specimen, keeps_patterns }
+import ./ancestors { forget_unneeded }
 import ./care { Care }
-import ./family { Parents, Relative, generations, with_parents }
-import ./genes { Genes, cross, from_packet, has_to_be_bred, is_child_of }
+import ./family { Parents, Relative }
+import ./genes { Genes }
 import ./names { fresh_name }
 import ./pattern { Pattern }
 import ./plant { Plant, is_cutting }
 import ./pot { Pinch, Pot, has_had_week, has_only_grown, is_on_recipe }
 
 pub const pot_count = 8
-const seeds_offered = 3
 
 pub type Garden {
   pub readonly week: Int,
   pub readonly sill: List<Pot?>,
   pub readonly almanac: Almanac,
-  next_id: Int,
+  pub readonly next_id: Int,
   // The plants that were given away, as they left.
   departed: List<Relative> = [],
 }
@@ -329,59 +329,7 @@ pub fn Garden.give_away(edit self, id: Int) {
   place = @place_of(id) else return
   if @sill[place] is some(pot) { @departed.push(pot.as_relative()) }
   @sill[place] = none
-  needed = ids_in_trees(@sill, @almanac, @departed)
-  @departed.retain(relative => needed.has(relative.id))
-}
-
-// The plants that a tree can still show, now or once a recipe is grown again. Forgetting the rest
-// keeps the save from growing with every plant that's given away.
-fn ids_in_trees(sill: [Pot?], almanac: Almanac, departed: [Relative]) -> List<Int> {
-  claim every place in sill {
-    every parent in place?.parents.ids() else [] { result.has(parent) }
-  }
-
-  var ids = sill.flat_map(place => place?.parents.ids() else [])
-  ids.extend(almanac.specimens.filter_map(specimen => specimen.recipe?.plant_id))
-  for _ in 1..generations { ids = with_parents(ids, departed) }
-
-  ids
-}
-
-// The seeds on offer change with each week and each sowing, but not by asking again.
-fn Garden.luck(self, source: Int) -> random.Rng { random.stream(@week * 1000 + @next_id, source) }
-
-pub fn Garden.packet(self) -> List<Genes> {
-  claim result.size == seeds_offered and every seed in result { not has_to_be_bred(seed) }
-
-  var rng = @luck(0)
-  List.filled_by(seeds_offered, _ => from_packet(edit rng))
-}
-
-spec fn can_cross(a: Pot, b: Pot) -> Bool {
-  a.id != b.id and min(a.plant.age(), b.plant.age()) >= 6
-}
-
-// The grown plants that this one can be crossed with.
-pub fn Garden.partners(self, pot: Pot) -> List<Pot> {
-  claim every other in result { can_cross(pot, other) }
-  claim every other in @pots() { result.has(other) or not can_cross(pot, other) }
-
-  if not pot.plant.is_grown() { return [] }
-  @pots().filter(other => other.id != pot.id and other.plant.is_grown())
-}
-
-pub fn Garden.seed_pod(self, a: Pot, b: Pot) -> List<Genes> {
-  claim result.size == seeds_offered
-  claim every seed in result { is_child_of(seed, a.plant.genes, b.plant.genes) }
-
-  var rng = @luck(min(a.id, b.id) * 1000 + max(a.id, b.id))
-  (one, other) = (a.plant.genes, b.plant.genes)
-  [cross(one, other, edit rng), cross(one, other, edit rng), cross(one, other, edit rng)]
-}
-
-// A pod that took after just one parent would still lie between the two, but it would break this.
-pub proof fn parents_count_equally(garden: Garden, a: Pot, b: Pot) {
-  claim garden.seed_pod(a, b) == garden.seed_pod(b, a)
+  forget_unneeded(edit @departed, @sill, @almanac)
 }
 
 // Different care ends the following of a recipe.

@@ -1,10 +1,9 @@
+import random
 import ./crowding { ring }
-import ./growing { garden_with, weeks_of }
+import ./growing { garden_with, seedling, weeks_of }
 import ./neighbors { Hand }
 import ./old_saves { save_before_pinching, save_before_potting_credit }
 import ./pattern { band_start, net }
-
-fn seedling() -> Plant { Plant.from_seed(Genes { bud: 5, speed: 5 }) }
 
 test "a ninth plant is refused" {
   var garden = Garden()
@@ -32,15 +31,6 @@ test "a new plant doesn't take a name that's on the sill" {
   garden.rename(1, "Sorrel")
   _ = garden.pot_up(seedling(), "")
   expect garden.pots().map(pot => pot.name) == ["Sorrel", "Wren"]
-}
-
-test "only two different plants of six weeks or more can be crossed" {
-  var garden = Garden()
-  for _ in 0..2 { _ = garden.pot_up(seedling(), "") }
-  garden.pass_week()
-  _ = garden.pot_up(seedling(), "")
-  for _ in 0..5 { garden.pass_week() }
-  expect garden.pots().map(pot => garden.partners(pot).map(other => other.id)) == [[2], [1], []]
 }
 
 fn root_youngest(edit garden: Garden) -> Int? {
@@ -161,42 +151,6 @@ test "a leaf whose pinch was lost from the save still gives no second cutting" {
   expect garden.pots()[0].pinched == [] and garden.pinch_leaf(1, leaf) is none
 }
 
-// The levels that each gene has among these seeds: bud, speed, color, blush and point.
-fn levels(seeds: [Genes]) -> List<Text> {
-  genes = seeds.map(seed => [seed.bud, seed.speed, seed.color, seed.blush, seed.point])
-  List.filled_by(5, gene => {
-    List
-      .filled_by(9, i => i + 1)
-      .filter(level => genes.any(seed => seed[gene] == level))
-      .map(level => "{level}")
-      .join("")
-  })
-}
-
-test "over the weeks, pods span both parents and a step beyond, in every gene" {
-  var garden = Garden(), seeds = List<Genes>()
-  _ = garden.pot_up(Plant.from_seed(Genes { bud: 8, speed: 2, color: 1, blush: 7, point: 5 }), "")
-  _ = garden.pot_up(Plant.from_seed(Genes { bud: 5, speed: 6, color: 3, blush: 9, point: 3 }), "")
-  for _ in 0..40 {
-    garden.pass_week()
-    (a, b) = (garden.pots()[0], garden.pots()[1])
-    expect garden.seed_pod(a, b) == garden.seed_pod(b, a)
-    seeds.extend(garden.seed_pod(a, b))
-  }
-
-  expect levels(seeds) == ["456789", "1234567", "1234", "6789", "23456"]
-}
-
-test "over the weeks, packets have every seed that needn't be bred, and no other" {
-  var garden = Garden(), seeds = List<Genes>()
-  for _ in 0..100 {
-    garden.pass_week()
-    seeds.extend(garden.packet())
-  }
-
-  expect levels(seeds) == ["456789", "34567", "123456789", "123456789", "123456789"]
-}
-
 test "a cutting starts from the bud of the leaf that fell, and not from today's" {
   var garden = garden_with(Plant.from_seed(Genes { bud: 3, speed: 8 }), weeks_of(12))
   garden.set_care(1, Care { light: :shade })
@@ -241,16 +195,6 @@ test "a garden reads back as it was saved, but not if two of its plants share an
   save = json.encode(garden)
   expect json.try_decode<Garden>(save) == garden
   expect json.try_decode<Garden>(save.replace(`"id":2`, `"id":1`)) is none
-}
-
-test "each pair of parents has its own pod, and a sowing brings new seeds" {
-  var garden = Garden()
-  for _ in 0..3 { _ = garden.pot_up(seedling(), "") }
-  pots = garden.pots()
-  (packet, pod) = (garden.packet(), garden.seed_pod(pots[0], pots[1]))
-  expect garden.seed_pod(pots[0], pots[2]) != pod and garden.seed_pod(pots[1], pots[2]) != pod
-  _ = garden.pot_up(seedling(), "")
-  expect garden.packet() != packet and garden.seed_pod(pots[0], pots[1]) != pod
 }
 
 // These plants have 2 + 3 and 3 + 5 spirals from week 4.

@@ -5,6 +5,9 @@ import ./garden { Garden }
 import ./genes { Genes }
 import ./plant { Plant }
 
+// For a test that any plant will do for.
+pub fn seedling() -> Plant { Plant.from_seed(Genes { bud: 5, speed: 5 }) }
+
 // A routine has the care for each week from the first. Routines can be joined with `+`.
 pub fn weeks_of(count: Size, care: Care = Care {}) -> List<Care> { List.filled(count, care) }
 

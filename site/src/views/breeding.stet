@@ -2,6 +2,7 @@
 import icons { Icon }
 import widgets/dialog
 import ../clock
+import ../offers
 import ../plant { weeks_to_grow_up }
 import ../pot { Pot }
 import ../state
@@ -12,7 +13,7 @@ import ./seeds
 pub view Breeding(pot: Pot) {
   live has_room = state.garden.has_room()
   live has_leaf = pot.leaf_to_root() is not none
-  live has_partner = not state.garden.partners(pot).is_empty()
+  live has_partner = not offers.partners(state.garden, pot).is_empty()
 
   <div class="breeding">
     <h3>"Breed"</h3>

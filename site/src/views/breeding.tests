@@ -1,5 +1,6 @@
 import test_tabs { css }
 import ../genes { Genes }
+import ../offers
 import ../starters { first_garden }
 import ../visits {
   choose, give_away, names, pass_weeks, root_youngest, sow_from_packet, step_to, still_visit,
@@ -36,10 +37,10 @@ test "the page offers the pod of the two plants that it names, and the shop's ow
   tab.click("Cross with another")
   tab.click(css(".partners strong", text: "Ladder"))
   (clover, ladder) = (garden.pots()[1], garden.pots()[3])
-  expect text_of(tab, ".seeds dd") == as_shown(garden.seed_pod(clover, ladder))
+  expect text_of(tab, ".seeds dd") == as_shown(offers.seed_pod(garden, clover, ladder))
   tab.click("Cancel")
   tab.click("Sow a seed in pot 5")
-  expect text_of(tab, ".seeds dd") == as_shown(garden.packet())
+  expect text_of(tab, ".seeds dd") == as_shown(offers.packet(garden))
 }
 
 // Juniper's tip is at 48,820, and leaf 205, at 45,324, is the newest that's seven buds of 496 below

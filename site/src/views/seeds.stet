@@ -4,6 +4,7 @@ import widgets/dialog
 import ../clock
 import ../family { Parents }
 import ../genes { Genes }
+import ../offers
 import ../paint/pots { paint_sprig }
 import ../pot { Pot }
 import ../state
@@ -54,13 +55,13 @@ view Packet() {
   <p class="muted">
     "Shop seeds are a mixed lot. For the smallest buds or the slowest and fastest growth, cross your own plants."
   </p>
-  <Seeds seeds={state.garden.packet()} origin="From a shop's packet" parents={:nobody}/>
+  <Seeds seeds={offers.packet(state.garden)} origin="From a shop's packet" parents={:nobody}/>
 }
 
 view Cross(parent: Pot) {
   var partner_id = 0
 
-  live partners = state.garden.partners(parent)
+  live partners = offers.partners(state.garden, parent)
   live partner = @partners.first_where(pot => pot.id == @partner_id) else @partners.first()
 
   <h2>"Cross {parent.name} with…"</h2>
@@ -78,7 +79,7 @@ view Cross(parent: Pot) {
       "A seed falls between its parents, or one step beyond. There's a new pod each week."
     </p>
     <Seeds
-      seeds={state.garden.seed_pod(parent, partner)}
+      seeds={offers.seed_pod(state.garden, parent, partner)}
       origin="A seedling of {parent.name} and {partner.name}"
       parents={:cross(parent.id, partner.id)}
     />
