@@ -31,7 +31,7 @@ test "through years of breeding, renaming and giving away, trees stay whole and 
   for _ in 0..400 {
     pots = garden.pots()
     if pots.size < 2 {
-      id = garden.sow(offers.packet(garden)[0], "", :nobody, 0) else panic("there's room")
+      id = garden.sow(offers.packet(garden)[0], "", :nobody) else panic("there's room")
       notes[id] = Noted { parents: [] }
       continue
     }
@@ -40,7 +40,7 @@ test "through years of breeding, renaming and giving away, trees stay whole and 
     entries = garden.almanac.specimens
     match rng.below(8) {
       0 | 1 => if offers.partners(garden, one).has(other)
-          and garden.sow(offers.seed_pod(garden, one, other)[0], "", :cross(one.id, other.id), 0)
+          and garden.sow(offers.seed_pod(garden, one, other)[0], "", :cross(one.id, other.id))
             is some(id) {
         notes[id] = Noted { parents: [one.id, other.id] }
       }
@@ -91,7 +91,7 @@ test "a long line is remembered as far as a tree can show, and so is a recipe's 
 test "a seed isn't sown once its parent has been given away" {
   var garden = Garden()
   genes = Genes { bud: 5, speed: 5 }
-  for _ in 0..2 { _ = garden.sow(genes, "", :nobody, 0) }
+  for _ in 0..2 { _ = garden.sow(genes, "", :nobody) }
   garden.give_away(each(1, 2))
-  expect garden.sow(genes, "", :cross(1, 2), 0) is none
+  expect garden.sow(genes, "", :cross(1, 2)) is none
 }

@@ -145,12 +145,13 @@ pub fn Garden.is_growing(self) -> Bool {
   @sill.any(place => place is some(pot) and not pot.plant.is_in_flower())
 }
 
-// Uses the pot at `wanted` if that's empty, or else the first that is. Returns the plant's id.
+// Uses the `wanted` pot if there's one and it's empty, or else the first that is. Returns the
+// plant's id.
 pub fn Garden.pot_up(
   edit self,
   take plant: Plant,
   origin: Str,
-  wanted: Size = 0,
+  wanted: Size? = none,
   parents: Parents = :nobody,
 ) -> Int? {
   claim (result is none) == not old @has_room()
@@ -168,7 +169,7 @@ pub fn Garden.pot_up(
   }
 
   first_empty = try @first_empty()
-  place = if wanted < pot_count and @sill[wanted] is none { wanted } else { first_empty }
+  place = if wanted is some(at) and at < pot_count and @sill[at] is none { at } else { first_empty }
   id = @next_id
   @next_id += 1
   name = fresh_name(id, @pots().map(pot => pot.name))
@@ -177,7 +178,13 @@ pub fn Garden.pot_up(
 }
 
 // Refuses a seed whose parent has just been given away, since it may not have been remembered.
-pub fn Garden.sow(edit self, genes: Genes, origin: Str, parents: Parents, wanted: Size) -> Int? {
+pub fn Garden.sow(
+  edit self,
+  genes: Genes,
+  origin: Str,
+  parents: Parents,
+  wanted: Size? = none,
+) -> Int? {
   if parents.ids().any(id => @pot(id) is none) { return none }
   @pot_up(Plant.from_seed(genes), origin, wanted: wanted, parents: parents)
 }

@@ -46,7 +46,7 @@ pub action rename(id: Int, name: Text) {
   if @garden.pot(id) is none { refuse(words.plant_has_gone) }
 }
 
-pub fn sow(genes: Genes, origin: Str, parents: Parents, wanted: Size) {
+pub fn sow(genes: Genes, origin: Str, parents: Parents, wanted: Size?) {
   _ = await pot_plant(parents, it => it.sow(genes, origin, parents, wanted))
 }
 

@@ -83,8 +83,7 @@ fn inbred_garden() -> Garden {
   for id in 1..=10 {
     mother = (id - 1) / 2 * 2 - 1
     genes = Genes { bud: 4 + id % 6, speed: 6, color: 1 + id % 9 }
-    expect garden.sow(genes, "", if id <= 2 { :nobody } else { :cross(mother, mother + 1) }, 0)
-      == id
+    expect garden.sow(genes, "", if id <= 2 { :nobody } else { :cross(mother, mother + 1) }) == id
     garden.rename(id, "{"W".repeat(16)}{id}")
     for _ in 0..6 { garden.pass_week() }
     garden.give_away(id - 4)

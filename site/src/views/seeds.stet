@@ -31,7 +31,7 @@ fn close() { @source = none }
 fn sow(genes: Genes, origin: Str, parents: Parents) {
   from = @source else return
   close()
-  await state.sow(genes, origin, parents, if from is :packet(place) { place } else { 0 })
+  await state.sow(genes, origin, parents, if from is :packet(place) { place } else { none })
 }
 
 pub view SeedDialog() {
