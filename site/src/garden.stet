@@ -373,7 +373,6 @@ pub fn Garden.rename(edit self, id: Int, name: Str) {
 
 // Returns the specimens that are new to the almanac.
 pub fn Garden.pass_week(edit self) -> ignorable List<Specimen> {
-  claim every i in 0..pot_count { has_only_grown(@sill[i], old @sill[i]) }
   claim every i in 0..pot_count { has_had_week(@sill[i], old @sill[i]) }
 
   known = @almanac.specimens.size
