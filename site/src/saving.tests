@@ -112,12 +112,12 @@ test "with storage full, the page says so and plays on, and saves it all once th
 test "a press that another window's change has just ruled out is refused, with the reason" {
   set_time_limit(120s)
   (press, reason) = each(
-    (Press.water, words.plant_has_gone),
-    (Press.rename, words.plant_has_gone),
-    (Press.cross, words.plant_has_gone),
-    (Press.root, words.plant_has_gone),
+    (Press.water, words.reason(:plant_has_gone)),
+    (Press.rename, words.reason(:plant_has_gone)),
+    (Press.cross, words.reason(:plant_has_gone)),
+    (Press.root, words.reason(:plant_has_gone)),
     (Press.pinch, "Leaf 218 has just fallen or been rooted."),
-    (Press.regrow, words.sill_is_full),
+    (Press.regrow, words.reason(:sill_is_full)),
   )
   tab = still_visit()
   var other = starters.first_garden()

@@ -1,11 +1,9 @@
 // What the page knows: the saved garden, and which plant is being looked at.
 import widgets/toasts
 import ./care { Care, Light, Water }
-import ./family { Parents }
 import ./garden { Garden }
-import ./genes { Genes }
-import ./pattern { Pattern }
 import ./pot { Pot }
+import ./potting { Obstacle, Potting }
 import ./saving
 import ./words
 
@@ -36,56 +34,30 @@ pub action set_care(id: Int, water: Water? = none, light: Light? = none) {
     it.set_care(id, Care { water: water else care.water, light: light else care.light })
   })
 
-  if @garden.pot(id) is none { refuse(words.plant_has_gone) }
+  if @garden.pot(id) is none { refuse(:plant_has_gone) }
 }
 
 pub action rename(id: Int, name: Text) {
   overlap if running
 
   await saving.change(it => it.rename(id, name))
-  if @garden.pot(id) is none { refuse(words.plant_has_gone) }
-}
-
-pub fn sow(genes: Genes, origin: Str, parents: Parents, wanted: Size?) {
-  _ = await pot_plant(parents, it => it.sow(genes, origin, parents, wanted))
-}
-
-pub fn root_leaf(id: Int, leaf: Size) -> Bool {
-  await pot_plant(:cutting(id, leaf), it => it.root_leaf(id, leaf))
-}
-
-pub fn pinch_leaf(id: Int, leaf: Size) -> Bool {
-  await pot_plant(:cutting(id, leaf), it => it.pinch_leaf(id, leaf))
-}
-
-pub fn grow_again(pattern: Pattern) -> Bool {
-  await pot_plant(:nobody, it => it.grow_again(pattern))
+  if @garden.pot(id) is none { refuse(:plant_has_gone) }
 }
 
 // The new plant becomes the chosen one. If nothing was potted, this says why and returns false.
-// `needed` has the plants that have to be on the sill for it.
-fn pot_plant(needed: Parents, pot_up: pure fn(edit Garden) -> Int?) -> Bool {
-  if await saving.change(pot_up) is some(id) {
-    @chosen_id = id
-    return true
+pub fn pot_up(potting: Potting) -> Bool {
+  outcome = await saving.change(it => potting.attempt(edit it))
+  match outcome {
+    :potted(id) => @chosen_id = id
+    :refused(obstacle) => refuse(obstacle)
   }
 
-  if not @garden.has_room() {
-    refuse(words.sill_is_full)
-  } else if needed.ids().any(id => @garden.pot(id) is none) {
-    refuse(words.plant_has_gone)
-  } else if needed is :cutting(_, leaf) {
-    refuse("Leaf {leaf + 1} has just fallen or been rooted.")
-  } else {
-    refuse("That recipe is no longer in the almanac.")
-  }
-
-  false
+  outcome is :potted(_)
 }
 
 // A button is only there while its change can be made, but another window's may come first.
-fn refuse(reason: Str) {
-  toasts.show("That couldn't be done. {reason}", kind: :warning)
+fn refuse(obstacle: Obstacle) {
+  toasts.show("That couldn't be done. {words.reason(obstacle)}", kind: :warning)
 }
 
 pub fn give_away(id: Int) { await saving.change(it => it.give_away(id)) }

@@ -4,11 +4,22 @@ import ./catalog { entry_for }
 import ./family { Relative }
 import ./pattern { Pattern }
 import ./plant { weeks_to_grow_up }
+import ./potting { Obstacle }
 import ./recipe { Run }
 
-pub const needs_partner: Text = "A cross needs a second plant that's {weeks_to_grow_up} weeks old."
-pub const sill_is_full = "The sill is full. Give a plant away to make room."
-pub const plant_has_gone = "That plant has been given away."
+pub fn reason(obstacle: Obstacle) -> Text {
+  match obstacle {
+    :sill_is_full => "The sill is full. Give a plant away to make room."
+    :plant_has_gone => "That plant has been given away."
+    :leaf_has_gone(leaf) => "Leaf {leaf + 1} has just fallen or been rooted."
+    :recipe_has_gone => "That recipe is no longer in the almanac."
+    :too_young_to_breed => "It can be bred when it's {weeks_to_grow_up} weeks old."
+    :too_young_to_pinch => "The plant must be {weeks_to_grow_up} weeks old."
+    :leaf_is_rooted(leaf) => "Leaf {leaf + 1} has been rooted."
+    :no_partner => "A cross needs a second plant that's {weeks_to_grow_up} weeks old."
+    :no_fallen_leaf => "It has no fallen leaf to root just now."
+  }
+}
 
 pub fn label(pattern: Pattern) -> Text {
   match pattern {

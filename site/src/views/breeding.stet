@@ -2,36 +2,28 @@
 import icons { Icon }
 import widgets/dialog
 import ../clock
-import ../offers
-import ../plant { weeks_to_grow_up }
 import ../pot { Pot }
+import ../potting { obstacle_to_choosing_leaf, obstacle_to_crossing }
 import ../state
 import ../words
 import ./cuttings
 import ./seeds
 
 pub view Breeding(pot: Pot) {
-  live has_room = state.garden.has_room()
-  live has_leaf = pot.leaf_to_root() is not none
-  live has_partner = not offers.partners(state.garden, pot).is_empty()
+  live cross_obstacle = obstacle_to_crossing(state.garden, pot)
+  live leaf_obstacle = obstacle_to_choosing_leaf(state.garden, pot)
 
   <div class="breeding">
     <h3>"Breed"</h3>
-    <button disabled={not @has_room or not @has_partner} on.click={seeds.open_cross(pot.id)}>
+    <button disabled={@cross_obstacle is not none} on.click={seeds.open_cross(pot.id)}>
       <Icon name={icons.flower_2}/>"Cross with another"
     </button>
-    <button disabled={not @has_room or not @has_leaf} on.click={cuttings.open(pot)}>
+    <button disabled={@leaf_obstacle is not none} on.click={cuttings.open(pot)}>
       <Icon name={icons.leaf}/>"Root a fallen leaf"
     </button>
     <small id="breeding-hint" class="muted">
-      if not pot.plant.is_grown() {
-        "It can be bred when it's {weeks_to_grow_up} weeks old."
-      } else if not @has_room {
-        {words.sill_is_full}
-      } else if not @has_partner {
-        {words.needs_partner}
-      } else if not @has_leaf {
-        "It has no fallen leaf to root just now."
+      if (@cross_obstacle else @leaf_obstacle) is some(obstacle) {
+        {words.reason(obstacle)}
       } else {
         "A cutting has the same genes but a different start, so it may find a different pattern."
       }

@@ -7,6 +7,7 @@ import ../fallen { Row, leaf_below }
 import ../paint/leaves { Look }
 import ../paint/tray
 import ../pot { Pot }
+import ../potting { obstacle_to_rooting }
 import ../state
 import ../stem { beats_in_week }
 import ../words
@@ -29,7 +30,7 @@ pub view CuttingDialog() {
       if state.garden.pot(opening.parent_id) is some(parent) {
         <Chooser parent={parent} first_choice={opening.first_choice}/>
       } else {
-        <p role="alert">{words.plant_has_gone}</p>
+        <p role="alert">{words.reason(:plant_has_gone)}</p>
         <footer><button autofocus on.click={close()}>"Cancel"</button></footer>
       }
     </dialog.Dialog>
@@ -42,13 +43,7 @@ view Chooser(parent: Pot, first_choice: Size) {
 
   live count = parent.fallen_count()
   live rows = fallen.rows(parent.plant.weeks, @count)
-  live obstacle: Text? = if parent.rooted.has(@choice) {
-    "Leaf {@choice + 1} has been rooted."
-  } else if not state.garden.has_room() {
-    words.sill_is_full
-  } else {
-    none
-  }
+  live obstacle = obstacle_to_rooting(state.garden, parent, @choice)
 
   task focus_first_choice {
     await next_draw()
@@ -108,14 +103,14 @@ view Chooser(parent: Pot, first_choice: Size) {
     </button>
   </div>
   <div class="obstacle">
-    if @obstacle is some(obstacle) { <p role="alert">{obstacle}</p> }
+    if @obstacle is some(obstacle) { <p role="alert">{words.reason(obstacle)}</p> }
   </div>
   <footer>
     <button on.click={close()}>"Cancel"</button>
     <button
       class="primary"
       disabled={@obstacle is not none}
-      on.click={if await state.root_leaf(parent.id, @choice) { close() }}
+      on.click={if await state.pot_up(:root(parent.id, @choice)) { close() }}
     >
       "Root this leaf"
     </button>

@@ -33,7 +33,7 @@ pub view FamilyDialog() {
       if plant is some(child) {
         <ul class="tree"><Branch relative={child} generation={0}/></ul>
       } else {
-        <p role="alert">{words.plant_has_gone}</p>
+        <p role="alert">{words.reason(:plant_has_gone)}</p>
       }
     </dialog.Dialog>
   }

@@ -4,8 +4,8 @@ import icons { Icon }
 import ../crowding { degrees_apart, ring }
 import ../paint/leaves { fresh_pen }
 import ../paint/tip { paint_tip }
-import ../plant { weeks_to_grow_up }
 import ../pot { Pot }
+import ../potting { obstacle_to_pinching }
 import ../state
 import ../words
 import ./canvas { Canvas }
@@ -83,23 +83,17 @@ pub view LeafCard(pot: Pot, number: Size, picked: Size?, on.pick: Size?) {
 }
 
 view PinchButton(pot: Pot, leaf: Size) {
-  live obstacle: Text? = if not pot.plant.is_grown() {
-    "The plant must be {weeks_to_grow_up} weeks old."
-  } else if not state.garden.has_room() {
-    words.sill_is_full
-  } else {
-    none
-  }
+  live obstacle = obstacle_to_pinching(state.garden, pot, leaf)
 
   <div class="pinch">
     <button
       class="small"
       aria-describedby="pinch-hint"
       disabled={@obstacle is not none}
-      on.click={if await state.pinch_leaf(pot.id, leaf) { sill.focus_chosen() }}
+      on.click={if await state.pot_up(:pinch(pot.id, leaf)) { sill.focus_chosen() }}
     >
       <Icon name={icons.leaf}/>"Pinch it off and root it"
     </button>
-    <small id="pinch-hint" class="muted">{@obstacle else ""}</small>
+    <small id="pinch-hint" class="muted">{@obstacle.map(words.reason) else ""}</small>
   </div>
 }

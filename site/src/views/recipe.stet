@@ -1,6 +1,7 @@
 // An almanac entry, opened to show how its plant was grown.
 import widgets/dialog
 import ../almanac { Specimen }
+import ../potting { obstacle_to_growing_again }
 import ../recipe { Recipe }
 import ../state
 import ../words
@@ -8,7 +9,7 @@ import ./gene_bars { GeneBars }
 import ./portrait { Portrait }
 
 pub view RecipeDialog(specimen: Specimen, recipe: Recipe, on.close, on.potted) {
-  live has_room = state.garden.has_room()
+  live obstacle = obstacle_to_growing_again(state.garden, specimen.pattern)
 
   <dialog.Dialog class="recipe" aria-label="Recipe" on.close={on.close()}>
     <header>
@@ -32,12 +33,12 @@ pub view RecipeDialog(specimen: Specimen, recipe: Recipe, on.close, on.potted) {
     </ol>
     <footer>
       <small id="grow-hint" class="muted" role="status">
-        if @has_room { "A new plant will follow this by itself." } else { {words.sill_is_full} }
+        {@obstacle.map(words.reason) else "A new plant will follow this by itself."}
       </small>
       <button
         class="primary"
-        disabled={not @has_room}
-        on.click={if await state.grow_again(specimen.pattern) { await on.potted() }}
+        disabled={@obstacle is not none}
+        on.click={if await state.pot_up(:grow_again(specimen.pattern)) { await on.potted() }}
       >
         "Grow it again"
       </button>

@@ -31,7 +31,8 @@ fn close() { @source = none }
 fn sow(genes: Genes, origin: Str, parents: Parents) {
   from = @source else return
   close()
-  await state.sow(genes, origin, parents, if from is :packet(place) { place } else { none })
+  wanted: Size? = if from is :packet(place) { place } else { none }
+  _ = await state.pot_up(:sow(genes, origin, parents, wanted))
 }
 
 pub view SeedDialog() {
@@ -42,7 +43,7 @@ pub view SeedDialog() {
         :cross(id) => if state.garden.pot(id) is some(parent) {
           <Cross parent={parent}/>
         } else {
-          <p role="alert">{words.plant_has_gone}</p>
+          <p role="alert">{words.reason(:plant_has_gone)}</p>
         }
       }
       <footer><button on.click={close()}>"Cancel"</button></footer>
@@ -84,7 +85,7 @@ view Cross(parent: Pot) {
       parents={:cross(parent.id, partner.id)}
     />
   } else {
-    <p role="alert">{words.needs_partner}</p>
+    <p role="alert">{words.reason(:no_partner)}</p>
   }
 }
 
