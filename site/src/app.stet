@@ -4,7 +4,6 @@ import widgets/toasts
 import ./catalog { catalog }
 import ./clock
 import ./garden { Garden }
-import ./saving
 import ./season { season_of, year_of }
 import ./state
 import ./views/almanac { AlmanacDialog }
@@ -36,12 +35,12 @@ view Page() {
       </hgroup>
       <Controls/>
     </header>
-    if saving.is_unreadable {
+    if state.is_save_unreadable {
       <p class="alert warning" role="alert">
         "Your saved garden couldn't be read, so this is a fresh sill. The old save is kept in this browser's storage."
       </p>
     }
-    if saving.is_at_risk {
+    if state.is_save_at_risk {
       <p class="alert warning" role="alert">
         "This browser wouldn't keep a safe copy of your garden. Recent changes may be lost if it crashes, or if you play in two windows."
       </p>

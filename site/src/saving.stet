@@ -3,11 +3,12 @@
 // A slot is there as the page opens, and other windows hear of its changes. But it has no lock, and
 // can take a minute to reach the disk. So each change is made during a transaction in IndexedDB,
 // which one window has at a time, and which writes a numbered copy of the garden to disk.
+part of state
+
 import browser
 import json
 import runs
 import storage
-import widgets/toasts
 import ./garden { Garden }
 import ./starters
 
@@ -17,13 +18,13 @@ const number_key = "windowsill.copy"
 
 live slot = storage.slot("windowsill", starters.first_garden())
 pub live garden: Garden = @slot.value
-pub live is_unreadable = @slot.is_unreadable
+pub live is_save_unreadable = @slot.is_unreadable
 
 var last_number = 0
 var has_copy_failed = false
 
 // A slot that fails has a notice of its own.
-pub live is_at_risk = @has_copy_failed and not @slot.has_failed
+pub live is_save_at_risk = @has_copy_failed and not @slot.has_failed
 
 // A turn ends by itself, as soon as the page has nothing more to do in it.
 data Turn { transaction: IDBTransaction, copies: IDBObjectStore, copy_number: Int }
@@ -33,7 +34,7 @@ var turn: Turn? = none
 // Makes a change to the newest garden, once it's this window's turn. All the changes that are
 // waiting then are made in that turn, in order, so quick presses don't fall behind on a slow
 // device.
-pub fn change<R: Owned>(make_change: pure fn(edit Garden) -> R) -> R {
+fn change_garden<R: Owned>(make_change: pure fn(edit Garden) -> R) -> R {
   take_turn()
   await until not take_turn.running
   result = @slot.change(make_change)

@@ -3,8 +3,8 @@ import ./old_saves { save_before_stubs }
 import ./starters
 import ./words
 import ./visits {
-  choose, give_away, grow_again, names, open_save, root_youngest, saved_garden, sow_from_packet,
-  still_visit, store_garden, text_of,
+  grow_again, names, open_save, root_youngest, saved_garden, sow_from_packet, still_visit,
+  store_garden, text_of,
 }
 
 with test_tabs
@@ -13,13 +13,13 @@ with test_tabs
 type Press = next_week | water | light | rename | part_with | sow | cross | root | pinch | regrow
 
 fn make(tab: BrowserTab, press: Press) {
-  choose(tab, "Clover")
+  visits.choose(tab, "Clover")
   match press {
     :next_week => tab.click("Next week")
     :water => tab.click("Sparse")
     :light => tab.click("Shade")
     :rename => {
-      choose(tab, "Button")
+      visits.choose(tab, "Button")
       tab.press_in("Name", "x")
     }
     :sow => sow_from_packet(tab, 8)
@@ -34,14 +34,14 @@ fn make(tab: BrowserTab, press: Press) {
     }
     :regrow => grow_again(tab, "Pairs")
     :part_with => {
-      choose(tab, "Ladder")
-      give_away(tab)
+      visits.choose(tab, "Ladder")
+      visits.give_away(tab)
     }
   }
 }
 
 fn garden_shown(tab: BrowserTab) -> Text {
-  choose(tab, "Clover")
+  visits.choose(tab, "Clover")
   text_of(tab, ".pot, #leaf-count, .segmented [aria-pressed=true]")
 }
 

@@ -1,13 +1,12 @@
-// What the page knows: the saved garden, and which plant is being looked at.
+// What the page knows, and the changes that it can make. The garden is in the part `saving`, so
+// only this module can change it.
 import widgets/toasts
 import ./care { Care, Light, Water }
-import ./garden { Garden }
 import ./pot { Pot }
 import ./potting { Obstacle, Potting }
-import ./saving
 import ./words
 
-pub live garden: Garden = saving.garden
+part saving
 
 var chosen_id = 0
 
@@ -17,7 +16,7 @@ pub live chosen: Pot? = @garden.pot(@chosen_id) else @garden.pots().first()
 pub fn choose(id: Int) { @chosen_id = id }
 
 pub fn pass_week() {
-  for specimen in await saving.change(it => it.pass_week()) {
+  for specimen in await change_garden(it => it.pass_week()) {
     toasts.show(
       "New in the almanac: {words.label(specimen.pattern)}, grown by {specimen.name}.",
       kind: :success,
@@ -29,7 +28,7 @@ pub fn pass_week() {
 pub action set_care(id: Int, water: Water? = none, light: Light? = none) {
   overlap if running
 
-  await saving.change(it => {
+  await change_garden(it => {
     care = it.pot(id)?.care else return
     it.set_care(id, Care { water: water else care.water, light: light else care.light })
   })
@@ -40,13 +39,13 @@ pub action set_care(id: Int, water: Water? = none, light: Light? = none) {
 pub action rename(id: Int, name: Text) {
   overlap if running
 
-  await saving.change(it => it.rename(id, name))
+  await change_garden(it => it.rename(id, name))
   if @garden.pot(id) is none { refuse(:plant_has_gone) }
 }
 
 // The new plant becomes the chosen one. If nothing was potted, this says why and returns false.
 pub fn pot_up(potting: Potting) -> Bool {
-  outcome = await saving.change(it => potting.attempt(edit it))
+  outcome = await change_garden(it => potting.attempt(edit it))
   match outcome {
     :potted(id) => @chosen_id = id
     :refused(obstacle) => refuse(obstacle)
@@ -60,4 +59,4 @@ fn refuse(obstacle: Obstacle) {
   toasts.show("That couldn't be done. {words.reason(obstacle)}", kind: :warning)
 }
 
-pub fn give_away(id: Int) { await saving.change(it => it.give_away(id)) }
+pub fn give_away(id: Int) { await change_garden(it => it.give_away(id)) }
