@@ -2,7 +2,8 @@
 //
 // A slot is there as the page opens, and other windows hear of its changes. But it has no lock, and
 // can take a minute to reach the disk. So each change is made during a transaction in IndexedDB,
-// which one window has at a time, and which writes a numbered copy of the garden to disk.
+// which serves as the lock, and which writes a copy of the garden to disk. Each copy has a higher
+// revision than the last, and the slot is stamped with the revision that it has caught up with.
 part of state
 
 import browser
@@ -12,66 +13,65 @@ import storage
 import ./garden { Garden }
 import ./starters
 
-// This holds the number of the last copy that the slot has caught up with. It's outside the garden,
-// so a slot that an older version of the page has played on isn't taken to be behind.
-const number_key = "windowsill.copy"
+// The stamp is outside the garden, so a slot that an older version of the page has played on isn't
+// taken to be behind.
+const stamp_key = "windowsill.copy"
+
+// The copy's two parts are stored under these.
+const garden_key = "garden"
+const revision_key = "number"
 
 live slot = storage.slot("windowsill", starters.first_garden())
 pub live garden: Garden = @slot.value
 pub live is_save_unreadable = @slot.is_unreadable
 
-var last_number = 0
+// The stamp that this window wrote last.
+var own_stamp = 0
 var has_copy_failed = false
 
 // A slot that fails has a notice of its own.
 pub live is_save_at_risk = @has_copy_failed and not @slot.has_failed
 
-// A turn ends by itself, as soon as the page has nothing more to do in it.
-data Turn { transaction: IDBTransaction, copies: IDBObjectStore, copy_number: Int }
+// The lock is let go by itself, as soon as the page has nothing more to do with it.
+data Lock { transaction: IDBTransaction, copies: IDBObjectStore, revision_on_disk: Int }
 
-var turn: Turn? = none
+var lock: Lock? = none
 
-// Makes a change to the newest garden, once it's this window's turn. All the changes that are
-// waiting then are made in that turn, in order, so quick presses don't fall behind on a slow
+// Makes a change to the newest garden, once this window has the lock. All the changes that are
+// waiting then are made under that one lock, in order, so quick presses don't fall behind on a slow
 // device.
 fn change_garden<R: Owned>(make_change: pure fn(edit Garden) -> R) -> R {
-  take_turn()
-  await until not take_turn.running
+  take_lock()
+  await until not take_lock.running
   result = @slot.change(make_change)
-  if @turn is some(turn) {
-    write_copy(turn)
-  } else {
-    // If that overwrote another window's change, this puts the number back to match.
-    set_slot_number(slot_number())
-  }
-
+  if @lock is some(lock) { write_copy(lock) } else { reassert_stamp() }
   result
 }
 
-// The slot can be behind the copy after a crash, and when another window puts its number back.
-task catch_up { take_turn() }
+// The slot can be behind the copy after a crash, and when another window has put its stamp back.
+task catch_up { take_lock() }
 
 live other_windows =
-  storage.watch(number_key, on.outside_change: if slot_number() < @last_number { take_turn() })
+  storage.watch(stamp_key, on.outside_change: if read_stamp() < @own_stamp { take_lock() })
 
-// A page that's closing can't wait, so it goes without a turn, and its changes go in the slot
+// A page that's closing can't wait, so it goes without the lock, and its changes go in the slot
 // alone.
-action take_turn() {
+action take_lock() {
   skip if running
 
-  @turn = await runs.race(() => await begin_turn(), () => await page_closes()) catch _ {
+  @lock = await runs.race(() => await wait_for_lock(), () => await page_closes()) catch _ {
     @has_copy_failed = true
     none
   }
 }
 
-fn page_closes() -> Turn? {
+fn page_closes() -> Lock? {
   await Window.wait_for(["pagehide"])
   none
 }
 
-// Waits for the turns that any window asked for earlier, and catches the slot up with them.
-fn begin_turn() -> Turn? {
+// Waits for each window that asked earlier, and catches the slot up with what they did.
+fn wait_for_lock() -> Lock? {
   opening = window.indexed_db.open("windowsill")
   opening.on_upgradeneeded(_ => _ = opening.result?.as<IDBDatabase>()?.create_object_store("copy"))
   database = (await opening.finished())?.as<IDBDatabase>() else panic("opening gives a database")
@@ -82,32 +82,32 @@ fn begin_turn() -> Turn? {
   // This takes effect once the transaction has ended.
   database.close()
   copies = transaction.object_store("copy")
-  copy_number = (await copies.get("number").finished())?.as_text()?.to_int() else 0
-  if copy_number > slot_number() {
-    text = (await copies.get("garden").finished())?.as_text() else ""
+  revision_on_disk = (await copies.get(revision_key).finished())?.as_text()?.to_int() else 0
+  if revision_on_disk > read_stamp() {
+    text = (await copies.get(garden_key).finished())?.as_text() else ""
     if json.try_decode<Garden>(text) is some(newest) {
       @slot.set(newest)
     } else {
       toasts.show("The latest changes to your garden couldn't be read.", kind: :error, duration: 0s)
     }
 
-    set_slot_number(copy_number)
+    write_stamp(revision_on_disk)
   }
 
-  Turn { transaction, copies, copy_number }
+  Lock { transaction, copies, revision_on_disk }
 }
 
-action write_copy(held: Turn) {
+action write_copy(held: Lock) {
   overlap if running
 
-  number = max(held.copy_number, slot_number()) + 1
-  set_slot_number(number)
-  @has_copy_failed = not await commit(held, number)
+  revision = max(held.revision_on_disk, read_stamp()) + 1
+  write_stamp(revision)
+  @has_copy_failed = not await commit(held, revision)
 }
 
 // Returns true once the copy is on disk.
-fn commit(held: Turn, number: Int) -> Bool {
-  for (key, text) in [("garden", json.encode(@garden)), ("number", "{number}")] {
+fn commit(held: Lock, revision: Int) -> Bool {
+  for (key, text) in [(garden_key, json.encode(@garden)), (revision_key, "{revision}")] {
     _ = held.copies.put(text, key) catch _ { return false }
   }
 
@@ -115,8 +115,16 @@ fn commit(held: Turn, number: Int) -> Bool {
   true
 }
 
-fn slot_number() -> Int { Storage.get(:local, number_key)?.to_int() else 0 }
+fn read_stamp() -> Int { Storage.get(:local, stamp_key)?.to_int() else 0 }
 
-fn set_slot_number(number: Int) {
-  if not @slot.has_failed and Storage.set(:local, number_key, "{number}") { @last_number = number }
+fn write_stamp(revision: Int) {
+  if not @slot.has_failed and Storage.set(:local, stamp_key, "{revision}") { @own_stamp = revision }
+}
+
+// A change that's made without the lock may overwrite one that this window hasn't heard of yet. It
+// then hasn't heard of that one's stamp either, so writing the stamp that it sees puts the stamp
+// back too. That tells the other window to restore its change from the copy.
+fn reassert_stamp() {
+  last_heard = read_stamp()
+  write_stamp(last_heard)
 }

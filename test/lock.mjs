@@ -1,9 +1,9 @@
 #!/usr/bin/env node
-// Changes are saved when they have to wait for their turn, when they can't wait, and when there are
-// no turns to be had.
+// Changes are saved when they have to wait for the lock, when they can't wait, and when there's no
+// lock to be had.
 import { becomes, newAddress, sleep, startBrowser } from "./chromium.mjs"
 
-const browser = startBrowser("turns")
+const browser = startBrowser("lock")
 const other = await browser.openWindow()
 let window = await browser.openWindow()
 const address = await newAddress()
@@ -11,7 +11,7 @@ await other.visit(address)
 await window.visit(address)
 const chosen = ".alert, .pot[aria-pressed=true] strong, #leaf-count"
 
-// Makes two weeks pass and types a name, while the other window holds its turn.
+// Makes two weeks pass and types a name, while the other window holds the lock.
 async function playWhileWaiting(name) {
   const before = await window.text(chosen)
   await other.run(() => new Promise(resolve => {
