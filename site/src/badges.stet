@@ -1,5 +1,5 @@
 // Finds places for the numbers on a rosette, so that each can be read and traced to its leaf.
-import ./rosette { Point, polar }
+import ./point { Point, polar }
 
 // A number in a colored disc. If it isn't `at` its `target`, a pointer runs from one to the other.
 pub data Badge {

@@ -1,7 +1,7 @@
 // Ways to read the canvases back, which the page tests share.
 import test_tabs { BrowserTab, TestColor, css }
 import ./paint/closeup { half_width }
-import ./rosette { Point, polar }
+import ./point { Point, polar }
 
 // The middle of the close-up, and the middle of its largest flower.
 pub const heart = Point { x: 0.0, y: 0.0 }

@@ -1,6 +1,7 @@
 // A stem as it's seen from above. Each leaf keeps its angle, and moves outward as it ages.
 import ./crowding { Leaf }
 import ./plant { Plant }
+import ./point { Point, polar }
 import ./shedding { depths_below, fallen_count, rows_held }
 
 // Positions are in a circle of radius 1. `depth` runs from 0 at birth to 1 when the leaf falls.
@@ -62,18 +63,6 @@ pub fn Rosette.of(plant: Plant, week: F64) -> Rosette {
 pub fn Rosette.blade(self, index: Int) -> Blade? {
   @blades.get(index - (@blades.first()?.index else 0))
 }
-
-pub data Point { x: F64, y: F64 }
-pub Point is vector
-
-// 0° is straight up, and y runs down the screen, so degrees run clockwise.
-pub fn polar(degrees: F64, radius: F64) -> Point {
-  Point { x: radius * degrees.to_radians().sin(), y: -radius * degrees.to_radians().cos() }
-}
-
-// These two undo `polar`.
-pub fn Point.degrees(self) -> F64 { @x.atan2(-@y).to_degrees() }
-pub fn Point.distance(self) -> F64 { @x.hypot(@y) }
 
 // How far out a leaf is marked, which is in the part of it that younger leaves don't cover.
 pub fn Blade.reach(self) -> F64 { 0.87 * @length }

@@ -3,12 +3,15 @@ import browser
 import random
 import ../badges { Badge, add_badges }
 import ../genes { Genes }
+import ../look { Look }
 import ../neighbors { Hand, Link }
-import ../rosette { Blade, Point, Rosette, polar }
+import ../point { Point, polar }
+import ../rosette { Blade, Rosette }
 import ../tracing { Spiral, Tangle, Tracing }
 import ./flowers
-import ./leaves { Look, Pen, paint_blade, stub_length, trace_blade }
+import ./leaves { paint_blade, stub_length, trace_blade }
 import ./marks { chalk, disc, ink, paint_badges, paint_pinch_mark, stroke_edged }
+import ./pen { Pen }
 
 // The canvas runs this far from the middle to each edge, where the longest leaf is 1.
 pub const half_width = 1.1

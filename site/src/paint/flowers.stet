@@ -1,10 +1,11 @@
 // Paints the flowers that a plant has after a year.
 import browser
 import ../genes { Genes }
-import ../rosette { Point, polar }
+import ../point { Point, polar }
 import ./color { hsl }
-import ./leaves { Pen, outline }
+import ./leaves { outline }
 import ./marks { disc }
+import ./pen { Pen }
 
 // `blush` is how far the deep color runs up a petal. It and `point` run from 0 to 1.
 data Flower { hue: F64, blush: F64, point: F64, petal_count: Int }

@@ -1,50 +1,12 @@
 // Paints a rosette in a circle of radius 1 round the pen's origin.
 import browser
 import math { tau }
-import ../care { Light }
-import ../genes { Genes }
+import ../look { Look }
 import ../rosette { Blade, Rosette }
 import ./color { Color, hsl }
+import ./pen { Pen }
 
-pub type Pen = CanvasRenderingContext2D
-
-// Wipes a square canvas, and puts the origin at its middle, with `half` units to each edge.
-pub fn fresh_pen(canvas: HTMLCanvasElement, half: F64) -> Pen? {
-  pen = try canvas.get_context("2d")
-  size = F64(canvas.width)
-  pen.reset_transform()
-  pen.clear_rect(0, 0, size, size)
-  pen.translate(size / 2.0, size / 2.0)
-  pen.scale(size / 2.0 / half, size / 2.0 / half)
-  pen.line_join = :round
-  pen.line_cap = :round
-  pen
-}
-
-// `blush` and `point` run from 0 to 1.
-pub data Look { hue: F64, saturation: F64, blush: F64, point: F64 }
-
-const hues = [78.0, 96.0, 122.0, 148.0, 168.0, 192.0, 226.0, 278.0, 326.0]
-const saturations = [52.0, 44.0, 34.0, 32.0, 30.0, 30.0, 24.0, 20.0, 28.0]
-
-table tan(light: Light) -> F64 {
-  :shade    => 0.25
-  :bright   => 0.65
-  :full_sun => 1.0
-}
-
-pub fn Look.new(genes: Genes, light: Light) -> Look {
-  Look {
-    hue: hues[genes.color - 1],
-    saturation: saturations[genes.color - 1],
-    blush: F64(genes.blush) / 9.0 * tan(light),
-    point: F64(genes.point - 1) / 8.0,
-  }
-}
-
-pub fn Look.is_purple(self) -> Bool { @hue >= 200.0 }
-
-fn Look.color(self, lightness: F64) -> Color { hsl(@hue, @saturation, lightness) }
+fn flesh(look: Look, lightness: F64) -> Color { hsl(look.hue, look.saturation, lightness) }
 
 // A rosette that's shown small, whose leaves need no fine detail. `dome` raises its heart, for a
 // plant that's seen from the side.
@@ -117,7 +79,7 @@ fn paint_cut_end(pen: Pen, blade: Blade, look: Look) {
   depth = cut_depth * length
   pen.begin_path()
   pen.ellipse(length - depth, 0, depth, stub_width * blade.half_width, 0, 0, tau)
-  pen.fill_style = look.color(86.0).toward(cream, 0.5).css()
+  pen.fill_style = flesh(look, 86.0).toward(cream, 0.5).css()
   pen.fill()
   pen.line_width = 0.004 + 0.006 * blade.length
   pen.stroke_style = "#7a4a2b"
@@ -143,11 +105,11 @@ fn paint_flesh(pen: Pen, blade: Blade, look: Look) {
   // A stub's colors are drawn in toward the stem, or it would be too dark to see against the soil.
   span = if blade.is_pinched { 1.2 * stub_length * blade.length } else { blade.length }
   gradient = pen.create_linear_gradient(0, 0, span, 0)
-  gradient.add_color_stop(0.3, look.color(20.0 + 2.0 * youth).css())
-  gradient.add_color_stop(0.75, look.color(50.0 + youth).css())
-  gradient.add_color_stop(0.87, look.color(60.0 + youth).toward(cream, 0.6 * blush).css())
-  gradient.add_color_stop(0.94, look.color(66.0 + youth).toward(coral, blush).css())
-  gradient.add_color_stop(1, look.color(70.0 + youth).toward(crimson, 1.4 * blush).css())
+  gradient.add_color_stop(0.3, flesh(look, 20.0 + 2.0 * youth).css())
+  gradient.add_color_stop(0.75, flesh(look, 50.0 + youth).css())
+  gradient.add_color_stop(0.87, flesh(look, 60.0 + youth).toward(cream, 0.6 * blush).css())
+  gradient.add_color_stop(0.94, flesh(look, 66.0 + youth).toward(coral, blush).css())
+  gradient.add_color_stop(1, flesh(look, 70.0 + youth).toward(crimson, 1.4 * blush).css())
   outline_blade(pen, blade, look)
   pen.fill_style = gradient
   pen.fill()

@@ -2,8 +2,8 @@
 import browser
 import math { tau }
 import ../badges { Badge, edge }
-import ../rosette { Point, polar }
-import ./leaves { Pen }
+import ../point { Point, polar }
+import ./pen { Pen }
 
 pub const ink = "#16201b"
 pub const chalk = "#fffaf0"

@@ -2,10 +2,10 @@
 import browser
 import math { tau }
 import random
-import ../rosette { Point }
+import ../point { Point }
 import ../season { Season, season_of }
-import ./leaves { Pen }
 import ./marks { disc }
+import ./pen { Pen }
 
 const width = 1600.0
 const height = 190.0

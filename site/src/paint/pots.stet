@@ -2,11 +2,13 @@
 import browser
 import math { tau }
 import ../genes { Genes }
+import ../look { Look }
 import ../plant { lifespan }
 import ../pot { Pot }
 import ../rosette { Blade }
 import ./flowers
-import ./leaves { Look, Pen, fresh_pen, paint_blade, paint_rosette }
+import ./leaves { paint_blade, paint_rosette }
+import ./pen { Pen, fresh_pen }
 
 data Glaze { hue: Int, saturation: Int, lightness: Int }
 

@@ -1,9 +1,9 @@
 // Paints the crowding that a leaf met round the growing tip, and the gap that it took.
 import browser
 import ../crowding { Angle }
-import ../rosette { Point, polar }
-import ./leaves { Pen }
+import ../point { Point, polar }
 import ./marks { chalk, disc }
+import ./pen { Pen }
 
 const tip_radius = 0.4
 

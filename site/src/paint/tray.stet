@@ -1,9 +1,10 @@
 // Paints one week's fallen leaves side by side, each in a column of its own.
 import browser
 import ../crowding { Bud, Leaf }
+import ../look { Look }
 import ../rosette { Blade }
 import ../stem { beats_in_week }
-import ./leaves { Look, paint_blade }
+import ./leaves { paint_blade }
 
 // These are in the canvas's pixels.
 const column_width = 52

@@ -1,11 +1,12 @@
 // The chosen plant from above, with buttons that choose which spirals are traced.
 import browser
 import ../clock
+import ../look { Look }
 import ../paint/closeup { Picture, Showing, family_color, half_width, rank_color }
-import ../paint/leaves { Look, fresh_pen }
+import ../paint/pen { fresh_pen }
 import ../plant { lifespan }
+import ../point { Point }
 import ../pot { Pot }
-import ../rosette { Point }
 import ../tracing { Tracing, tracing_of }
 import ../words
 import ./canvas { Canvas }

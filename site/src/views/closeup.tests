@@ -8,7 +8,8 @@ import ../pixels {
   bloom, circle, color_on, colors_on, count_round, heart, is_painted, is_pinch_mark, white,
 }
 import ../plant { Plant }
-import ../rosette { Rosette, polar }
+import ../point { polar }
+import ../rosette { Rosette }
 import ../visits {
   choose, pass_weeks, root_youngest, still_visit, store_garden, text_of, visit, visit_with,
 }

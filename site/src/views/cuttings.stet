@@ -4,7 +4,7 @@ import icons { Icon }
 import widgets/dialog
 import ../clock
 import ../fallen { Row, leaf_below }
-import ../paint/leaves { Look }
+import ../look { Look }
 import ../paint/tray
 import ../pot { Pot }
 import ../potting { obstacle_to_rooting }

@@ -2,7 +2,7 @@
 import browser
 import icons { Icon }
 import ../crowding { degrees_apart, ring }
-import ../paint/leaves { fresh_pen }
+import ../paint/pen { fresh_pen }
 import ../paint/tip { paint_tip }
 import ../pot { Pot }
 import ../potting { obstacle_to_pinching }

@@ -1,7 +1,7 @@
 // The numbers of a picked leaf and its neighbors, read back from the close-up's pixels.
 import test_tabs { BrowserTab, TestColor }
 import ../pixels { color_on, is_pinch_mark, white }
-import ../rosette { Point }
+import ../point { Point }
 import ../visits { blade_of, choose, step_to, still_visit }
 
 with test_tabs

@@ -3,7 +3,8 @@ import test_tabs { BrowserTab, TestColor, css }
 import ../old_saves { save_before_pinching, save_before_stubs }
 import ../paint/closeup { half_width }
 import ../pixels { bloom, color_on, is_pinch_mark }
-import ../rosette { Blade, Point, polar }
+import ../point { Point, polar }
+import ../rosette { Blade }
 import ../visits {
   blade_of, card_number, choose, fallen_leaf, generation, give_away, names, open_almanac,
   open_recipe, open_save, pass_weeks, recipe_lines, sow_from_packet, step_to, still_visit,

@@ -3,8 +3,10 @@ import browser
 import ../care { Light }
 import ../crowding { Leaf }
 import ../genes { Genes }
+import ../look { Look }
 import ../paint/flowers
-import ../paint/leaves { Look, fresh_pen, paint_rosette }
+import ../paint/leaves { paint_rosette }
+import ../paint/pen { fresh_pen }
 import ../rosette { Rosette }
 import ./canvas { Canvas }
 
