@@ -10,7 +10,7 @@ import ./growing { garden_with, grown, latest_angles, weeks_of }
 import ./neighbors { Gauge, Hand }
 import ./pattern { Pattern, band_start, net, pattern_by, pattern_of }
 import ./plant { Plant, lifespan }
-import ./tracing { tracing_of }
+import ./tracing { tracing_in, tracing_of }
 
 fn restless_life(seed: Int) -> Plant {
   var rng = random.new(seed), care = Care {}
@@ -39,7 +39,7 @@ test "a label always matches the picture, and ranks and pairs really are opposit
     :spirals(few, many) = week.pattern else continue
     leaves = plant.stem.leaves[..week.leaf_count]
     fallen = plant.fallen_by(number)
-    tracing = tracing_of(leaves, week.pattern, fallen)
+    tracing = tracing_in(plant, number)
     expect tracing.hands().map(hand => tracing.family(hand).size) == [few, many]
     for hand in Hand.all {
       expect tracing.family(hand).all(spiral => spiral.links.any(link => link.from >= fallen))
@@ -57,7 +57,7 @@ test "every spiral and rank has a line between leaves that can be seen, and no t
   plant = restless_life(each(0..24))
   for number, week in plant.weeks {
     fallen = plant.fallen_by(number)
-    tracing = tracing_of(plant.stem.leaves[..week.leaf_count], week.pattern, fallen)
+    tracing = tracing_in(plant, number)
     for family in [tracing.family(:clockwise), tracing.family(:counterclockwise), tracing.ranks()] {
       expect family.all(spiral => spiral.line().any(link => link.to >= fallen))
       ends = family.flat_map(spiral => spiral.line().map(link => link.to))

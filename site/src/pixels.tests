@@ -1,6 +1,6 @@
 // Ways to read the canvases back, which the page tests share.
 import test_tabs { BrowserTab, TestColor, css }
-import ./paint/closeup { half_width }
+import ./picture { half_width }
 import ./point { Point, polar }
 
 // The middle of the close-up, and the middle of its largest flower.

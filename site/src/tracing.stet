@@ -2,6 +2,7 @@
 import ./crowding { Leaf }
 import ./neighbors { Family, Gauge, Hand, Link, nearest }
 import ./pattern { Net, Pattern, band_start, net, pattern_by }
+import ./plant { Plant }
 
 // A spiral's links, from its outer end inward.
 pub data Spiral { links: List<Link> }
@@ -38,6 +39,12 @@ pub type Tracing =
   | nothing
   | tangle(Tangle)
   | spirals(clockwise: List<Spiral>, counterclockwise: List<Spiral>, ranks: List<Spiral>)
+
+// Traces a plant as it stood in one week of its life.
+pub fn tracing_in(plant: Plant, week: Size) -> Tracing {
+  then = plant.weeks[week]
+  tracing_of(plant.stem.leaves[..then.leaf_count], then.pattern, plant.fallen_by(week))
+}
 
 // Traces the pattern that these leaves were found to have. Leaves before `fallen` are left out.
 pub fn tracing_of(leaves: [Leaf], pattern: Pattern, fallen: Size) -> Tracing {

@@ -1,7 +1,6 @@
 import ./care { Care }
 import ./genes { Genes }
 import ./lattices { lattice }
-import ./plant { Plant }
 
 test "a golden lattice has five spirals one way and eight the other, out to the oldest leaf held" {
   tracing = tracing_of(lattice(137.5, rise: 81), :spirals(5, 8), 40)
@@ -33,7 +32,7 @@ test "in every week, what's traced agrees with the label" (genes: Genes, first: 
   for week in 1..=14 {
     plant.grow_week(if week < 9 { first } else { then })
     fallen = plant.fallen_by(week)
-    tracing = tracing_of(plant.stem.leaves, plant.pattern(), fallen)
+    tracing = tracing_in(plant, week)
     match plant.pattern() {
       :too_young => expect tracing == :nothing
       :irregular => expect tracing is :tangle(_)

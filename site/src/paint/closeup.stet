@@ -2,30 +2,16 @@
 import browser
 import random
 import ../badges { Badge, add_badges }
-import ../genes { Genes }
 import ../look { Look }
 import ../neighbors { Hand, Link }
+import ../picture { Picture, half_width }
 import ../point { Point, polar }
 import ../rosette { Blade, Rosette }
-import ../tracing { Spiral, Tangle, Tracing }
+import ../tracing { Spiral, Tangle }
 import ./flowers
 import ./leaves { paint_blade, stub_length, trace_blade }
 import ./marks { chalk, disc, ink, paint_badges, paint_pinch_mark, stroke_edged }
 import ./pen { Pen }
-
-// The canvas runs this far from the middle to each edge, where the longest leaf is 1.
-pub const half_width = 1.1
-
-pub type Showing = everything | one(Hand) | leaves_only
-
-// `flower` has the genes of a plant that's in flower.
-pub data Picture {
-  rosette: Rosette,
-  look: Look,
-  tracing: Tracing,
-  showing: Showing,
-  flower: Genes?,
-}
 
 // The family with fewer spirals comes first. Pink is lost on purple leaves, so those get blue.
 pub fn family_color(order: Int, look: Look) -> Literal {
@@ -43,7 +29,7 @@ fn spiral_hue(number: Size, count: Size) -> F64 { 20.0 + 360.0 * F64(number) / F
 // When one family is shown, each of its spirals has leaves of its own color.
 pub fn paint_leaves(pen: Pen, picture: Picture) {
   if picture.flower is some(genes) { flowers.paint_in_corner(pen, genes) }
-  spirals = if picture.showing is :one(hand) { picture.tracing.family(hand) } else { [] }
+  spirals = picture.numbered_spirals()
   for blade in picture.rosette.blades {
     owner = spirals.find_where(spiral => spiral.links.any(link => link.from == blade.index))
     var look = picture.look
@@ -174,9 +160,8 @@ pub fn paint_soil(pen: Pen) {
 
 // The spirals are numbered, so that anyone can check the count.
 fn spiral_numbers(rosette: Rosette, picture: Picture) -> List<Badge> {
-  :one(hand) = picture.showing else return []
   var badges = List<Badge>()
-  spirals = picture.tracing.family(hand)
+  spirals = picture.numbered_spirals()
   for number, spiral in spirals {
     outermost = spiral.links.filter_map(link => rosette.blade(link.from)).first() else continue
     pointer_color = "hsl({spiral_hue(number, spirals.size)} 85% 60%)"

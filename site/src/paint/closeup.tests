@@ -1,20 +1,21 @@
 import ../care { Care }
-import ../growing { grown, grown_from_seed, weeks_of }
+import ../genes { Genes }
+import ../growing { garden_with, grown, grown_from_seed, weeks_of }
+import ../picture { Showing }
 import ../plant { Plant }
 import ../pot { Pinch, Pot }
 import ../starters
-import ../tracing { tracing_of }
+import ../tracing { tracing_in }
 
-fn picture_of(plant: Plant, hand: Hand) -> Picture {
-  rosette = Rosette.of(plant, F64(plant.age()))
-  Picture {
-    rosette,
-    look: Look(plant.genes, :bright),
-    tracing: tracing_of(plant.stem.leaves, plant.pattern(), plant.fallen_by(plant.age())),
-    showing: :one(hand),
-    flower: none,
-  }
+fn picture_in(pot: Pot, week: Size, showing: Showing = :everything) -> Picture {
+  Picture(pot, week, F64(week), tracing_in(pot.plant, week), showing)
 }
+
+fn starter(name: Str) -> Pot {
+  starters.first_garden().pots().first_where(pot => pot.name == name) else panic("no such plant")
+}
+
+fn potted(take plant: Plant) -> Pot { garden_with(plant).pots()[0] }
 
 fn numbers_on(picture: Picture) -> List<Badge> { spiral_numbers(picture.rosette, picture) }
 
@@ -50,7 +51,7 @@ test "a count that holds only at the heart has each of its numbers once, and cle
   plant = grown_from_seed(Genes { bud: 1, speed: 2 }, weeks_of(41, care: Care { light: :full_sun }))
   expect plant.stem.leaves.size == 194 and plant.pattern() == :spirals(10, 15)
   (hand, count) = each((Hand.counterclockwise, 10), (Hand.clockwise, 15))
-  badges = numbers_on(picture_of(plant, hand))
+  badges = numbers_on(picture_in(potted(plant), 41, showing: :one(hand)))
   expect badges.map(badge => badge.number) == List.filled_by(count, i => i + 1)
   expect_readable(badges)
   for badge in badges { expect_off_lines_and_pointers(badge, badges) }
@@ -58,7 +59,7 @@ test "a count that holds only at the heart has each of its numbers once, and cle
 
 test "Juniper's numbers are on the outer ends of its spirals" {
   hand = each(Hand.all)
-  picture = picture_of(starters.first_garden().pots()[0].plant, hand)
+  picture = picture_in(starter("Juniper"), 22, showing: :one(hand))
   expect numbers_on(picture).map(badge => badge.at) == outer_ends(picture, hand)
 }
 
@@ -67,11 +68,10 @@ test "in any week of any life, the numbers can be read, and those that stand cle
   first: Care,
   then: Care,
 ) {
-  var plant = Plant.from_seed(genes)
+  pot = potted(grown_from_seed(genes, weeks_of(11, care: first) + weeks_of(13, care: then)))
   for week in 1..=24 {
-    plant.grow_week(if week < 12 { first } else { then })
     for hand in Hand.all {
-      picture = picture_of(plant, hand)
+      picture = picture_in(pot, week, showing: :one(hand))
       (badges, ends) = (numbers_on(picture), outer_ends(picture, hand))
       expect badges.map(badge => badge.number) == List.filled_by(ends.size, i => i + 1)
       expect_readable(badges)
@@ -85,18 +85,6 @@ test "in any week of any life, the numbers can be read, and those that stand cle
       }
     }
   }
-}
-
-// As the close-up has it in one week of a plant's life.
-fn picture_in(pot: Pot, number: Size, showing: Showing = :everything) -> Picture {
-  (week, rosette) = (pot.plant.weeks[number], pot.rosette(number, F64(number)))
-  leaves = pot.plant.stem.leaves[..week.leaf_count]
-  tracing = tracing_of(leaves, week.pattern, pot.plant.fallen_by(number))
-  Picture { rosette, look: Look(pot.plant.genes, :bright), tracing, showing, flower: none }
-}
-
-fn starter(name: Str) -> Pot {
-  starters.first_garden().pots().first_where(pot => pot.name == name) else panic("no such plant")
 }
 
 // Says where each number is when a leaf is picked. Leaves count from 1 here, as on the page.
@@ -195,7 +183,7 @@ test "whatever is picked and traced, each leaf has one number, which only moves 
   set_time_limit(120s)
   start = if is_cutting { Plant.from_leaf(genes, 900) } else { Plant.from_seed(genes) }
   plant = grown(start, List.filled_by(age, i => if i < 11 { first } else { then }))
-  var pot = Pot { id: 1, name: "", origin: "", since: 0, plant }
+  var pot = potted(plant)
   if pinch_every is some(step) {
     for leaf in 0..pot.plant.stem.leaves.size by step { pot.pinched.push(Pinch { leaf, week: 0 }) }
   }
@@ -205,5 +193,5 @@ test "whatever is picked and traced, each leaf has one number, which only moves 
 
 test "a seedling's first leaf has one number, though it's on both sides of the second" {
   plant = grown_from_seed(Genes { bud: 1, speed: 2 }, weeks_of(2, care: Care { light: :shade }))
-  expect_every_pick_right(Pot { id: 1, name: "", origin: "", since: 0, plant }, 2)
+  expect_every_pick_right(potted(plant), 2)
 }

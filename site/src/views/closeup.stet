@@ -2,12 +2,13 @@
 import browser
 import ../clock
 import ../look { Look }
-import ../paint/closeup { Picture, Showing, family_color, half_width, rank_color }
+import ../paint/closeup { family_color, rank_color }
 import ../paint/pen { fresh_pen }
+import ../picture { Picture, Showing, half_width }
 import ../plant { lifespan }
 import ../point { Point }
 import ../pot { Pot }
-import ../tracing { Tracing, tracing_of }
+import ../tracing { Tracing, tracing_in }
 import ../words
 import ./canvas { Canvas }
 
@@ -17,19 +18,10 @@ const tracing_ms = 800.0
 pub view Closeup(pot: Pot, number: Size, picked: Size?, on.pick: Size?) {
   var showing = Showing.everything
 
-  live is_today = number == pot.plant.age()
   live week = pot.plant.weeks[number]
-  live fallen = pot.plant.fallen_by(number)
-  live tracing = tracing_of(pot.plant.stem.leaves[..@week.leaf_count], @week.pattern, @fallen)
-  live drawn_age = if @is_today { clock.shown_age(pot) } else { F64(number) }
-  live picture = Picture {
-    rosette: pot.rosette(number, @drawn_age),
-    look: Look(pot.plant.genes, if @is_today { pot.care.light } else { @week.care.light }),
-    tracing: @tracing,
-    showing: @showing,
-    flower: if @drawn_age >= F64(lifespan) { pot.plant.genes } else { none },
-  }
-
+  live tracing = tracing_in(pot.plant, number)
+  live drawn_age = if number == pot.plant.age() { clock.shown_age(pot) } else { F64(number) }
+  live picture = Picture(pot, number, @drawn_age, @tracing, @showing)
   live in_flower = if number == lifespan { ", in flower" } else { "" }
 
   <figure class="closeup">

@@ -1,7 +1,7 @@
 // Pinching off a leaf, from its card to the sill, the close-up and the fallen leaves.
 import test_tabs { BrowserTab, TestColor, css }
 import ../old_saves { save_before_pinching, save_before_stubs }
-import ../paint/closeup { half_width }
+import ../picture { half_width }
 import ../pixels { bloom, color_on, is_pinch_mark }
 import ../point { Point, polar }
 import ../rosette { Blade }
