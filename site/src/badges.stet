@@ -1,18 +1,15 @@
 // Finds places for the numbers on a rosette, so that each can be read and traced to its leaf.
 import ./point { Point, polar }
 
-// A number in a colored disc. If it isn't `at` its `target`, a pointer runs from one to the other.
-pub data Badge {
-  target: Point,
-  at: Point,
-  number: Int,
-  color: Text,
-  pointer_color: Text,
-  radius: F64,
-}
+// What a badge numbers: one of a family's spirals, a picked leaf, or a neighbor of that leaf.
+pub type Subject = spiral(index: Size, family_size: Size) | picked | neighbor
 
-pub fn Badge.new(target: Point, number: Int, color: Str, radius: F64 = 0.046) -> Badge {
-  Badge { target, at: target, number, color, pointer_color: color, radius }
+// A number in a disc. If it isn't `at` its `target`, a pointer runs from one to the other.
+pub data Badge { target: Point, at: Point, number: Int, subject: Subject, radius: F64 }
+
+pub fn Badge.new(target: Point, number: Int, subject: Subject) -> Badge {
+  radius = if subject == :picked { 0.056 } else { 0.046 }
+  Badge { target, at: target, number, subject, radius }
 }
 
 // The width of the dark ring round a badge.

@@ -3,8 +3,8 @@ type Turn = Int where 0 <= it < 360
 type Spirals = List<(Turn, Reach)> where it.size <= 34
 type Picked = List<(Turn, Reach)> where it.size <= 3
 
-fn badges_on(targets: [(Turn, Reach)], radius: F64) -> List<Badge> {
-  targets.map(((turn, reach)) => Badge(polar(F64(turn), F64(reach) / 100.0), 1, "", radius: radius))
+fn badges_on(targets: [(Turn, Reach)], subject: Subject) -> List<Badge> {
+  targets.map(((turn, reach)) => Badge(polar(F64(turn), F64(reach) / 100.0), 1, subject))
 }
 
 fn expect_apart(badges: [Badge]) {
@@ -18,7 +18,7 @@ test "wherever the targets are, a picked leaf's numbers cover no spiral's, and m
   spirals: Spirals,
   picked: Picked,
 ) {
-  (numbers, leaves) = (badges_on(spirals, 0.046), badges_on(picked, 0.056))
+  (numbers, leaves) = (badges_on(spirals, :spiral(0, 1)), badges_on(picked, :picked))
   placed = add_badges([], numbers, 1.1)
   badges = add_badges(placed, leaves, 1.1)
   expect badges[..placed.size] == placed
@@ -28,5 +28,5 @@ test "wherever the targets are, a picked leaf's numbers cover no spiral's, and m
 
 test "there's room for 34 numbers on one spot, at the heart or at the rim" {
   target: (Turn, Reach) = (0, each(0, 87))
-  expect_apart(add_badges([], badges_on(List.filled(34, target), 0.046), 1.1))
+  expect_apart(add_badges([], badges_on(List.filled(34, target), :spiral(0, 1)), 1.1))
 }

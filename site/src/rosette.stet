@@ -16,6 +16,10 @@ pub data Blade {
   is_pinched: Bool = false,
 }
 
+// A stub's sizes are these parts of its leaf's.
+pub const stub_length = 0.5
+pub const stub_width = 0.7
+
 // The leaves that haven't fallen, oldest first.
 pub data Rosette { blades: List<Blade> }
 

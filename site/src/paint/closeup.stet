@@ -1,16 +1,18 @@
 // Paints one plant from above, in three layers: the soil, the leaves, and the lines over them.
 import browser
 import random
-import ../badges { Badge, add_badges }
 import ../look { Look }
 import ../neighbors { Hand, Link }
-import ../picture { Picture, half_width }
+import ../numbering { all_numbers }
+import ../picture { Picture }
 import ../point { Point, polar }
 import ../rosette { Blade, Rosette }
 import ../tracing { Spiral, Tangle }
 import ./flowers
-import ./leaves { paint_blade, stub_length, trace_blade }
-import ./marks { chalk, disc, ink, paint_badges, paint_pinch_mark, stroke_edged }
+import ./leaves { paint_blade, trace_blade }
+import ./marks {
+  chalk, disc, ink, neighbor_color, paint_badges, paint_pinch_mark, spiral_hue, stroke_edged,
+}
 import ./pen { Pen }
 
 // The family with fewer spirals comes first. Pink is lost on purple leaves, so those get blue.
@@ -24,8 +26,6 @@ pub fn rank_color(look: Look) -> Literal {
   if look.is_purple() { "#4be05a" } else { "#8a4dff" }
 }
 
-fn spiral_hue(number: Size, count: Size) -> F64 { 20.0 + 360.0 * F64(number) / F64(count) }
-
 // When one family is shown, each of its spirals has leaves of its own color.
 pub fn paint_leaves(pen: Pen, picture: Picture) {
   if picture.flower is some(genes) { flowers.paint_in_corner(pen, genes) }
@@ -33,8 +33,8 @@ pub fn paint_leaves(pen: Pen, picture: Picture) {
   for blade in picture.rosette.blades {
     owner = spirals.find_where(spiral => spiral.links.any(link => link.from == blade.index))
     var look = picture.look
-    if owner is some(number) {
-      look = Look { ..look, hue: spiral_hue(number, spirals.size), saturation: 56.0, blush: 0.0 }
+    if owner is some(index) {
+      look = Look { ..look, hue: spiral_hue(index, spirals.size), saturation: 56.0, blush: 0.0 }
     }
 
     paint_blade(pen, blade, look)
@@ -97,44 +97,6 @@ fn paint_picked(pen: Pen, picture: Picture, leaf: Size) {
   }
 }
 
-// Every number in the picture, in its place. `shown` has the leaves that the lines have reached.
-fn all_numbers(shown: Rosette, picture: Picture, picked: Size?) -> List<Badge> {
-  spirals = spiral_numbers(shown, picture)
-  leaf = picked else return spirals
-  add_badges(spirals, leaf_numbers(picture, leaf), half_width)
-}
-
-// Badges for a leaf's older neighbors and then the leaf, with their numbers in the birth order.
-fn leaf_numbers(picture: Picture, leaf: Size) -> List<Badge> {
-  // No number is there twice, and none is missing or wrong.
-  claim every i in 0..result.size {
-    every j in 0..i { result[i].number != result[j].number }
-  }
-
-  claim if picture.rosette.blade(leaf) is not none {
-    every other: Size {
-      result.any(badge => badge.number == other + 1)
-        == (picture.rosette.blade(other) is not none
-          and (other == leaf or picture.tracing.neighbors_of(leaf).has(other)))
-    }
-  }
-
-  blade = picture.rosette.blade(leaf) else return []
-  var badges = List<Badge>()
-  for neighbor in picture.tracing.neighbors_of(leaf) {
-    older = picture.rosette.blade(neighbor) else continue
-    badges.push(Badge(label_place(older), neighbor + 1, neighbor_color))
-  }
-
-  badges + [Badge(label_place(blade), leaf + 1, chalk, radius: 0.056)]
-}
-
-const neighbor_color = "#c5d3c8"
-
-fn label_place(blade: Blade) -> Point {
-  polar(blade.degrees, if blade.is_pinched { stub_length * blade.reach() } else { blade.reach() })
-}
-
 // The leaf that's on top at one of the canvas's pixels. The pen has to be as `fresh_pen` left it.
 pub fn leaf_at(pen: Pen, picture: Picture, pixel: Point) -> Size? {
   for blade in reverse picture.rosette.blades {
@@ -156,19 +118,6 @@ pub fn paint_soil(pen: Pen) {
     at = polar(360.0 * rng.float(), 0.78 * rng.float().sqrt())
     disc(pen, at, 0.008 + 0.018 * rng.float(), "hsl(28 16% {rng.between(18, 38)}%)")
   }
-}
-
-// The spirals are numbered, so that anyone can check the count.
-fn spiral_numbers(rosette: Rosette, picture: Picture) -> List<Badge> {
-  var badges = List<Badge>()
-  spirals = picture.numbered_spirals()
-  for number, spiral in spirals {
-    outermost = spiral.links.filter_map(link => rosette.blade(link.from)).first() else continue
-    pointer_color = "hsl({spiral_hue(number, spirals.size)} 85% 60%)"
-    badges.push(Badge { ..Badge(outermost.middle(), number + 1, chalk), pointer_color })
-  }
-
-  add_badges([], badges, half_width)
 }
 
 // An irregular plant's links run from dot to dot, so that its forks and dead ends show.

@@ -2,7 +2,7 @@
 import browser
 import math { tau }
 import ../look { Look }
-import ../rosette { Blade, Rosette }
+import ../rosette { Blade, Rosette, stub_length, stub_width }
 import ./color { Color, hsl }
 import ./pen { Pen }
 
@@ -57,10 +57,7 @@ fn outline_blade(pen: Pen, blade: Blade, look: Look, margin: F64 = 0.0) {
   }
 }
 
-// A stub's sizes are these parts of its leaf's. Its cut end is an oval, whose half-depth is a part
-// of the stub's length.
-pub const stub_length = 0.5
-const stub_width = 0.7
+// A stub's cut end is an oval, whose half-depth is this part of the stub's length.
 const cut_depth = 0.07
 
 fn outline_stub(pen: Pen, length: F64, half_width: F64) {

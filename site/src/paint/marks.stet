@@ -1,12 +1,18 @@
 // Small marks that are drawn over a rosette.
 import browser
 import math { tau }
-import ../badges { Badge, edge }
+import ../badges { Badge, Subject, edge }
 import ../point { Point, polar }
 import ./pen { Pen }
 
 pub const ink = "#16201b"
 pub const chalk = "#fffaf0"
+pub const neighbor_color = "#c5d3c8"
+
+// A numbered spiral has this hue on its leaves and on its number's pointer.
+pub fn spiral_hue(index: Size, family_size: Size) -> F64 {
+  20.0 + 360.0 * F64(index) / F64(family_size)
+}
 
 pub fn disc(pen: Pen, at: Point, radius: F64, color: Str) {
   pen.begin_path()
@@ -33,24 +39,34 @@ pub fn paint_badges(pen: Pen, badges: [Badge]) {
   for badge in badges { paint_badge(pen, badge) }
 }
 
+fn disc_color(subject: Subject) -> Str {
+  if subject == :neighbor { neighbor_color } else { chalk }
+}
+
+fn pointer_color(subject: Subject) -> Text {
+  :spiral(index, family_size) = subject else return disc_color(subject)
+  "hsl({spiral_hue(index, family_size)} 85% 60%)"
+}
+
 // It ends in a dot, which shows where it stops and a spiral's line begins.
 fn paint_pointer(pen: Pen, badge: Badge) {
+  color = pointer_color(badge.subject)
   pen.begin_path()
   pen.move_to(badge.at.x, badge.at.y)
   pen.line_to(badge.target.x, badge.target.y)
-  for (width, color) in [(0.013, ink), (0.006, badge.pointer_color[..])] {
+  for (width, style) in [(0.013, ink), (0.006, color[..])] {
     pen.line_width = width
-    pen.stroke_style = color
+    pen.stroke_style = style
     pen.stroke()
   }
 
   disc(pen, badge.target, 0.011, ink)
-  disc(pen, badge.target, 0.008, badge.pointer_color)
+  disc(pen, badge.target, 0.008, color)
 }
 
 fn paint_badge(pen: Pen, badge: Badge) {
   disc(pen, badge.at, badge.radius + edge, ink)
-  disc(pen, badge.at, badge.radius, badge.color)
+  disc(pen, badge.at, badge.radius, disc_color(badge.subject))
 
   // Browsers won't set type at a fraction of a pixel, so it's set large and scaled down.
   pen.save()

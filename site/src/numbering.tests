@@ -1,11 +1,12 @@
-import ../care { Care }
-import ../genes { Genes }
-import ../growing { garden_with, grown, grown_from_seed, weeks_of }
-import ../picture { Showing }
-import ../plant { Plant }
-import ../pot { Pinch, Pot }
-import ../starters
-import ../tracing { tracing_in }
+import ./care { Care }
+import ./genes { Genes }
+import ./growing { garden_with, grown, grown_from_seed, weeks_of }
+import ./neighbors { Hand }
+import ./picture { Showing }
+import ./plant { Plant }
+import ./pot { Pinch, Pot }
+import ./starters
+import ./tracing { tracing_in }
 
 fn picture_in(pot: Pot, week: Size, showing: Showing = :everything) -> Picture {
   Picture(pot, week, F64(week), tracing_in(pot.plant, week), showing)
