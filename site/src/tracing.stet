@@ -72,7 +72,8 @@ pub fn tracing_of(leaves: [Leaf], pattern: Pattern, fallen: Size) -> Tracing {
 }
 
 // In ranks and pairs, a step clockwise and then one counterclockwise lead to the leaf straight
-// below. Those lines are what the eye sees, since the spirals are too flat to notice.
+// below. Those lines are what the eye sees, since the spirals are too flat to notice. A
+// link's degrees are what's left of the clockwise step, and may be negative.
 fn straight_down(leaves: [Leaf], clockwise: Family, gauge: Gauge) -> Family {
   links = clockwise.links.map(step => {
     // The first leaf has nothing below it.

@@ -1,13 +1,13 @@
 // Paints one plant from above, in three layers: the soil, the leaves, and the lines over them.
 import browser
 import random
+import ../lines { Curve, lines_in }
 import ../look { Look }
-import ../neighbors { Hand, Link }
+import ../neighbors { Link }
 import ../numbering { all_numbers }
 import ../picture { Picture }
 import ../point { Point, polar }
 import ../rosette { Blade, Rosette }
-import ../tracing { Spiral, Tangle }
 import ./flowers
 import ./leaves { paint_blade, trace_blade }
 import ./marks {
@@ -44,39 +44,17 @@ pub fn paint_leaves(pen: Pen, picture: Picture) {
 // `extent` is how far out from the heart the lines have got, from 0 to 1.
 pub fn paint_lines(pen: Pen, picture: Picture, extent: F64, picked: Size?) {
   shown = Rosette { blades: picture.rosette.blades.filter(blade => blade.length <= extent) }
-  links = paint_tracing(pen, shown, picture)
+  lines = lines_in(picture)
+  match lines {
+    :tangle(links) => paint_tangle(pen, shown, links)
+    :curves(curves) => for curve in curves { paint_curve(pen, shown, curve, picture.look) }
+  }
+
   if picked is some(leaf) { paint_picked(pen, picture, leaf) }
   badges = all_numbers(shown, picture, picked)
   paint_badges(pen, badges)
-
-  met = links.filter(
-    link => shown.blade(link.from) is not none and shown.blade(link.to) is not none
-  )
-  for blade in shown.blades {
-    if blade.is_pinched and met.any(link => blade.index == link.from or blade.index == link.to) {
-      paint_pinch_mark(pen, blade.middle(), 0.014 + 0.014 * blade.length.sqrt(), badges)
-    }
-  }
-}
-
-// Returns the links that the lines follow, of which only those between two blades are drawn.
-fn paint_tracing(pen: Pen, rosette: Rosette, picture: Picture) -> List<Link> {
-  (tracing, look) = (picture.tracing, picture.look)
-  if picture.showing == :leaves_only { return [] }
-  if tracing is :tangle(tangle) {
-    paint_tangle(pen, rosette, tangle)
-  } else if picture.showing is :one(hand) {
-    paint_spirals(pen, rosette, tracing.family(hand), hand, chalk, 0.007)
-  } else if tracing.ranks().is_empty() {
-    var links = List<Link>()
-    for order, hand in reverse tracing.hands() {
-      color = family_color(order, look)
-      links.extend(paint_spirals(pen, rosette, tracing.family(hand), hand, color, 0.011))
-    }
-
-    links
-  } else {
-    paint_spirals(pen, rosette, tracing.ranks(), :clockwise, rank_color(look), 0.018)
+  for stub in lines.stubs_met(shown) {
+    paint_pinch_mark(pen, stub.middle(), 0.014 + 0.014 * stub.length.sqrt(), badges)
   }
 }
 
@@ -121,14 +99,13 @@ pub fn paint_soil(pen: Pen) {
 }
 
 // An irregular plant's links run from dot to dot, so that its forks and dead ends show.
-fn paint_tangle(pen: Pen, rosette: Rosette, tangle: Tangle) -> List<Link> {
-  lines = tangle.lines()
+fn paint_tangle(pen: Pen, rosette: Rosette, links: [Link]) {
   var ends = List<Blade>()
   pen.begin_path()
-  for line in lines {
-    from = rosette.blade(line.from) else continue
-    to = rosette.blade(line.to) else continue
-    trace_chord(pen, from.middle(), to.middle(), line.degrees)
+  for link in links {
+    from = rosette.blade(link.from) else continue
+    to = rosette.blade(link.to) else continue
+    trace_chord(pen, from.middle(), to.middle(), link.degrees)
     ends.extend([from, to])
   }
 
@@ -140,8 +117,6 @@ fn paint_tangle(pen: Pen, rosette: Rosette, tangle: Tangle) -> List<Link> {
     disc(pen, blade.middle(), radius + 0.004, ink)
     disc(pen, blade.middle(), radius, chalk)
   }
-
-  lines
 }
 
 // A line that's all but straight, unless its ends are nearly opposite. Then it bows to one side, to
@@ -157,29 +132,22 @@ fn trace_chord(pen: Pen, from: Point, to: Point, degrees: Int) {
   )
 }
 
-fn paint_spirals(
-  pen: Pen,
-  rosette: Rosette,
-  spirals: [Spiral],
-  hand: Hand,
-  color: Str,
-  width: F64,
-) -> List<Link> {
-  for spiral in spirals {
-    pen.begin_path()
-    for link in spiral.line() { trace_link(pen, rosette, link, hand) }
+fn paint_curve(pen: Pen, rosette: Rosette, curve: Curve, look: Look) {
+  pen.begin_path()
+  for link in curve.links { trace_link(pen, rosette, link) }
 
-    stroke_edged(pen, width, color)
+  match curve.kind {
+    :family(order) => stroke_edged(pen, 0.011, family_color(order, look))
+    :numbered => stroke_edged(pen, 0.007, chalk)
+    :rank => stroke_edged(pen, 0.018, rank_color(look))
   }
-
-  spirals.flat_map(spiral => spiral.line())
 }
 
 // A link curves round the heart of the rosette, as it does round the stem.
-fn trace_link(pen: Pen, rosette: Rosette, link: Link, hand: Hand) {
+fn trace_link(pen: Pen, rosette: Rosette, link: Link) {
   inner = rosette.blade(link.from) else return
   outer = rosette.blade(link.to) else return
-  sweep = F64(if hand == :clockwise { link.degrees } else { -link.degrees })
+  sweep = F64(link.degrees)
   steps = 2 + link.degrees.abs() / 5
   pen.move_to(inner.middle().x, inner.middle().y)
   for step in 1..=steps {
