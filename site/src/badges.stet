@@ -51,8 +51,8 @@ pub fn add_badges(placed: [Badge], wanted: [Badge], half_width: F64) -> List<Bad
 fn places_for(badge: Badge, nearest_ring: F64, half_width: F64) -> List<Badge> {
   var choices = List<Badge>()
   for ring in 0..6 {
-    for turn in -180..180 by 4 {
-      at = polar(badge.target.degrees() + F64(turn), nearest_ring + 0.06 * F64(ring))
+    for aside in -180..180 by 4 {
+      at = polar(badge.target.degrees() + F64(aside), nearest_ring + 0.06 * F64(ring))
       is_in_picture = max(at.x.abs(), at.y.abs()) + badge.radius + edge < half_width
       if is_in_picture { choices.push(Badge { ..badge, at }) }
     }

@@ -1,10 +1,10 @@
 type Reach = Int where 0 <= it <= 87
-type Turn = Int where 0 <= it < 360
-type Spirals = List<(Turn, Reach)> where it.size <= 34
-type Picked = List<(Turn, Reach)> where it.size <= 3
+type Degrees = Int where 0 <= it < 360
+type Spirals = List<(Degrees, Reach)> where it.size <= 34
+type Picked = List<(Degrees, Reach)> where it.size <= 3
 
-fn badges_on(targets: [(Turn, Reach)], subject: Subject) -> List<Badge> {
-  targets.map(((turn, reach)) => Badge(polar(F64(turn), F64(reach) / 100.0), 1, subject))
+fn badges_on(targets: [(Degrees, Reach)], subject: Subject) -> List<Badge> {
+  targets.map(((degrees, reach)) => Badge(polar(F64(degrees), F64(reach) / 100.0), 1, subject))
 }
 
 fn expect_apart(badges: [Badge]) {
@@ -27,6 +27,6 @@ test "wherever the targets are, a picked leaf's numbers cover no spiral's, and m
 }
 
 test "there's room for 34 numbers on one spot, at the heart or at the rim" {
-  target: (Turn, Reach) = (0, each(0, 87))
+  target: (Degrees, Reach) = (0, each(0, 87))
   expect_apart(add_badges([], badges_on(List.filled(34, target), :spiral(0, 1)), 1.1))
 }

@@ -10,11 +10,11 @@ pub data Chapter { key first_week: Size, length: Int, pattern: Pattern }
 // The chapters from week 1 on.
 pub fn chapters(weeks: [Week]) -> List<Chapter> {
   var found = List<Chapter>()
-  for number in 1..weeks.size {
-    if edit found.last() is some(latest) and latest.pattern == weeks[number].pattern {
+  for age in 1..weeks.size {
+    if edit found.last() is some(latest) and latest.pattern == weeks[age].pattern {
       latest.length += 1
     } else {
-      found.push(Chapter { first_week: number, length: 1, pattern: weeks[number].pattern })
+      found.push(Chapter { first_week: age, length: 1, pattern: weeks[age].pattern })
     }
   }
 
@@ -26,16 +26,16 @@ pub data Entry { week: Size, is_care: Bool, text: Text }
 // Every change in care and in pattern, newest first.
 pub fn entries(weeks: [Week]) -> List<Entry> {
   var found = List<Entry>()
-  for number in reverse 1..weeks.size {
-    week = weeks[number]
-    if week.pattern != weeks[number - 1].pattern {
+  for age in reverse 1..weeks.size {
+    week = weeks[age]
+    if week.pattern != weeks[age - 1].pattern {
       reason = week.cause.map(cause => ", from the care begun in week {cause.week}") else ""
-      found.push(Entry { week: number, is_care: false, text: "{label(week.pattern)}{reason}" })
+      found.push(Entry { week: age, is_care: false, text: "{label(week.pattern)}{reason}" })
     }
 
-    if is_care_change(weeks, number) {
-      text = "Changed to {new_care(weeks[number - 1].care, week.care)}"
-      found.push(Entry { week: number, is_care: true, text })
+    if is_care_change(weeks, age) {
+      text = "Changed to {new_care(weeks[age - 1].care, week.care)}"
+      found.push(Entry { week: age, is_care: true, text })
     }
   }
 
@@ -44,12 +44,12 @@ pub fn entries(weeks: [Week]) -> List<Entry> {
 
 // The latest week in which a change in care changed the pattern.
 pub fn turning_point(weeks: [Week]) -> Entry? {
-  number = try weeks.find_last_where(week => week.cause is not none)
-  cause: Cause = try weeks[number].cause
+  age = try weeks.find_last_where(week => week.cause is not none)
+  cause: Cause = try weeks[age].cause
   change = new_care(weeks[cause.week - 1].care, weeks[cause.week].care)
-  text = "The change to {change} in week {cause.week} {outcome(weeks[number].pattern)}."
+  text = "The change to {change} in week {cause.week} {outcome(weeks[age].pattern)}."
     + " A twin that was kept on the old care {state_of(cause.otherwise)} that week."
-  Entry { week: number, is_care: false, text }
+  Entry { week: age, is_care: false, text }
 }
 
 fn outcome(pattern: Pattern) -> Text {

@@ -44,6 +44,6 @@ test "the turning point names the care that was blamed, even if the care has cha
   blamed = Cause { week: 3, otherwise: :spirals(2, 2) }
   later =
     weeks[..4] + [week(:irregular, care: Care { water: :sparse, light: :full_sun }, cause: blamed)]
-  turn = turning_point(later) else panic("no turning point")
-  expect turn.text.starts_with("The change to generous water and bright light in week 3 made")
+  entry = turning_point(later) else panic("no turning point")
+  expect entry.text.starts_with("The change to generous water and bright light in week 3 made")
 }

@@ -6,9 +6,9 @@ pub data Row { key week: Size, first: Size, end: Size }
 
 pub fn rows(weeks: [Week], fallen_count: Size) -> List<Row> {
   var found = List<Row>(), first: Size = 0
-  for number, week in weeks {
+  for age, week in weeks {
     end = min(week.leaf_count, fallen_count)
-    if end > first { found.push(Row { week: number, first, end }) }
+    if end > first { found.push(Row { week: age, first, end }) }
     first = end
   }
 

@@ -130,9 +130,9 @@ test "whatever is pinched off, every leaf that crowds or counts is in that week'
   }
 
   pot = garden.pots()[0]
-  for number, week in pot.plant.weeks {
-    fallen = pot.plant.fallen_by(number)
-    drawn = pot.rosette(number, F64(number)).blades.map(blade => Int(blade.index))
+  for age, week in pot.plant.weeks {
+    fallen = pot.plant.fallen_by(age)
+    drawn = pot.rosette(age, F64(age)).blades.map(blade => Int(blade.index))
     expect drawn == List.filled_by(week.leaf_count - fallen, i => fallen + i)
     leaves = pot.plant.stem.leaves[..week.leaf_count]
     expect ring(leaves[..fallen], week.tip).all(crowding => crowding == 0)

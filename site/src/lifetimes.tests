@@ -35,11 +35,11 @@ fn restless_life(seed: Int) -> Plant {
 test "a label always matches the picture, and ranks and pairs really are opposite leaves" {
   set_time_limit(120s)
   plant = restless_life(each(0..24))
-  for number, week in plant.weeks {
+  for age, week in plant.weeks {
     :spirals(few, many) = week.pattern else continue
     leaves = plant.stem.leaves[..week.leaf_count]
-    fallen = plant.fallen_by(number)
-    tracing = tracing_in(plant, number)
+    fallen = plant.fallen_by(age)
+    tracing = tracing_in(plant, age)
     expect tracing.hands().map(hand => tracing.family(hand).size) == [few, many]
     for hand in Hand.all {
       expect tracing.family(hand).all(spiral => spiral.links.any(link => link.from >= fallen))
@@ -55,9 +55,9 @@ test "a label always matches the picture, and ranks and pairs really are opposit
 test "every spiral and rank has a line between leaves that can be seen, and no two lines meet" {
   set_time_limit(120s)
   plant = restless_life(each(0..24))
-  for number, week in plant.weeks {
-    fallen = plant.fallen_by(number)
-    tracing = tracing_in(plant, number)
+  for age, week in plant.weeks {
+    fallen = plant.fallen_by(age)
+    tracing = tracing_in(plant, age)
     for family in [tracing.family(:clockwise), tracing.family(:counterclockwise), tracing.ranks()] {
       expect family.all(spiral => spiral.line().any(link => link.to >= fallen))
       ends = family.flat_map(spiral => spiral.line().map(link => link.to))

@@ -7,12 +7,12 @@ const names: [Str; 32] = [
   "Sage", "Acorn", "Myrtle", "Quince", "Robin", "Teasel", "Pearl", "Bramble",
 ]
 
-// The first name from `number` on that isn't taken.
-pub fn fresh_name(number: Int, taken: [Text]) -> Text {
+// The name for this plant's id, or else the next that isn't taken.
+pub fn fresh_name(id: Int, taken: [Text]) -> Text {
   for step in 0..names.size {
-    name = names[(number + step).floor_mod(names.size)]
+    name = names[(id + step).floor_mod(names.size)]
     if not taken.has(name) { return name }
   }
 
-  "Plant {number}"
+  "Plant {id}"
 }

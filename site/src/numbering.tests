@@ -114,8 +114,9 @@ test "a leaf with two neighbors has three numbers, which only move out at a crow
 test "in two ranks, a leaf shows its own number and the one before, unless that leaf has fallen" {
   picture = picture_in(starter("Ladder"), 22)
   expect read_numbers(picture, 111) == ["111 on 111"]
-  for number in 112..=124 {
-    expect read_numbers(picture, number) == [number - 1, number].map(leaf => "{leaf} on {leaf}")
+  for leaf_number in 112..=124 {
+    expect read_numbers(picture, leaf_number)
+      == [leaf_number - 1, leaf_number].map(leaf => "{leaf} on {leaf}")
   }
 }
 

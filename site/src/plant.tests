@@ -17,8 +17,9 @@ test "a plant whose care never changed has nothing to blame" {
 test "a new pattern is traced to the week that the care changed" {
   plant = grown_from_seed(Genes { bud: 2, speed: 9 }, weeks_of(10) + weeks_of(8, care: sunny))
   expect plant.weeks[10].pattern == :spirals(5, 8) and plant.pattern() == :spirals(8, 13)
-  turn = plant.weeks.first_where(week => week.pattern == :spirals(8, 13)) else panic("no turn")
-  expect turn.cause == Cause { week: 11, otherwise: :spirals(5, 8) }
+  first_week = plant.weeks.first_where(week => week.pattern == :spirals(8, 13))
+    else panic("it has no such week")
+  expect first_week.cause == Cause { week: 11, otherwise: :spirals(5, 8) }
 }
 
 test "a later change that made no difference isn't blamed" {
@@ -81,9 +82,9 @@ test "looking back at a week shows the plant as it stood then" (
     seen.push(plant)
   }
 
-  for number, earlier in seen {
-    week = plant.weeks[number]
-    expect plant.weeks[..number + 1] == earlier.weeks
+  for age, earlier in seen {
+    week = plant.weeks[age]
+    expect plant.weeks[..age + 1] == earlier.weeks
     expect plant.stem.as_it_was(week.leaf_count, week.tip) == earlier.stem
   }
 

@@ -25,11 +25,11 @@ test "a rosette shows a week's own leaves, and no fallen leaf comes back" (
 ) {
   plant = grown_from_seed(genes, weeks_of(6, care: care))
   var fallen = 0
-  for number, week in plant.weeks {
-    rosette = Rosette.of(plant, F64(number))
+  for age, week in plant.weeks {
+    rosette = Rosette.of(plant, F64(age))
     expect rosette.blades.last()?.index == week.leaf_count - 1
-    expect rosette.blades.first()?.index == plant.fallen_by(number)
-    expect plant.fallen_by(number) >= fallen
-    fallen = plant.fallen_by(number)
+    expect rosette.blades.first()?.index == plant.fallen_by(age)
+    expect plant.fallen_by(age) >= fallen
+    fallen = plant.fallen_by(age)
   }
 }

@@ -71,8 +71,8 @@ pub fn grow_again(tab: BrowserTab, label: Str) {
 }
 
 // Each plant in one generation of the open family tree, where the parents are 1.
-pub fn generation(tab: BrowserTab, number: Size) -> List<Text> {
-  tab.texts(css(".tree > li{" > ul > li".repeat(number)} > .relative"))
+pub fn generation(tab: BrowserTab, back: Size) -> List<Text> {
+  tab.texts(css(".tree > li{" > ul > li".repeat(back)} > .relative"))
 }
 
 // All that an open recipe says about its plant.
@@ -88,12 +88,14 @@ pub fn root_youngest(tab: BrowserTab) {
   tab.click("Root this leaf")
 }
 
-// `number` counts from 1, as the page does.
-pub fn fallen_leaf(number: Int) -> Text { css(".tray input[aria-label^='Leaf {number},']") }
+// A `leaf_number` counts from 1, as the page does.
+pub fn fallen_leaf(leaf_number: Int) -> Text {
+  css(".tray input[aria-label^='Leaf {leaf_number},']")
+}
 
-pub fn root_leaf(tab: BrowserTab, number: Int) {
+pub fn root_leaf(tab: BrowserTab, leaf_number: Int) {
   tab.click("Root a fallen leaf")
-  tab.click(fallen_leaf(number))
+  tab.click(fallen_leaf(leaf_number))
   tab.click("Root this leaf")
 }
 
@@ -105,27 +107,26 @@ pub fn tap_picture(tab: BrowserTab, x: F64, y: F64) {
   tab.pointer_up()
 }
 
-// A leaf's number counts from 1 here, as it does on the page.
 pub fn card_number(tab: BrowserTab) -> Int {
   text_of(tab, ".leaf-card h3").cut(',').0.strip_prefix("Leaf ")?.to_int() else panic("no number")
 }
 
 // Where a leaf of the chosen plant would be in the week that's shown, if it had never been pinched.
-pub fn blade_of(tab: BrowserTab, number: Int) -> Blade {
+pub fn blade_of(tab: BrowserTab, leaf_number: Int) -> Blade {
   garden = saved_garden(tab) else starters.first_garden()
   name = tab.value("Name")
   pot = garden.pots().first_where(pot => pot.name == name) else panic("no plant is chosen")
   week = tab.value("Week to look at").to_float() else panic("no week is shown")
-  Rosette.of(pot.plant, week).blade(number - 1) else panic("the leaf has fallen")
+  Rosette.of(pot.plant, week).blade(leaf_number - 1) else panic("the leaf has fallen")
 }
 
-pub fn step_to(tab: BrowserTab, number: Int) {
-  steps = number - card_number(tab)
+pub fn step_to(tab: BrowserTab, leaf_number: Int) {
+  steps = leaf_number - card_number(tab)
   for _ in 0..steps.abs() {
     tab.click(if steps < 0 { "Older leaf" } else { "Younger leaf" })
   }
 
-  expect card_number(tab) == number
+  expect card_number(tab) == leaf_number
 }
 
 pub fn sow_from_packet(tab: BrowserTab, pot: Int) {

@@ -14,7 +14,7 @@ pub fn paint_rosette(pen: Pen, rosette: Rosette, look: Look, dome: F64 = 0.0) {
   for blade in rosette.blades {
     pen.save()
     pen.translate(0, -dome * (1.0 - blade.length))
-    turn_to(pen, blade)
+    aim_along(pen, blade)
     paint_shadow(pen, blade, look, 0.04, 0.26)
     paint_flesh(pen, blade, look)
     if blade.is_pinched { paint_cut_end(pen, blade, look) }
@@ -25,7 +25,7 @@ pub fn paint_rosette(pen: Pen, rosette: Rosette, look: Look, dome: F64 = 0.0) {
 // One leaf in full detail.
 pub fn paint_blade(pen: Pen, blade: Blade, look: Look) {
   pen.save()
-  turn_to(pen, blade)
+  aim_along(pen, blade)
   for spread in [0.018, 0.045] { paint_shadow(pen, blade, look, spread, 0.14) }
 
   paint_flesh(pen, blade, look)
@@ -36,7 +36,7 @@ pub fn paint_blade(pen: Pen, blade: Blade, look: Look) {
   pen.restore()
 }
 
-fn turn_to(pen: Pen, blade: Blade) {
+fn aim_along(pen: Pen, blade: Blade) {
   pen.global_alpha = blade.opacity
   pen.rotate((blade.degrees - 90.0).to_radians())
 }

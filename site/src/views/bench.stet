@@ -30,10 +30,10 @@ pub view Bench(pot: Pot) {
 
   <div class="bench">
     <Tending pot={pot}/>
-    <Closeup pot={pot} number={@shown_week} picked={@picked} on.pick={@tapped_leaf = value}/>
+    <Closeup pot={pot} shown_week={@shown_week} picked={@picked} on.pick={@tapped_leaf = value}/>
     <div class="notes">
       <Story weeks={pot.plant.weeks} shown={@shown_week} on.look={look_at(value)}/>
-      <LeafCard pot={pot} number={@shown_week} picked={@picked} on.pick={@tapped_leaf = value}/>
+      <LeafCard pot={pot} shown_week={@shown_week} picked={@picked} on.pick={@tapped_leaf = value}/>
     </div>
   </div>
 }

@@ -14,21 +14,26 @@ import ./canvas { Canvas }
 
 const tracing_ms = 800.0
 
-// `number` is the week to show, and `picked` is a leaf to point out.
-pub view Closeup(pot: Pot, number: Size, picked: Size?, on.pick: Size?) {
+// `picked` is a leaf to point out.
+pub view Closeup(pot: Pot, shown_week: Size, picked: Size?, on.pick: Size?) {
   var showing = Showing.everything
 
-  live week = pot.plant.weeks[number]
-  live tracing = tracing_in(pot.plant, number)
-  live drawn_age = if number == pot.plant.age() { clock.shown_age(pot) } else { F64(number) }
-  live picture = Picture(pot, number, @drawn_age, @tracing, @showing)
-  live in_flower = if number == lifespan { ", in flower" } else { "" }
+  live week = pot.plant.weeks[shown_week]
+  live tracing = tracing_in(pot.plant, shown_week)
+  live drawn_age = if shown_week == pot.plant.age() {
+    clock.shown_age(pot)
+  } else {
+    F64(shown_week)
+  }
+
+  live picture = Picture(pot, shown_week, @drawn_age, @tracing, @showing)
+  live in_flower = if shown_week == lifespan { ", in flower" } else { "" }
 
   <figure class="closeup">
     <figcaption>
       <strong id="pattern">{words.label(@week.pattern)}</strong>
       <span id="leaf-count">
-        "Week {number}, {@week.leaf_count.with_noun("leaf", "leaves")} so far"
+        "Week {shown_week}, {@week.leaf_count.with_noun("leaf", "leaves")} so far"
       </span>
       <span id="kind">{words.kind(@week.pattern)}</span>
     </figcaption>

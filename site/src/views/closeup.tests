@@ -70,8 +70,8 @@ test "Ladder's ranks aren't drawn in the colors of clockwise and counterclockwis
 
 // How many lines have the color of the dot on one of the buttons under the picture. They're
 // counted at a radius where none of the spirals below passes under another.
-fn lines_like_button(tab: BrowserTab, number: Int) -> Int {
-  style = tab.attribute(css(".legend button:nth-child({number}) i"), "style") else ""
+fn lines_like_button(tab: BrowserTab, button: Int) -> Int {
+  style = tab.attribute(css(".legend button:nth-child({button}) i"), "style") else ""
   lines_crossed(
     tab,
     color => style.contains("rgb({color.r}, {color.g}, {color.b})"),
@@ -86,7 +86,7 @@ test "on leaves of any color, a button's dot has the color of its own lines and 
   wait(2s)
   expect tab.count(css(".legend i")) == if ranks > 0 { 3 } else { 2 }
   if ranks > 0 { expect lines_like_button(tab, 1) == ranks }
-  expect [2, 3].map(number => lines_like_button(tab, number))
+  expect [2, 3].map(button => lines_like_button(tab, button))
     == if ranks > 0 { [0, 0] } else { [3, 5] }
 }
 

@@ -26,9 +26,10 @@ test "neighboring leaves grow different plants, and neither roots again" {
   tab.reload()
   tab.click("Root a fallen leaf")
   expect text_of(tab, "#choice") == "Leaf 205, from week 16" and tab.count(css(".rooted")) == 2
-  for number in [66, 67] {
-    tab.click("Leaf {number}, from week 6, rooted")
-    expect obstacle(tab) == "Leaf {number} has been rooted." and tab.is_disabled("Root this leaf")
+  for leaf_number in [66, 67] {
+    tab.click("Leaf {leaf_number}, from week 6, rooted")
+    expect obstacle(tab) == "Leaf {leaf_number} has been rooted."
+      and tab.is_disabled("Root this leaf")
   }
 
   tab.click("Cancel")
@@ -63,13 +64,13 @@ test "the keys go by a leaf, by a week or to either end, and the tray follows" {
   tab.resize(390, 600)
   tab.click("Root a fallen leaf")
   expect tab.is_focused(fallen_leaf(205))
-  for (key, number) in [
+  for (key, leaf_number) in [
     ("left", 204), ("home", 1), ("up", 1), ("right", 2), ("down", 4), ("right", 5), ("up", 2),
     ("end", 205), ("down", 205),
   ] {
     tab.press(key)
-    expect text_of(tab, "#choice").starts_with("Leaf {number},")
-    expect tab.is_focused(fallen_leaf(number)) and is_choice_in_sight(tab)
+    expect text_of(tab, "#choice").starts_with("Leaf {leaf_number},")
+    expect tab.is_focused(fallen_leaf(leaf_number)) and is_choice_in_sight(tab)
   }
 }
 
@@ -110,11 +111,12 @@ test "when another tab roots the chosen leaf, the dialog says so and stays on it
   set_time_limit(120s)
   (tab, other) = (visit(), visit())
   tab.click("Root a fallen leaf")
-  number = each(66, 205)
-  if number == 66 { tab.click(fallen_leaf(66)) }
-  root_leaf(other, number)
-  expect obstacle(tab) == "Leaf {number} has been rooted." and tab.is_disabled("Root this leaf")
-  expect text_of(tab, "#choice").starts_with("Leaf {number},")
+  leaf_number = each(66, 205)
+  if leaf_number == 66 { tab.click(fallen_leaf(66)) }
+  root_leaf(other, leaf_number)
+  expect obstacle(tab) == "Leaf {leaf_number} has been rooted."
+    and tab.is_disabled("Root this leaf")
+  expect text_of(tab, "#choice").starts_with("Leaf {leaf_number},")
   expect names(tab) == "Juniper | Clover | Button | Ladder | Olive"
 }
 

@@ -11,9 +11,9 @@ import ../words
 import ./canvas { Canvas }
 import ./sill
 
-// `number` is the week that's shown. With no leaf picked, the card has that week's newest.
-pub view LeafCard(pot: Pot, number: Size, picked: Size?, on.pick: Size?) {
-  live born = pot.plant.weeks[number].leaf_count
+// With no leaf picked, the card has the newest in the week that's shown.
+pub view LeafCard(pot: Pot, shown_week: Size, picked: Size?, on.pick: Size?) {
+  live born = pot.plant.weeks[shown_week].leaf_count
   live index: Size = picked else (@born - 1)
   live leaves = pot.plant.stem.leaves
   live leaf = @leaves[@index]
@@ -65,7 +65,7 @@ pub view LeafCard(pot: Pot, number: Size, picked: Size?, on.pick: Size?) {
       </p>
       if pot.pinched.first_where(pinch => pinch.leaf == @index) is some(pinch) {
         <p id="pinched">"Pinched off in week {pinch.week}"</p>
-        if pot.rosette(number, F64(number)).blade(@index)?.is_pinched == true {
+        if pot.rosette(shown_week, F64(shown_week)).blade(@index)?.is_pinched == true {
           <p id="base">"Its base still crowds and counts."</p>
         }
       }
@@ -75,7 +75,7 @@ pub view LeafCard(pot: Pot, number: Size, picked: Size?, on.pick: Size?) {
       if picked is not none {
         <button class="small follow" on.click={on.pick(none)}>"Follow the newest leaf"</button>
       }
-      if picked is some(leaf) and number == pot.plant.age() and pot.holds(leaf) {
+      if picked is some(leaf) and shown_week == pot.plant.age() and pot.holds(leaf) {
         <PinchButton pot={pot} leaf={leaf}/>
       }
     </div>

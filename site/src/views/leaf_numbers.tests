@@ -24,13 +24,13 @@ fn is_gray(color: TestColor) -> Bool { color == gray }
 
 test "a leaf that's the neighbor on both sides has one number, on the leaf, with no pointer" {
   set_time_limit(120s)
-  (name, week, number) = each(("Ladder", 22, 119), ("Juniper", 1, 12), ("Juniper", 2, 14))
+  (name, week, leaf_number) = each(("Ladder", 22, 119), ("Juniper", 1, 12), ("Juniper", 2, 14))
   tab = still_visit()
   choose(tab, name)
   tab.type("Week to look at", "{week}")
   tab.click("Older leaf")
-  step_to(tab, number)
-  (picked, older) = (blade_of(tab, number).middle(), blade_of(tab, number - 1).middle())
+  step_to(tab, leaf_number)
+  (picked, older) = (blade_of(tab, leaf_number).middle(), blade_of(tab, leaf_number - 1).middle())
   expect has_disc(tab, picked, white) and has_disc(tab, older, gray)
   expect spots_round(tab, older, is_gray).all(spot => (spot - older).distance() < 0.05)
 }

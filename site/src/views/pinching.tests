@@ -21,13 +21,13 @@ fn tap_at(tab: BrowserTab, at: Point) -> Int {
   card_number(tab)
 }
 
-// A leaf's number counts from 1 here, as it does on the page.
-fn pick(tab: BrowserTab, number: Int) {
-  expect tap_at(tab, blade_of(tab, number).middle()) == number
+// A `leaf_number` counts from 1, as the page does.
+fn pick(tab: BrowserTab, leaf_number: Int) {
+  expect tap_at(tab, blade_of(tab, leaf_number).middle()) == leaf_number
 }
 
-fn pinch(tab: BrowserTab, number: Int) {
-  pick(tab, number)
+fn pinch(tab: BrowserTab, leaf_number: Int) {
+  pick(tab, leaf_number)
   tab.click(pinch_button)
 }
 
@@ -117,8 +117,8 @@ test "on a phone the button fits, and pressing it brings the cutting into view" 
 }
 
 // The close-up's color at a leaf's middle, in the week that's shown.
-fn color_of(tab: BrowserTab, number: Int) -> TestColor {
-  color_on(tab, "#leaves", blade_of(tab, number).middle())
+fn color_of(tab: BrowserTab, leaf_number: Int) -> TestColor {
+  color_on(tab, "#leaves", blade_of(tab, leaf_number).middle())
 }
 
 // The colors on a grid over the first pot's rosette.
@@ -156,8 +156,8 @@ test "a pinched blade is gone after a reload, but its card and the earlier weeks
   gap = blade_of(tab, 220)
   expect tap_at(tab, gap.middle()) == 207
   for part in [0.8, 0.9, 0.98] {
-    for turn in [-5.0, 0.0, 5.0] {
-      expect tap_at(tab, polar(gap.degrees + turn, part * gap.length)) != 220
+    for aside in [-5.0, 0.0, 5.0] {
+      expect tap_at(tab, polar(gap.degrees + aside, part * gap.length)) != 220
     }
   }
 
@@ -187,8 +187,8 @@ test "a pinched blade is gone after a reload, but its card and the earlier weeks
 test "pinched leaves show as rooted from the week when they would have fallen" {
   set_time_limit(120s)
   tab = still_visit()
-  for number in [210, 219] {
-    pinch(tab, number)
+  for leaf_number in [210, 219] {
+    pinch(tab, leaf_number)
     choose(tab, "Juniper")
   }
 
@@ -200,9 +200,9 @@ test "pinched leaves show as rooted from the week when they would have fallen" {
   tab.click("Root a fallen leaf")
   expect text_of(tab, "#offer").starts_with("Leaves 1 to 219 have fallen.")
   expect text_of(tab, "#choice").starts_with("Leaf 218,") and tab.count(css(".rooted")) == 2
-  for number in [210, 219] {
-    expect tab.name_of(fallen_leaf(number)).ends_with(", rooted")
-    tab.click(fallen_leaf(number))
+  for leaf_number in [210, 219] {
+    expect tab.name_of(fallen_leaf(leaf_number)).ends_with(", rooted")
+    tab.click(fallen_leaf(leaf_number))
     expect tab.is_disabled("Root this leaf")
   }
 }
@@ -248,8 +248,8 @@ test "an old save has every leaf, and its rooted one isn't said to be pinched" {
 }
 
 // Whether a traced line has a pinch's red mark where it meets this leaf.
-fn is_marked(tab: BrowserTab, number: Int) -> Bool {
-  is_pinch_mark(color_on(tab, "#lines", blade_of(tab, number).middle()))
+fn is_marked(tab: BrowserTab, leaf_number: Int) -> Bool {
+  is_pinch_mark(color_on(tab, "#lines", blade_of(tab, leaf_number).middle()))
 }
 
 fn near_base(blade: Blade) -> Point { polar(blade.degrees, 0.46 * blade.length) }
@@ -259,17 +259,17 @@ const base_note = "Its base still crowds and counts."
 test "with all its leaves pinched off, Ladder's two ranks are two rows of stubs" {
   set_time_limit(180s)
   tab = still_visit()
-  for number in reverse 111..=124 {
+  for leaf_number in reverse 111..=124 {
     choose(tab, "Ladder")
     step_to(tab, 123)
-    step_to(tab, number)
+    step_to(tab, leaf_number)
     tab.click(pinch_button)
     give_away(tab)
   }
 
   choose(tab, "Ladder")
   expect text_of(tab, "#pattern") == "Two ranks"
-  for number in 111..=124 { expect is_marked(tab, number) }
+  for leaf_number in 111..=124 { expect is_marked(tab, leaf_number) }
 
   // The soil on the sill is as dark as 61 in red, and less in green.
   pot = css(".sill li:nth-child(4) canvas")
@@ -277,15 +277,15 @@ test "with all its leaves pinched off, Ladder's two ranks are two rows of stubs"
   for x in [0.38, 0.62] { expect tab.color_at(pot, x * size, 0.43 * size).g > 60 }
 
   tab.click("None")
-  for number in 111..=124 {
-    expect color_on(tab, "#leaves", near_base(blade_of(tab, number))).a == 255
-    expect color_on(tab, "#lines", blade_of(tab, number).middle()).a == 0
+  for leaf_number in 111..=124 {
+    expect color_on(tab, "#leaves", near_base(blade_of(tab, leaf_number))).a == 255
+    expect color_on(tab, "#lines", blade_of(tab, leaf_number).middle()).a == 0
   }
 
-  for number in [111, 112] { expect color_of(tab, number).a == 0 }
+  for leaf_number in [111, 112] { expect color_of(tab, leaf_number).a == 0 }
 
-  for number in [111, 112, 117] {
-    expect tap_at(tab, near_base(blade_of(tab, number))) == number
+  for leaf_number in [111, 112, 117] {
+    expect tap_at(tab, near_base(blade_of(tab, leaf_number))) == leaf_number
     expect text_of(tab, "#pinched, #base") == "Pinched off in week 22 | {base_note}"
     expect not tab.is_visible(pinch_button)
   }
@@ -294,8 +294,8 @@ test "with all its leaves pinched off, Ladder's two ranks are two rows of stubs"
   expect text_of(tab, "#pinched, #base") == "Pinched off in week 22"
   tab.click("Follow the newest leaf")
   tab.click("2 ranks")
-  for number in 111..=118 {
-    expect color_of(tab, number).a == 255 and not is_marked(tab, number)
+  for leaf_number in 111..=118 {
+    expect color_of(tab, leaf_number).a == 255 and not is_marked(tab, leaf_number)
   }
 }
 
@@ -303,7 +303,7 @@ test "a pinched leaf's base crowds and counts until the week when the leaf would
   set_time_limit(120s)
   tab = still_visit()
   choose(tab, "Ladder")
-  for number in [123, 124] { step_to(tab, number) }
+  for leaf_number in [123, 124] { step_to(tab, leaf_number) }
   tab.click(pinch_button)
   choose(tab, "Ladder")
   for week in 22..=24 {
@@ -339,10 +339,10 @@ test "an old save's pinches get stubs, and it grows on with nothing lost" {
   open_almanac(tab)
   expect text_of(tab, ".found") == almanac
   tab.click("Close")
-  for (name, number) in [("Juniper", 210), ("Ladder", 124)] {
+  for (name, leaf_number) in [("Juniper", 210), ("Ladder", 124)] {
     choose(tab, name)
-    if number == 210 { pick(tab, 211) } else { pick(tab, 123) }
-    step_to(tab, number)
+    if leaf_number == 210 { pick(tab, 211) } else { pick(tab, 123) }
+    step_to(tab, leaf_number)
     expect text_of(tab, "#pinched, #base") == "Pinched off in week 22 | {base_note}"
     expect not tab.is_visible(pinch_button)
   }

@@ -74,7 +74,7 @@ test "an oddity is grown again from a cutting that has gone, but not on a full s
     == "The change to shade in week 1 gave it 4 + 5 spirals."
       + " A twin that was kept on the old care had 6 + 10 spirals that week."
   tab.click("Family")
-  expect [0, 1, 2, 3].map(number => generation(tab, number).join(" | ")) == [
+  expect [0, 1, 2, 3].map(back => generation(tab, back).join(" | ")) == [
     "Thimble 4 + 5 spirals Bud 2, speed 9 Grown from a recipe",
     "Olive 4 + 5 spirals Bud 2, speed 9 A cutting of leaf 205 Given away",
     "Juniper 8 + 13 spirals Bud 2, speed 9 A gift from a neighbor Given away",

@@ -8,15 +8,17 @@ pub view Story(weeks: [Week], shown: Size, on.look: Size) {
   live age = weeks.size - 1
 
   <section class="story" aria-label="Its story">
-    if diary.turning_point(weeks) is some(turn) {
+    if diary.turning_point(weeks) is some(turning_point) {
       <div class="turn">
-        <h3>"Care changed its pattern in week {turn.week}"</h3>
-        <p>{turn.text}</p>
+        <h3>"Care changed its pattern in week {turning_point.week}"</h3>
+        <p>{turning_point.text}</p>
         <div class="row">
-          <button class="small" on.click={on.look(turn.week - 1)}>
-            "See week {turn.week - 1}"
+          <button class="small" on.click={on.look(turning_point.week - 1)}>
+            "See week {turning_point.week - 1}"
           </button>
-          <button class="small" on.click={on.look(turn.week)}>"See week {turn.week}"</button>
+          <button class="small" on.click={on.look(turning_point.week)}>
+            "See week {turning_point.week}"
+          </button>
         </div>
       </div>
     } else {
@@ -55,7 +57,7 @@ view Timeline(weeks: [Week], shown: Size, on.look: Size) {
     </header>
     <div class="track">
       <div class="care-marks" aria-hidden="true">
-        for number in 1..=@age { <i class.changed={is_care_change(weeks, number)}></i> }
+        for week in 1..=@age { <i class.changed={is_care_change(weeks, week)}></i> }
       </div>
       <div class="chapters" aria-hidden="true">
         for chapter in diary.chapters(weeks) {
