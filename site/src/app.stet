@@ -1,3 +1,4 @@
+// The page as a whole, with the buttons that let the weeks pass.
 import icons { Icon }
 import widgets/dialog
 import widgets/toasts

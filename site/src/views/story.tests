@@ -24,6 +24,26 @@ test "tapping a plant shows the week when care changed its pattern, and the week
   expect tab.value("Week to look at") == "22" and not tab.is_visible("Back to today")
 }
 
+test "README.md's first example runs as shown" {
+  tab = visit()
+  choose(tab, "Ladder")
+  expect text_of(tab, "#pattern") == "Two ranks"
+  tab.click("Full sun")
+  for label in ["Irregular", "Pairs"] {
+    tab.click("Next week")
+    expect text_of(tab, "#pattern") == label
+  }
+
+  expect text_of(tab, ".turn h3") == "Care changed its pattern in week 24"
+  expect text_of(tab, ".turn p")
+    == "The change to full sun in week 23 gave it pairs."
+      + " A twin that was kept on the old care had two ranks that week."
+  tab.click("Week 2")
+  expect text_of(tab, "#pattern") == "Two ranks"
+  tab.click("Back to today")
+  expect text_of(tab, "#pattern") == "Pairs"
+}
+
 test "a change that the player makes goes in the diary, with what came of it" {
   tab = visit()
   choose(tab, "Ladder")
